@@ -1,0 +1,88 @@
+// What one volunteer saw in one run. These types are also the saved format.
+import json { Json }
+import system { FileTime }
+
+pub table Kind | word: Str {
+  file         | "file"
+  folder       | "folder"
+  link         | "link"
+  special      | "special"
+  unknown      | "unknown"
+}
+
+pub type Mode = Int where 0 <= it <= 0o7777
+pub type ByteCount = Int where it >= 0
+
+pub data Permissions { owner: Int, group: Int, mode: Mode }
+
+// What the system says about an entry, to someone who may enter its folder.
+pub data Details {
+  size: ByteCount,
+  inode: Int,
+  links: Int,
+  modified: FileTime,
+  changed: FileTime,
+  permissions: Permissions,
+}
+
+// `visit` is the position, in the survey, of the visit to this entry if it's a folder.
+pub data Entry { kind: Kind, details: Details? = none, visit: Size? = none }
+
+// How a visit ended. Only a complete one shows that a name isn't in the folder.
+// - names_only: the names could be read, and their details were refused.
+// - unsettled: the folder kept changing while it was read, so a name may have been missed.
+// - passed: the folder is above the starting one. Only the name that leads there is recorded.
+pub table Outcome | is_complete: Bool | is_refusal: Bool {
+  listed          | true              | false
+  names_only      | true              | true
+  unsettled       | false             | false
+  passed          | false             | false
+  refused         | false             | true
+  failed          | false             | false
+}
+
+// All that a visit records was seen at some time from `began` to `ended`.
+pub data Span { began: Moment, ended: Moment } where began <= ended
+
+// Spans that touch or overlap have no order.
+pub fn Span.is_before(self, other: Span) -> Bool { @ended < other.began }
+
+pub data Visit {
+  span: Span,
+  outcome: Outcome,
+  problem: Text? = none,  // the system's reason, if the visit failed
+  details: Details,
+  created: Int? = none,  // the folder's birth time in nanoseconds, if the system gave one
+  entries: Map<Text, Entry> = Map(),
+}
+
+pub data Surveyor { name: Text, host: Text, user: Int, groups: List<Int> }
+
+// The first visit is to `mount`, the top of the file system that holds `start`.
+pub data Survey { by: Surveyor, started: Moment, mount: Text, start: Text, visits: List<Visit> }
+
+pub Survey is Json { is_saved = true }
+
+// The visits have to form a tree, in which each comes after the one to its parent.
+pub fn Survey.is_well_formed(self) -> Bool {
+  var reached = Set<Size>()
+  for at, visit in @visits {
+    if visit.outcome is :refused and not visit.entries.is_empty() { return false }
+    for name, entry in visit.entries {
+      if not is_name(name) { return false }
+      is_visited = entry.kind is :folder and entry.details is not none
+      if is_visited != (entry.visit is not none) { return false }
+      child = entry.visit else continue
+      if not at < child < @visits.size or reached.has(child) { return false }
+      reached.add(child)
+    }
+  }
+
+  reached.size == @visits.size - 1
+}
+
+fn is_name(name: Str) -> Bool { name is not "" | "." | ".." and not name.has('/') }
+
+pub fn join_path(folder: Str, name: Str) -> Text {
+  if folder.ends_with("/") { "{folder}{name}" } else { "{folder}/{name}" }
+}

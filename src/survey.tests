@@ -1,0 +1,42 @@
+import ./samples { Folder, at, file }
+
+fn sample() -> Survey {
+  inner = Folder { inode: 2, files: [("map", file(3))] }
+  samples.survey("ann", 0, Folder { inode: 1, folders: [("north", inner)] })
+}
+
+test "a survey reads back as it was written" {
+  expect sample().is_well_formed()
+  expect json.decode_saved<Survey>(json.encode(sample())) == sample()
+}
+
+test "visits that don't form a tree are rejected" {
+  var damaged = sample()
+  match each(0..5) {
+    0 => damaged.visits.clear()
+    1 => damaged.visits[0].entries["north"].visit = each(0, 2)
+    2 => damaged.visits[0].entries["again"] = damaged.visits[0].entries["north"]
+    3 => damaged.visits[0].entries.clear()
+    else => damaged.visits[1].entries["map"].kind = :folder
+  }
+
+  expect not damaged.is_well_formed()
+}
+
+test "a name can't be a path" {
+  var damaged = sample()
+  damaged.visits[1].entries[each("", ".", "..", "a/b")] = file(4)
+  expect not damaged.is_well_formed()
+}
+
+test "a refused visit saw nothing" {
+  var damaged = sample()
+  damaged.visits[1].outcome = :refused
+  expect not damaged.is_well_formed()
+}
+
+test "spans that touch have no order" {
+  first = Span { began: at(0), ended: at(1) }
+  expect not first.is_before(Span { began: at(1), ended: at(2) })
+  expect first.is_before(Span { began: at(2), ended: at(2) })
+}
