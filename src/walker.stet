@@ -1,0 +1,212 @@
+// Takes a survey. It opens only folders, each through its parent's handle, and follows no link
+// below the starting folder.
+import error
+import file_details
+import io
+import system { FileKind }
+import unix { FileInfo, Metadata, Process }
+import ./survey { Details, Entry, Kind, Outcome, Permissions, Span, Survey, Surveyor, Visit }
+
+// How many times to read a folder that changes while it's read, before calling it unsettled.
+const max_readings = 3
+
+pub fn take_survey(name: Str, folder: Path) -> Survey {
+  claim never uses files except [files.read]
+
+  started = Clock.now()
+  start = io.real_path(folder)
+  steps = way_down(start)
+  var visits = passing_visits(steps, span_since(started))
+  walk(edit visits, steps[steps.size - 1])
+  Survey { by: surveyor(name), started, mount: steps[0].path, start, visits }
+}
+
+fn surveyor(name: Str) -> Surveyor {
+  :ok(host) = Process.host_name() else fail error.other("can't find this machine's name")
+  :ok(others) = Process.groups() else fail error.other("can't find your groups")
+  var groups = (others + [Process.group()]).sorted()
+  groups.dedup()
+  Surveyor { name, host, user: Process.user(), groups }
+}
+
+// A folder on the way from the top of the file system to the starting folder.
+data Step { path: Text, name: Text, metadata: Metadata }
+
+// The steps come from the real path of the folder that the user named, and from no file's contents.
+fn Step.location(self) -> Path { system.any_path(@path) }
+
+// Returns the folders that lead to `start`, and then `start`. They let two surveys meet even if
+// nobody may list the folder that's above both.
+fn way_down(start: Str) -> List<Step> {
+  var steps: List<Step> = [step_at("/", "")]
+  for name in start.split('/') {
+    if name.is_empty() { continue }
+    above = steps[steps.size - 1]
+    step = step_at(survey.join_path(above.path, name), name)
+    if step.metadata.device != above.metadata.device { steps.clear() }
+    steps.push(step)
+  }
+
+  steps
+}
+
+fn step_at(path: Str, name: Str) -> Step {
+  location = system.any_path(path)
+  metadata = file_details.metadata(location, false) else fail io.error(location, :missing)
+  if metadata.kind is not :folder { fail io.error(location, :not_folder) }
+  Step { path, name, metadata }
+}
+
+fn passing_visits(steps: [Step], span: Span) -> List<Visit> {
+  List.filled_by(steps.size - 1, at => {
+    next = steps[at + 1]
+    entry = Entry { kind: :folder, details: details_of(next.metadata), visit: at + 1 }
+
+    // Passing through a folder doesn't take the right to open it, and the birth time is optional.
+    created = birth_time(io.Folder.open_to_read(steps[at].location())) catch _ { none }
+    details = details_of(steps[at].metadata)
+    Visit { span, outcome: :passed, details, created, entries: Map.of_pairs([(next.name, entry)]) }
+  })
+}
+
+// An open folder, the position of its visit, and the subfolders that are still to be visited.
+type Level { folder: io.Folder, visit: Size, waiting: List<(Text, Details)> }
+
+fn walk(edit visits: List<Visit>, start: Step) {
+  var levels = List<Level>()
+  enter(edit visits, edit levels, details_of(start.metadata), _ => {
+    io.Folder.open_to_read(start.location())
+  })
+
+  while edit levels.last() is some(level) {
+    (name, details) = level.waiting.pop() else {
+      _ = levels.pop()
+      continue
+    }
+
+    visits[level.visit].entries[name].visit = visits.size
+    enter(edit visits, edit levels, details, above => above[above.size - 1].folder.subfolder(name))
+  }
+}
+
+// Adds one visit, whether or not the folder opens. `details` are what its parent's listing gave.
+fn enter(
+  edit visits: List<Visit>,
+  edit levels: List<Level>,
+  details: Details,
+  open: fn([Level]) -> io.Folder fails io.Error,
+) {
+  began = Clock.now()
+  {
+    folder = open(levels)
+    visit = read_until_settled(folder)
+    var waiting = List<(Text, Details)>()
+    for name, entry in visit.entries {
+      if entry.kind is :folder and entry.details is some(inner) { waiting.push((name, inner)) }
+    }
+
+    waiting.reverse()
+    levels.push(Level { folder, visit: visits.size, waiting })
+    visits.push(visit)
+  } catch e {
+    span = span_since(began)
+    visits.push(
+      if e.reason is :denied {
+        Visit { span, outcome: :refused, details }
+      } else {
+        Visit { span, outcome: :failed, problem: "{e.reason}", details }
+      }
+    )
+  }
+}
+
+fn read_until_settled(folder: io.Folder) -> Visit {
+  for _ in 1..max_readings {
+    visit = read_once(folder)
+    if visit.outcome is not :unsettled { return visit }
+  }
+
+  read_once(folder)
+}
+
+fn read_once(folder: io.Folder) -> Visit {
+  began = Clock.now()
+  before = file_details.metadata_of(folder)
+  var entries = Map<Text, Entry>(), is_refused = false, problem: Text? = none
+  for (name, listed_kind) in names_in(folder) {
+    metadata = file_details.metadata_in(folder, name) catch e {
+      if e.reason is :denied { is_refused = true } else { problem = "{e.reason}" }
+      entries[name] = Entry { kind: kind_of(listed_kind) }
+      continue
+    }
+
+    // A name that was listed has been seen, even if it can no longer be looked up.
+    entries[name] = if metadata is some(found) {
+      Entry { kind: kind_of(found.kind), details: details_of(found) }
+    } else {
+      Entry { kind: kind_of(listed_kind) }
+    }
+  }
+
+  after = file_details.metadata_of(folder)
+  has_changed = after.changed != before.changed or after.modified != before.modified
+  outcome = outcome_of(has_failed: problem is not none, has_changed, is_refused)
+  created = birth_time(folder)
+  Visit { span: span_since(began), outcome, problem, details: details_of(after), created, entries }
+}
+
+table outcome_of(has_failed: Bool, has_changed: Bool, is_refused: Bool) -> Outcome {
+  true  | _     | _     => :failed
+  false | true  | _     => :unsettled
+  false | false | true  => :names_only
+  false | false | false => :listed
+}
+
+// The other ways to list a folder need the right to enter it. This needs only the right to read it.
+fn names_in(folder: io.Folder) -> List<(Text, FileKind)> {
+  var found = List<(Text, FileKind)>()
+  loop {
+    batch = match FileInfo.read_names(folder.handle, start: found.is_empty()) {
+      :ok(entries) => entries
+      :failed(reason) => fail folder.error("", reason)
+    }
+
+    if batch.is_empty() { break }
+    for entry in batch { found.push((entry.text(), entry.kind)) }
+  }
+
+  found.sort_by(named => named.0[..])
+  found
+}
+
+fn birth_time(folder: io.Folder) -> Int? {
+  :ok(identity) = FileInfo.id_of(folder.handle) else return none
+
+  // Some file systems give 0 when they don't keep one.
+  if identity.created == 0 { none } else { identity.created }
+}
+
+// The clock may have been set back meanwhile.
+fn span_since(began: Moment) -> Span {
+  now = Clock.now()
+  Span { began: min(began, now), ended: max(began, now) }
+}
+
+fn details_of(metadata: Metadata) -> Details {
+  Details {
+    size: metadata.size,
+    inode: metadata.inode,
+    links: metadata.links,
+    modified: metadata.modified,
+    changed: metadata.changed,
+    permissions: Permissions { owner: metadata.user, group: metadata.group, mode: metadata.mode },
+  }
+}
+
+table kind_of(kind: FileKind) -> Kind {
+  :file    => :file
+  :folder  => :folder
+  :link    => :link
+  :pipe or :socket or :char_device or :block_device => :special
+  :unknown => :unknown
+}

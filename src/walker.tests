@@ -1,0 +1,80 @@
+import system { FakeDisk }
+import unix { FakeProcess, FileControl }
+
+fn drive() -> FakeDisk {
+  var disk = FakeDisk.new()
+  for path in ["drive/north/map", "drive/north/camp/beds", "drive/south/list"] {
+    disk.write_file(path, "12345")
+  }
+
+  disk
+}
+
+with Fs, Disk, FileInfo, FileControl = drive(), Process = FakeProcess.new()
+
+fn surveyed(folder: Path) -> List<Text> {
+  taken = take_survey("ann", folder)
+  expect taken.is_well_formed()
+  taken.visits.map(visit => "{visit.outcome.name}: {visit.entries.keys().join(" ")}")
+}
+
+test "a survey has the way down, and all that's below the start" {
+  expect surveyed("drive/north")
+    == ["passed: here", "passed: drive", "passed: north", "listed: camp map", "listed: beds"]
+  expect take_survey("ann", "drive/north").visits[3].entries["map"].details?.size == 5
+}
+
+test "a refusal is recorded, and the walk goes on" {
+  file_details.chmod("drive/north", each(0o000, 0o100))
+  expect surveyed("drive")[2..] == ["listed: north south", "refused: ", "listed: list"]
+  expect surveyed("drive/north")[3..] == ["refused: "]
+}
+
+test "a folder that can be read but not entered gives its names" {
+  file_details.chmod("drive/north", 0o400)
+  expect surveyed("drive")[3..] == ["names_only: camp map", "listed: list"]
+}
+
+test "a link is recorded and not followed" {
+  file_details.make_symlink("../north", "drive/south/shortcut")
+  expect surveyed("drive/south")[3..] == ["listed: list shortcut"]
+}
+
+test "the way down begins at the top of the file system" {
+  io.make_folders("usb/a")
+  Fs.mount("usb")
+  expect surveyed("usb/a") == ["passed: a", "listed: "]
+  expect take_survey("ann", "usb/a").mount == "/here/usb"
+}
+
+test "a listing that fails isn't taken for an empty folder" {
+  FileInfo.read_names.answer_next(:failed(:other))
+  expect surveyed("drive/south")[3..] == ["failed: "]
+}
+
+test "a folder that changes while it's read is read again, up to a limit" {
+  stale = Metadata {
+    ..file_details.metadata("drive/south", false) else panic("it exists"),
+    changed: system.FileTime.from_seconds(5),
+  }
+
+  folder = io.Folder.open_to_read("drive/south")
+  FileInfo.stat_of.answer_next(:ok(stale))
+  expect read_once(folder).outcome == :unsettled
+  FileInfo.stat_of.answer_next(:ok(stale))
+  expect read_until_settled(folder).outcome == :listed
+
+  for second in 0..2 * max_readings {
+    FileInfo.stat_of.answer_next(:ok(Metadata {
+      ..stale,
+      changed: system.FileTime.from_seconds(second),
+    }))
+  }
+
+  expect read_until_settled(folder).outcome == :unsettled
+}
+
+test "the start has to be a folder" {
+  expect take_survey("ann", "nowhere") fails io.Error { reason: :missing, .. }
+  expect take_survey("ann", "drive/north/map") fails io.Error { reason: :not_folder, .. }
+}
