@@ -86,3 +86,12 @@ fn is_name(name: Str) -> Bool { name is not "" | "." | ".." and not name.has('/'
 pub fn join_path(folder: Str, name: Str) -> Text {
   if folder.ends_with("/") { "{folder}{name}" } else { "{folder}/{name}" }
 }
+
+// Such as "3 folders listed, 1 refused".
+pub fn Survey.summary(self) -> Text {
+  listed = @visits.count(visit => visit.outcome is :listed)
+  refused = @visits.count(visit => visit.outcome.is_refusal)
+  unfinished = @visits.count(visit => visit.outcome is :unsettled | :failed)
+  counts = "{listed.with_noun("folder", "folders")} listed, {refused} refused"
+  if unfinished == 0 { counts } else { "{counts}, {unfinished} unfinished" }
+}

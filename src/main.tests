@@ -1,0 +1,84 @@
+// These tests run the real main on a simulated machine.
+import file_details
+import tasks
+import server/scenarios { CommandResult, check_all_or_nothing, check_concurrent, main_host }
+import server/scenarios { read_file, read_file_bytes, run_command, write_file }
+
+fn with_drive(scene: fn()) {
+  scenarios.run(main, autostart: false, () => {
+    write_file("drive/north/map", "12345")
+    write_file("drive/north/camp/beds", "123")
+    write_file("drive/south/list", "1234567")
+    scene()
+  })
+}
+
+// Runs a command that has to succeed, lets a minute pass, and returns what the command printed.
+fn output(arguments: Str) -> Text {
+  ran = run_command(arguments)
+  expect (ran.exit_code, ran.stderr) == (0, "")
+  _ = tasks.sleep(1m)
+  ran.stdout
+}
+
+fn chmod(path: Path, mode: Int) {
+  main_host().run_function(() => file_details.chmod(path, mode))
+}
+
+test "a survey is added to its file" with scenarios {
+  with_drive(() => {
+    expect output("survey drive --by ann -o s")
+      == "4 folders listed, 0 refused.\ns now holds 1 survey.\n"
+    chmod("drive/north", 0)
+    expect output("survey drive --by bo -o s")
+      == "2 folders listed, 1 refused.\ns now holds 2 surveys.\n"
+  })
+}
+
+test "files combine to the same bytes in any order or grouping" with scenarios {
+  with_drive(() => {
+    for name in ["a", "b", "c"] { _ = output("survey drive --by {name} -o {name}") }
+    expect output("combine a b c -o first") == "first now holds 3 surveys.\n"
+    _ = output("combine c a c -o second")
+    _ = output("combine b second -o second")
+    expect read_file_bytes("first") == read_file_bytes("second")
+  })
+}
+
+test "another kind of file is neither read nor overwritten" with scenarios {
+  with_drive(() => {
+    _ = output("survey drive --by ann -o a")
+    command = each(
+      "survey drive --by ann -o drive/north/map",
+      "combine a -o drive/north/map",
+      "combine a drive/north/map -o b",
+    )
+    stderr = "onepicture: \"drive/north/map\": this isn't a survey file\n"
+    expect run_command(command) == CommandResult { exit_code: 1, stderr }
+    expect read_file("drive/north/map") == "12345" and read_file("b") is none
+  })
+}
+
+test "mistakes on the command line" with scenarios {
+  with_drive(() => {
+    expect run_command("survey nowhere --by ann -o a")
+      == CommandResult { exit_code: 1, stderr: "onepicture: \"nowhere\": no such file or folder\n" }
+    expect run_command(
+      each("", "survey drive -o a", "survey drive --by ' ' -o a", "combine -o a")
+    ).exit_code == 2
+  })
+}
+
+test "two runs that add to one file both get in" with scenarios {
+  with_drive(() => {
+    for name in ["a", "b"] { _ = output("survey drive --by {name} -o {name}") }
+    check_concurrent("combine a -o all", "combine b -o all")
+  })
+}
+
+test "a crash while saving leaves the old surveys or all of them" with scenarios {
+  with_drive(() => {
+    for name in ["a", "b"] { _ = output("survey drive --by {name} -o {name}") }
+    check_all_or_nothing("combine a -o b")
+  })
+}
