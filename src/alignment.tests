@@ -1,0 +1,73 @@
+import ./samples { Folder }
+
+// Aligns surveys of these trees, each taken later and on another machine.
+fn aligned(tops: [Folder]) -> List<List<Size>> {
+  align(List.filled_by(tops.size, at => samples.survey("person {at}", 10 * at, tops[at])))
+}
+
+fn born(inode: Int, created: Int = 1, take folders: List<(Text, Folder)> = []) -> Folder {
+  Folder { inode, created, folders }
+}
+
+fn plain(inode: Int, changed: Int = 0, take folders: List<(Text, Folder)> = []) -> Folder {
+  Folder { inode, changed, folders }
+}
+
+test "a mount of a subfolder is found inside a mount of the whole drive" {
+  north = born(2, folders: [("camp", born(3))])
+  expect aligned([born(1, folders: [("north", north)]), north]) == [[0, 1, 2], [1, 2]]
+}
+
+test "a folder that was moved and changed is followed by its birth time" {
+  before = born(1, folders: [("a", born(2, folders: [("x", born(4))])), ("b", born(3))])
+  moved = Folder { ..born(4), changed: 9 }
+  after = born(1, folders: [("a", born(2)), ("b", born(3, folders: [("y", moved)]))])
+  expect aligned([before, after]) == [[0, 1, 2, 3], [0, 1, 3, 2]]
+}
+
+test "a new folder with an old one's name and inode is another folder" {
+  with_x = each(born(2, created: 7), born(3))
+  expect aligned([born(1, folders: [("x", born(2))]), born(1, folders: [("x", with_x)])])
+    == [[0, 1], [0, 2]]
+}
+
+test "a refused folder is the latest one that had its name" {
+  shut = Folder { inode: 2, outcome: :refused, changed: 5 }
+  tops = [born(2), born(2, created: 7), shut].map(x => born(1, folders: [("x", x)]))
+  expect aligned(tops) == [[0, 1], [0, 2], [0, 2]]
+}
+
+test "a folder that was renamed and then refused is still the same" {
+  shut = Folder { inode: 2, outcome: :refused }
+  expect aligned([born(1, folders: [("x", born(2))]), born(1, folders: [("y", shut)])])
+    == [[0, 1], [0, 1]]
+}
+
+test "with no birth times, one unchanged folder aligns those above and beside it" {
+  tops = [1, 2].map(changed => {
+    plain(1, changed, [("a", plain(2, changed, [("x", plain(4))])), ("b", plain(3, changed))])
+  })
+
+  expect aligned(tops) == [[0, 1, 2, 3], [0, 1, 2, 3]]
+}
+
+test "a move into a subfolder isn't taken for a different mount" {
+  before = plain(1, 1, [("x", plain(2)), ("y", plain(3, 1)), ("z", plain(4))])
+  after = plain(1, 2, [("y", plain(3, 2, [("x", plain(2))])), ("z", plain(4))])
+  expect aligned([before, after]) == [[0, 1, 2, 3], [0, 2, 1, 3]]
+}
+
+test "on one machine, the same path is the same folder though it has changed" {
+  surveys = [1, 2].map(changed => samples.survey("ann", 10 * changed, plain(1, changed)))
+  expect align(surveys) == [[0], [0]]
+}
+
+test "a snapshot isn't taken for the folder that it copies" {
+  top = born(1, folders: [(".snapshot", born(2)), ("north", born(2))])
+  expect aligned([top, born(1, folders: [("north", born(2))])]) == [[0, 1, 2], [0, 2]]
+}
+
+test "drives with nothing in common stay apart" {
+  expect aligned([plain(2, 1, [("x", plain(5, 1))]), plain(2, 2, [("x", plain(5, 2))])])
+    == [[0, 1], [2, 3]]
+}
