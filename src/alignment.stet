@@ -120,6 +120,63 @@ fn Joiner.follow_down(edit self, spots: [Spot]) -> Bool {
   has_joined
 }
 
+fn Joiner.follow(edit self, spots: [Spot]) {
+  @follow_up(spots)
+  while @follow_down(spots) {}
+}
+
+// An entry, as it looks from every kind of mount.
+data Landmark { name: Str, size: Int, modified_second: Int }
+
+fn landmarks(spots: [Spot]) -> Map<Landmark, List<Size>> {
+  var holders = Map<Landmark, List<Size>>()
+  for number, spot in spots {
+    for name, entry in spot.visit.entries {
+      Details { size, modified, .. } = entry.details else continue
+      landmark = Landmark { name, size, modified_second: modified.seconds }
+      holders.get_or_insert(landmark, []).push(number)
+    }
+  }
+
+  holders
+}
+
+// A copy can keep a file's name, size and modification time, but not its change time. That only
+// tells if both mounts give it exactly.
+fn is_copy(a: Spot, b: Spot, name: Str) -> Bool {
+  first = a.visit.entries[name].details else panic("a landmark has details")
+  second = b.visit.entries[name].details else panic("a landmark has details")
+  survey.is_exact(first.changed)
+    and survey.is_exact(second.changed)
+    and survey.compare_times(first.changed, second.changed) != 0
+}
+
+// Joins folders that have most of their entries in common, for mounts that make up their own inode
+// numbers. This is too weak to show that a folder has moved, so their routes have to agree.
+fn Joiner.join_by_contents(edit self, spots: [Spot]) {
+  var shared = Map<(Size, Size), Int>()
+  for landmark, holders in landmarks(spots) {
+    alike = unambiguous(spots, holders)
+    for at, b in alike {
+      for a in alike[..at] {
+        if @sets.find(a) != @sets.find(b) and not is_copy(spots[a], spots[b], landmark.name) {
+          shared.increment((a, b))
+        }
+      }
+    }
+  }
+
+  for pair in shared.entry_list().sorted_by(pair => -pair.value) {
+    (a, b) = pair.key
+    is_most = [a, b].all(number => {
+      visit = spots[number].visit
+      not visit.outcome.is_complete or 2 * pair.value > visit.entries.size
+    })
+
+    if is_most and routes_agree(spots[a], spots[b]) { @join_in_turn([a, b]) }
+  }
+}
+
 fn spots_of(surveys: [Survey]) -> List<Spot> {
   var spots = List<Spot>()
   for number, taken in surveys {
@@ -156,11 +213,14 @@ pub fn align(surveys: [Survey]) -> List<List<Size>> {
   // make up their inode numbers, and there the pair could match by chance.
   joiner.join_by(spots, spot => {
     Details { inode, modified, .. } = spot.visit.details
-    if modified.subsecond_nanos == 0 { none } else { (inode, modified) }
+    if survey.is_exact(modified) { (inode, modified) } else { none }
   })
 
-  joiner.follow_up(spots)
-  while joiner.follow_down(spots) {}
+  joiner.follow(spots)
+  if surveys.any(taken => taken.visits.all(visit => visit.created is none)) {
+    joiner.join_by_contents(spots)
+    joiner.follow(spots)
+  }
 
   var folders = Map<Size, Size>()
   var numbers = List.filled(surveys.size, List<Size>())

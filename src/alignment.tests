@@ -1,4 +1,6 @@
+import system { FileTime }
 import ./samples { Folder }
+import ./survey { Entry }
 
 // Aligns surveys of these trees, each taken later and on another machine.
 fn aligned(tops: [Folder]) -> List<List<Size>> {
@@ -70,4 +72,25 @@ test "a snapshot isn't taken for the folder that it copies" {
 test "drives with nothing in common stay apart" {
   expect aligned([plain(2, 1, [("x", plain(5, 1))]), plain(2, 2, [("x", plain(5, 2))])])
     == [[0, 1], [2, 3]]
+}
+
+// A folder of files on a mount that makes up inode numbers.
+fn holding(inode: Int, names: [Str], changed: FileTime = FileTime.from_seconds(9)) -> Folder {
+  details = Details { ..samples.details(inode), changed }
+  Folder { inode, files: names.map(name => (Text(name), Entry { kind: :file, details })) }
+}
+
+test "folders with most of their entries in common are the same" {
+  whole = plain(1, 1, [("north", holding(2, ["a", "b", "c"]))])
+  expect aligned([whole, holding(7, ["a", "b", "d"])]) == [[0, 1], [1]]
+  expect aligned([whole, holding(7, ["a", "d", "e"])]) == [[0, 1], [2]]
+}
+
+test "a copy is told apart by its change times, or by where it is" {
+  original = holding(2, ["a"], FileTime.from_seconds(9, 5000))
+  expect aligned([original, holding(7, ["a"], FileTime.from_seconds(9, 5100))]) == [[0], [0]]
+  expect aligned([original, holding(7, ["a"], FileTime.from_seconds(9, 8000))]) == [[0], [1]]
+
+  north = plain(1, 1, [("north", holding(2, ["a"]))])
+  expect aligned([north, plain(8, 2, [("south", holding(7, ["a"]))])]) == [[0, 1], [2, 3]]
 }

@@ -25,6 +25,19 @@ pub data Details {
   permissions: Permissions,
 }
 
+// Some mounts give file times in whole seconds.
+pub fn is_exact(time: FileTime) -> Bool { time.subsecond_nanos != 0 }
+
+// Returns -1, 0 or 1, comparing no more finely than both mounts can be relied on to report.
+pub fn compare_times(a: FileTime, b: FileTime) -> Int {
+  if a.seconds != b.seconds {
+    return if a.seconds < b.seconds { -1 } else { 1 }
+  }
+
+  if not is_exact(a) or not is_exact(b) { return 0 }
+  (a.subsecond_nanos / 1000 - b.subsecond_nanos / 1000).sign()
+}
+
 // `visit` is the position, in the survey, of the visit to this entry if it's a folder.
 pub data Entry { kind: Kind, details: Details? = none, visit: Size? = none }
 

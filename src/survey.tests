@@ -40,3 +40,9 @@ test "spans that touch have no order" {
   expect not first.is_before(Span { began: at(1), ended: at(2) })
   expect first.is_before(Span { began: at(2), ended: at(2) })
 }
+
+test "a time in whole seconds matches any time in that second" {
+  expect compare_times(FileTime.from_seconds(5), FileTime.from_seconds(5, 9000)) == 0
+  expect compare_times(FileTime.from_seconds(5, 1000), FileTime.from_seconds(5, 9000)) == -1
+  expect compare_times(FileTime.from_seconds(6), FileTime.from_seconds(5, 9000)) == 1
+}
