@@ -1,0 +1,95 @@
+// Weighs all the looks at one folder, to say whether a name is in it.
+import ./survey { Visit }
+
+// A visit, the number of its survey, and its own number in that survey.
+pub data Look { survey: Size, number: Size, visit: Visit }
+
+pub fn Look.saw(self, name: Str) -> Bool { @visit.entries.has(name) }
+
+// Whether this look shows that the name wasn't there.
+pub fn Look.missed(self, name: Str) -> Bool { @visit.outcome.is_complete and not @saw(name) }
+
+pub fn Look.is_before(self, other: Look) -> Bool { @visit.span.is_before(other.visit.span) }
+
+// These are positions among the looks. `source` is the sighting to show, and `gone_by` the first
+// listing that shows that the entry has gone.
+pub data Verdict { source: Size, gone_by: Size? }
+
+// These two restate the brief, without the helpers above.
+spec fn is_sighting(look: Look, name: Str) -> Bool { look.visit.entries.has(name) }
+
+spec fn proves_gone(listing: Look, looks: [Look], name: Str) -> Bool {
+  listing.visit.outcome is :listed | :names_only
+    and not is_sighting(listing, name)
+    and every look in looks {
+      if is_sighting(look, name) { look.visit.span.ended < listing.visit.span.began }
+    }
+}
+
+// Returns none if nobody saw the name.
+pub fn judge(looks: [Look], name: Str) -> Verdict? {
+  claim (result is not none) == any look in looks { is_sighting(look, name) }
+  claim if result is some(verdict) {
+    verdict.source < looks.size and is_sighting(looks[verdict.source], name)
+  }
+
+  // An entry is gone exactly if a complete listing without it began after every sighting ended.
+  claim if result is some(verdict) {
+    if verdict.gone_by is some(at) {
+      at < looks.size and proves_gone(looks[at], looks, name)
+    } else {
+      every look in looks { not proves_gone(look, looks, name) }
+    }
+  }
+
+  latest = try latest_where(looks, look => look.saw(name))
+  gone_by = looks.find_where(look => look.missed(name) and looks[latest].is_before(look))
+  Verdict { source: best_sighting(looks, name, latest), gone_by }
+}
+
+// Returns the position of the look that ended last, among those that pass the test.
+pub inline fn latest_where(looks: [Look], test: fn(Look) -> Bool) -> Size? {
+  var latest: Size? = none
+  for at, look in looks {
+    invariant if latest is some(best) {
+      best < at and test(looks[best]) and every earlier in looks[..at] {
+        if test(earlier) { earlier.visit.span.ended <= looks[best].visit.span.ended }
+      }
+    } else {
+      every earlier in looks[..at] { not test(earlier) }
+    }
+
+    if not test(look) { continue }
+    if latest is some(best) and look.visit.span.ended < looks[best].visit.span.ended { continue }
+    latest = at
+  }
+
+  latest
+}
+
+// Someone who was refused an entry's details leaves the earlier ones standing, unless those may be
+// of something else that had the name.
+fn best_sighting(looks: [Look], name: Str, latest: Size) -> Size {
+  require latest < looks.size and looks[latest].saw(name)
+  claim result < looks.size and is_sighting(looks[result], name)
+
+  detailed = latest_where(looks, look => look.visit.entries.get(name)?.details is not none)
+    else return latest
+  kind = looks[latest].visit.entries[name].kind
+  is_same_kind = kind is :unknown or kind == looks[detailed].visit.entries[name].kind
+  was_removed = looks.any(look => {
+    look.missed(name) and looks[detailed].is_before(look) and look.is_before(looks[latest])
+  })
+
+  if is_same_kind and not was_removed { detailed } else { latest }
+}
+
+spec fn is_present(verdict: Verdict?) -> Bool { verdict is some(found) and found.gone_by is none }
+
+// Whenever it happened, a look that was refused, failed or cut short takes nothing away.
+pub proof fn refusal_erases_nothing(before: [Look], after: [Look], added: Look, name: Str) {
+  require added.visit.outcome is :refused | :failed | :unsettled | :passed
+  require every look in before { after.has(look) }
+  require every look in after { look == added or before.has(look) }
+  claim if is_present(judge(before, name)) { is_present(judge(after, name)) }
+}
