@@ -52,3 +52,20 @@ fn add_visits(edit visits: List<Visit>, folder: Folder, span: Span) -> Entry {
 
   Entry { kind: :folder, details: own, visit: position }
 }
+
+// A folder with a birth time, so that its inode number identifies it.
+pub fn folder(
+  inode: Int,
+  take folders: List<(Text, Folder)> = [],
+  take files: List<(Text, Entry)> = [],
+  outcome: Outcome = :listed,
+) -> Folder {
+  Folder { inode, created: inode, folders, files, outcome }
+}
+
+pub fn refused(inode: Int) -> Folder { Folder { inode, outcome: :refused } }
+
+// Surveys by ann, bo, cy and di, in that order and ten seconds apart.
+pub fn in_turn(tops: [Folder]) -> List<Survey> {
+  List.filled_by(tops.size, at => survey(["ann", "bo", "cy", "di"][at], 10 * at, tops[at]))
+}

@@ -108,3 +108,15 @@ pub fn Survey.summary(self) -> Text {
   counts = "{listed.with_noun("folder", "folders")} listed, {refused} refused"
   if unfinished == 0 { counts } else { "{counts}, {unfinished} unfinished" }
 }
+
+// The path of each visit, on the surveyor's machine.
+pub fn Survey.paths(self) -> List<Text> {
+  var paths = List.filled(@visits.size, @mount)
+  for at, visit in @visits {
+    for name, entry in visit.entries {
+      if entry.visit is some(child) { paths[child] = join_path(paths[at], name) }
+    }
+  }
+
+  paths
+}

@@ -1,0 +1,80 @@
+import ./samples { file, folder, refused }
+
+// Each row's path and who saw it, and what has become of it.
+fn rows(tops: [samples.Folder]) -> List<Text> {
+  picture = Picture.of(samples.in_turn(tops))
+  picture.rows.map(row => {
+    var line = "{row.path} {picture.name_of(row.seen)}"
+    if row.gone is some(gone) { line.add(", gone says {picture.name_of(gone)}") }
+    if row.moved_to is some(moved) { line.add(", now {picture.path_of(moved) else "?"}") }
+    line
+  })
+}
+
+fn with_map(inode: Int) -> samples.Folder { folder(inode, files: [("map", file(9))]) }
+
+test "a refusal leaves what someone else saw, even under a new name" {
+  name = each("north", "renamed")
+  found = rows([folder(1, [("north", with_map(2))]), folder(1, [(Text(name), refused(2))])])
+  expect found.has("drive/{name} bo") and found.has("drive/{name}/map ann")
+}
+
+test "what was in a removed folder is gone with it" {
+  expect rows([folder(1, [("north", with_map(2))]), folder(1)])
+    == ["drive bo", "drive/north ann, gone says bo", "drive/north/map ann, gone says bo"]
+}
+
+test "a folder that was replaced is gone, and the new one has its name" {
+  replaced = each(folder(1, [("north", folder(3))]), folder(1, files: [("north", file(3))]))
+  expect rows([folder(1, [("north", with_map(2))]), replaced])[1..]
+    == ["drive/north bo", "drive/north ann, gone says bo", "drive/north/map ann, gone says bo"]
+}
+
+test "a folder is where it was last seen" {
+  before = folder(1, [("a", folder(2, [("x", with_map(4))])), ("b", refused(3))])
+  after = folder(1, [("a", refused(2)), ("b", folder(3, [("x", refused(4))]))])
+  expect rows([before, after])[1..] == [
+    "drive/a bo",
+    "drive/a/x ann, now drive/b/x",
+    "drive/b bo",
+    "drive/b/x bo",
+    "drive/b/x/map ann",
+  ]
+}
+
+test "two folders that changed places aren't inside each other" {
+  before = folder(1, [("a", folder(2, [("b", folder(3))]))])
+  after = folder(1, [("b", folder(3, [("a", refused(2))]))])
+  expect rows([before, after])[1..] == [
+    "drive/a ann, gone says bo, now drive/b/a",
+    "drive/b bo",
+    "drive/b/a bo",
+    "drive/b/a/b ann, now drive/b",
+  ]
+}
+
+test "a folder that's surveyed after it went missing is a piece of its own" {
+  whole = folder(1, [("north", with_map(2))])
+  expect rows([whole, folder(1), with_map(2)]) == [
+    "drive bo",
+    "drive/north ann, gone says bo, now drive (2)",
+    "drive (2) cy",
+    "drive (2)/map cy",
+  ]
+  expect rows([whole, with_map(2), folder(1)])[2] == "drive/north/map bo, gone says cy"
+}
+
+test "the picture begins at the lowest folder that's above every start" {
+  tops = [("a", 3), ("b", 4)].map(((name, inode)) => {
+    folder(
+      1,
+      [("teams", folder(2, [(Text(name), folder(inode))], outcome: :passed))],
+      outcome: :passed,
+    )
+  })
+
+  expect rows(tops) == ["teams bo", "teams/a ann", "teams/b bo"]
+  expect rows(tops[..1]) == ["a ann"]
+}
+
+test "no surveys make an empty picture" { expect rows([]).is_empty() }
