@@ -1,0 +1,116 @@
+// Counts what's in the picture. Overlapping surveys already share their rows, so what's left to
+// find is a file with two rows: it has a hard link, or it was seen both before and after a move.
+import system { FileTime }
+import ./picture { Row }
+import ./survey
+
+// Linking or moving a file keeps all three.
+pub data FileId { inode: Int, size: Int, modified: FileTime }
+
+// Returns none if the row isn't a file that's there, or if it can only be told by its path.
+pub fn file_id(row: Row) -> FileId? {
+  if not row.is_present() or row.kind is not :file { return none }
+  details = try row.details
+
+  // With whole seconds and made-up inode numbers, two files could match by chance.
+  if details.links <= 1 and not survey.is_exact(details.modified) { return none }
+  FileId { inode: details.inode, size: details.size, modified: details.modified }
+}
+
+// For each row that repeats a file, returns the first row that has it.
+pub fn originals(rows: [Row]) -> List<Size?> {
+  claim result.size == rows.size
+  claim every at in 0..rows.size { is_original_of(rows, at, result[at]) }
+
+  var first_rows = Map<FileId, Size>(), found = List<Size?>()
+  for at, row in rows {
+    invariant found.size == at
+    invariant every done in 0..at { is_original_of(rows, done, found[done]) }
+    invariant every id, first in first_rows {
+      first < at and file_id(rows[first]) == id and is_first(rows, first)
+    }
+
+    invariant every done in 0..at {
+      if file_id(rows[done]) is some(id) { first_rows.has(id) }
+    }
+
+    var original: Size? = none
+    if file_id(row) is some(id) {
+      original = first_rows.get(id)
+      if original is none { first_rows[id] = at }
+    }
+
+    found.push(original)
+  }
+
+  found
+}
+
+spec fn is_first(rows: [Row], at: Int) -> Bool {
+  0 <= at < rows.size and every earlier in 0..at {
+    file_id(rows[at]) is none or file_id(rows[earlier]) != file_id(rows[at])
+  }
+}
+
+spec fn is_original_of(rows: [Row], at: Int, original: Size?) -> Bool {
+  first = original else return is_first(rows, at)
+  first < at < rows.size
+    and is_first(rows, first)
+    and file_id(rows[at]) is not none
+    and file_id(rows[first]) == file_id(rows[at])
+}
+
+// `unsized` of the files were seen only by name. `repeats` are further names of counted files.
+pub data Totals {
+  folders: Int = 0,
+  files: Int = 0,
+  others: Int = 0,
+  bytes: i128 = 0,
+  unsized: Int = 0,
+  repeats: Int = 0,
+}
+
+spec fn is_counted_file(rows: [Row], at: Int) -> Bool {
+  is_first(rows, at)
+    and rows[at].kind is :file
+    and rows[at].gone is none
+    and rows[at].moved_to is none
+}
+
+spec fn files_before(rows: [Row], end: Int) -> Int {
+  range_list(0, end).count(at => is_counted_file(rows, at))
+}
+
+spec fn bytes_before(rows: [Row], end: Int) -> Int {
+  range_list(0, end)
+    .sum(at => if is_counted_file(rows, at) { rows[at].details?.size else 0 } else { 0 })
+}
+
+pub fn add_up(rows: [Row]) -> Totals {
+  // Each file that's there counts at its first row, and at no other.
+  claim result.files == files_before(rows, rows.size)
+  claim result.bytes == bytes_before(rows, rows.size)
+
+  var totals = Totals {}
+  for at, original in originals(rows) {
+    invariant totals.files == files_before(rows, at) and totals.bytes == bytes_before(rows, at)
+
+    row = rows[at]
+    if not row.is_present() { continue }
+    match row.kind {
+      :folder => totals.folders += 1
+      :link | :special | :unknown => totals.others += 1
+      :file if original is not none => totals.repeats += 1
+      :file => {
+        totals.files += 1
+        if row.details is some(details) {
+          totals.bytes += details.size
+        } else {
+          totals.unsized += 1
+        }
+      }
+    }
+  }
+
+  totals
+}

@@ -1,0 +1,41 @@
+import ./picture { Picture }
+import ./samples { Folder, file, folder, refused }
+import ./survey { Entry }
+
+fn totals_of(tops: [Folder]) -> Totals { add_up(Picture.of(samples.in_turn(tops)).rows) }
+
+test "an overlap counts once, at its latest size" {
+  whole = folder(1, [("north", folder(2, files: [("map", file(3, 10))]))], [("list", file(4, 5))])
+  expect totals_of([whole, whole, folder(2, files: [("map", file(3, 20))])])
+    == Totals { folders: 2, files: 2, bytes: 25 }
+}
+
+test "a file that was seen before and after a move counts once" {
+  before = folder(1, [("a", folder(2, files: [("x", file(4))])), ("b", refused(3))])
+  after = folder(1, [("a", refused(2)), ("b", folder(3, files: [("y", file(4))]))])
+  expect totals_of([before, after]) == Totals { folders: 3, files: 1, bytes: 10, repeats: 1 }
+}
+
+test "a file that's gone doesn't count, or hide its new name" {
+  expect totals_of([folder(1, files: [("a", file(2))]), folder(1, files: [("b", file(2))])])
+    == Totals { folders: 1, files: 1, bytes: 10 }
+}
+
+test "files that were seen only by name count with no size" {
+  files: List<(Text, Entry)> = [("a", Entry { kind: :file }), ("b", Entry { kind: :link })]
+  expect totals_of([folder(1, files: files, outcome: :names_only)])
+    == Totals { folders: 1, files: 1, others: 1, unsized: 1 }
+}
+
+test "with times in whole seconds, only hard links are taken for one file" {
+  links = each(1, 2)
+  details = survey.Details { ..samples.details(2), links, modified: FileTime.from_seconds(7) }
+  entry = Entry { kind: :file, details }
+  expect totals_of([folder(1, files: [("a", entry), ("b", entry)])]).repeats == links - 1
+}
+
+test "huge sparse files don't overflow the total" {
+  huge = Int.max_value()
+  expect totals_of([folder(1, files: [("a", file(2, huge)), ("b", file(3, huge))])]).bytes
+    == 2 * i128(huge)
+}
