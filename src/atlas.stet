@@ -93,3 +93,14 @@ fn Atlas.rules_out(self, look: Look, name: Str, folder: Size) -> Bool {
   if @folder_at(look, name) is some(other) { return other != folder }
   entry.kind is not :folder | :unknown
 }
+
+// The people whose latest try at a folder was refused.
+pub fn Atlas.refused_at(self, number: Size) -> List<Text> {
+  var is_refused = Map<Text, Bool>()
+  for look in @folders[number].looks {
+    if look.visit.outcome is :passed | :failed { continue }
+    is_refused[@origins[look.survey].by.name] = look.visit.outcome.is_refusal
+  }
+
+  is_refused.keys().filter(name => is_refused[name]).sorted()
+}

@@ -5,12 +5,15 @@ import error
 import io
 import system
 import ./collection { Collection }
+import ./inventory
+import ./picture { Picture }
 import ./walker
 
 // Builds one inventory of a shared drive from surveys by people who can each read only part of it.
 type Command =
   | survey(folder: cli.File, Surveying)  // record what you can see, from this folder down
-  | combine(files: Files, Combining)     // gather survey files into one
+  | combine(files: Files, Combining)  // gather survey files into one
+  | list(files: Files)  // print the inventory, with the age and source of every entry
 
 data Surveying {
   by: Name,       // your name, as the others know it
@@ -44,6 +47,8 @@ fn load(files: Files) -> Collection {
   all
 }
 
+fn picture_of(files: Files) -> Picture { Picture.of(load(files).surveys()) }
+
 // Returns how many surveys the file now has. A file that isn't a survey file is left as it is.
 fn add_to(path: Path, added: Collection) -> Size {
   var total: Size = 0
@@ -56,6 +61,8 @@ fn add_to(path: Path, added: Collection) -> Size {
 
   total
 }
+
+fn print(text: Str) { io.with_stdout(add => add(text)) }
 
 fn print_saved(out: cli.File, total: Size) {
   Console.print("{out.text()} now holds {total.with_noun("survey", "surveys")}.")
@@ -75,6 +82,7 @@ fn run(command: Command) {
   match command {
     :survey(folder, options) => run_survey(folder, options)
     :combine(files, options) => print_saved(options.out, add_to(options.out.path(), load(files)))
+    :list(files) => print(inventory.render(picture_of(files), Clock.now()))
   }
 }
 

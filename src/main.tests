@@ -82,3 +82,28 @@ test "a crash while saving leaves the old surveys or all of them" with scenarios
     check_all_or_nothing("combine a -o b")
   })
 }
+
+fn remove(path: Path) { main_host().run_function(() => io.remove_tree(path)) }
+
+test "the inventory has the age and source of every part" with scenarios {
+  with_drive(() => {
+    _ = output("survey drive/north --by ann -o a")
+    _ = output("survey drive/south --by bo -o b")
+    chmod("drive/north", 0)
+    remove("drive/south/list")
+    write_file("drive/south/new\nline", "")
+    _ = output("survey drive --by cy -o c")
+    expect output(each("list a b c", "list c b a b")) == """
+      STATE     SEEN  BY   BYTES  PATH
+      folder  1m ago  cy       -  drive/
+      folder  1m ago  cy       -  drive/north/  [listed by ann, 3m ago; refused cy]
+      folder  3m ago  ann      -  drive/north/camp/
+      file    3m ago  ann      3  drive/north/camp/beds
+      file    3m ago  ann      5  drive/north/map
+      folder  1m ago  cy       -  drive/south/
+      gone    2m ago  bo       7  drive/south/list  [missing for cy, 1m ago]
+      file    1m ago  cy       0  drive/south/new�line
+
+      """
+  })
+}
