@@ -1,0 +1,56 @@
+import ./samples { file, folder, refused }
+
+// The contradictions between a survey of `first`, and one of `second` that starts `gap` seconds on.
+fn between(first: samples.Folder, second: samples.Folder, gap: Int = 10) -> List<Text> {
+  surveys = [samples.survey("ann", 0, first), samples.survey("bo", gap, second)]
+  find(Picture.of(copy surveys[..])).map(found => "{found.path} {found.conflict}")
+}
+
+// A folder that last changed at this time, and may hold x.
+fn holding(changed: Int, entry: Entry? = none) -> samples.Folder {
+  var top = samples.Folder { ..folder(1), changed }
+  if entry is some(x) { top.files.push(("x", x)) }
+  top
+}
+
+fn version(size: Int, second: Int) -> Entry {
+  Entry { kind: :file, details: samples.details(2, size, second) }
+}
+
+test "ordinary changes and refusals aren't contradictions" {
+  later = each(holding(5), holding(0, version(20, 5)), holding(0, file(2)), refused(1))
+  expect between(holding(0, file(2)), later).is_empty()
+  expect between(holding(0), holding(5, file(2))).is_empty()
+}
+
+test "looks at the same time have to agree" {
+  other = each(holding(5), holding(0, version(20, 5)))
+  expect between(holding(0, file(2)), other, gap: 0) == ["drive/x simultaneous"]
+  expect between(holding(0, file(2)), holding(0, file(2)), gap: 0).is_empty()
+}
+
+test "an entry can't come, go or grow without a change being recorded" {
+  expect between(holding(0, file(2)), each(holding(0), holding(0, version(20, 0))))
+    == ["drive/x unexplained"]
+  expect between(holding(0), holding(0, file(2))) == ["drive/x unexplained"]
+}
+
+test "a later look that saw an older state shows a wrong clock" {
+  expect between(holding(5), holding(0)) == ["drive backwards"]
+  expect between(holding(0, version(20, 5)), holding(0, file(2))) == ["drive/x backwards"]
+}
+
+test "a file or a folder can't be in two places" {
+  with_x = each(folder(0, files: [("x", file(4))]), folder(0, [("x", folder(4))]))
+  (files, folders) = (with_x.files, with_x.folders)
+  before = folder(1, [("a", refused(2)), ("b", folder(3, folders, files))])
+  after = folder(1, [("a", folder(2, folders, files)), ("b", refused(3))])
+  expect between(before, after) == [`drive/b/x two_places("drive/a/x")`]
+}
+
+test "but a hard link can" {
+  linked = Entry { kind: :file, details: Details { ..samples.details(4), links: 2 } }
+  before = folder(1, [("a", refused(2)), ("b", folder(3, files: [("x", linked)]))])
+  after = folder(1, [("a", folder(2, files: [("x", linked)])), ("b", refused(3))])
+  expect between(before, after).is_empty()
+}
