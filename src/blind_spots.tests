@@ -1,0 +1,40 @@
+import ./samples { at, folder, refused }
+
+// The blind spots, when each surveyor in turn finds north like this.
+fn spots(norths: [samples.Folder], oldest: Moment? = none) -> List<Text> {
+  picture = Picture.of(samples.in_turn(norths.map(north => folder(1, [("north", north)]))))
+  find(picture, oldest).map(spot => {
+    reason = match spot.reason {
+      :changed(listing) => "changed since {picture.name_of(listing)}"
+      :too_old(listing) => "too old from {picture.name_of(listing)}"
+      else => "{spot.reason}"
+    }
+
+    "{picture.rows[spot.row].path} {reason}"
+  })
+}
+
+test "a folder that nobody listed is a blind spot" {
+  north = folder(2, outcome: each(:refused, :failed, :unsettled, :passed))
+  expect spots([north]) == ["drive/north never_listed"]
+  expect spots([north, folder(2, outcome: :names_only)]) == ["drive/north names_only"]
+}
+
+test "one listing closes it, before or after the refusal" {
+  expect spots([refused(2), folder(2)]).is_empty() and spots([folder(2), refused(2)]).is_empty()
+}
+
+test "it opens again if the folder is seen to have changed" {
+  expect spots([folder(2), samples.Folder { ..refused(2), changed: 5 }])
+    == ["drive/north changed since ann"]
+}
+
+test "or if the listing is too old" {
+  expect spots([folder(2), refused(2)], at(1)) == ["drive/north too old from ann"]
+  expect spots([folder(2), refused(2)], at(0)).is_empty()
+}
+
+test "a folder that's gone is no blind spot" {
+  picture = Picture.of(samples.in_turn([folder(1, [("north", refused(2))]), folder(1)]))
+  expect find(picture, none).is_empty()
+}
