@@ -7,6 +7,7 @@ import system
 import ./collection { Collection }
 import ./inventory
 import ./picture { Picture }
+import ./report
 import ./walker
 
 // Builds one inventory of a shared drive from surveys by people who can each read only part of it.
@@ -14,6 +15,7 @@ type Command =
   | survey(folder: cli.File, Surveying)  // record what you can see, from this folder down
   | combine(files: Files, Combining)  // gather survey files into one
   | list(files: Files)  // print the inventory, with the age and source of every entry
+  | report(files: Files, Reporting)  // print totals, contradictions, gaps and who should look next
 
 data Surveying {
   by: Name,       // your name, as the others know it
@@ -24,12 +26,20 @@ data Combining {
   out: cli.File,  // the survey file to create or add to
 }
 
+data Reporting {
+  people: People = 3,  // the most people to ask
+  max_age: Age?,       // count a listing older than this, such as 48h, as a blind spot
+}
+
+type People = Size where it >= 1
+type Age = Duration where it >= 0s, "can't be negative"
 type Files = List<cli.File> where it.size > 0
 type Name = Text where not it.is_blank(), "can't be blank"
 
 Command is cli.Cli
 Surveying is cli.Cli { by as "--by NAME", out as "-o --out" }
 Combining is cli.Cli { out as "-o --out" }
+Reporting is cli.Cli
 
 // Only `add_to` writes, so no command can lose a survey that was saved.
 claim never uses files except [files.read, add_to]
@@ -83,6 +93,9 @@ fn run(command: Command) {
     :survey(folder, options) => run_survey(folder, options)
     :combine(files, options) => print_saved(options.out, add_to(options.out.path(), load(files)))
     :list(files) => print(inventory.render(picture_of(files), Clock.now()))
+    :report(files, options) => {
+      print(report.render(picture_of(files), Clock.now(), options.people, options.max_age))
+    }
   }
 }
 

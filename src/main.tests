@@ -107,3 +107,21 @@ test "the inventory has the age and source of every part" with scenarios {
       """
   })
 }
+
+test "following the report's advice closes the gap, until the listing grows old" with scenarios {
+  with_drive(() => {
+    _ = output("survey drive/north --by ann -o all")
+    _ = output("survey drive/south --by bo -o all")
+    before = output("report all")
+    expect before.contains("4 folders, 3 files, 15 bytes")
+      and before.contains("drive: never listed")
+    expect before.contains("can probably cover 1 blind spot:\n    /here/drive  [")
+
+    _ = output("survey drive --by ann -o all")
+    after = output("report all --max-age 1h")
+    expect after.contains("4 folders, 3 files, 15 bytes")
+    expect after.ends_with("Blind spots\n  none\n\nWho should look next\n  none\n")
+    expect output("report all --max-age 1m").contains("drive/south: last listed by ann, 2m ago")
+    expect run_command(each("report all --people 0", "report all --max-age=-1s")).exit_code == 2
+  })
+}

@@ -1,0 +1,81 @@
+import ./samples { Folder, at, file, folder }
+import ./survey { Permissions, Survey }
+
+// A folder that only the members of one group may read.
+fn for_group(group: Int, inode: Int) -> Folder {
+  Folder { inode, outcome: :refused, permissions: Permissions { owner: 1, group, mode: 0o750 } }
+}
+
+fn member(name: Str, second: Int, group: Int, top: Folder) -> Survey {
+  var taken = samples.survey(name, second, top, mount: "/mnt/{name}/drive")
+  taken.by.groups.push(group)
+  taken
+}
+
+// Ann lists the top. Bo and Cy have each surveyed one subfolder, and are in groups that Ann isn't.
+fn relief() -> Picture {
+  camp = folder(2, files: [("beds", file(9, 1500))])
+  teams: List<(Text, Folder)> = [
+    ("camp", camp),
+    ("clinic", for_group(7, 3)),
+    ("drugs", for_group(7, 4)),
+    ("funds", for_group(8, 5)),
+    ("staff", for_group(9, 6)),
+  ]
+  Picture.of([
+    samples.survey("ann", 0, folder(1, teams)),
+    member("bo", 60, 8, folder(1, [("camp", camp)], outcome: :passed)),
+    member("cy", 120, 7, folder(1, [("camp", folder(2))], outcome: :passed)),
+  ])
+}
+
+test "a whole report" {
+  expect render(relief(), at(600), 1, none) == """
+    Surveys
+      ann, 2027-01-15T08:00:00Z (10m ago), from ann-pc:/drive: 2 folders listed, 4 refused
+      bo, 2027-01-15T08:01:00Z (9m ago), from bo-pc:/mnt/bo/drive: 1 folder listed, 0 refused
+      cy, 2027-01-15T08:02:00Z (8m ago), from cy-pc:/mnt/cy/drive: 1 folder listed, 0 refused
+
+    Picture
+      drive/ is cy-pc:/mnt/cy/drive
+      6 folders, 0 files, 0 bytes
+      Entries that are gone: 1
+      Oldest part: ann, 10m ago
+
+    Contradictions
+      drive/camp/beds: the drive recorded no change, so it may show people different things
+        bo, 9m ago, saw a file of 1,500 bytes
+        cy, 8m ago, found nothing
+
+    Blind spots
+      drive/clinic: never listed; refused ann
+      drive/drugs: never listed; refused ann
+      drive/funds: never listed; refused ann
+      drive/staff: never listed; refused ann
+
+    Who should look next
+      cy, on cy-pc, can probably cover 2 blind spots:
+        /mnt/cy/drive/clinic  [its permissions allow it]
+        /mnt/cy/drive/drugs  [its permissions allow it]
+      Asking more people (--people) would cover:
+        drive/funds
+      Nobody who has taken a survey is likely to get into these, so ask their owners:
+        drive/staff  [user 1, group 9, mode 750]
+
+    """
+}
+
+test "with room for more people, only those who add something are asked" {
+  text = render(relief(), at(600), 3, none)
+  expect text.count("can probably cover") == 2 and text.contains("/mnt/bo/drive/funds")
+}
+
+test "a survey from the future is pointed out" {
+  expect render(relief(), at(0), 3, none).contains("cy's survey is dated 2m ahead")
+  expect not render(relief(), at(60), 3, none).contains("is dated")
+}
+
+test "pieces that nothing joins are pointed out" {
+  text = render(Picture.of(samples.in_turn([folder(1), folder(2)])), at(600), 3, none)
+  expect text.contains("drive (2)/ is bo-pc:/drive\n  No overlap joins these 2 pieces.")
+}
