@@ -19,9 +19,11 @@ type Spot {
 // An inode number may be used again, but not with the same birth time.
 data Identity { inode: Int, created: Int }
 
-fn Spot.identity(self) -> Identity? {
-  Identity { inode: @visit.details.inode, created: try @visit.created }
-}
+fn Spot.inode(self) -> Int { @visit.details.inode }
+
+fn Spot.has_exact_times(self) -> Bool { survey.is_exact(@visit.details.changed) }
+
+fn Spot.identity(self) -> Identity? { Identity { inode: @inode(), created: try @visit.created } }
 
 // What's known about the spots that have been joined into one folder.
 type Group { surveys: List<Size>, identity: Identity? }
@@ -85,30 +87,50 @@ fn routes_agree(a: Spot, b: Spot) -> Bool {
   a.route.ends_with(b.route) or b.route.ends_with(a.route)
 }
 
-// If a folder hasn't moved, the folders above it are the same too. Equal routes go first, so that a
-// move from /x to /north/x isn't taken for a different mount.
+// Joins the folders above each match. Those were by inode number, so the two mounts number alike,
+// and a parent with another number is another folder.
 fn Joiner.follow_up(edit self, spots: [Spot]) {
-  var pairs = @matches.filter(((a, b)) => routes_agree(spots[a], spots[b]))
-  pairs.sort_by(((a, b)) => spots[a].route.size != spots[b].route.size)
-  for (a, b) in pairs {
+  for (a, b) in copy @matches {
     var first = a, second = b
     while spots[first].parent is some(one) and spots[second].parent is some(other) {
-      if @sets.find(one) == @sets.find(other) or not @join(one, other) { break }
+      if @sets.find(one) == @sets.find(other) or spots[one].inode() != spots[other].inode() {
+        break
+      }
+
+      if not routes_agree(spots[one], spots[other]) or not @join(one, other) { break }
       (first, second) = (one, other)
     }
   }
 }
 
-// The same name in the same folder is the same folder, unless something shows otherwise. Parents
-// come first, so one pass nearly always does it all. Returns whether this pass joined anything.
+// Returns the roots of the folders that have been seen in more than one place.
+fn Joiner.moved(edit self, spots: [Spot]) -> Set<Size> {
+  var places = Map<Size, (Size, Str)>(), moved = Set<Size>()
+  for number, spot in spots {
+    place = (@sets.find(spot.parent else continue), spot.name)
+    root = @sets.find(number)
+    if places.get_or_insert(root, place) != place { moved.add(root) }
+  }
+
+  moved
+}
+
+// The same name in the same folder is the same folder, unless something shows otherwise. A
+// different inode number alone doesn't, since some mounts make them up. Parents come first, so one
+// pass nearly always does it all. Returns whether this pass joined anything.
 fn Joiner.follow_down(edit self, spots: [Spot]) -> Bool {
+  var moved = @moved(spots)
   var named = Map<(Size, Str), List<Size>>(), has_joined = false
   for number, spot in spots {
     parent = spot.parent else continue
     edit namesakes = named.get_or_insert((@sets.find(parent), spot.name), [])
     for earlier in reverse namesakes {
-      if @sets.find(earlier) == @sets.find(number) { break }
+      (first, second) = (@sets.find(earlier), @sets.find(number))
+      if first == second { break }
+      has_moved = moved.has(first) or moved.has(second)
+      if has_moved and spots[earlier].inode() != spot.inode() { continue }
       if @join(earlier, number) {
+        if has_moved { moved.add(@sets.find(number)) }
         has_joined = true
         break
       }
@@ -118,11 +140,6 @@ fn Joiner.follow_down(edit self, spots: [Spot]) -> Bool {
   }
 
   has_joined
-}
-
-fn Joiner.follow(edit self, spots: [Spot]) {
-  @follow_up(spots)
-  while @follow_down(spots) {}
 }
 
 // An entry, as it looks from every kind of mount.
@@ -151,8 +168,27 @@ fn is_copy(a: Spot, b: Spot, name: Str) -> Bool {
     and survey.compare_times(first.changed, second.changed) != 0
 }
 
+// Joins two spots and the folders above them, as it would be if the folder hadn't moved. If that
+// can't be so all the way up, it joins nothing.
+fn Joiner.join_in_place(edit self, spots: [Spot], a: Size, b: Size) {
+  if not routes_agree(spots[a], spots[b]) { return }
+  var pairs: List<(Size, Size)> = [(a, b)], first = a, second = b
+  while spots[first].parent is some(one) and spots[second].parent is some(other) {
+    if @sets.find(one) == @sets.find(other) { break }
+    pairs.push((one, other))
+    (first, second) = (one, other)
+  }
+
+  for (one, other) in pairs {
+    roots = (@sets.find(one), @sets.find(other))
+    if roots.0 != roots.1 and not may_be_same(@groups[roots.0], @groups[roots.1]) { return }
+  }
+
+  for (one, other) in pairs { _ = @join(one, other) }
+}
+
 // Joins folders that have most of their entries in common, for mounts that make up their own inode
-// numbers. This is too weak to show that a folder has moved, so their routes have to agree.
+// numbers. This is too weak to show that a folder has moved.
 fn Joiner.join_by_contents(edit self, spots: [Spot]) {
   var shared = Map<(Size, Size), Int>()
   for landmark, holders in landmarks(spots) {
@@ -173,7 +209,7 @@ fn Joiner.join_by_contents(edit self, spots: [Spot]) {
       not visit.outcome.is_complete or 2 * pair.value > visit.entries.size
     })
 
-    if is_most and routes_agree(spots[a], spots[b]) { @join_in_turn([a, b]) }
+    if is_most { @join_in_place(spots, a, b) }
   }
 }
 
@@ -194,6 +230,33 @@ fn spots_of(surveys: [Survey]) -> List<Spot> {
   spots
 }
 
+// A folder that can't be opened has no birth time, and nor do some file systems' folders. These
+// rules make do with inode numbers. The mounts that give only whole seconds tend to make those up,
+// so there they count only on one machine.
+fn Joiner.join_by_inodes(edit self, spots: [Spot], surveys: [Survey]) {
+  // It's at the same path.
+  @join_by(spots, spot => {
+    taken = surveys[spot.survey]
+    host = if spot.has_exact_times() { "" } else { taken.by.host[..] }
+    some((host, taken.mount[..], copy spot.route, spot.inode()))
+  })
+
+  // It's unchanged, though it may have been renamed or moved.
+  @join_by(spots, spot => {
+    modified = spot.visit.details.modified
+    if survey.is_exact(modified) { (spot.inode(), modified) } else { none }
+  })
+
+  // It's in the same place under another mount. The tops of many file systems share a number.
+  is_birthless = surveys.map(taken => lacks_birth_times(taken))
+  @join_by(spots, spot => {
+    is_usable = is_birthless[spot.survey] and spot.parent is not none and spot.has_exact_times()
+    if is_usable { (copy spot.route, spot.inode()) } else { none }
+  })
+}
+
+fn lacks_birth_times(taken: Survey) -> Bool { taken.visits.all(visit => visit.created is none) }
+
 // Numbers the folders from 0. `result[s][v]` is the folder that visit v of survey s was to. The
 // surveys come oldest first.
 pub fn align(surveys: [Survey]) -> List<List<Size>> {
@@ -202,24 +265,12 @@ pub fn align(surveys: [Survey]) -> List<List<Size>> {
   var joiner = Joiner { sets: UnionFind.new(), groups }
 
   joiner.join_by(spots, spot => spot.identity())
-
-  // A folder that can't be opened has no birth time, and nor do some file systems' folders.
-  joiner.join_by(spots, spot => {
-    taken = surveys[spot.survey]
-    some((taken.by.host[..], taken.mount[..], copy spot.route, spot.visit.details.inode))
-  })
-
-  // Renaming a folder keeps both of these. The mounts that give only whole seconds also tend to
-  // make up their inode numbers, and there the pair could match by chance.
-  joiner.join_by(spots, spot => {
-    Details { inode, modified, .. } = spot.visit.details
-    if survey.is_exact(modified) { (inode, modified) } else { none }
-  })
-
-  joiner.follow(spots)
-  if surveys.any(taken => taken.visits.all(visit => visit.created is none)) {
+  joiner.join_by_inodes(spots, surveys)
+  joiner.follow_up(spots)
+  while joiner.follow_down(spots) {}
+  if surveys.any(taken => lacks_birth_times(taken)) {
     joiner.join_by_contents(spots)
-    joiner.follow(spots)
+    while joiner.follow_down(spots) {}
   }
 
   var folders = Map<Size, Size>()

@@ -2,9 +2,11 @@ import system { FileTime }
 import ./samples { Folder }
 import ./survey { Entry }
 
-// Aligns surveys of these trees, each taken later and on another machine.
+// Aligns surveys of these trees, each taken later, on another machine and at another mount.
 fn aligned(tops: [Folder]) -> List<List<Size>> {
-  align(List.filled_by(tops.size, at => samples.survey("person {at}", 10 * at, tops[at])))
+  align(
+    List.filled_by(tops.size, at => samples.survey("person {at}", 10 * at, tops[at], "/mnt/{at}"))
+  )
 }
 
 fn born(inode: Int, created: Int = 1, take folders: List<(Text, Folder)> = []) -> Folder {
@@ -64,13 +66,33 @@ test "on one machine, the same path is the same folder though it has changed" {
   expect align(surveys) == [[0], [0]]
 }
 
+test "with no birth times, surveys meet though every folder has changed" {
+  tops = [1, 2].map(changed => plain(1, changed, [("a", plain(2, changed))]))
+  expect aligned(tops) == [[0, 1], [0, 1]]
+  expect align(samples.in_turn([plain(1, 1), plain(1, 2)])) == [[0], [0]]
+}
+
+test "a top that's refused on another machine is found by its path" {
+  shut = Folder { inode: 1, outcome: :refused, changed: 5 }
+  expect align(samples.in_turn([born(1), shut])) == [[0], [0]]
+}
+
+test "a new folder doesn't inherit from one that moved away" {
+  tops = [
+    born(1, folders: [("a", born(2))]),
+    born(1, folders: [("b", born(2))]),
+    born(1, folders: [("a", Folder { inode: 3, outcome: :refused })]),
+  ]
+  expect aligned(tops) == [[0, 1], [0, 1], [0, 2]]
+}
+
 test "a snapshot isn't taken for the folder that it copies" {
   top = born(1, folders: [(".snapshot", born(2)), ("north", born(2))])
   expect aligned([top, born(1, folders: [("north", born(2))])]) == [[0, 1, 2], [0, 2]]
 }
 
 test "drives with nothing in common stay apart" {
-  expect aligned([plain(2, 1, [("x", plain(5, 1))]), plain(2, 2, [("x", plain(5, 2))])])
+  expect aligned([plain(2, 1, [("x", plain(5, 1))]), plain(2, 2, [("x", plain(6, 2))])])
     == [[0, 1], [2, 3]]
 }
 
@@ -93,4 +115,27 @@ test "a copy is told apart by its change times, or by where it is" {
 
   north = plain(1, 1, [("north", holding(2, ["a"]))])
   expect aligned([north, plain(8, 2, [("south", holding(7, ["a"]))])]) == [[0, 1], [2, 3]]
+}
+
+test "a file that moves to another folder of the same name doesn't join the two" {
+  before = plain(1, 1, [("a", holding(2, ["x"]))])
+  after = plain(1, 2, [("b", plain(3, 2, [("a", holding(4, ["x"]))]))])
+  expect align(samples.in_turn([before, after])) == [[0, 1], [0, 2, 3]]
+}
+
+test "a folder's parents aren't joined if their inode numbers differ" {
+  before = plain(1, 1, [("a", plain(2, 1, [("x", plain(4, 1))]))])
+  moved = plain(1, 2, [("b", plain(2, 1))])
+  after = plain(1, 3, [("a", plain(3, 3, [("x", plain(4, 3))]))])
+  expect align(samples.in_turn([before, moved, after]))[2][1] == 3
+}
+
+test "a move still counts once the folder is joined to an older visit" {
+  tops = [
+    plain(1, 1, [("a", plain(2, 1, [("x", plain(4, 1))]))]),
+    plain(1, 2, [("b", plain(2, 1, [("x", plain(4, 2))]))]),
+    plain(1, 3, [("x", plain(4, 2))]),
+    plain(1, 3, [("b", plain(2, 4, [("x", plain(5, 4))]))]),
+  ]
+  expect align(samples.in_turn(tops)) == [[0, 1, 2], [0, 1, 2], [0, 2], [0, 1, 3]]
 }

@@ -1,5 +1,4 @@
 // Finds what the surveys say that ordinary changes to the drive don't explain.
-import system { FileTime }
 import ./atlas { Folder }
 import ./evidence { Look }
 import ./picture { Picture, Source, source_of }
@@ -106,15 +105,18 @@ fn conflict_between(first: Look, second: Look, name: Str) -> Conflict? {
   }
 
   if went_back(before, after) { return :backwards }
-  if differs and is_same_instant(before.changed, after.changed) { :unexplained } else { none }
+  if differs and is_unchanged(before, after) { :unexplained } else { none }
 }
 
 // The two looks disagree about what has a name, which takes a change to the folder between them.
 fn unless_changed(first: Look, second: Look) -> Conflict? {
   if not first.is_before(second) { return :simultaneous }
   is_settled = first.visit.outcome is not :unsettled | :failed
-  is_unchanged = is_same_instant(first.visit.details.changed, second.visit.details.changed)
-  if is_settled and is_unchanged { :unexplained } else { none }
+  if is_settled and is_unchanged(first.visit.details, second.visit.details) {
+    :unexplained
+  } else {
+    none
+  }
 }
 
 // Change times come from the drive's clock, and users can't set them back.
@@ -122,7 +124,9 @@ fn went_back(before: Details, after: Details) -> Bool {
   before.inode == after.inode and survey.compare_times(before.changed, after.changed) > 0
 }
 
-fn is_same_instant(a: FileTime, b: FileTime) -> Bool { a == b and survey.is_exact(a) }
+fn is_unchanged(before: Details, after: Details) -> Bool {
+  before.inode == after.inode and before.changed == after.changed and survey.is_exact(after.changed)
+}
 
 fn testimony(look: Look, name: Str) -> Text {
   entry = look.visit.entries.get(name) else return "found nothing"

@@ -54,3 +54,9 @@ test "but a hard link can" {
   after = folder(1, [("a", folder(2, files: [("x", linked)])), ("b", refused(3))])
   expect between(before, after).is_empty()
 }
+
+test "a folder that took another's place may differ from it, whatever their times" {
+  before = folder(1, [("a", samples.Folder { inode: 2, files: [("x", file(4))] })])
+  after = folder(1, [("a", samples.Folder { inode: 3 })])
+  expect between(before, after).is_empty()
+}
