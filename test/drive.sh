@@ -1,0 +1,83 @@
+#!/bin/sh
+# Runs the built program, $PROGRAM, on a real tree with real refusals.
+set -eu
+
+# Root is never refused, so it gives up the capabilities that override permissions.
+limited=""
+if [ "$(id -u)" = 0 ]; then
+  limited="setpriv --bounding-set=-dac_override,-dac_read_search"
+  if ! $limited true; then
+    echo "root can't be made subject to permissions here" > "$SKIP_FILE"
+    exit 0
+  fi
+fi
+trap 'chmod -R u+rwx drive' EXIT
+
+survey() { $limited "$PROGRAM" survey "$2" --by "$1" --out "$1.survey" > out; }
+run() { "$PROGRAM" "$@" > out; }
+has() { grep -qE -- "$1" out || { echo "expected /$1/ in:"; cat out; exit 1; }; }
+lacks() { if grep -qE -- "$1" out; then echo "didn't expect /$1/ in:"; cat out; exit 1; fi; }
+state() { find drive -printf '%p %i %s %m %T@ %C@\n' | sort; }
+
+mkdir -p drive/clinic/stock drive/camps/north drive/funds drive/staff/drivers
+printf 12345 > drive/clinic/patients
+printf 123 > drive/clinic/stock/insulin
+printf 1234567 > drive/camps/north/beds
+printf 1 > drive/funds/ledger
+printf 12 > drive/staff/drivers/rota
+ln drive/camps/north/beds drive/camps/beds
+ln -s / drive/camps/everything
+mkfifo drive/camps/pipe
+: > "drive/camps/$(printf 'bad\377\033[2J\nname')"
+
+# Surveying changes nothing.
+state > before
+survey ann drive/clinic
+state | diff before -
+
+# Bo can't open the clinic, can read only the names in funds, and can only pass through staff.
+chmod 000 drive/clinic
+chmod 400 drive/funds
+chmod 100 drive/staff
+survey bo drive
+has '^3 folders listed, 3 refused'
+ln -s drive/staff/drivers shortcut
+survey cy shortcut
+
+run list ann.survey bo.survey cy.survey
+has '^file .* ann +3 +drive/clinic/stock/insulin$'
+has '^file .* bo +\? +drive/funds/ledger$'
+has '^file .* cy +2 +drive/staff/drivers/rota$'
+has 'drive/camps/north/beds +\[same file as drive/camps/beds\]'
+has '^link .* drive/camps/everything$'
+has '^special .* drive/camps/pipe$'
+has 'bad.*\[2J.*name$'
+lacks "$(printf '\033')"
+
+run report ann.survey bo.survey cy.survey
+has '8 folders, 6 files, 17 bytes'
+has 'drive/funds: only the names in it are known; refused bo'
+has 'drive/staff: never listed; refused bo'
+lacks 'drive/clinic: (never|changed)|pieces|can probably cover'
+
+# The clinic is renamed while it's still shut, and a camp is removed.
+mv drive/clinic drive/hospital
+rm -r drive/camps/north
+chmod 700 drive/staff
+survey di drive
+run list ./*.survey
+has '^file .* ann +5 +drive/hospital/patients$'
+has '^gone .* drive/camps/north/beds +\[missing for di'
+run report ./*.survey
+has '7 folders, 6 files, 17 bytes'
+lacks 'drive/staff: never'
+grep -A1 '^Contradictions' out | grep -q none
+
+"$PROGRAM" combine ann.survey bo.survey cy.survey di.survey --out first > out
+"$PROGRAM" combine di.survey bo.survey --out second > out
+"$PROGRAM" combine cy.survey di.survey ann.survey --out second > out
+cmp first second
+
+head -c 200 first > cut
+if "$PROGRAM" report cut 2> out; then exit 1; fi
+has 'damaged or cut short'
