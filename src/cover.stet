@@ -29,7 +29,8 @@ spec fn never_overlap(picks: [Pick], reach: [List<Size>]) -> Bool {
 }
 
 // `reach` has each person's spots. A tie goes to the earlier person.
-pub fn choose(reach: [List<Size>], limit: Size) -> List<Pick> {
+pub fn choose(reach: [List<Size>], limit: Int) -> List<Pick> {
+  require limit >= 0
   claim result.size <= limit and are_useful(result, reach) and never_overlap(result, reach)
 
   // Only the limit leaves out a spot that somebody can reach.

@@ -31,7 +31,7 @@ data Reporting {
   max_age: Age?,       // count a listing older than this, such as 48h, as a blind spot
 }
 
-type People = Size where it >= 1
+type People = Int where it >= 1
 type Age = Duration where it >= 0s, "can't be negative"
 type Files = List<cli.File> where it.size > 0
 type Name = Text where not it.is_blank(), "can't be blank"

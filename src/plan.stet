@@ -10,7 +10,7 @@ pub data Errand { who: Surveyor, folders: List<Prospect> }
 // `over_limit` could be covered by asking more people, and `out_of_reach` by nobody known.
 pub data Plan { errands: List<Errand>, over_limit: List<BlindSpot>, out_of_reach: List<BlindSpot> }
 
-pub fn make(picture: Picture, spots: [BlindSpot], max_people: Size) -> Plan {
+pub fn make(picture: Picture, spots: [BlindSpot], max_people: Int) -> Plan {
   people = access.people_in(picture.atlas)
   prospects = people.map(person => {
     var found = Map<Size, Prospect>()

@@ -12,7 +12,7 @@ import ./words
 // A survey that's dated further ahead than this is reported.
 const clock_tolerance = 1m
 
-pub fn render(picture: Picture, now: Moment, max_people: Size, max_age: Duration?) -> Text {
+pub fn render(picture: Picture, now: Moment, max_people: Int, max_age: Duration?) -> Text {
   spots = blind_spots.find(picture, max_age.map(age => now - age))
   sections = [
     section("Surveys", picture.atlas.origins.map(origin => survey_line(origin, now))),

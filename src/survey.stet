@@ -105,8 +105,8 @@ pub fn Survey.summary(self) -> Text {
   listed = @visits.count(visit => visit.outcome is :listed)
   refused = @visits.count(visit => visit.outcome.is_refusal)
   unfinished = @visits.count(visit => visit.outcome is :unsettled | :failed)
-  counts = "{listed.with_noun("folder", "folders")} listed, {refused} refused"
-  if unfinished == 0 { counts } else { "{counts}, {unfinished} unfinished" }
+  counts = "{listed.with_noun("folder", "folders")} listed, {refused.with_commas()} refused"
+  if unfinished == 0 { counts } else { "{counts}, {unfinished.with_commas()} unfinished" }
 }
 
 // The path of each visit, on the surveyor's machine.
