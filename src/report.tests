@@ -57,6 +57,7 @@ test "a whole report" {
       cy, on cy-pc, can probably cover 2 blind spots:
         /mnt/cy/drive/clinic  [its permissions allow it]
         /mnt/cy/drive/drugs  [its permissions allow it]
+        Survey from /mnt/cy/drive
       Asking more people (--people) would cover:
         drive/funds
       Nobody who has taken a survey is likely to get into these, so ask their owners:
@@ -78,4 +79,13 @@ test "a survey from the future is pointed out" {
 test "pieces that nothing joins are pointed out" {
   text = render(Picture.of(samples.in_turn([folder(1), folder(2)])), at(600), 3, none)
   expect text.contains("drive (2)/ is bo-pc:/drive\n  No overlap joins these 2 pieces.")
+}
+
+test "a folder that can only be passed through takes a survey for each side of it" {
+  permissions = Permissions { owner: 1, group: 1, mode: 0o711 }
+  inner: List<(Text, Folder)> = [("a", for_group(7, 3)), ("b", for_group(7, 4))]
+  ann = samples.survey("ann", 0, Folder { ..folder(1, inner), permissions })
+  cy = member("cy", 60, 7, Folder { ..samples.refused(1), permissions })
+  expect render(Picture.of([ann, cy]), at(600), 3, none)
+    .ends_with("    Survey from /mnt/cy/drive/a\n    Survey from /mnt/cy/drive/b\n")
 }
