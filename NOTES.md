@@ -18,3 +18,36 @@
 6. Nobody is sent to a folder that just refused them, and everyone who is asked to look closes a gap
    that those before them don't.
 7. Surveying changes nothing on the drive, and saving never loses a survey that was already saved.
+
+## Other rules
+Surveying
+- Links are recorded and never followed, apart from those in the starting path. Mounts below the
+  start are entered.
+- A folder that changes while it's read is read up to three times. After that, its entries count as
+  seen, and the listing isn't complete. Nor is one that met an error other than a refusal.
+- A listing of names whose details were refused is complete. Earlier details stand.
+
+Combining
+- Two looks whose times touch or overlap have no order, and a sighting outweighs an absence.
+- The picture begins at the lowest folder that's above every start. Surveys that nothing connects are
+  shown as separate pieces, and all pieces count in the totals.
+- A folder is where it was last seen, and takes its contents along. One that's surveyed after it went
+  missing becomes a piece of its own.
+- A folder with no birth time, as any refused one is, can be followed through a move only if its
+  entries haven't changed. Otherwise it's a new blind spot, and its old contents go with its old name.
+- Such a folder is taken to be the last one that had its name, unless that one is known to have moved.
+- Sizes are apparent sizes, of regular files only. Hard links count once, and so does a file that was
+  seen before and after a move, unless it changed between. If its modification time is in whole
+  seconds and it has no hard link, it's known only by its path. A file that's missed in these ways
+  counts twice until its old folder is listed again.
+
+Reporting
+- A contradiction is: overlapping looks that disagree; a difference with no change recorded by the
+  drive; a later look at an older state; one thing in two places; or a survey dated over a minute
+  ahead. It changes nothing in the inventory.
+- A blind spot is a folder that was never listed, is known only by names, has been seen to change
+  since it was listed, or is older than `--max-age`.
+- A person is their `--by` name, with the user and groups of their latest survey. Their own last try
+  at a folder decides if they can list it, then its mode bits, then whether the same permissions have
+  always let them in elsewhere. They also have to be able to get there from a folder they've been to.
+- Whoever adds the most blind spots is picked next, with ties by name, so it may not be the fewest.
