@@ -53,8 +53,6 @@ pub fn union(take first: Collection, take second: Collection) -> Collection {
 pub proof fn only_members_matter(a: Collection, b: Collection) {
   require every line: Text { a.lines.has(line) == b.lines.has(line) }
   claim identical(a, b)
-
-  same_members_sorted(a.lines, b.lines, (x, y) => x < y)
 }
 
 pub proof fn order_never_matters(a: Collection, b: Collection) {

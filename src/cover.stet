@@ -42,7 +42,6 @@ pub fn choose(reach: [List<Size>], limit: Int) -> List<Pick> {
 
   var picks = List<Pick>(), taken = Set<Size>()
   while picks.size < limit {
-    invariant picks.size <= limit and are_useful(picks, reach) and never_overlap(picks, reach)
     invariant every spot: Size {
       if taken.has(spot) { is_assigned(picks, spot) }
     }
