@@ -9,6 +9,19 @@ pub data FileId { inode: Int, size: Int, modified: FileTime }
 
 // Returns none if the row isn't a file that's there, or if it can only be told by its path.
 pub fn file_id(row: Row) -> FileId? {
+  claim if row.gone is none
+      and row.moved_to is none
+      and row.kind is :file
+      and row.details is some(seen)
+      and (seen.links > 1 or seen.modified.subsecond_nanos != 0) {
+    result is some(id)
+      and id.inode == seen.inode
+      and id.size == seen.size
+      and id.modified == seen.modified
+  } else {
+    result is none
+  }
+
   if not row.is_present() or row.kind is not :file { return none }
   details = try row.details
 
