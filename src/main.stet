@@ -41,8 +41,8 @@ Surveying is cli.Cli { by as "--by NAME", out as "-o --out" }
 Combining is cli.Cli { out as "-o --out" }
 Reporting is cli.Cli
 
-// Only `add_to` writes, so no command can lose a survey that was saved.
-claim never uses files except [files.read, add_to]
+// Only `add_to` finishes a write, so no command can lose a survey that was saved.
+claim never uses files except [files.read, add_to, check_output]
 
 fn decode(path: Path, contents: [u8]) -> Collection {
   collection.decode(contents) catch e { fail error.other("{path.display()}: {e}") }
@@ -78,10 +78,17 @@ fn print_saved(out: cli.File, total: Size) {
   Console.print("{out.text()} now holds {total.with_noun("survey", "surveys")}.")
 }
 
-fn run_survey(folder: cli.File, options: Surveying) {
-  // A walk may take hours, so find out first if the output is some other file.
-  if io.exists(options.out.path()) { _ = load([options.out]) }
+data Rehearsal {}
 
+// A walk may take hours, so this finds out first if it could be saved. A save that fails leaves the
+// file as it was.
+fn check_output(out: cli.File) {
+  if io.exists(out.path()) { _ = load([out]) }
+  io.save_with(out.path(), _ => fail Rehearsal {}) catch Rehearsal(_) {}
+}
+
+fn run_survey(folder: cli.File, options: Surveying) {
+  check_output(options.out)
   taken = walker.take_survey(options.by, folder.path())
   total = add_to(options.out.path(), Collection.of(taken))
   Console.print("{taken.summary()}.")

@@ -125,3 +125,10 @@ test "following the report's advice closes the gap, until the listing grows old"
     expect run_command(each("report all --people 0", "report all --max-age=-1s")).exit_code == 2
   })
 }
+
+test "an output that can't be saved is noticed before the walk" with scenarios {
+  with_drive(() => {
+    expect run_command("survey nowhere --by ann -o missing/a").stderr.contains("missing/a")
+    expect run_command("survey nowhere --by ann -o a").exit_code == 1 and read_file("a") is none
+  })
+}
