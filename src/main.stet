@@ -82,13 +82,13 @@ data Rehearsal {}
 
 // A walk may take hours, so this finds out first if it could be saved. A save that fails leaves the
 // file as it was.
-fn check_output(out: cli.File) {
-  if io.exists(out.path()) { _ = load([out]) }
-  io.save_with(out.path(), _ => fail Rehearsal {}) catch Rehearsal(_) {}
+fn check_output(path: Path) {
+  if io.exists(path) { _ = decode(path, io.read(path)) }
+  io.save_with(path, _ => fail Rehearsal {}) catch Rehearsal(_) {}
 }
 
 fn run_survey(folder: cli.File, options: Surveying) {
-  check_output(options.out)
+  check_output(options.out.path())
   taken = walker.take_survey(options.by, folder.path())
   total = add_to(options.out.path(), Collection.of(taken))
   Console.print("{taken.summary()}.")
