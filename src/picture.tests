@@ -1,4 +1,5 @@
 import ./samples { file, folder, refused }
+import ./survey { Entry }
 
 // Each row's path and who saw it, and what has become of it.
 fn rows(tops: [samples.Folder]) -> List<Text> {
@@ -28,6 +29,30 @@ test "a folder that was replaced is gone, and the new one has its name" {
   replaced = each(folder(1, [("north", folder(3))]), folder(1, files: [("north", file(3))]))
   expect rows([folder(1, [("north", with_map(2))]), replaced])[1..]
     == ["drive/north bo", "drive/north ann, gone says bo", "drive/north/map ann, gone says bo"]
+}
+
+test "a replaced folder is gone by the look that shows it, and not by an earlier one" {
+  unsure = each(
+    folder(1, outcome: each(:refused, :failed, :unsettled, :passed)),
+    folder(1, files: [("north", Entry { kind: each(:unknown, :folder) })], outcome: :names_only),
+    folder(1, [("north", refused(2))]),
+  )
+  found = rows([folder(1, [("north", with_map(2))]), unsure, folder(1, [("north", folder(3))])])
+  expect found.last() == "drive/north/map ann, gone says cy"
+}
+
+test "or by the listing that first lacked its name" {
+  emptied = folder(1, outcome: each(:listed, :names_only))
+  found = rows([folder(1, [("north", with_map(2))]), emptied, folder(1, [("north", folder(3))])])
+  expect found.last() == "drive/north/map ann, gone says bo"
+}
+
+test "two folders that were seen under one name at the same time both stay" {
+  ann = samples.survey("ann", 0, folder(1, [("north", with_map(2))]))
+  bo = samples.survey("bo", each(0, 1), folder(1, [("north", folder(3))]))
+  cy = samples.survey("cy", 10, refused(1))
+  picture = Picture.of([ann, bo, cy])
+  expect picture.rows.size == 4 and picture.rows.all(row => row.is_present())
 }
 
 test "a folder is where it was last seen" {
@@ -62,6 +87,12 @@ test "a folder that's surveyed after it went missing is a piece of its own" {
     "drive (2)/map cy",
   ]
   expect rows([whole, with_map(2), folder(1)])[2] == "drive/north/map bo, gone says cy"
+}
+
+test "a failure to open it doesn't bring it back" {
+  failure = samples.Folder { inode: 2, outcome: :failed }
+  expect rows([folder(1, [("north", with_map(2))]), folder(1), failure])
+    == ["drive bo", "drive/north ann, gone says bo", "drive/north/map ann, gone says bo"]
 }
 
 test "the picture begins at the lowest folder that's above every start" {
