@@ -53,10 +53,12 @@ fn is_within(homes: [Slot?], inner: Size, outer: Size) -> Bool {
   true
 }
 
-// Someone who was in a folder after it went missing has found it, even if we can't tell where.
+// Someone who was at a folder after it went missing, or as it did, has found it, even if we can't
+// tell where. A look that failed before it read a name may have failed because the folder had gone.
 fn outlived(folder: Folder, gone: Source) -> Bool {
   folder.looks.any(look => {
-    look.visit.outcome is not :failed and gone.span.is_before(look.visit.span)
+    was_there = look.visit.outcome is not :failed or not look.visit.entries.is_empty()
+    was_there and not look.visit.span.is_before(gone.span)
   })
 }
 

@@ -95,6 +95,19 @@ test "a failure to open it doesn't bring it back" {
     == ["drive bo", "drive/north ann, gone says bo", "drive/north/map ann, gone says bo"]
 }
 
+test "but what was seen in it is kept, even if that look then failed" {
+  cut_short = folder(2, files: [("map", file(9))], outcome: :failed)
+  expect rows([folder(1, [("north", with_map(2))]), folder(1), cut_short])[2..]
+    == ["drive (2) cy", "drive (2)/map cy"]
+}
+
+test "so is what was seen in it at the same time as it was missed" {
+  ann = samples.survey("ann", 0, folder(1, [("north", with_map(2))]))
+  bo = samples.survey("bo", 10, folder(1))
+  cy = samples.survey("cy", each(9, 10, 11), with_map(2))
+  expect Picture.of([ann, bo, cy]).rows.any(row => row.kind is :file and row.is_present())
+}
+
 test "the picture begins at the lowest folder that's above every start" {
   tops = [("a", 3), ("b", 4)].map(((name, inode)) => {
     folder(
