@@ -25,7 +25,8 @@ Surveying
   start are entered.
 - A folder that changes while it's read is read up to three times. After that, its entries count as
   seen, and the listing isn't complete. Nor is one that met an error other than a refusal.
-- A listing of names whose details were refused is complete. Earlier details stand.
+- A listing of names whose details were refused is complete. Earlier details stand, unless they're of
+  a folder that has turned up elsewhere and the name may have been used again.
 
 Combining
 - Two looks whose times touch or overlap have no order, and a sighting outweighs an absence.

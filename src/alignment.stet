@@ -234,17 +234,18 @@ fn spots_of(surveys: [Survey]) -> List<Spot> {
 // rules make do with inode numbers. The mounts that give only whole seconds tend to make those up,
 // so there they count only on one machine.
 fn Joiner.join_by_inodes(edit self, spots: [Spot], surveys: [Survey]) {
+  // It's unchanged, though it may have been renamed or moved. This comes before the path, which a
+  // removed folder with the same inode number may have had.
+  @join_by(spots, spot => {
+    modified = spot.visit.details.modified
+    if survey.is_exact(modified) { (spot.inode(), modified) } else { none }
+  })
+
   // It's at the same path.
   @join_by(spots, spot => {
     taken = surveys[spot.survey]
     host = if spot.has_exact_times() { "" } else { taken.by.host[..] }
     some((host, taken.mount[..], copy spot.route, spot.inode()))
-  })
-
-  // It's unchanged, though it may have been renamed or moved.
-  @join_by(spots, spot => {
-    modified = spot.visit.details.modified
-    if survey.is_exact(modified) { (spot.inode(), modified) } else { none }
   })
 
   // It's in the same place under another mount. The tops of many file systems share a number.

@@ -47,6 +47,13 @@ test "a folder that was renamed and then refused is still the same" {
     == [[0, 1], [0, 1]]
 }
 
+test "even if a removed folder had its new name and its inode number" {
+  shut = Folder { inode: 2, outcome: :refused, changed: 5 }
+  tops = [("y", born(2)), ("x", Folder { ..born(2, created: 7), changed: 5 }), ("y", shut)]
+  expect aligned(tops.map(((name, inner)) => born(1, folders: [(Text(name), inner)])))
+    == [[0, 1], [0, 2], [0, 2]]
+}
+
 test "with no birth times, one unchanged folder aligns those above and beside it" {
   tops = [1, 2].map(changed => {
     plain(1, changed, [("a", plain(2, changed, [("x", plain(4))])), ("b", plain(3, changed))])

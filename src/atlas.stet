@@ -13,8 +13,9 @@ pub data Origin {
   folders: List<Size>,
 }
 
-// One real folder. Its looks are in the order in which they ended.
-pub data Folder { looks: List<Look> }
+// One real folder. Its looks are in the order in which they ended. `last_found` is the end of the
+// latest look that found it in another folder.
+pub data Folder { looks: List<Look>, last_found: Moment? = none }
 
 pub data Atlas { origins: List<Origin>, folders: List<Folder> }
 
@@ -29,8 +30,13 @@ pub fn Atlas.of(take surveys: List<Survey>) -> Atlas {
     (summary, paths) = (taken.summary(), taken.paths())
     Survey { by, started, start, visits, .. } = take taken
     origins.push(Origin { by, started, start, summary, paths, folders: numbers[at] })
+    for number in numbers[at] { folders.grow_to(number + 1, Folder { looks: [] }) }
     for number, visit in take visits {
-      folders.grow_to(numbers[at][number] + 1, Folder { looks: [] })
+      for _, entry in visit.entries {
+        edit inner = folders[numbers[at][entry.visit else continue]]
+        inner.last_found = max(inner.last_found else visit.span.ended, visit.span.ended)
+      }
+
       folders[numbers[at][number]].looks.push(Look { survey: at, number, visit })
     }
   }
@@ -66,13 +72,9 @@ pub fn Atlas.findings(self, number: Size) -> List<Finding> {
   var findings = List<Finding>()
   for name in @folders[number].names() {
     verdict = evidence.judge(looks, name) else panic("someone saw each name")
-    current = @folder_at(looks[verdict.source], name)
-    findings.push(Finding {
-      name,
-      source: verdict.source,
-      gone_by: verdict.gone_by,
-      folder: current,
-    })
+    shown = @sighting_to_show(looks, name, verdict.source)
+    current = @folder_at(looks[shown], name)
+    findings.push(Finding { name, source: shown, gone_by: verdict.gone_by, folder: current })
 
     var former = List<Size>()
     for source, look in reverse looks {
@@ -85,6 +87,17 @@ pub fn Atlas.findings(self, number: Size) -> List<Finding> {
   }
 
   findings
+}
+
+// A folder's details don't stand for a later sight of just its name, if the folder has turned up
+// elsewhere and something else may have taken the name.
+fn Atlas.sighting_to_show(self, looks: [Look], name: Str, best: Size) -> Size {
+  folder = @folder_at(looks[best], name) else return best
+  latest = evidence.latest_where(looks, look => look.saw(name)) else return best
+  (before, after) = (looks[best].visit, looks[latest].visit)
+  has_left = @folders[folder].last_found is some(found) and found > before.span.ended
+  has_changed = survey.compare_times(before.details.modified, after.details.modified) != 0
+  if has_left and has_changed { latest } else { best }
 }
 
 // Whether this look shows that the name wasn't that folder's.

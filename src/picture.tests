@@ -67,6 +67,17 @@ test "a folder is where it was last seen" {
   ]
 }
 
+test "a name that's seen again isn't taken for the folder that has left it" {
+  before = folder(1, [("a", folder(2)), ("x", folder(3))])
+  moved = folder(1, [("a", folder(2, [("x", folder(3))]))], outcome: :passed)
+  names: List<(Text, Entry)> = [("a", Entry { kind: :unknown }), ("x", Entry { kind: :unknown })]
+  unchanged = folder(1, files: names, outcome: :names_only)
+  changed = samples.Folder { ..unchanged, changed: 5 }
+  expect rows([before, moved, changed])[3..] == ["drive/x cy", "drive/x ann, now drive/a/x"]
+  expect rows([before, changed, moved])[3..] == ["drive/x bo", "drive/x ann, now drive/a/x"]
+  expect rows([before, unchanged, moved])[3..] == ["drive/x ann, now drive/a/x"]
+}
+
 test "two folders that changed places aren't inside each other" {
   before = folder(1, [("a", folder(2, [("b", folder(3))]))])
   after = folder(1, [("b", folder(3, [("a", refused(2))]))])
