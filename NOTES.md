@@ -34,6 +34,8 @@ Combining
   shown as separate pieces, and all pieces count in the totals.
 - A folder is where it was last seen, and takes its contents along. One that's surveyed after it went
   missing, or at the same time, becomes a piece of its own, unless that look failed and read no name.
+- One that overlapping looks found in two places is in whichever it hasn't gone from.
+- One that's moved during a survey and met twice counts twice, until another survey connects the two.
 - A folder with no birth time, as any refused one is, can be followed through a move only if its
   entries haven't changed. Otherwise it's a new blind spot, and its old contents go with its old name.
 - Such a folder is taken to be the last one that had its name, unless that one is known to have moved.

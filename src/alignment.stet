@@ -25,31 +25,37 @@ fn Spot.has_exact_times(self) -> Bool { survey.is_exact(@visit.details.changed) 
 
 fn Spot.identity(self) -> Identity? { Identity { inode: @inode(), created: try @visit.created } }
 
-// What's known about the spots that have been joined into one folder.
-type Group { surveys: List<Size>, identity: Identity? }
+// The inode number that one survey found.
+data Member { survey: Size, inode: Int }
 
-// A survey visits each folder once, so two of its visits are never to the same one.
-fn may_be_same(a: Group, b: Group) -> Bool {
+// What's known about the spots that have been joined into one folder.
+type Group { members: List<Member>, identity: Identity? }
+
+// A survey meets a folder twice only if it's moved meanwhile. A snapshot looks just the same, so
+// that takes other evidence, which `may_repeat` says that there is.
+fn may_be_same(a: Group, b: Group, may_repeat: Bool = false) -> Bool {
   if a.identity is not none and b.identity is not none and a.identity != b.identity { return false }
-  not a.surveys.any(number => b.surveys.has(number))
+  a.members.all(one => {
+    b.members.all(other => one.survey != other.survey or may_repeat and one.inode == other.inode)
+  })
 }
 
 // `groups` is up to date at each set's root. `matches` has the pairs that were joined by evidence.
 type Joiner { sets: UnionFind, groups: List<Group>, matches: List<(Size, Size)> = [] }
 
 // Returns whether the two are now one folder.
-fn Joiner.join(edit self, a: Size, b: Size) -> Bool {
+fn Joiner.join(edit self, a: Size, b: Size, may_repeat: Bool = false) -> Bool {
   (first, second) = (@sets.find(a), @sets.find(b))
   if first == second { return true }
-  if not may_be_same(@groups[first], @groups[second]) { return false }
+  if not may_be_same(@groups[first], @groups[second], may_repeat) { return false }
 
   joined = Group {
-    surveys: @groups[first].surveys + @groups[second].surveys,
+    members: @groups[first].members + @groups[second].members,
     identity: @groups[first].identity else @groups[second].identity,
   }
 
   _ = @sets.union(first, second)
-  for root in [first, second] { @groups[root].surveys = [] }
+  for root in [first, second] { @groups[root].members = [] }
   @groups[@sets.find(first)] = joined
   true
 }
@@ -72,7 +78,10 @@ fn Joiner.join_by<K: Key + Copy>(edit self, spots: [Spot], key: fn(Spot) -> K?) 
     if key(spot) is some(found) { alike.get_or_insert(found, []).push(number) }
   }
 
-  for _, numbers in alike { @join_in_turn(unambiguous(spots, numbers)) }
+  // A survey that began first may have got here last.
+  for _, numbers in alike {
+    @join_in_turn(unambiguous(spots, numbers).sorted_by(number => spots[number].visit.span.ended))
+  }
 }
 
 // Evidence that fits two folders in one survey, as it does a snapshot's, says nothing about either.
@@ -118,7 +127,7 @@ fn Joiner.moved(edit self, spots: [Spot]) -> Set<Size> {
 // The same name in the same folder is the same folder, unless something shows otherwise. A
 // different inode number alone doesn't, since some mounts make them up. Parents come first, so one
 // pass nearly always does it all. Returns whether this pass joined anything.
-fn Joiner.follow_down(edit self, spots: [Spot]) -> Bool {
+fn Joiner.follow_down(edit self, spots: [Spot], needs_same_inode: Bool = false) -> Bool {
   var moved = @moved(spots)
   var named = Map<(Size, Str), List<Size>>(), has_joined = false
   for number, spot in spots {
@@ -128,8 +137,9 @@ fn Joiner.follow_down(edit self, spots: [Spot]) -> Bool {
       (first, second) = (@sets.find(earlier), @sets.find(number))
       if first == second { break }
       has_moved = moved.has(first) or moved.has(second)
-      if has_moved and spots[earlier].inode() != spot.inode() { continue }
-      if @join(earlier, number) {
+      has_same_inode = spots[earlier].inode() == spot.inode()
+      if (has_moved or needs_same_inode) and not has_same_inode { continue }
+      if @join(earlier, number, may_repeat: has_same_inode) {
         if has_moved { moved.add(@sets.find(number)) }
         has_joined = true
         break
@@ -262,12 +272,19 @@ fn lacks_birth_times(taken: Survey) -> Bool { taken.visits.all(visit => visit.cr
 // surveys come oldest first.
 pub fn align(surveys: [Survey]) -> List<List<Size>> {
   spots = spots_of(surveys)
-  groups = spots.map(spot => Group { surveys: [spot.survey], identity: spot.identity() })
+  groups = spots.map(spot => {
+    Group {
+      members: [Member { survey: spot.survey, inode: spot.inode() }],
+      identity: spot.identity(),
+    }
+  })
+
   var joiner = Joiner { sets: UnionFind.new(), groups }
 
   joiner.join_by(spots, spot => spot.identity())
   joiner.join_by_inodes(spots, surveys)
   joiner.follow_up(spots)
+  _ = joiner.follow_down(spots, needs_same_inode: true)
   while joiner.follow_down(spots) {}
   if surveys.any(taken => lacks_birth_times(taken)) {
     joiner.join_by_contents(spots)

@@ -98,6 +98,27 @@ test "a snapshot isn't taken for the folder that it copies" {
   expect aligned([top, born(1, folders: [("north", born(2))])]) == [[0, 1, 2], [0, 2]]
 }
 
+test "a folder that's moved during a survey, and so met twice, is one folder" {
+  shut = Folder { inode: 2, outcome: :refused, changed: 5 }
+  twice = born(1, folders: [("a", born(2)), ("b", shut)])
+  expect aligned([born(1, folders: [("a", born(2))]), twice, born(1, folders: [("b", born(2))])])
+    == [[0, 1], [0, 1, 1], [0, 1]]
+}
+
+test "a refused folder is the namesake with its inode number, before any other" {
+  shut = Folder { inode: 3, outcome: :refused, changed: 5 }
+  expect aligned([born(2), shut, born(3)].map(x => born(1, folders: [("x", x)])))
+    == [[0, 1], [0, 2], [0, 2]]
+}
+
+test "and the one that was last visited before it, whenever its survey began" {
+  shut = Folder { inode: 2, outcome: :refused, changed: 5 }
+  tops = [born(2), shut, Folder { ..born(2, created: 7), changed: 3 }]
+  var surveys = samples.in_turn(tops.map(x => born(1, folders: [("x", x)])))
+  surveys[1].visits[1].span = survey.Span { began: samples.at(50), ended: samples.at(51) }
+  expect align(surveys) == [[0, 1], [0, 2], [0, 2]]
+}
+
 test "drives with nothing in common stay apart" {
   expect aligned([plain(2, 1, [("x", plain(5, 1))]), plain(2, 2, [("x", plain(6, 2))])])
     == [[0, 1], [2, 3]]

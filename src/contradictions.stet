@@ -50,7 +50,8 @@ fn in_folder(folder: Folder, path: Str) -> List<Contradiction> {
   if looks.size < 2 { return found }
   for at in 1..looks.size {
     (first, second) = (looks[at - 1].visit, looks[at].visit)
-    if first.span.is_before(second.span) and went_back(first.details, second.details) {
+    is_later = second.got_in() and first.span.is_before(second.span)
+    if is_later and went_back(first.details, second.details) {
       found.push(Contradiction {
         path,
         conflict: :backwards,

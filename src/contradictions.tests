@@ -40,6 +40,10 @@ test "a later look that saw an older state shows a wrong clock" {
   expect between(holding(0, version(20, 5)), holding(0, file(2))) == ["drive/x backwards"]
 }
 
+test "unless the folder wasn't opened, since its details are then from earlier in the survey" {
+  expect between(holding(5), folder(1, outcome: each(:refused, :failed))).is_empty()
+}
+
 test "a file or a folder can't be in two places" {
   with_x = each(folder(0, files: [("x", file(4))]), folder(0, [("x", folder(4))]))
   (files, folders) = (with_x.files, with_x.folders)

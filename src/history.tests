@@ -4,25 +4,44 @@ import ./contradictions
 import ./inventory
 import ./picture { Picture }
 import ./totals
-import ./world { Step, Trip, Witness, World, moment, played }
+import ./world { History, Trip, Witness, World, moment }
 
 fn present_paths(picture: Picture) -> List<Text> {
   picture.rows.filter(row => row.is_present()).map(row => copy row.path).sorted()
 }
 
-test "whatever has been seen where it is now is in the picture, once" (
-  steps: List<Step>,
-  has_birth_times: Bool,
-) {
-  drive = played(steps, has_birth_times)
+// If the drive changes during a survey, the picture may not be able to tell where something is.
+test "whatever has been seen where it is now is in the picture" (history: History) {
+  drive = history.play()
+  present = drive.picture().rows.filter(row => row.is_present())
+  for node in drive.nodes {
+    if drive.was_seen(node) {
+      expect present.any(row => row.path == node.path or drive.truth_of(row)?.id == node.id)
+    }
+  }
+}
+
+test "if the surveys took turns, it's there at its path, once" (history: History) {
+  drive = History { ..history, has_overlaps: false }.play()
   present = present_paths(drive.picture())
   for node in drive.nodes {
     if drive.was_seen(node) { expect present.count(path => path == node.path) == 1 }
   }
 }
 
-test "a full survey leaves just what's there" (steps: List<Step>, has_birth_times: Bool) {
-  drive = played(steps + [:look(Trip { who: :cy })], has_birth_times)
+// A folder that was visited as it went missing stays as a piece of its own.
+test "a full survey puts the drive's own piece right" (history: History) {
+  var drive = history.play()
+  drive.apply(:look(Trip { who: :cy }))
+  picture = drive.picture()
+  expect present_paths(picture).filter(path => world.is_under(path, "drive"))
+    == drive.nodes.map(node => copy node.path).sorted()
+  expect contradictions.find(picture).all(found => found.conflict is :simultaneous | :two_places(_))
+}
+
+test "if the surveys took turns, it leaves just what's there" (history: History) {
+  var drive = History { ..history, has_overlaps: false }.play()
+  drive.apply(:look(Trip { who: :cy }))
   picture = drive.picture()
   expect present_paths(picture) == drive.nodes.map(node => copy node.path).sorted()
   expect contradictions.find(picture).is_empty()
@@ -32,11 +51,9 @@ test "a full survey leaves just what's there" (steps: List<Step>, has_birth_time
   expect sums.bytes == drive.nodes.sum(node => node.size else 0)
 }
 
-test "surveys of a drive that stays as it is add up to all that they saw" (
-  trips: List<Trip>,
-  has_birth_times: Bool,
-) {
-  drive = played(trips.map(trip => Step.look(trip)), has_birth_times)
+test "surveys of a drive that stays as it is add up to all that they saw" (history: History) {
+  looks = history.list().filter(step => step is :look(_) | :resume(_))
+  drive = History { ..history, steps: :these(looks) }.play()
   picture = drive.picture()
   seen = drive.nodes.filter(node => drive.was_seen(node))
   expect picture.rows.map(row => copy row.path).sorted()
@@ -52,10 +69,9 @@ fn names_below(picture: Picture, path: Str) -> List<Text> {
 }
 
 test "a folder that's as it was listed holds just what's there, whatever was refused since" (
-  steps: List<Step>,
-  has_birth_times: Bool,
+  history: History,
 ) {
-  drive = played(steps, has_birth_times)
+  drive = History { ..history, has_overlaps: false }.play()
   picture = drive.picture()
   for folder in drive.nodes {
     visits = drive.witnesses.filter(witness => witness.folder.id == folder.id)
@@ -91,15 +107,12 @@ fn printed(drive: World) -> List<Line> {
 fn credited(drive: World, who: Str, age: Str, today: Int) -> Witness {
   days = age.cut('d').0.to_int() else panic("ages are in days")
   drive.witnesses.first_where(witness => {
-    witness.who.name == who and witness.visit.span.began == moment(today - days)
+    witness.who.name == who and witness.visit.span.began == moment(today, days)
   }) else panic("{who} made no visit {age} ago")
 }
 
-test "each line credits someone who saw just that, at that time" (
-  steps: List<Step>,
-  has_birth_times: Bool,
-) {
-  drive = played(steps, has_birth_times)
+test "each line credits someone who saw just that, at that time" (history: History) {
+  drive = history.play()
   for line in printed(drive) {
     (_, some(name)) = line.path.cut_last('/') else continue
     entry = line.seen_by.visit.entries.get(name) else panic("{line.path} wasn't seen by that visit")
@@ -116,16 +129,14 @@ test "each line credits someone who saw just that, at that time" (
   }
 }
 
-test "what's there is credited to the last one who saw its details" (
-  steps: List<Step>,
-  has_birth_times: Bool,
-) {
-  drive = played(steps, has_birth_times)
+test "what's there is credited to the last one who saw its details" (history: History) {
+  drive = history.play()
   for line in printed(drive) {
     node = drive.at(line.path) else continue
     latest = drive.witnesses.last_where(witness => witness.has_measured(node)) else continue
-    if line.state is not "gone" | "moved" and latest.tick > node.placed {
-      expect line.seen_by.tick == latest.tick
+    if line.state is not "gone" | "moved" and drive.was_seen(node) and latest.tick > node.placed {
+      (shown, last) = (line.seen_by.visit.span, latest.visit.span)
+      expect shown.began <= last.ended and last.began <= shown.ended
     }
   }
 }

@@ -27,24 +27,65 @@ pub fn source_of(look: Look) -> Source { Source { survey: look.survey, span: loo
 // A finding: the folder that it's in, and its position among that folder's findings.
 data Slot { parent: Size, at: Size }
 
-// Gives each folder the slot where it was last seen. Sightings from different times can put two
-// folders inside each other, and then the older one has to be out of date.
-fn homes_of(atlas: Atlas, findings: [List<Finding>]) -> List<Slot?> {
-  var sightings = List<(Moment, Size, Slot)>()
+// A finding that's a folder, and when it was seen there.
+data Sighting { folder: Size, slot: Slot, span: Span }
+
+// Returns them in the order in which they ended.
+fn sightings_in(atlas: Atlas, findings: [List<Finding>]) -> List<Sighting> {
+  var sightings = List<Sighting>()
   for parent, found in findings {
     for at, finding in found {
-      seen = atlas.folders[parent].looks[finding.source].visit.span.ended
-      if finding.folder is some(folder) { sightings.push((seen, folder, Slot { parent, at })) }
+      folder = finding.folder else continue
+      span = atlas.folders[parent].looks[finding.source].visit.span
+      sightings.push(Sighting { folder, slot: Slot { parent, at }, span })
     }
   }
 
-  sightings.sort_by(sighting => sighting.0)
+  sightings.sort_by(sighting => sighting.span.ended)
+  sightings
+}
+
+// Gives each folder the slot where it was last seen. Sightings from different times can put two
+// folders inside each other, and then the older one has to be out of date.
+fn homes_of(atlas: Atlas, findings: [List<Finding>]) -> List<Slot?> {
+  sightings = sightings_in(atlas, findings)
   var homes = List<Slot?>.filled(findings.size, none)
-  for (_, folder, slot) in reverse sightings {
+  for Sighting { folder, slot, .. } in reverse sightings {
     if homes[folder] is none and not is_within(homes, slot.parent, folder) { homes[folder] = slot }
   }
 
+  // If overlapping looks found it in two places, and it has gone from one, then it's in the other.
+  rivals = unsurpassed(sightings)
+  while rivals.first_where(rival => is_better_home(findings, homes, rival)) is some(rival) {
+    homes[rival.folder] = rival.slot
+  }
+
   homes
+}
+
+// The sightings that no other of the same folder came after.
+fn unsurpassed(sightings: [Sighting]) -> List<Sighting> {
+  var last_began = Map<Size, Moment>()
+  for Sighting { folder, span, .. } in sightings {
+    last_began[folder] = max(last_began.get(folder) else span.began, span.began)
+  }
+
+  sightings.filter(sighting => sighting.span.ended >= last_began[sighting.folder])
+}
+
+fn is_better_home(findings: [List<Finding>], homes: [Slot?], rival: Sighting) -> Bool {
+  home = homes[rival.folder] else return false
+  home != rival.slot and is_gone(findings, homes, home) and not is_gone(findings, homes, rival.slot)
+}
+
+// Whether this finding is gone, or a folder above it is.
+fn is_gone(findings: [List<Finding>], homes: [Slot?], inner: Slot) -> Bool {
+  var slot = inner
+  while findings[slot.parent][slot.at].gone_by is none {
+    slot = homes[slot.parent] else return false
+  }
+
+  true
 }
 
 fn is_within(homes: [Slot?], inner: Size, outer: Size) -> Bool {
@@ -57,7 +98,7 @@ fn is_within(homes: [Slot?], inner: Size, outer: Size) -> Bool {
 // tell where. A look that failed before it read a name may have failed because the folder had gone.
 fn outlived(folder: Folder, gone: Source) -> Bool {
   folder.looks.any(look => {
-    was_there = look.visit.outcome is not :failed or not look.visit.entries.is_empty()
+    was_there = look.visit.got_in() or look.visit.outcome is :refused
     was_there and not look.visit.span.is_before(gone.span)
   })
 }

@@ -67,6 +67,22 @@ test "a folder is where it was last seen" {
   ]
 }
 
+// Ann's look at a/x is the last to end, and Bo finds it in b at this second.
+fn path_after_race(second: Int, last: samples.Folder) -> Text? {
+  x: List<(Text, samples.Folder)> = [("x", with_map(4))]
+  ann = samples.survey("ann", 10, folder(1, [("a", folder(2, x)), ("b", refused(3))]))
+  bo = samples.survey("bo", second, folder(1, [("a", refused(2)), ("b", folder(3, x))]))
+  picture = Picture.of([bo, ann, samples.survey("cy", 20, last)])
+  picture.rows.first_where(row => row.kind is :file and row.is_present()).map(row => copy row.path)
+}
+
+test "a folder that was seen in two places at once, and has gone from one, is in the other" {
+  last = each(folder(1, [("a", folder(2)), ("b", refused(3))]), folder(1, [("b", refused(3))]))
+  expect path_after_race(9, last) == "drive/b/x/map"
+  expect path_after_race(8, last) is none
+  expect path_after_race(9, folder(1)) is none
+}
+
 test "a name that's seen again isn't taken for the folder that has left it" {
   before = folder(1, [("a", folder(2)), ("x", folder(3))])
   moved = folder(1, [("a", folder(2, [("x", folder(3))]))], outcome: :passed)

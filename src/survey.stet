@@ -69,6 +69,11 @@ pub data Visit {
   entries: Map<Text, Entry> = Map(),
 }
 
+// If the folder wasn't opened, its details are from the earlier listing of its parent.
+pub fn Visit.got_in(self) -> Bool {
+  @outcome is not :refused | :failed or not @entries.is_empty()
+}
+
 pub data Surveyor { name: Text, host: Text, user: Int, groups: List<Int> }
 
 // The first visit is to `mount`, the top of the file system that holds `start`.

@@ -1,6 +1,7 @@
 // A drive that changes, and people who survey it as the walker would. It keeps a record of what
 // they really saw, so that tests can judge the picture without aligning anything.
-import ./picture { Picture, Row, Source }
+import random
+import ./picture { Picture, Row }
 import ./samples
 import ./survey { Details, Entry, Kind, Outcome, Span, Survey, Surveyor, Visit }
 
@@ -16,7 +17,16 @@ pub type Trouble =
 
 // The numbers here and in a Step choose among the entries or folders that there are at the time.
 // Only the first three troubles count, or most surveys would see nothing.
-pub data Trip { who: Who, start: u8 = 0, troubles: List<(u8, Trouble)> = [] }
+pub data Trip {
+  who: Who,
+  start: u8 = 0,
+  troubles: List<(u8, Trouble)> = [],
+  pause_after: Few? = none,  // the number of visits to make before the next step
+  early: Few = 0,            // about how many ticks before it reads its folder each visit begins
+  late: Few = 0,             // and how long afterward it ends
+}
+
+type Few = Int where 0 <= it <= 7
 
 pub type Step =
   | add_folder(u8, Name)
@@ -25,6 +35,7 @@ pub type Step =
   | remove(u8)
   | move(u8, u8, Name)
   | look(Trip)
+  | resume(visits: Few)  // goes on with the survey that was paused first
 
 // An entry on the drive. Its `id` is never used again, and a folder has no size. `placed` is when
 // it, or a folder above it, came to be where it is.
@@ -41,8 +52,8 @@ pub data Node {
 pub fn Node.name(self) -> Str { @path.cut_last('/').1 else @path }
 
 // What a visit really was. `folder` is as it was then, and `found` has the entries that it
-// recorded.
-pub data Witness { who: Who, tick: Int, visit: Visit, folder: Node, found: List<Node> }
+// recorded. `path` is where the survey took it to be, which is wrong if it has moved meanwhile.
+pub data Witness { who: Who, tick: Int, path: Text, visit: Visit, folder: Node, found: List<Node> }
 
 // Whether this visit recorded the entry's details.
 pub fn Witness.has_measured(self, node: Node) -> Bool {
@@ -56,11 +67,15 @@ pub data World {
   ],
   tick: Int = 0,
   surveys: List<Survey> = [],
+  paused: List<Walk> = [],
   witnesses: List<Witness> = [],
 }
 
-// Every change and every visit takes a day, so that the ages that are printed are exact.
-pub fn moment(tick: Int) -> Moment { samples.at(0) + 24h * tick }
+// Every change and every visit has a tick of eight days. No two visits begin on the same day, so
+// an age that's printed names just one.
+pub fn moment(tick: Int, days_earlier: Int = 0) -> Moment {
+  samples.at(0) + 24h * (8 * tick - days_earlier)
+}
 
 pub fn is_under(path: Str, top: Str) -> Bool { path == top or path.starts_with("{top}/") }
 
@@ -129,6 +144,7 @@ pub fn World.apply(edit self, step: Step) {
     :move(choice, parent, name) =>
       @move(@any_node(choice).path, "{@any_folder(parent).path}/{name}")
     :look(trip) => @look(trip)
+    :resume(visits) => if not @paused.is_empty() { @go_on(@paused.remove(0), visits) }
   }
 }
 
@@ -157,37 +173,65 @@ table outcome_of(trouble: Trouble?) -> Outcome {
   some(:failed(_))     => :failed
 }
 
-// A survey that's being taken. `troubles` are by id, and `waiting` has the folders that are still
-// to be visited, each with the position of its parent's visit.
-data Walk {
-  who: Who,
+// A folder that's still to be visited, as it was `listed` by that `visit` to the folder `parent`.
+pub data Pending { visit: Size, parent: Int, listed: Node, path: Text }
+
+// A survey that's being taken. `troubles` are by id.
+pub data Walk {
+  trip: Trip,
   start: Text,
   troubles: Map<Int, Trouble>,
   survey: Survey,
-  waiting: List<(Size, Node)> = [],
+  has_started: Bool = false,
+  waiting: List<Pending> = [],
 }
 
 fn World.look(edit self, trip: Trip) {
   by = Surveyor { name: trip.who.name, host: "{trip.who}-pc", user: 1000, groups: [100] }
   start = @any_folder(trip.start).path
   troubles = trip.troubles.first_items(3).map(((at, trouble)) => (@any_folder(at).id, trouble))
-  survey = Survey { by, started: moment(@tick), mount: "/drive", start: "/{start}", visits: [] }
-  var walk = Walk { who: trip.who, start, troubles: Map.of_pairs(troubles), survey }
-  @visit(edit walk, @nodes[0])
-  while walk.waiting.pop() is some((parent, folder)) {
-    walk.survey.visits[parent].entries[folder.name()].visit = walk.survey.visits.size
-    @visit(edit walk, folder)
+  started = moment(@tick, 9 * trip.early)
+  survey = Survey { by, started, mount: "/drive", start: "/{start}", visits: [] }
+  var walk = Walk { trip, start, troubles: Map.of_pairs(troubles), survey }
+  @visit(edit walk, @nodes[0], "drive")
+  @go_on(walk, trip.pause_after)
+}
+
+// Makes this many visits, or all that are left. It doesn't pause on the way down to the start.
+fn World.go_on(edit self, take walk: Walk, visits: Int?) {
+  var made = 0
+  while not walk.waiting.is_empty() {
+    if walk.has_started and visits is some(limit) and made >= limit {
+      @paused.push(walk)
+      return
+    }
+
+    Pending { visit, parent, listed, path } = walk.waiting.pop() else break
+    walk.survey.visits[visit].entries[listed.name()].visit = walk.survey.visits.size
+
+    // As in the walker, this opens whatever has the name now, wherever its parent has gone.
+    now = @nodes.first_where(node => node.id == parent).map(node => "{node.path}/{listed.name()}")
+    if @at(now else "") is some(folder) and folder.size is none {
+      @visit(edit walk, folder, path)
+    } else {
+      walk.troubles[listed.id] = :failed(none)
+      @visit(edit walk, listed, path)
+    }
+
+    made += 1
   }
 
   expect walk.survey.is_well_formed()
   @surveys.push(walk.survey)
 }
 
-fn World.visit(edit self, edit walk: Walk, folder: Node) {
+fn World.visit(edit self, edit walk: Walk, folder: Node, path: Str) {
   @tick += 1
-  is_passed = not is_under(folder.path, walk.start)
+  is_passed = not walk.has_started and folder.path != walk.start
+  walk.has_started = not is_passed
   trouble = if is_passed { none } else { walk.troubles.get(folder.id) }
-  span = Span { began: moment(@tick), ended: moment(@tick) + 1s }
+  (began, ended) = (moment(@tick, 9 * walk.trip.early), moment(@tick + walk.trip.late) + 1s)
+  span = Span { began, ended }
   outcome = if is_passed { :passed } else { outcome_of(trouble) }
   var visit = Visit { span, outcome, details: details_of(folder) }, found = List<Node>()
   if @has_birth_times and trouble is not some(:refused) | some(:failed(none)) {
@@ -198,20 +242,86 @@ fn World.visit(edit self, edit walk: Walk, folder: Node) {
     if is_passed and not is_under(walk.start, node.path) { continue }
     entry = entry_for(node, trouble) else continue
     if entry.kind is :folder and entry.details is not none {
-      walk.waiting.push((walk.survey.visits.size, node))
+      walk.waiting.push(Pending {
+        visit: walk.survey.visits.size,
+        parent: folder.id,
+        listed: node,
+        path: "{path}/{node.name()}",
+      })
     }
 
     visit.entries[node.name()] = entry
     found.push(node)
   }
 
-  @witnesses.push(Witness { who: walk.who, tick: @tick, visit, folder, found })
+  @witnesses.push(Witness { who: walk.trip.who, tick: @tick, path, visit, folder, found })
   walk.survey.visits.push(visit)
 }
 
-// Each history begins with a small tree, whose top Ann has listed.
-pub fn played(steps: [Step], has_birth_times: Bool) -> World {
-  var world = World { has_birth_times }
+// Generated steps shrink well, but tend to be few and to do nothing. Those from a seed are busier.
+pub type Steps = these(List<Step>) | seeded(u64, count: Few, more: Few)
+
+// Unless `has_overlaps`, each survey is taken in one go, and each visit in a moment.
+pub data History { steps: Steps, has_birth_times: Bool, has_overlaps: Bool }
+
+fn seeded_steps(seed: u64, count: Int) -> List<Step> {
+  var rng = random.new(seed), steps = List<Step>()
+  for _ in 0..count {
+    (first, second) = (u8.wrap(rng.next()), u8.wrap(rng.next()))
+    name = Name.all[rng.below(3)]
+    steps.push(match rng.below(12) {
+      0 | 1 => :add_folder(first, name)
+      2 => :add_file(first, name)
+      3 => :grow(first)
+      4 => :remove(first)
+      5 | 6 | 7 => :move(first, second, name)
+      8 => :resume(rng.below(8))
+      else => :look(seeded_trip(edit rng))
+    })
+  }
+
+  steps
+}
+
+fn seeded_trip(edit rng: random.Rng) -> Trip {
+  var trip = Trip { who: Who.all[rng.below(3)] }
+  if rng.chance(0.5) { trip.start = u8.wrap(rng.next()) }
+  if rng.chance(0.3) { trip.pause_after = rng.below(4) }
+  if rng.chance(0.3) { (trip.early, trip.late) = (rng.below(8), rng.below(8)) }
+  for _ in 0..rng.below(4) {
+    name = Name.all[rng.below(3)]
+    troubles: List<Trouble> = [
+      :refused,
+      :refused,
+      :names_only(rng.chance(0.5)),
+      :unsettled(name),
+      :failed(name),
+      :failed(none),
+    ]
+    trip.troubles.push((u8.wrap(rng.next()), troubles[rng.below(troubles.size)]))
+  }
+
+  trip
+}
+
+pub fn History.list(self) -> List<Step> {
+  steps = match @steps {
+    :these(given) => given
+    :seeded(seed, count, more) => seeded_steps(seed, 3 * (count + more))
+  }
+
+  steps.map(step => {
+    if step is :look(trip) and not @has_overlaps {
+      :look(Trip { ..trip, pause_after: none, early: 0, late: 0 })
+    } else {
+      step
+    }
+  })
+}
+
+// Each history begins with a small tree, whose top Ann has listed, and ends after its last look.
+pub fn History.play(self) -> World {
+  var world = World { has_birth_times: @has_birth_times }
   opening: List<Step> = [
     :add_folder(0, :a),
     :add_folder(0, :b),
@@ -221,15 +331,29 @@ pub fn played(steps: [Step], has_birth_times: Bool) -> World {
     :add_file(3, :a),
     :look(Trip { who: :ann, troubles: [(1, :refused), (2, :refused)] }),
   ]
-  for step in opening + steps { world.apply(step) }
+  for step in opening + @list() { world.apply(step) }
+  while not world.paused.is_empty() { world.go_on(world.paused.remove(0), none) }
+  world.tick += 8
   world
 }
 
-pub fn World.picture(self) -> Picture { Picture.of(@surveys) }
+pub fn World.picture(self) -> Picture { Picture.of(@surveys.sorted_by(taken => taken.started)) }
 
-// Whether anyone has seen the entry since it came to be where it is.
-pub fn World.was_seen(self, node: Node) -> Bool {
-  node.id == 0 or @witnesses.any(witness => {
-    witness.tick > node.placed and witness.found.any(other => other.id == node.id)
+// Whether the entry, and each folder above it, has been seen since it came to be where it is.
+pub fn World.was_seen(self, entry: Node) -> Bool {
+  @nodes.filter(node => node.id != 0 and is_under(entry.path, node.path)).all(node => {
+    @witnesses.any(witness => {
+      witness.tick > node.placed
+        and witness.path == witness.folder.path
+        and witness.found.any(other => other.id == node.id)
+    })
   })
+}
+
+// The entry that a row's source really saw.
+pub fn World.truth_of(self, row: Row) -> Node? {
+  witness = @witnesses.first_where(witness => witness.visit.span == row.seen.span)
+    else panic("{row.path} is credited to a visit that nobody made")
+  if row.parent is none { return witness.folder }
+  copy witness.found.first_where(node => row.path.ends_with("/{node.name()}"))
 }
