@@ -39,10 +39,13 @@ Combining
 - A folder with no birth time, as any refused one is, can be followed through a move only if its
   entries haven't changed. Otherwise it's a new blind spot, and its old contents go with its old name.
 - Such a folder is taken to be the last one that had its name, unless that one is known to have moved.
+  If it proves to have been a newer one, what only that look saw in it goes with the older.
+- A mount that makes up inode numbers can't show a move. There a folder is the one that was last seen
+  under its name, or else one with most of the same entries, even if those are copies or links.
 - Sizes are apparent sizes, of regular files only. Hard links count once, and so does a file that was
-  seen before and after a move, unless it changed between. If its modification time is in whole
-  seconds and it has no hard link, it's known only by its path. A file that's missed in these ways
-  counts twice until its old folder is listed again.
+  seen before and after a move, unless it changed between the two sightings or they gave different
+  inode numbers. If its modification time is in whole seconds and it shows no hard link, it's known
+  only by its path. A file that's missed in these ways counts twice until both folders are listed again.
 
 Reporting
 - A contradiction is: overlapping looks that disagree; a difference with no change recorded by the

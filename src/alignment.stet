@@ -112,16 +112,35 @@ fn Joiner.follow_up(edit self, spots: [Spot]) {
   }
 }
 
-// Returns the roots of the folders that have been seen in more than one place.
-fn Joiner.moved(edit self, spots: [Spot]) -> Set<Size> {
-  var places = Map<Size, (Size, Str)>(), moved = Set<Size>()
+// A name in a folder, which is given by its root.
+data Place { parent: Size, name: Str }
+
+fn Joiner.place_of(edit self, spot: Spot) -> Place? {
+  Place { parent: @sets.find(try spot.parent), name: spot.name }
+}
+
+// For the root of each folder that has been seen in more than one place, returns its last spot.
+fn Joiner.moved(edit self, spots: [Spot]) -> Map<Size, Size> {
+  var places = Map<Size, Place>(), moved = Map<Size, Size>()
   for number, spot in spots {
-    place = (@sets.find(spot.parent else continue), spot.name)
+    place = @place_of(spot) else continue
     root = @sets.find(number)
-    if places.get_or_insert(root, place) != place { moved.add(root) }
+    if places.get_or_insert(root, place) != place or moved.has(root) { moved[root] = number }
   }
 
   moved
+}
+
+// Whether a move shows that two namesakes with different inode numbers are different folders. If
+// either number may be made up, only a move to somewhere else does.
+fn Joiner.are_parted(edit self, spots: [Spot], moved: Map<Size, Size>, a: Size, b: Size) -> Bool {
+  for number in [a, b] {
+    last = moved.get(@sets.find(number)) else continue
+    if spots[a].has_exact_times() and spots[b].has_exact_times() { return true }
+    if @place_of(spots[last]) != @place_of(spots[number]) { return true }
+  }
+
+  false
 }
 
 // The same name in the same folder is the same folder, unless something shows otherwise. A
@@ -129,18 +148,22 @@ fn Joiner.moved(edit self, spots: [Spot]) -> Set<Size> {
 // pass nearly always does it all. Returns whether this pass joined anything.
 fn Joiner.follow_down(edit self, spots: [Spot], needs_same_inode: Bool = false) -> Bool {
   var moved = @moved(spots)
-  var named = Map<(Size, Str), List<Size>>(), has_joined = false
+  var named = Map<Place, List<Size>>(), has_joined = false
   for number, spot in spots {
-    parent = spot.parent else continue
-    edit namesakes = named.get_or_insert((@sets.find(parent), spot.name), [])
+    edit namesakes = named.get_or_insert(@place_of(spot) else continue, [])
     for earlier in reverse namesakes {
       (first, second) = (@sets.find(earlier), @sets.find(number))
       if first == second { break }
-      has_moved = moved.has(first) or moved.has(second)
       has_same_inode = spots[earlier].inode() == spot.inode()
-      if (has_moved or needs_same_inode) and not has_same_inode { continue }
+      if not has_same_inode and (needs_same_inode or @are_parted(spots, moved, earlier, number)) {
+        continue
+      }
+
       if @join(earlier, number, may_repeat: has_same_inode) {
-        if has_moved { moved.add(@sets.find(number)) }
+        if (moved.get(second) else moved.get(first)) is some(last) {
+          moved[@sets.find(number)] = last
+        }
+
         has_joined = true
         break
       }
@@ -223,6 +246,20 @@ fn Joiner.join_by_contents(edit self, spots: [Spot]) {
   }
 }
 
+// Two surveys may meet only through a third, from a mount that's further down. If their inode
+// numbers can't be compared, this joins the folders above where they meet.
+fn Joiner.join_above_meetings(edit self, spots: [Spot]) {
+  var deepest = Map<Size, Size>()
+  for number, spot in spots {
+    edit other = deepest.get_or_insert(@sets.find(number), number)
+    if not (spot.has_exact_times() and spots[other].has_exact_times()) {
+      @join_in_place(spots, other, number)
+    }
+
+    if spot.route.size >= spots[other].route.size { other = number }
+  }
+}
+
 fn spots_of(surveys: [Survey]) -> List<Spot> {
   var spots = List<Spot>()
   for number, taken in surveys {
@@ -251,12 +288,21 @@ fn Joiner.join_by_inodes(edit self, spots: [Spot], surveys: [Survey]) {
     if survey.is_exact(modified) { (spot.inode(), modified) } else { none }
   })
 
-  // It's at the same path.
+  // It's the top of a mount at the same path.
   @join_by(spots, spot => {
     taken = surveys[spot.survey]
     host = if spot.has_exact_times() { "" } else { taken.by.host[..] }
-    some((host, taken.mount[..], copy spot.route, spot.inode()))
+    if spot.parent is none { (host, taken.mount[..], spot.inode()) } else { none }
   })
+
+  // It's in the same place below the same top, wherever each person has mounted that.
+  @follow_up(spots)
+  var tops = List<Size>()
+  for number, spot in spots {
+    if spot.parent is none { tops.push(@sets.find(number)) }
+  }
+
+  @join_by(spots, spot => some((tops[spot.survey], copy spot.route, spot.inode())))
 
   // It's in the same place under another mount. The tops of many file systems share a number.
   is_birthless = surveys.map(taken => lacks_birth_times(taken))
@@ -285,11 +331,13 @@ pub fn align(surveys: [Survey]) -> List<List<Size>> {
   joiner.join_by_inodes(spots, surveys)
   joiner.follow_up(spots)
   _ = joiner.follow_down(spots, needs_same_inode: true)
-  while joiner.follow_down(spots) {}
   if surveys.any(taken => lacks_birth_times(taken)) {
     joiner.join_by_contents(spots)
-    while joiner.follow_down(spots) {}
+    joiner.join_above_meetings(spots)
   }
+
+  // A name alone comes last, since it's taken for the latest folder that's known to have had it.
+  while joiner.follow_down(spots) {}
 
   var folders = Map<Size, Size>()
   var numbers = List.filled(surveys.size, List<Size>())

@@ -41,6 +41,15 @@ test "a refused folder is the latest one that had its name" {
   expect aligned(tops) == [[0, 1], [0, 2], [0, 2]]
 }
 
+test "even if only someone with another mount has seen that one" {
+  shut = Folder { inode: 2, outcome: :refused, changed: 5 }
+  tops = [born(2), born(2, created: 7), shut].map(x => born(1, folders: [("x", x)]))
+  var surveys = samples.in_turn(tops)
+  surveys[1].mount = "/mnt/bo"
+  surveys[1].visits[1].details = samples.details(2, second: 3)
+  expect align(surveys) == [[0, 1], [0, 2], [0, 2]]
+}
+
 test "a folder that was renamed and then refused is still the same" {
   shut = Folder { inode: 2, outcome: :refused }
   expect aligned([born(1, folders: [("x", born(2))]), born(1, folders: [("y", shut)])])
@@ -93,6 +102,15 @@ test "a new folder doesn't inherit from one that moved away" {
   expect aligned(tops) == [[0, 1], [0, 1], [0, 2]]
 }
 
+test "on a mount that makes up inode numbers, a name is the folder that has moved to it" {
+  (name, number) = each<(Text, Size)>(("b", 1), ("a", 2))
+  tops = [born(1, folders: [("a", born(2))]), born(1, folders: [("b", born(2))])]
+  shut = Folder { inode: 3, outcome: :refused }
+  var surveys = samples.in_turn([tops[0], tops[1], born(1, folders: [(name, shut)])])
+  surveys[2].visits[1].details.changed = FileTime.from_seconds(9)
+  expect align(surveys) == [[0, 1], [0, 1], [0, number]]
+}
+
 test "a snapshot isn't taken for the folder that it copies" {
   top = born(1, folders: [(".snapshot", born(2)), ("north", born(2))])
   expect aligned([top, born(1, folders: [("north", born(2))])]) == [[0, 1, 2], [0, 2]]
@@ -134,6 +152,24 @@ test "folders with most of their entries in common are the same" {
   whole = plain(1, 1, [("north", holding(2, ["a", "b", "c"]))])
   expect aligned([whole, holding(7, ["a", "b", "d"])]) == [[0, 1], [1]]
   expect aligned([whole, holding(7, ["a", "d", "e"])]) == [[0, 1], [2]]
+}
+
+test "so are the folders above them, though a mount further down has joined some of those" {
+  north = [2, 5, 8].map(inode => plain(inode, inode, [("camp", holding(inode + 1, ["a"]))]))
+  tops = [north[0], plain(4, 4, [("north", north[1])]), plain(7, 7, [("north", north[2])])]
+  expect aligned(tops) == [[0, 1], [2, 0, 1], [2, 0, 1]]
+}
+
+test "a name is the latest folder that had it, though only contents connect the two surveys" {
+  var surveys = samples.in_turn([20, 2, 3, 30].map(inode => {
+    x: List<(Text, Folder)> = [("x", Folder { ..born(inode), changed: inode })]
+    top = Folder { ..holding(1, ["a", "b"]), folders: x }
+    if inode < 20 { Folder { ..top, inode: 7, changed: 7 } } else { top }
+  }))
+
+  for at in [0, 3] { surveys[at].visits[1].created = none }
+  surveys[0].visits[1].details = surveys[1].visits[1].details
+  expect align(surveys) == [[0, 1], [0, 1], [0, 2], [0, 2]]
 }
 
 test "a copy is told apart by its change times, or by where it is" {

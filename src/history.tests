@@ -47,19 +47,21 @@ test "if the surveys took turns, it leaves just what's there" (history: History)
   expect contradictions.find(picture).is_empty()
 
   sums = totals.add_up(picture.rows)
-  expect sums.files == drive.nodes.count(node => node.size is not none)
-  expect sums.bytes == drive.nodes.sum(node => node.size else 0)
+  files = world.files_among(drive.nodes)
+  expect sums.files == files.size and sums.bytes == files.sum(node => node.size else 0)
+  expect sums.files + sums.repeats == drive.nodes.count(node => node.size is not none)
+  expect sums.folders == drive.nodes.count(node => node.size is none)
 }
 
 test "surveys of a drive that stays as it is add up to all that they saw" (history: History) {
-  looks = history.list().filter(step => step is :look(_) | :resume(_))
-  drive = History { ..history, steps: :these(looks) }.play()
+  drive = history.without_changes().play()
   picture = drive.picture()
   seen = drive.nodes.filter(node => drive.was_seen(node))
   expect picture.rows.map(row => copy row.path).sorted()
     == seen.map(node => copy node.path).sorted()
   measured = seen.filter(node => drive.witnesses.any(witness => witness.has_measured(node)))
-  expect totals.add_up(picture.rows).bytes == measured.sum(node => node.size else 0)
+  expect totals.add_up(picture.rows).bytes
+    == world.files_among(measured).sum(node => node.size else 0)
   expect contradictions.find(picture).is_empty()
 }
 

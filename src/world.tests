@@ -1,12 +1,23 @@
 // A drive that changes, and people who survey it as the walker would. It keeps a record of what
 // they really saw, so that tests can judge the picture without aligning anything.
 import random
+import system { FileTime }
 import ./picture { Picture, Row }
 import ./samples
 import ./survey { Details, Entry, Kind, Outcome, Span, Survey, Surveyor, Visit }
 
 pub type Name = a | b | c
 pub type Who = ann | bo | cy
+
+// What a mount says about entries. With `made_up`, it has its own inode numbers, times in whole
+// seconds, and no sign of hard links.
+pub type Style = with_births | birthless | made_up
+
+// How someone has mounted the drive: at /drive as the others may have, or at a path of their own.
+pub data Mount { style: Style, has_own_path: Bool = false }
+
+// There's one for each person. Unless `has_submounts`, everyone mounts the whole drive.
+pub data Mounts { of: [Mount; 3], has_submounts: Bool = false }
 
 // What goes wrong when someone tries to list a folder.
 pub type Trouble =
@@ -20,6 +31,7 @@ pub type Trouble =
 pub data Trip {
   who: Who,
   start: u8 = 0,
+  mounts_start: Bool = false,  // whether they've mounted just the starting folder
   troubles: List<(u8, Trouble)> = [],
   pause_after: Few? = none,  // the number of visits to make before the next step
   early: Few = 0,            // about how many ticks before it reads its folder each visit begins
@@ -31,6 +43,7 @@ type Few = Int where 0 <= it <= 7
 pub type Step =
   | add_folder(u8, Name)
   | add_file(u8, Name)
+  | link(u8, u8, Name)
   | grow(u8)
   | remove(u8)
   | move(u8, u8, Name)
@@ -61,7 +74,7 @@ pub fn Witness.has_measured(self, node: Node) -> Bool {
 }
 
 pub data World {
-  has_birth_times: Bool,
+  mounts: Mounts,
   nodes: List<Node> = [
     Node { id: 0, path: "drive", inode: 1, size: none, modified: 0, changed: 0, placed: 0 },
   ],
@@ -98,13 +111,28 @@ fn World.touch_parent(edit self, path: Str) {
   }
 }
 
-// Like ext4, this hands out the lowest free inode number.
+// Like ext4, this hands out the lowest free inode number. But if only some mounts give birth times,
+// nobody could tell which of two folders with one name and number the others saw, so each is new.
 fn World.add(edit self, path: Str, size: Int?) {
   if @at(path) is not none { return }
-  var inode = 1
+  is_mixed = @mounts.of.any(mount => mount.style != @mounts.of[0].style)
+  var inode = if is_mixed { 1 + @tick } else { 1 }
   while @nodes.any(node => node.inode == inode) { inode += 1 }
   @nodes.push(Node { id: @tick, path, inode, size, modified: @tick, changed: @tick, placed: @tick })
   @touch_parent(path)
+}
+
+fn World.link(edit self, file: Node, path: Str) {
+  if @at(path) is not none or file.size is none { return }
+  @nodes.push(Node { ..file, id: @tick, path, placed: @tick })
+  @touch_links([file])
+  @touch_parent(path)
+}
+
+fn World.touch_links(edit self, changed: [Node]) {
+  for edit node in @nodes {
+    if changed.any(other => other.inode == node.inode) { node.changed = @tick }
+  }
 }
 
 fn World.grow(edit self, inode: Int) {
@@ -117,14 +145,15 @@ fn World.grow(edit self, inode: Int) {
 
 fn World.remove(edit self, path: Str) {
   if path == "drive" { return }
+  @touch_links(@nodes.filter(node => is_under(node.path, path)))
   @nodes.retain(node => not is_under(node.path, path))
   @touch_parent(path)
 }
 
 fn World.move(edit self, from: Str, to: Str) {
   if @at(to) is not none or is_under(to, from) { return }
+  @touch_links(@nodes.filter(node => node.path == from))
   for edit node in @nodes {
-    if node.path == from { node.changed = @tick }
     if is_under(node.path, from) {
       (node.path, node.placed) = ("{to}{node.path[from.size..]}", @tick)
     }
@@ -139,6 +168,7 @@ pub fn World.apply(edit self, step: Step) {
   match step {
     :add_folder(parent, name) => @add("{@any_folder(parent).path}/{name}", none)
     :add_file(parent, name) => @add("{@any_folder(parent).path}/{name}", 1)
+    :link(choice, parent, name) => @link(@any_node(choice), "{@any_folder(parent).path}/{name}")
     :grow(choice) => @grow(@any_node(choice).inode)
     :remove(choice) => @remove(@any_node(choice).path)
     :move(choice, parent, name) =>
@@ -148,20 +178,29 @@ pub fn World.apply(edit self, step: Step) {
   }
 }
 
-fn details_of(node: Node) -> Details {
-  changed = samples.details(0, second: node.changed).changed
-  Details { ..samples.details(node.inode, node.size else 0, node.modified), changed }
+fn World.details_of(self, node: Node, who: Who) -> Details {
+  var details = samples.details(node.inode, node.size else 0, node.modified)
+  details.changed = samples.details(0, second: node.changed).changed
+  if @mounts.of[Int(who)].style is :made_up {
+    details.inode = 1 + node.id + Int(who)
+    details.modified = FileTime.from_seconds(details.modified.seconds)
+    details.changed = FileTime.from_seconds(details.changed.seconds)
+  } else if node.size is not none {
+    details.links = @nodes.count(other => other.inode == node.inode)
+  }
+
+  details
 }
 
 // Returns none if the trouble hides the entry.
-fn entry_for(node: Node, trouble: Trouble?) -> Entry? {
+fn entry_for(node: Node, details: Details, trouble: Trouble?) -> Entry? {
   kind: Kind = if node.size is none { :folder } else { :file }
   match trouble {
     some(:refused) | some(:failed(none)) => none
     some(:unsettled(missed)) if missed.name == node.name() => none
     some(:failed(some(unreadable))) if unreadable.name == node.name() => Entry { kind }
     some(:names_only(has_kinds)) => Entry { kind: if has_kinds { kind } else { :unknown } }
-    else => Entry { kind, details: details_of(node) }
+    else => Entry { kind, details }
   }
 }
 
@@ -191,9 +230,17 @@ fn World.look(edit self, trip: Trip) {
   start = @any_folder(trip.start).path
   troubles = trip.troubles.first_items(3).map(((at, trouble)) => (@any_folder(at).id, trouble))
   started = moment(@tick, 9 * trip.early)
-  survey = Survey { by, started, mount: "/drive", start: "/{start}", visits: [] }
+  top = if trip.mounts_start and @mounts.has_submounts {
+    @any_folder(trip.start)
+  } else {
+    @nodes[0]
+  }
+
+  above = if @mounts.of[Int(trip.who)].has_own_path { "/mnt/{trip.who}" } else { "" }
+  mount = "{above}/{top.name()}"
+  survey = Survey { by, started, mount, start: "{mount}{start[top.path.size..]}", visits: [] }
   var walk = Walk { trip, start, troubles: Map.of_pairs(troubles), survey }
-  @visit(edit walk, @nodes[0], "drive")
+  @visit(edit walk, top, top.path)
   @go_on(walk, trip.pause_after)
 }
 
@@ -227,20 +274,22 @@ fn World.go_on(edit self, take walk: Walk, visits: Int?) {
 
 fn World.visit(edit self, edit walk: Walk, folder: Node, path: Str) {
   @tick += 1
+  who = walk.trip.who
   is_passed = not walk.has_started and folder.path != walk.start
   walk.has_started = not is_passed
   trouble = if is_passed { none } else { walk.troubles.get(folder.id) }
   (began, ended) = (moment(@tick, 9 * walk.trip.early), moment(@tick + walk.trip.late) + 1s)
   span = Span { began, ended }
   outcome = if is_passed { :passed } else { outcome_of(trouble) }
-  var visit = Visit { span, outcome, details: details_of(folder) }, found = List<Node>()
-  if @has_birth_times and trouble is not some(:refused) | some(:failed(none)) {
+  var visit = Visit { span, outcome, details: @details_of(folder, who) }, found = List<Node>()
+  if @mounts.of[Int(who)].style is :with_births
+      and trouble is not some(:refused) | some(:failed(none)) {
     visit.created = folder.id
   }
 
   for node in @inside(folder) {
     if is_passed and not is_under(walk.start, node.path) { continue }
-    entry = entry_for(node, trouble) else continue
+    entry = entry_for(node, @details_of(node, who), trouble) else continue
     if entry.kind is :folder and entry.details is not none {
       walk.waiting.push(Pending {
         visit: walk.survey.visits.size,
@@ -254,7 +303,7 @@ fn World.visit(edit self, edit walk: Walk, folder: Node, path: Str) {
     found.push(node)
   }
 
-  @witnesses.push(Witness { who: walk.trip.who, tick: @tick, path, visit, folder, found })
+  @witnesses.push(Witness { who, tick: @tick, path, visit, folder, found })
   walk.survey.visits.push(visit)
 }
 
@@ -269,13 +318,14 @@ fn seeded_steps(seed: u64, count: Int) -> List<Step> {
   for _ in 0..count {
     (first, second) = (u8.wrap(rng.next()), u8.wrap(rng.next()))
     name = Name.all[rng.below(3)]
-    steps.push(match rng.below(12) {
+    steps.push(match rng.below(13) {
       0 | 1 => :add_folder(first, name)
       2 => :add_file(first, name)
       3 => :grow(first)
       4 => :remove(first)
       5 | 6 | 7 => :move(first, second, name)
       8 => :resume(rng.below(8))
+      9 => :link(first, second, name)
       else => :look(seeded_trip(edit rng))
     })
   }
@@ -286,6 +336,7 @@ fn seeded_steps(seed: u64, count: Int) -> List<Step> {
 fn seeded_trip(edit rng: random.Rng) -> Trip {
   var trip = Trip { who: Who.all[rng.below(3)] }
   if rng.chance(0.5) { trip.start = u8.wrap(rng.next()) }
+  trip.mounts_start = rng.chance(0.3)
   if rng.chance(0.3) { trip.pause_after = rng.below(4) }
   if rng.chance(0.3) { (trip.early, trip.late) = (rng.below(8), rng.below(8)) }
   for _ in 0..rng.below(4) {
@@ -311,17 +362,21 @@ pub fn History.list(self) -> List<Step> {
   }
 
   steps.map(step => {
-    if step is :look(trip) and not @has_overlaps {
-      :look(Trip { ..trip, pause_after: none, early: 0, late: 0 })
-    } else {
-      step
-    }
+    :look(trip) = step else return step
+    :look(if @has_overlaps { trip } else { Trip { ..trip, pause_after: none, early: 0, late: 0 } })
   })
 }
 
+// The same surveys, of a drive that stays as it is.
+pub fn History.without_changes(self) -> History {
+  History { ..self, steps: :these(@list().filter(step => step is :look(_) | :resume(_))) }
+}
+
 // Each history begins with a small tree, whose top Ann has listed, and ends after its last look.
-pub fn History.play(self) -> World {
-  var world = World { has_birth_times: @has_birth_times }
+// Unless there are `mounts`, everyone has mounted the drive alike.
+pub fn History.play(self, mounts: Mounts? = none) -> World {
+  alike = Mount { style: if @has_birth_times { :with_births } else { :birthless } }
+  var world = World { mounts: mounts else Mounts { of: [alike; 3] } }
   opening: List<Step> = [
     :add_folder(0, :a),
     :add_folder(0, :b),
@@ -329,6 +384,7 @@ pub fn History.play(self) -> World {
     :add_file(1, :b),
     :add_file(2, :a),
     :add_file(3, :a),
+    :link(4, 3, :c),
     :look(Trip { who: :ann, troubles: [(1, :refused), (2, :refused)] }),
   ]
   for step in opening + @list() { world.apply(step) }
@@ -356,4 +412,9 @@ pub fn World.truth_of(self, row: Row) -> Node? {
     else panic("{row.path} is credited to a visit that nobody made")
   if row.parent is none { return witness.folder }
   copy witness.found.first_where(node => row.path.ends_with("/{node.name()}"))
+}
+
+// Each file that's on the drive, under just one of its names.
+pub fn files_among(nodes: [Node]) -> List<Node> {
+  Map.of(nodes.filter(node => node.size is not none), node => (node.inode, copy node)).values()
 }

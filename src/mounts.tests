@@ -1,0 +1,102 @@
+// Plays the random histories for people who have mounted the drive in different ways. Their surveys
+// may then have too little in common to be joined, and each piece counts in the totals.
+import ./contradictions
+import ./picture { Picture }
+import ./totals
+import ./world { History, Mount, Mounts, Node, World }
+
+fn is_one_piece(picture: Picture) -> Bool { picture.rows.count(row => row.parent is none) == 1 }
+
+fn rows_of(drive: World, picture: Picture, node: Node) -> Int {
+  picture.rows.count(row => row.is_present() and drive.truth_of(row)?.id == node.id)
+}
+
+// Whether it has been recorded where it is. A piece leaves out the folders above every start.
+fn was_recorded(drive: World, node: Node) -> Bool {
+  drive.witnesses.any(witness => {
+    witness.visit.outcome is not :passed
+      and witness.tick > node.placed
+      and (witness.folder.id == node.id or witness.found.any(other => other.id == node.id))
+  })
+}
+
+test "on a drive that stays as it is, nothing that anyone saw is lost" (
+  history: History,
+  mounts: Mounts,
+) {
+  drive = history.without_changes().play(mounts)
+  picture = drive.picture()
+  expect picture.rows.all(row => row.gone is none)
+  for node in drive.nodes {
+    expect rows_of(drive, picture, node) > 0 or not was_recorded(drive, node)
+  }
+}
+
+test "and if their surveys are joined, it has one row and no dispute" (
+  history: History,
+  mounts: Mounts,
+) {
+  drive = history.without_changes().play(mounts)
+  picture = drive.picture()
+  if not is_one_piece(picture) { return }
+  expect picture.rows.all(row => row.is_present())
+  expect contradictions.find(picture).is_empty()
+  for node in drive.nodes { expect rows_of(drive, picture, node) <= 1 }
+}
+
+// Everyone has mounted the whole drive, and is given its real inode numbers.
+fn with_true_inodes(mounts: Mounts) -> Mounts {
+  var kept = Mounts { ..mounts, has_submounts: false }
+  for edit mount in kept.of {
+    if mount.style is :made_up { mount.style = :birthless }
+  }
+
+  kept
+}
+
+// A name that's seen without details keeps its earlier ones, so the row is found by its folder.
+fn expect_seen_are_kept(drive: World) {
+  picture = drive.picture()
+  for folder in drive.nodes {
+    for node in drive.inside(folder) {
+      if not drive.was_seen(node) or not was_recorded(drive, node) { continue }
+      expect rows_of(drive, picture, node) > 0 or picture.rows.any(row => {
+        above = picture.rows[row.parent else return false]
+        row.is_present()
+          and row.path.ends_with("/{node.name()}")
+          and (row.path == node.path or drive.truth_of(above)?.id == folder.id)
+      })
+    }
+  }
+}
+
+test "with true inode numbers, what has been seen where it is now is kept, through any change" (
+  history: History,
+  mounts: Mounts,
+) {
+  expect_seen_are_kept(History { ..history, has_overlaps: false }.play(with_true_inodes(mounts)))
+}
+
+// Made-up inode numbers can't show that a folder was moved or replaced. Nor can they tell it from
+// one with the same entries, which matters if it has links to the other's files, or is mounted by
+// itself.
+test "with made-up ones, it's kept as the drive grows" (history: History, mounts: Mounts) {
+  steps = history.list().filter(step => step is not :move(_, _, _) | :link(_, _, _) | :remove(_))
+  growing = History { ..history, steps: :these(steps), has_overlaps: false }
+  expect_seen_are_kept(growing.play(Mounts { ..mounts, has_submounts: false }))
+}
+
+test "a full survey that joins them all leaves just what's there" (
+  history: History,
+  mounts: Mounts,
+) {
+  var drive = History { ..history, has_overlaps: false }.play(with_true_inodes(mounts))
+  drive.apply(:look(world.Trip { who: :cy }))
+  picture = drive.picture()
+  if not is_one_piece(picture) { return }
+  expect picture.rows.filter(row => row.is_present()).map(row => copy row.path).sorted()
+    == drive.nodes.map(node => copy node.path).sorted()
+  files = world.files_among(drive.nodes)
+  sums = totals.add_up(picture.rows)
+  expect sums.files == files.size and sums.bytes == files.sum(node => node.size else 0)
+}
