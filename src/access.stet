@@ -112,7 +112,8 @@ fn Person.may_pass(self, folder: Folder) -> Bool {
     or folder.looks.any(look => @still_counts(look, folder) and look.visit.outcome is :passed)
 }
 
-// Why someone could probably list a folder, and its path on their own machine.
+// Why someone could probably list a folder, and its path on their own machine. That begins with the
+// host, if it isn't the one that they last used.
 pub data Prospect { grounds: Grounds, path: Text }
 
 // They have to be able to get there, from the highest folder above it that they've been to.
@@ -127,7 +128,9 @@ pub fn Person.prospect(self, picture: Picture, row: Size) -> Prospect? {
     )
     if own is some(look) {
       if not is_open { return none }
-      path = joined(picture.atlas.path_of(look), picture.rows[at].path, picture.rows[row].path)
+      host = picture.atlas.origins[look.survey].by.host[..]
+      there = joined(picture.atlas.path_of(look), picture.rows[at].path, picture.rows[row].path)
+      path = if host == @account.host { there } else { "{host}:{there}" }
     }
 
     next = picture.rows[at].parent

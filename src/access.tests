@@ -75,3 +75,13 @@ test "the path is the one on their own machine, and has to be under their mount"
   expect ann_at("drive/north/x", surveys)?.path == "/media/n/x"
   expect ann_at("drive/south", surveys) is none
 }
+
+test "a path on a machine that they used earlier says so" {
+  north = folder(2, [("x", folder(4))])
+  var surveys: List<Survey> = [
+    samples.survey("ann", 0, folder(1, [("north", north)])),
+    samples.survey("ann", 10, north, mount: "/media/n"),
+  ]
+  surveys[1].by.host = "laptop"
+  expect ann_at("drive/north/x", surveys)?.path == "ann-pc:/drive/north/x"
+}
