@@ -56,5 +56,6 @@ Reporting
 - A person is their `--by` name, with the user and groups of their latest survey. Their own last try
   at a folder decides if they can list it, then its mode bits, then whether the same permissions have
   always let them in elsewhere. They also have to be able to get there from a folder they've been to.
+- That try stops counting when the folder's permissions and its change time have both changed.
 - A path in the plan is on the machine of the person's latest survey, unless it begins with a host.
 - Whoever adds the most blind spots is picked next, with ties by name, so it may not be the fewest.

@@ -3,7 +3,7 @@
 import ./atlas { Atlas, Folder }
 import ./evidence { Look }
 import ./picture { Picture }
-import ./survey { Outcome, Permissions, Surveyor }
+import ./survey { Details, Outcome, Permissions, Surveyor }
 
 pub table Grounds | words: Str {
   listed_before   | "has listed it before"
@@ -68,9 +68,18 @@ fn has_bits(account: Surveyor, permissions: Permissions, bits: Int) -> Bool {
 
 pub fn permissions_of(folder: Folder) -> Permissions { folder.latest().visit.details.permissions }
 
-// Whether this look was the person's own, under the permissions that the folder has now.
+// Whether this look was the person's own, under the permissions that the folder has now. Some
+// mounts show each user owners and modes of their own, but a real change also moves the change
+// time.
 fn Person.still_counts(self, look: Look, folder: Folder) -> Bool {
-  @surveys.has(look.survey) and look.visit.details.permissions == permissions_of(folder)
+  (then, now) = (look.visit.details, folder.latest().visit.details)
+  @surveys.has(look.survey)
+    and (then.permissions == now.permissions
+      or survey.compare_times(then.changed, now.changed) == 0)
+}
+
+spec fn is_unchanged(then: Details, now: Details) -> Bool {
+  then.permissions == now.permissions or then.changed == now.changed
 }
 
 fn Person.may_list(self, folder: Folder) -> Grounds? {
@@ -81,7 +90,7 @@ fn Person.may_list(self, folder: Folder) -> Grounds? {
       look = folder.looks[at]
       if look.visit.outcome is :refused | :names_only
           and @surveys.has(look.survey)
-          and look.visit.details.permissions == permissions_of(folder) {
+          and is_unchanged(look.visit.details, folder.looks[folder.looks.size - 1].visit.details) {
         any later in at + 1..folder.looks.size {
           @surveys.has(folder.looks[later].survey)
             and folder.looks[later].visit.outcome is :listed | :unsettled

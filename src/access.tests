@@ -1,3 +1,4 @@
+import arrays
 import ./samples { folder }
 import ./survey { Survey }
 
@@ -42,8 +43,15 @@ test "what happened outweighs the bits" {
 }
 
 test "but not once the permissions have changed" {
-  expect ann_for(guarded(2, open), [("x", guarded(2, closed))]) == :permitted
-  expect ann_for(guarded(2, closed), [("x", guarded(2, open, :listed))]) is none
+  [opened, shut] =
+    arrays.map([open, closed], now => samples.Folder { ..guarded(2, now), changed: 5 })
+  expect ann_for(opened, [("x", guarded(2, closed))]) == :permitted
+  expect ann_for(shut, [("x", guarded(2, open, :listed))]) is none
+}
+
+test "permissions that only look different from another mount haven't changed" {
+  expect ann_for(guarded(2, open), [("x", guarded(2, closed))]) is none
+  expect ann_for(guarded(2, closed), [("x", guarded(2, open, :listed))]) == :listed_before
 }
 
 test "or once the person has joined a group" {
