@@ -1,6 +1,6 @@
 // All the surveys, regrouped by folder, and what they establish about each folder's entries.
 import ./alignment
-import ./evidence { Look }
+import ./evidence { Look, is_sighting, proves_gone }
 import ./survey { Survey, Surveyor }
 
 // What's kept of a survey once its visits are handed out. The lists have an item for each visit.
@@ -13,9 +13,19 @@ pub data Origin {
   folders: List<Size>,
 }
 
-// One real folder. Its looks are in the order in which they ended. `last_found` is the end of the
-// latest look that found it in another folder.
-pub data Folder { looks: List<Look>, last_found: Moment? = none }
+// One real folder. `last_found` is the end of the latest look that found it in another folder.
+pub type Folder { pub readonly looks: List<Look>, last_found: Moment? }
+  // The looks are in the order in which they ended.
+  claim every later in 0..@looks.size {
+    every earlier in 0..later {
+      @looks[earlier].visit.span.ended <= @looks[later].visit.span.ended
+    }
+  }
+
+fn Folder.new(take looks: List<Look>, last_found: Moment?) -> Folder {
+  looks.sort_by(look => look.visit.span.ended)
+  Folder { looks, last_found }
+}
 
 pub data Atlas { origins: List<Origin>, folders: List<Folder> }
 
@@ -25,24 +35,36 @@ pub data Finding { name: Text, source: Size, gone_by: Size?, folder: Size? }
 
 pub fn Atlas.of(take surveys: List<Survey>) -> Atlas {
   numbers = alignment.align(surveys)
-  var origins = List<Origin>(), folders = List<Folder>()
+  found = last_findings(surveys, numbers)
+  var origins = List<Origin>(), looks = List.filled(found.size, List<Look>())
   for at, taken in take surveys {
     (summary, paths) = (taken.summary(), taken.paths())
     Survey { by, started, start, visits, .. } = take taken
     origins.push(Origin { by, started, start, summary, paths, folders: numbers[at] })
-    for number in numbers[at] { folders.grow_to(number + 1, Folder { looks: [] }) }
     for number, visit in take visits {
-      for _, entry in visit.entries {
-        edit inner = folders[numbers[at][entry.visit else continue]]
-        inner.last_found = max(inner.last_found else visit.span.ended, visit.span.ended)
-      }
-
-      folders[numbers[at][number]].looks.push(Look { survey: at, number, visit })
+      looks[numbers[at][number]].push(Look { survey: at, number, visit })
     }
   }
 
-  for edit folder in folders { folder.looks.sort_by(look => look.visit.span.ended) }
+  var folders = List<Folder>()
+  for number, its_looks in take looks { folders.push(Folder.new(its_looks, found[number])) }
   Atlas { origins, folders }
+}
+
+// Returns each folder's `last_found`.
+fn last_findings(surveys: [Survey], numbers: [List<Size>]) -> List<Moment?> {
+  var found = List<Moment?>()
+  for at, taken in surveys {
+    for number in numbers[at] { found.grow_to(number + 1, none) }
+    for visit in taken.visits {
+      for _, entry in visit.entries {
+        edit last = found[numbers[at][entry.visit else continue]]
+        last = max(last else visit.span.ended, visit.span.ended)
+      }
+    }
+  }
+
+  found
 }
 
 pub fn Folder.latest(self) -> read Look { @looks.last() else panic("every folder has a visit") }
@@ -58,40 +80,140 @@ pub fn Atlas.folder_at(self, look: Look, name: Str) -> Size? {
 
 // Every name that anyone saw in the folder, in order.
 pub fn Folder.names(self) -> List<Str> {
+  claim every look in @looks {
+    every name, _ in look.visit.entries { result.has(name) }
+  }
+
   var names = Set<Str>()
-  for look in @looks {
-    for name, _ in look.visit.entries { names.add(name) }
+  for at, look in @looks {
+    invariant every done in @looks[..at] {
+      every name, _ in done.visit.entries { names.has(name) }
+    }
+
+    for name, _ in look.visit.entries {
+      invariant every done in @looks[..at] {
+        every other, _ in done.visit.entries { names.has(other) }
+      }
+
+      invariant every other, _ in look.visit.entries { _rest.has(other) or names.has(other) }
+
+      names.add(name)
+    }
   }
 
   names.keys().sorted()
 }
 
+// These restate rule 2 of NOTES.md, without the code's helpers.
+pub spec fn has_found(atlas: Atlas, look: Look, name: Str, folder: Size) -> Bool {
+  visit = look.visit.entries.get(name)?.visit else return false
+  look.survey < atlas.origins.size and atlas.origins[look.survey].folders.get(visit) == folder
+}
+
+spec fn shows_otherwise(atlas: Atlas, look: Look, name: Str, folder: Size) -> Bool {
+  entry = look.visit.entries.get(name) else return look.visit.outcome is :listed | :names_only
+  if entry.visit is none {
+    entry.kind is :file | :link | :special
+  } else {
+    not has_found(atlas, look, name, folder)
+  }
+}
+
+spec fn proves_replaced(atlas: Atlas, later: Look, looks: [Look], name: Str, folder: Size) -> Bool {
+  shows_otherwise(atlas, later, name, folder) and every look in looks {
+    if has_found(atlas, look, name, folder) { look.visit.span.ended < later.visit.span.began }
+  }
+}
+
+// Its source saw it, and it's gone only by a look that shows that. A complete listing that came
+// after every sighting, and lacks it, always does.
+pub spec fn is_borne_out(atlas: Atlas, looks: [Look], finding: Finding) -> Bool {
+  Finding { name, source, gone_by, folder } = finding
+  source < looks.size
+    and is_sighting(looks[source], name)
+    and (if folder is some(inner) { has_found(atlas, looks[source], name, inner) })
+    and if gone_by is some(at) {
+      at < looks.size
+        and (proves_gone(looks[at], looks, name)
+          or folder is some(inner) and proves_replaced(atlas, looks[at], looks, name, inner))
+    } else {
+      every look in looks { not proves_gone(look, looks, name) }
+    }
+}
+
+// The name has a finding that nothing but a complete listing can take away.
+pub spec fn keeps_name(findings: [Finding], looks: [Look], name: Str) -> Bool {
+  any finding in findings {
+    finding.name == name
+      and if finding.gone_by is some(at) { at < looks.size and proves_gone(looks[at], looks, name) }
+  }
+}
+
 // There's a finding for each name, and one more for each other folder that has had that name.
 pub fn Atlas.findings(self, number: Size) -> List<Finding> {
-  looks = @folders[number].looks
-  var findings = List<Finding>()
-  for name in @folders[number].names() {
-    verdict = evidence.judge(looks, name) else panic("someone saw each name")
-    shown = @sighting_to_show(looks, name, verdict.source)
-    current = @folder_at(looks[shown], name)
-    findings.push(Finding { name, source: shown, gone_by: verdict.gone_by, folder: current })
+  claim number < @folders.size
+  claim every finding in result { is_borne_out(self, @folders[number].looks, finding) }
+  claim every look in @folders[number].looks {
+    every name, _ in look.visit.entries { keeps_name(result, @folders[number].looks, name) }
+  }
 
-    var former = List<Size>()
-    for source, look in reverse looks {
-      folder = @folder_at(look, name) else continue
-      if folder == current or former.has(folder) { continue }
-      former.push(folder)
-      gone_by = looks.find_where(later => look.is_before(later) and @rules_out(later, name, folder))
-      findings.push(Finding { name, source, gone_by, folder })
-    }
+  folder = @folders[number]
+  names = folder.names()
+  var findings = List<Finding>()
+  for at, name in names {
+    invariant every finding in findings { is_borne_out(self, folder.looks, finding) }
+    invariant every done in names[..at] { keeps_name(findings, folder.looks, done) }
+
+    current = @current_finding(folder.looks, name)
+    former = @former_findings(folder, name, current.folder)
+    findings.push(current)
+    findings.append(former)
   }
 
   findings
 }
 
+fn Atlas.current_finding(self, looks: [Look], name: Str) -> Finding {
+  claim result.name == name and is_borne_out(self, looks, result)
+  claim if result.gone_by is some(at) { proves_gone(looks[at], looks, name) }
+
+  verdict = evidence.judge(looks, name) else panic("someone saw each name")
+  source = @sighting_to_show(looks, name, verdict.source)
+  Finding { name, source, gone_by: verdict.gone_by, folder: @folder_at(looks[source], name) }
+}
+
+// The folders other than `current` that have had the name, each at its last sighting.
+fn Atlas.former_findings(self, parent: Folder, name: Str, current: Size?) -> List<Finding> {
+  claim every finding in result { is_borne_out(self, parent.looks, finding) }
+
+  looks = parent.looks
+  var former = List<Finding>()
+  for source, look in reverse looks {
+    invariant every finding in former { is_borne_out(self, looks, finding) }
+    invariant every at in source..looks.size {
+      every folder: Size {
+        if has_found(self, looks[at], name, folder) {
+          folder == current or any finding in former { finding.folder == folder }
+        }
+      }
+    }
+
+    folder = @folder_at(look, name) else continue
+    if folder == current or former.any(finding => finding.folder == folder) { continue }
+    gone_by = looks.find_where(later => look.is_before(later) and @rules_out(later, name, folder))
+    former.push(Finding { name, source, gone_by, folder })
+  }
+
+  former
+}
+
 // A folder's details don't stand for a later sight of just its name, if the folder has turned up
 // elsewhere and something else may have taken the name.
 fn Atlas.sighting_to_show(self, looks: [Look], name: Str, best: Size) -> Size {
+  claim if is_sighting(looks[best], name) {
+    result < looks.size and is_sighting(looks[result], name)
+  }
+
   folder = @folder_at(looks[best], name) else return best
   latest = evidence.latest_where(looks, look => look.saw(name)) else return best
   (before, after) = (looks[best].visit, looks[latest].visit)
@@ -102,6 +224,8 @@ fn Atlas.sighting_to_show(self, looks: [Look], name: Str, best: Size) -> Size {
 
 // Whether this look shows that the name wasn't that folder's.
 fn Atlas.rules_out(self, look: Look, name: Str, folder: Size) -> Bool {
+  claim result == shows_otherwise(self, look, name, folder)
+
   entry = look.visit.entries.get(name) else return look.missed(name)
   if @folder_at(look, name) is some(other) { return other != folder }
   entry.kind is not :folder | :unknown

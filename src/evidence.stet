@@ -16,9 +16,9 @@ pub fn Look.is_before(self, other: Look) -> Bool { @visit.span.is_before(other.v
 pub data Verdict { source: Size, gone_by: Size? }
 
 // These two restate the brief, without the helpers above.
-spec fn is_sighting(look: Look, name: Str) -> Bool { look.visit.entries.has(name) }
+pub spec fn is_sighting(look: Look, name: Str) -> Bool { look.visit.entries.has(name) }
 
-spec fn proves_gone(listing: Look, looks: [Look], name: Str) -> Bool {
+pub spec fn proves_gone(listing: Look, looks: [Look], name: Str) -> Bool {
   listing.visit.outcome is :listed | :names_only
     and not is_sighting(listing, name)
     and every look in looks {
