@@ -23,6 +23,8 @@ pub type Folder { pub readonly looks: List<Look>, last_found: Moment? }
   }
 
 fn Folder.new(take looks: List<Look>, last_found: Moment?) -> Folder {
+  claim is_permutation(result.looks, old looks)
+
   looks.sort_by(look => look.visit.span.ended)
   Folder { looks, last_found }
 }
@@ -33,21 +35,55 @@ pub data Atlas { origins: List<Origin>, folders: List<Folder> }
 // folder's looks, and `folder` is the number of the folder that it is.
 pub data Finding { name: Text, source: Size, gone_by: Size?, folder: Size? }
 
+spec fn was_taken(surveys: [Survey], look: Look) -> Bool {
+  look.survey < surveys.size
+    and look.number < surveys[look.survey].visits.size
+    and identical(look.visit, surveys[look.survey].visits[look.number])
+}
+
+// Each look is a visit that was made, in a survey by the one whom the atlas names.
+pub spec fn is_drawn_from(atlas: Atlas, surveys: [Survey]) -> Bool {
+  atlas.origins.size == surveys.size
+    and (every at in 0..surveys.size { atlas.origins[at].by == surveys[at].by })
+    and every folder in atlas.folders {
+      every look in folder.looks { was_taken(surveys, look) }
+    }
+}
+
 pub fn Atlas.of(take surveys: List<Survey>) -> Atlas {
+  claim is_drawn_from(result, old surveys)
+
   numbers = alignment.align(surveys)
   found = last_findings(surveys, numbers)
   var origins = List<Origin>(), looks = List.filled(found.size, List<Look>())
   for at, taken in take surveys {
+    invariant origins.size == at
+      and every done in 0..at { origins[done].by == (old surveys)[done].by }
+    invariant every some_looks in looks {
+      every look in some_looks { was_taken(old surveys, look) }
+    }
+
     (summary, paths) = (taken.summary(), taken.paths())
     Survey { by, started, start, visits, .. } = take taken
     origins.push(Origin { by, started, start, summary, paths, folders: numbers[at] })
     for number, visit in take visits {
+      invariant every some_looks in looks {
+        every look in some_looks { was_taken(old surveys, look) }
+      }
+
       looks[numbers[at][number]].push(Look { survey: at, number, visit })
     }
   }
 
   var folders = List<Folder>()
-  for number, its_looks in take looks { folders.push(Folder.new(its_looks, found[number])) }
+  for number, its_looks in take looks {
+    invariant every folder in folders {
+      every look in folder.looks { was_taken(old surveys, look) }
+    }
+
+    folders.push(Folder.new(its_looks, found[number]))
+  }
+
   Atlas { origins, folders }
 }
 

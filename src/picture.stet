@@ -1,5 +1,5 @@
 // Lays the findings out as one inventory, in which each folder is where it was last seen.
-import ./atlas { Atlas, Finding, Folder }
+import ./atlas { Atlas, Finding, Folder, is_borne_out, is_drawn_from }
 import ./evidence { Look }
 import ./survey { Details, Kind, Span, Survey }
 
@@ -12,15 +12,59 @@ pub data Row {
   kind: Kind,
   details: Details?,
   seen: Source,
-  gone: Source? = none,    // what shows that it, or a folder above it, is no longer there
-  folder: Size? = none,    // the folder that it is, whose entries follow
+  gone: Source? = none,  // what shows that it, or a folder above it, is no longer there
+  folder: Size? = none,  // the folder that it is, whose entries follow
   moved_to: Size? = none,  // the folder that it is, if that has since been seen somewhere else
+  finding: ProofOnly<Finding?> = proof_only(none),  // what it shows, of its parent's findings
 }
 
 pub fn Row.is_present(self) -> Bool { @gone is none and @moved_to is none }
 
 // The rows are in the order of a walk. `row_of` has each folder's row.
-pub data Picture { atlas: Atlas, rows: List<Row>, row_of: Map<Size, Size> }
+pub type Picture {
+  pub readonly atlas: Atlas,
+  pub readonly rows: List<Row>,
+  pub readonly row_of: Map<Size, Size>,
+}
+  claim every at in 0..@rows.size { is_justified(@atlas, @rows, at, @rows[at]) }
+
+spec fn is_source(source: Source, look: Look) -> Bool {
+  source.survey == look.survey and source.span == look.visit.span
+}
+
+// A piece's top is credited to a look at it, and is never gone or moved.
+spec fn is_top(atlas: Atlas, row: Row) -> Bool {
+  folder = row.folder else return false
+  row.gone is none
+    and row.moved_to is none
+    and folder < atlas.folders.size
+    and any look in atlas.folders[folder].looks { is_source(row.seen, look) }
+}
+
+// The row is just what its source saw under its name. It's gone by a look at its own folder that
+// shows that, or else exactly when that folder is.
+spec fn is_entry(atlas: Atlas, above: Row, row: Row) -> Bool {
+  (some(number), some(finding)) = (above.folder, row.finding) else return false
+  if number >= atlas.folders.size { return false }
+  looks = atlas.folders[number].looks
+  if not is_borne_out(atlas, looks, finding) { return false }
+  entry = looks[finding.source].visit.entries.get(finding.name) else return false
+  is_source(row.seen, looks[finding.source])
+    and survey.is_joined(row.path, above.path, finding.name)
+    and row.kind == entry.kind
+    and row.details == entry.details
+    and if finding.gone_by is some(at) {
+      row.gone is some(gone) and is_source(gone, looks[at])
+    } else {
+      row.gone == above.gone
+    }
+}
+
+// Whether this row may come after the first `count` of the others.
+spec fn is_justified(atlas: Atlas, rows: [Row], count: Int, row: Row) -> Bool {
+  parent = row.parent else return is_top(atlas, row)
+  parent < count <= rows.size and is_entry(atlas, rows[parent], row)
+}
 
 pub fn source_of(look: Look) -> Source { Source { survey: look.survey, span: look.visit.span } }
 
@@ -112,6 +156,14 @@ type Layout {
   labels: Set<Text> = Set(),
   rows: List<Row> = [],
 }
+  claim are_findings_of(@atlas, @findings)
+  claim every at in 0..@rows.size { is_justified(@atlas, @rows, at, @rows[at]) }
+
+spec fn are_findings_of(atlas: Atlas, findings: [List<Finding>]) -> Bool {
+  findings.size == atlas.folders.size and every number in 0..findings.size {
+    every finding in findings[number] { is_borne_out(atlas, atlas.folders[number].looks, finding) }
+  }
+}
 
 // Skips the folders that everybody only passed through, on one way down.
 fn Layout.trimmed(self, top: Size) -> Size {
@@ -141,6 +193,8 @@ fn Layout.new_label(edit self, path: Str) -> Text {
 }
 
 fn Layout.add_piece(edit self, top: Size) {
+  claim identical(@atlas, old @atlas)
+
   folder = @trimmed(top)
   look = @atlas.folders[folder].latest()
   path = @new_label(@atlas.path_of(look))
@@ -148,17 +202,30 @@ fn Layout.add_piece(edit self, top: Size) {
   var waiting = List<Row>()
   waiting.push(Row { path, parent: none, kind: :folder, details, seen, folder })
   while waiting.pop() is some(row) {
-    if row.folder is some(parent) {
-      for at in reverse 0..@findings[parent].size {
-        waiting.push(@row_for(Slot { parent, at }, row, @rows.size))
-      }
-    }
+    invariant identical(@atlas, old @atlas)
+    invariant every next in waiting { is_justified(@atlas, @rows, @rows.size, next) }
 
+    parent = @rows.size
     @rows.push(row)
+    number = @rows[parent].folder else continue
+    for at in reverse 0..@findings[number].size {
+      invariant identical(@atlas, old @atlas)
+        and parent < @rows.size
+        and @rows[parent].folder == number
+      invariant every next in waiting { is_justified(@atlas, @rows, @rows.size, next) }
+
+      inner = @row_for(Slot { parent: number, at }, parent)
+      waiting.push(inner)
+    }
   }
 }
 
-fn Layout.row_for(edit self, slot: Slot, above: Row, parent: Size) -> Row {
+fn Layout.row_for(edit self, slot: Slot, parent: Size) -> Row {
+  proved require parent < @rows.size and @rows[parent].folder == slot.parent
+  claim identical(self, Layout { ..old self, tops: @tops })
+  claim result.parent == parent and is_entry(@atlas, @rows[parent], result)
+
+  above = @rows[parent]
   finding = @findings[slot.parent][slot.at]
   looks = @atlas.folders[slot.parent].looks
   entry = looks[finding.source].visit.entries[finding.name]
@@ -169,6 +236,7 @@ fn Layout.row_for(edit self, slot: Slot, above: Row, parent: Size) -> Row {
     details: entry.details,
     seen: source_of(looks[finding.source]),
     gone: finding.gone_by.map(at => source_of(looks[at])) else above.gone,
+    finding: proof_only(finding),
   }
 
   folder = finding.folder else return row
@@ -185,6 +253,8 @@ fn Layout.row_for(edit self, slot: Slot, above: Row, parent: Size) -> Row {
 }
 
 fn lay_out(atlas: Atlas) -> List<Row> {
+  claim every at in 0..result.size { is_justified(atlas, result, at, result[at]) }
+
   findings = List.filled_by(atlas.folders.size, number => atlas.findings(number))
   homes = homes_of(atlas, findings)
   var tops = List<Size>()
@@ -194,6 +264,8 @@ fn lay_out(atlas: Atlas) -> List<Row> {
 
   var layout = Layout { atlas, findings, homes, tops }, done = 0
   while done < layout.tops.size {
+    invariant identical(layout.atlas, atlas)
+
     layout.add_piece(layout.tops[done])
     done += 1
   }
@@ -202,6 +274,8 @@ fn lay_out(atlas: Atlas) -> List<Row> {
 }
 
 pub fn Picture.of(take surveys: List<Survey>) -> Picture {
+  claim is_drawn_from(result.atlas, old surveys)
+
   atlas = Atlas.of(surveys)
   rows = lay_out(atlas)
   var row_of = Map<Size, Size>()

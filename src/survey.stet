@@ -101,7 +101,13 @@ pub fn Survey.is_well_formed(self) -> Bool {
 
 fn is_name(name: Str) -> Bool { name is not "" | "." | ".." and not name.has('/') }
 
+pub spec fn is_joined(path: [u8], folder: [u8], name: [u8]) -> Bool {
+  path == if folder.last() == '/' { folder + name } else { folder + ['/'] + name }
+}
+
 pub fn join_path(folder: Str, name: Str) -> Text {
+  claim is_joined(result, folder, name)
+
   if folder.ends_with("/") { "{folder}{name}" } else { "{folder}/{name}" }
 }
 
