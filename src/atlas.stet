@@ -116,6 +116,10 @@ pub fn Atlas.folder_at(self, look: Look, name: Str) -> Size? {
 
 // Every name that anyone saw in the folder, in order.
 pub fn Folder.names(self) -> List<Str> {
+  claim every later in 0..result.size {
+    every earlier in 0..later { result[earlier] != result[later] }
+  }
+
   claim every look in @looks {
     every name, _ in look.visit.entries { result.has(name) }
   }
@@ -167,7 +171,11 @@ pub spec fn is_borne_out(atlas: Atlas, looks: [Look], finding: Finding) -> Bool 
   Finding { name, source, gone_by, folder } = finding
   source < looks.size
     and is_sighting(looks[source], name)
-    and (if folder is some(inner) { has_found(atlas, looks[source], name, inner) })
+    and (if folder is some(inner) {
+      has_found(atlas, looks[source], name, inner)
+    } else {
+      looks[source].visit.entries.get(name)?.visit is none
+    })
     and if gone_by is some(at) {
       at < looks.size
         and (proves_gone(looks[at], looks, name)
@@ -185,9 +193,19 @@ pub spec fn keeps_name(findings: [Finding], looks: [Look], name: Str) -> Bool {
   }
 }
 
+// No two are of the same thing under the same name.
+pub spec fn are_distinct(findings: [Finding]) -> Bool {
+  every later in 0..findings.size {
+    every earlier in 0..later {
+      findings[earlier].name != findings[later].name
+        or findings[earlier].folder != findings[later].folder
+    }
+  }
+}
+
 // There's a finding for each name, and one more for each other folder that has had that name.
 pub fn Atlas.findings(self, number: Size) -> List<Finding> {
-  claim number < @folders.size
+  claim number < @folders.size and are_distinct(result)
   claim every finding in result { is_borne_out(self, @folders[number].looks, finding) }
   claim every look in @folders[number].looks {
     every name, _ in look.visit.entries { keeps_name(result, @folders[number].looks, name) }
@@ -198,6 +216,10 @@ pub fn Atlas.findings(self, number: Size) -> List<Finding> {
   var findings = List<Finding>()
   for at, name in names {
     invariant every finding in findings { is_borne_out(self, folder.looks, finding) }
+    invariant are_distinct(findings) and every finding in findings {
+      any done in 0..at { names[done] == finding.name }
+    }
+
     invariant every done in names[..at] { keeps_name(findings, folder.looks, done) }
 
     current = @current_finding(folder.looks, name)
@@ -221,11 +243,15 @@ fn Atlas.current_finding(self, looks: [Look], name: Str) -> Finding {
 // The folders other than `current` that have had the name, each at its last sighting.
 fn Atlas.former_findings(self, parent: Folder, name: Str, current: Size?) -> List<Finding> {
   claim every finding in result { is_borne_out(self, parent.looks, finding) }
+  claim are_distinct(result)
+  claim every finding in result { finding.name == name and finding.folder != current }
 
   looks = parent.looks
   var former = List<Finding>()
   for source, look in reverse looks {
     invariant every finding in former { is_borne_out(self, looks, finding) }
+    invariant are_distinct(former)
+    invariant every finding in former { finding.name == name and finding.folder != current }
     invariant every at in source..looks.size {
       every folder: Size {
         if has_found(self, looks[at], name, folder) {

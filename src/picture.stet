@@ -1,5 +1,7 @@
 // Lays the findings out as one inventory, in which each folder is where it was last seen.
-import ./atlas { Atlas, Finding, Folder, is_borne_out, is_drawn_from }
+part picture_rules, proofs/picture
+
+import ./atlas { Atlas, Finding, Folder, are_distinct, has_found, is_borne_out, is_drawn_from }
 import ./evidence { Look }
 import ./survey { Details, Kind, Span, Survey }
 
@@ -28,44 +30,6 @@ pub type Picture {
 }
   claim every at in 0..@rows.size { is_justified(@atlas, @rows, at, @rows[at]) }
 
-spec fn is_source(source: Source, look: Look) -> Bool {
-  source.survey == look.survey and source.span == look.visit.span
-}
-
-// A piece's top is credited to a look at it, and is never gone or moved.
-spec fn is_top(atlas: Atlas, row: Row) -> Bool {
-  folder = row.folder else return false
-  row.gone is none
-    and row.moved_to is none
-    and folder < atlas.folders.size
-    and any look in atlas.folders[folder].looks { is_source(row.seen, look) }
-}
-
-// The row is just what its source saw under its name. It's gone by a look at its own folder that
-// shows that, or else exactly when that folder is.
-spec fn is_entry(atlas: Atlas, above: Row, row: Row) -> Bool {
-  (some(number), some(finding)) = (above.folder, row.finding) else return false
-  if number >= atlas.folders.size { return false }
-  looks = atlas.folders[number].looks
-  if not is_borne_out(atlas, looks, finding) { return false }
-  entry = looks[finding.source].visit.entries.get(finding.name) else return false
-  is_source(row.seen, looks[finding.source])
-    and survey.is_joined(row.path, above.path, finding.name)
-    and row.kind == entry.kind
-    and row.details == entry.details
-    and if finding.gone_by is some(at) {
-      row.gone is some(gone) and is_source(gone, looks[at])
-    } else {
-      row.gone == above.gone
-    }
-}
-
-// Whether this row may come after the first `count` of the others.
-spec fn is_justified(atlas: Atlas, rows: [Row], count: Int, row: Row) -> Bool {
-  parent = row.parent else return is_top(atlas, row)
-  parent < count <= rows.size and is_entry(atlas, rows[parent], row)
-}
-
 pub fn source_of(look: Look) -> Source { Source { survey: look.survey, span: look.visit.span } }
 
 // A finding: the folder that it's in, and its position among that folder's findings.
@@ -76,9 +40,21 @@ data Sighting { folder: Size, slot: Slot, span: Span }
 
 // Returns them in the order in which they ended.
 fn sightings_in(atlas: Atlas, findings: [List<Finding>]) -> List<Sighting> {
+  claim are_real(atlas, findings, result) and cover(result, findings, findings.size)
+  claim every later in 0..result.size {
+    every earlier in 0..later { result[earlier].span.ended <= result[later].span.ended }
+  }
+
   var sightings = List<Sighting>()
   for parent, found in findings {
+    invariant are_real(atlas, findings, sightings) and cover(sightings, findings, parent)
+
     for at, finding in found {
+      invariant are_real(atlas, findings, sightings) and cover(sightings, findings, parent)
+      invariant every done in 0..at {
+        found[done].folder is none or is_among(sightings, parent, done)
+      }
+
       folder = finding.folder else continue
       span = atlas.folders[parent].looks[finding.source].visit.span
       sightings.push(Sighting { folder, slot: Slot { parent, at }, span })
@@ -92,15 +68,40 @@ fn sightings_in(atlas: Atlas, findings: [List<Finding>]) -> List<Sighting> {
 // Gives each folder the slot where it was last seen. Sightings from different times can put two
 // folders inside each other, and then the older one has to be out of date.
 fn homes_of(atlas: Atlas, findings: [List<Finding>]) -> List<Slot?> {
+  proved require are_findings_of(atlas, findings)
+  claim are_latest(atlas, findings, result)
+
   sightings = sightings_in(atlas, findings)
   var homes = List<Slot?>.filled(findings.size, none)
-  for Sighting { folder, slot, .. } in reverse sightings {
-    if homes[folder] is none and not is_within(homes, slot.parent, folder) { homes[folder] = slot }
+  for at, Sighting { folder, slot, .. } in reverse sightings {
+    invariant every other in 0..homes.size {
+      if homes[other] is some(home) {
+        any done in at..sightings.size {
+          sightings[done].folder == other and sightings[done].slot == home
+        }
+      }
+    }
+
+    invariant every done in sightings[at..] {
+      is_settled(atlas, findings, homes, done.folder, done.slot.parent, done.span.began)
+    }
+
+    prove every inner in 0..homes.size {
+      if homes[inner] is some(home) { was_found_in(atlas, home.parent, inner) }
+    }
+
+    if homes[folder] is none and not is_within(proof_only(atlas), homes, slot.parent, folder) {
+      homes[folder] = slot
+    }
   }
 
   // If overlapping looks found it in two places, and it has gone from one, then it's in the other.
   rivals = unsurpassed(sightings)
   while rivals.first_where(rival => is_better_home(findings, homes, rival)) is some(rival) {
+    invariant every done in sightings {
+      is_settled(atlas, findings, homes, done.folder, done.slot.parent, done.span.began)
+    }
+
     homes[rival.folder] = rival.slot
   }
 
@@ -109,8 +110,18 @@ fn homes_of(atlas: Atlas, findings: [List<Finding>]) -> List<Slot?> {
 
 // The sightings that no other of the same folder came after.
 fn unsurpassed(sightings: [Sighting]) -> List<Sighting> {
+  claim every kept in result {
+    sightings.has(kept) and every other in sightings {
+      if other.folder == kept.folder { other.span.began <= kept.span.ended }
+    }
+  }
+
   var last_began = Map<Size, Moment>()
-  for Sighting { folder, span, .. } in sightings {
+  for at, Sighting { folder, span, .. } in sightings {
+    invariant every done in sightings[..at] {
+      last_began.get(done.folder) is some(last) and done.span.began <= last
+    }
+
     last_began[folder] = max(last_began.get(folder) else span.began, span.began)
   }
 
@@ -132,15 +143,30 @@ fn is_gone(findings: [List<Finding>], homes: [Slot?], inner: Slot) -> Bool {
   true
 }
 
-fn is_within(homes: [Slot?], inner: Size, outer: Size) -> Bool {
+fn is_within(atlas: ProofOnly<Atlas>, homes: [Slot?], inner: Size, outer: Size) -> Bool {
+  proved require every folder in 0..homes.size {
+    if homes[folder] is some(home) { was_found_in(atlas, home.parent, folder) }
+  }
+
+  claim if result { has_enclosed(atlas, outer, inner) }
+
   var folder = inner
-  while folder != outer { folder = (homes[folder] else return false).parent }
+  spec var depth = Depth { levels: 0 }
+  while folder != outer {
+    invariant depth.levels >= 0 and was_found_below(atlas, folder, inner, depth.levels)
+
+    folder = (homes[folder] else return false).parent
+    spec depth = Depth { levels: depth.levels + 1 }
+  }
+
   true
 }
 
 // Someone who was at a folder after it went missing, or as it did, has found it, even if we can't
 // tell where. A look that failed before it read a name may have failed because the folder had gone.
 fn outlived(folder: Folder, gone: Source) -> Bool {
+  claim result == was_visited_since(folder, gone)
+
   folder.looks.any(look => {
     was_there = look.visit.got_in() or look.visit.outcome is :refused
     was_there and not look.visit.span.is_before(gone.span)
@@ -156,14 +182,8 @@ type Layout {
   labels: Set<Text> = Set(),
   rows: List<Row> = [],
 }
-  claim are_findings_of(@atlas, @findings)
+  claim are_findings_of(@atlas, @findings) and are_latest(@atlas, @findings, @homes)
   claim every at in 0..@rows.size { is_justified(@atlas, @rows, at, @rows[at]) }
-
-spec fn are_findings_of(atlas: Atlas, findings: [List<Finding>]) -> Bool {
-  findings.size == atlas.folders.size and every number in 0..findings.size {
-    every finding in findings[number] { is_borne_out(atlas, atlas.folders[number].looks, finding) }
-  }
-}
 
 // Skips the folders that everybody only passed through, on one way down.
 fn Layout.trimmed(self, top: Size) -> Size {

@@ -1,0 +1,65 @@
+// What holds between the steps of laying out a picture.
+part of picture
+
+// When the folder was seen in this slot, if that's what the slot holds.
+spec fn span_in(atlas: Atlas, findings: [List<Finding>], slot: Slot, folder: Size) -> Span? {
+  if slot.parent >= findings.size or slot.parent >= atlas.folders.size { return none }
+  finding = try findings[slot.parent].get(slot.at)
+  looks = atlas.folders[slot.parent].looks
+  if finding.folder == folder and finding.source < looks.size {
+    looks[finding.source].visit.span
+  } else {
+    none
+  }
+}
+
+spec fn are_real(atlas: Atlas, findings: [List<Finding>], sightings: [Sighting]) -> Bool {
+  every one in sightings { span_in(atlas, findings, one.slot, one.folder) == one.span }
+}
+
+spec fn is_among(sightings: [Sighting], parent: Int, at: Int) -> Bool {
+  any one in sightings { one.slot.parent == parent and one.slot.at == at }
+}
+
+spec fn cover(sightings: [Sighting], findings: [List<Finding>], parents: Int) -> Bool {
+  every parent in 0..min(parents, findings.size) {
+    every at in 0..findings[parent].size {
+      findings[parent][at].folder is none or is_among(sightings, parent, at)
+    }
+  }
+}
+
+// The folder's home is from a sighting that didn't end before `since`, or else it can't be in
+// `parent`.
+spec fn is_settled(
+  atlas: Atlas,
+  findings: [List<Finding>],
+  homes: [Slot?],
+  folder: Size,
+  parent: Size,
+  since: Moment,
+) -> Bool {
+  has_enclosed(atlas, folder, parent)
+    or folder < homes.size
+      and homes[folder] is some(home)
+      and span_in(atlas, findings, home, folder) is some(span)
+      and span.ended >= since
+}
+
+spec fn are_latest(atlas: Atlas, findings: [List<Finding>], homes: [Slot?]) -> Bool {
+  every slot: Slot {
+    every folder: Size {
+      if span_in(atlas, findings, slot, folder) is some(span) {
+        is_settled(atlas, findings, homes, folder, slot.parent, span.began)
+      }
+    }
+  }
+}
+
+spec fn are_findings_of(atlas: Atlas, findings: [List<Finding>]) -> Bool {
+  findings.size == atlas.folders.size and every number in 0..findings.size {
+    are_distinct(findings[number]) and every finding in findings[number] {
+      is_borne_out(atlas, atlas.folders[number].looks, finding)
+    }
+  }
+}
