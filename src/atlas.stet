@@ -41,12 +41,32 @@ spec fn was_taken(surveys: [Survey], look: Look) -> Bool {
     and identical(look.visit, surveys[look.survey].visits[look.number])
 }
 
-// Each look is a visit that was made, in a survey by the one whom the atlas names.
+spec fn has_look(looks: [Look], survey: Int, number: Int) -> Bool {
+  any look in looks { look.survey == survey and look.number == number }
+}
+
+// The first `count` visits of this survey are each among the looks at the folder that it was to.
+spec fn are_filed(looks: [List<Look>], folders: [Size], survey: Int, count: Int) -> Bool {
+  count <= folders.size and every number in 0..count {
+    folders[number] < looks.size and has_look(looks[folders[number]], survey, number)
+  }
+}
+
+// Each look is a visit that was made, in a survey by the one whom the atlas names, and each visit
+// is a look.
 pub spec fn is_drawn_from(atlas: Atlas, surveys: [Survey]) -> Bool {
   atlas.origins.size == surveys.size
     and (every at in 0..surveys.size { atlas.origins[at].by == surveys[at].by })
-    and every folder in atlas.folders {
+    and (every folder in atlas.folders {
       every look in folder.looks { was_taken(surveys, look) }
+    })
+    and every at in 0..surveys.size {
+      are_filed(
+        atlas.folders.map(folder => folder.looks),
+        atlas.origins[at].folders,
+        at,
+        surveys[at].visits.size,
+      )
     }
 }
 
@@ -63,6 +83,10 @@ pub fn Atlas.of(take surveys: List<Survey>) -> Atlas {
       every look in some_looks { was_taken(old surveys, look) }
     }
 
+    invariant every done in 0..at {
+      are_filed(looks, origins[done].folders, done, (old surveys)[done].visits.size)
+    }
+
     (summary, paths) = (taken.summary(), taken.paths())
     Survey { by, started, start, visits, .. } = take taken
     origins.push(Origin { by, started, start, summary, paths, folders: numbers[at] })
@@ -71,15 +95,25 @@ pub fn Atlas.of(take surveys: List<Survey>) -> Atlas {
         every look in some_looks { was_taken(old surveys, look) }
       }
 
+      invariant every done in 0..at {
+        are_filed(looks, origins[done].folders, done, (old surveys)[done].visits.size)
+      }
+
+      invariant are_filed(looks, numbers[at], at, number)
+
       looks[numbers[at][number]].push(Look { survey: at, number, visit })
     }
   }
 
+  spec filed = looks
   var folders = List<Folder>()
   for number, its_looks in take looks {
     invariant every folder in folders {
       every look in folder.looks { was_taken(old surveys, look) }
     }
+
+    invariant folders.size == number
+      and every done in 0..number { is_permutation(folders[done].looks, filed[done]) }
 
     folders.push(Folder.new(its_looks, found[number]))
   }
@@ -185,11 +219,19 @@ pub spec fn is_borne_out(atlas: Atlas, looks: [Look], finding: Finding) -> Bool 
     }
 }
 
-// The name has a finding that nothing but a complete listing can take away.
-pub spec fn keeps_name(findings: [Finding], looks: [Look], name: Str) -> Bool {
-  any finding in findings {
-    finding.name == name
-      and if finding.gone_by is some(at) { at < looks.size and proves_gone(looks[at], looks, name) }
+// It has the name, and nothing but a complete listing can take it away.
+pub spec fn stands_for(finding: Finding, looks: [Look], name: Str) -> Bool {
+  finding.name == name
+    and if finding.gone_by is some(at) { at < looks.size and proves_gone(looks[at], looks, name) }
+}
+
+spec fn keeps_name(findings: [Finding], looks: [Look], name: Str) -> Bool {
+  any finding in findings { stands_for(finding, looks, name) }
+}
+
+pub spec fn keeps_names(findings: [Finding], looks: [Look]) -> Bool {
+  every look in looks {
+    every name, _ in look.visit.entries { keeps_name(findings, looks, name) }
   }
 }
 
@@ -207,9 +249,7 @@ pub spec fn are_distinct(findings: [Finding]) -> Bool {
 pub fn Atlas.findings(self, number: Size) -> List<Finding> {
   claim number < @folders.size and are_distinct(result)
   claim every finding in result { is_borne_out(self, @folders[number].looks, finding) }
-  claim every look in @folders[number].looks {
-    every name, _ in look.visit.entries { keeps_name(result, @folders[number].looks, name) }
-  }
+  claim keeps_names(result, @folders[number].looks)
 
   folder = @folders[number]
   names = folder.names()

@@ -1,7 +1,10 @@
 // Lays the findings out as one inventory, in which each folder is where it was last seen.
 part picture_rules, proofs/picture
 
-import ./atlas { Atlas, Finding, Folder, are_distinct, has_found, is_borne_out, is_drawn_from }
+import ./atlas {
+  Atlas, Finding, Folder, are_distinct, has_found, is_borne_out, is_drawn_from, keeps_names,
+  stands_for,
+}
 import ./evidence { Look }
 import ./survey { Details, Kind, Span, Survey }
 
@@ -29,6 +32,7 @@ pub type Picture {
   pub readonly row_of: Map<Size, Size>,
 }
   claim every at in 0..@rows.size { is_justified(@atlas, @rows, at, @rows[at]) }
+  claim every at in 0..@rows.size { is_complete(@atlas, @rows, at) }
 
 pub fn source_of(look: Look) -> Source { Source { survey: look.survey, span: look.visit.span } }
 
@@ -213,6 +217,8 @@ fn Layout.new_label(edit self, path: Str) -> Text {
 }
 
 fn Layout.add_piece(edit self, top: Size) {
+  proved require are_opened(@findings, @rows, @rows.size, [])
+  claim are_opened(@findings, @rows, @rows.size, [])
   claim identical(@atlas, old @atlas)
 
   folder = @trimmed(top)
@@ -222,7 +228,7 @@ fn Layout.add_piece(edit self, top: Size) {
   var waiting = List<Row>()
   waiting.push(Row { path, parent: none, kind: :folder, details, seen, folder })
   while waiting.pop() is some(row) {
-    invariant identical(@atlas, old @atlas)
+    invariant identical(@atlas, old @atlas) and are_opened(@findings, @rows, @rows.size, waiting)
     invariant every next in waiting { is_justified(@atlas, @rows, @rows.size, next) }
 
     parent = @rows.size
@@ -232,6 +238,8 @@ fn Layout.add_piece(edit self, top: Size) {
       invariant identical(@atlas, old @atlas)
         and parent < @rows.size
         and @rows[parent].folder == number
+      invariant @rows.size == parent + 1 and are_opened(@findings, @rows, parent, waiting)
+      invariant every done in @findings[number][at..] { shows(waiting, parent, done) }
       invariant every next in waiting { is_justified(@atlas, @rows, @rows.size, next) }
 
       inner = @row_for(Slot { parent: number, at }, parent)
@@ -243,7 +251,8 @@ fn Layout.add_piece(edit self, top: Size) {
 fn Layout.row_for(edit self, slot: Slot, parent: Size) -> Row {
   proved require parent < @rows.size and @rows[parent].folder == slot.parent
   claim identical(self, Layout { ..old self, tops: @tops })
-  claim result.parent == parent and is_entry(@atlas, @rows[parent], result)
+  claim result.parent == parent and result.finding == @findings[slot.parent][slot.at]
+  claim is_entry(@atlas, @rows[parent], result)
 
   above = @rows[parent]
   finding = @findings[slot.parent][slot.at]
@@ -274,6 +283,7 @@ fn Layout.row_for(edit self, slot: Slot, parent: Size) -> Row {
 
 fn lay_out(atlas: Atlas) -> List<Row> {
   claim every at in 0..result.size { is_justified(atlas, result, at, result[at]) }
+  claim every at in 0..result.size { is_complete(atlas, result, at) }
 
   findings = List.filled_by(atlas.folders.size, number => atlas.findings(number))
   homes = homes_of(atlas, findings)
@@ -285,6 +295,7 @@ fn lay_out(atlas: Atlas) -> List<Row> {
   var layout = Layout { atlas, findings, homes, tops }, done = 0
   while done < layout.tops.size {
     invariant identical(layout.atlas, atlas)
+    invariant are_opened(layout.findings, layout.rows, layout.rows.size, [])
 
     layout.add_piece(layout.tops[done])
     done += 1

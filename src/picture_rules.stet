@@ -100,3 +100,19 @@ spec fn is_justified(atlas: Atlas, rows: [Row], count: Int, row: Row) -> Bool {
   parent = row.parent else return is_top(atlas, row)
   parent < count <= rows.size and is_entry(atlas, rows[parent], row)
 }
+
+// A row under this one has the name, and isn't gone on its own account unless a complete listing
+// shows that.
+spec fn has_row_for(rows: [Row], parent: Int, looks: [Look], name: Str) -> Bool {
+  any row in rows {
+    row.parent == parent and row.finding is some(finding) and stands_for(finding, looks, name)
+  }
+}
+
+// Nothing that anyone saw in this row's folder is left out.
+spec fn is_complete(atlas: Atlas, rows: [Row], at: Int) -> Bool {
+  number = rows.get(at)?.folder else return true
+  number < atlas.folders.size and every look in atlas.folders[number].looks {
+    every name, _ in look.visit.entries { has_row_for(rows, at, atlas.folders[number].looks, name) }
+  }
+}

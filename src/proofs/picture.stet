@@ -58,8 +58,25 @@ spec fn are_latest(atlas: Atlas, findings: [List<Finding>], homes: [Slot?]) -> B
 
 spec fn are_findings_of(atlas: Atlas, findings: [List<Finding>]) -> Bool {
   findings.size == atlas.folders.size and every number in 0..findings.size {
-    are_distinct(findings[number]) and every finding in findings[number] {
-      is_borne_out(atlas, atlas.folders[number].looks, finding)
+    are_distinct(findings[number])
+      and keeps_names(findings[number], atlas.folders[number].looks)
+      and every finding in findings[number] {
+        is_borne_out(atlas, atlas.folders[number].looks, finding)
+      }
+  }
+}
+
+spec fn shows(rows: [Row], parent: Int, finding: Finding) -> Bool {
+  any row in rows { row.parent == parent and row.finding == finding }
+}
+
+// Each finding of the first `count` rows' folders has a row, or one that's waiting.
+spec fn are_opened(findings: [List<Finding>], rows: [Row], count: Int, waiting: [Row]) -> Bool {
+  every at in 0..min(count, rows.size) {
+    if rows[at].folder is some(number) {
+      number < findings.size and every finding in findings[number] {
+        shows(rows, at, finding) or shows(waiting, at, finding)
+      }
     }
   }
 }
