@@ -3,7 +3,7 @@
 import ./atlas { Atlas, Folder }
 import ./evidence { Look }
 import ./picture { Picture }
-import ./survey { Details, Outcome, Permissions, Surveyor }
+import ./survey { Outcome, Permissions, Surveyor }
 
 pub table Grounds | words: Str {
   listed_before   | "has listed it before"
@@ -19,19 +19,95 @@ pub data Person {
   could_list: Map<Permissions, Bool> = Map(),
 }
 
-// Returns everyone who has taken a survey, by name.
-pub fn people_in(atlas: Atlas) -> List<Person> {
-  var people = Map<Text, Person>()
-  for origin in atlas.origins { people[origin.by.name] = Person { account: origin.by } }
+// These restate rule 6 of NOTES.md in terms of the looks.
+spec fn is_by(atlas: Atlas, survey: Int, who: Surveyor) -> Bool {
+  by = atlas.origins.get(survey)?.by else return false
+  by.name == who.name and by.user == who.user and by.groups == who.groups
+}
+
+spec fn let_in(atlas: Atlas, look: Look, who: Surveyor) -> Bool {
+  is_by(atlas, look.survey, who) and look.visit.outcome is :listed | :unsettled
+}
+
+// They haven't got in since, and neither its permissions nor their account have changed.
+spec fn has_just_refused(atlas: Atlas, looks: [Look], who: Surveyor) -> Bool {
+  any at in 0..looks.size {
+    (then, now) = (looks[at].visit.details, looks[looks.size - 1].visit.details)
+    is_by(atlas, looks[at].survey, who)
+      and looks[at].visit.outcome is :refused | :names_only
+      and (then.permissions == now.permissions or then.changed == now.changed)
+      and every later in at + 1..looks.size { not let_in(atlas, looks[later], who) }
+  }
+}
+
+spec fn has_got_past(atlas: Atlas, who: Surveyor, permissions: Permissions) -> Bool {
+  any folder in atlas.folders {
+    any look in folder.looks {
+      let_in(atlas, look, who) and look.visit.details.permissions == permissions
+    }
+  }
+}
+
+// It hasn't just refused them, and there's a reason to think that it would let them in.
+spec fn is_promising(atlas: Atlas, looks: [Look], who: Surveyor) -> Bool {
+  permissions = looks.last()?.visit.details.permissions else return false
+  not has_just_refused(atlas, looks, who)
+    and ((any look in looks { let_in(atlas, look, who) })
+      or has_bits(who, permissions, 5)
+      or has_got_past(atlas, who, permissions))
+}
+
+pub spec fn may_be_sent(picture: Picture, who: Surveyor, row: Int) -> Bool {
+  folder = picture.rows.get(row)?.folder else return false
+  folder < picture.atlas.folders.size
+    and is_promising(picture.atlas, picture.atlas.folders[folder].looks, who)
+}
+
+// What the person's record says is so.
+pub spec fn is_known(atlas: Atlas, person: Person) -> Bool {
+  (every survey: Size {
+    person.surveys.has(survey) == is_by(atlas, survey, person.account)
+  })
+    and every permissions, always in person.could_list {
+      if always { has_got_past(atlas, person.account, permissions) }
+    }
+}
+
+fn Person.new(atlas: Atlas, account: Surveyor) -> Person {
+  claim result.account == account and is_known(atlas, result)
+
+  var surveys = Set<Size>()
   for number, origin in atlas.origins {
-    edit person = people[origin.by.name]
-    if (origin.by.user, origin.by.groups) == (person.account.user, person.account.groups) {
-      person.surveys.add(number)
+    invariant every survey: Size {
+      surveys.has(survey) == (survey < number and is_by(atlas, survey, account))
+    }
+
+    by = origin.by
+    if by.name == account.name and by.user == account.user and by.groups == account.groups {
+      surveys.add(number)
     }
   }
 
+  Person { account, surveys }
+}
+
+// Returns everyone who has taken a survey, by name.
+pub fn people_in(atlas: Atlas) -> List<Person> {
+  claim every person in result { is_known(atlas, person) }
+
+  var people = Map<Text, Person>()
+  for origin in reverse atlas.origins {
+    invariant every _, person in people { is_known(atlas, person) }
+
+    if not people.has(origin.by.name) { people[origin.by.name] = Person.new(atlas, origin.by) }
+  }
+
   for folder in atlas.folders {
+    invariant every _, known in people { is_known(atlas, known) }
+
     for look in folder.looks {
+      invariant every _, known in people { is_known(atlas, known) }
+
       was_let_in = was_admitted(look.visit.outcome) else continue
       edit person = people[atlas.origins[look.survey].by.name]
       if not person.surveys.has(look.survey) { continue }
@@ -78,24 +154,10 @@ fn Person.still_counts(self, look: Look, folder: Folder) -> Bool {
       or survey.compare_times(then.changed, now.changed) == 0)
 }
 
-spec fn is_unchanged(then: Details, now: Details) -> Bool {
-  then.permissions == now.permissions or then.changed == now.changed
-}
-
 fn Person.may_list(self, folder: Folder) -> Grounds? {
-  // Nobody is sent back to a folder that refused them, unless they've since been let in, or its
-  // permissions or their groups have changed.
   claim if result is not none {
-    every at in 0..folder.looks.size {
-      look = folder.looks[at]
-      if look.visit.outcome is :refused | :names_only
-          and @surveys.has(look.survey)
-          and is_unchanged(look.visit.details, folder.looks[folder.looks.size - 1].visit.details) {
-        any later in at + 1..folder.looks.size {
-          @surveys.has(folder.looks[later].survey)
-            and folder.looks[later].visit.outcome is :listed | :unsettled
-        }
-      }
+    every atlas: Atlas {
+      if is_known(atlas, self) { is_promising(atlas, folder.looks, @account) }
     }
   }
 
@@ -123,10 +185,14 @@ fn Person.may_pass(self, folder: Folder) -> Bool {
 
 // Why someone could probably list a folder, and its path on their own machine. That begins with the
 // host, if it isn't the one that they last used.
-pub data Prospect { grounds: Grounds, path: Text }
+pub data Prospect { row: Size, grounds: Grounds, path: Text }
 
 // They have to be able to get there, from the highest folder above it that they've been to.
 pub fn Person.prospect(self, picture: Picture, row: Size) -> Prospect? {
+  claim if result is some(found) {
+    found.row == row and if is_known(picture.atlas, self) { may_be_sent(picture, @account, row) }
+  }
+
   grounds = try @may_list(folder_of(picture, row))
   var path: Text? = none, is_open = true, next: Size? = row
   while next is some(at) {
@@ -145,7 +211,7 @@ pub fn Person.prospect(self, picture: Picture, row: Size) -> Prospect? {
     next = picture.rows[at].parent
   }
 
-  Prospect { grounds, path: try path }
+  Prospect { row, grounds, path: try path }
 }
 
 fn folder_of(picture: Picture, row: Size) -> read Folder {
