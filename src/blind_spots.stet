@@ -1,6 +1,6 @@
 // Finds the folders whose present contents nobody can vouch for.
 import ./atlas { Folder }
-import ./picture { Picture, Source, source_of }
+import ./picture { Picture, Row, Source, source_of }
 import ./survey
 
 // The last two hold the latest full listing.
@@ -8,10 +8,40 @@ pub type Reason = never_listed | names_only | changed(Source) | too_old(Source)
 
 pub data BlindSpot { row: Size, folder: Size, reason: Reason }
 
+pub spec fn are_in_order(spots: [BlindSpot]) -> Bool {
+  every later in 0..spots.size {
+    every earlier in 0..later { spots[earlier].row < spots[later].row }
+  }
+}
+
+spec fn is_unlisted(picture: Picture, row: Row) -> Bool {
+  number = row.folder else return false
+  row.gone is none
+    and row.moved_to is none
+    and number < picture.atlas.folders.size
+    and every look in picture.atlas.folders[number].looks { look.visit.outcome is not :listed }
+}
+
 // A listing that began before `oldest` is too old.
 pub fn find(picture: Picture, oldest: Moment?) -> List<BlindSpot> {
+  claim are_in_order(result)
+
+  // A folder that's there, and that nobody has listed in full, is always one.
+  claim every at in 0..picture.rows.size {
+    if is_unlisted(picture, picture.rows[at]) {
+      any spot in result { spot.row == at }
+    }
+  }
+
   var spots = List<BlindSpot>()
   for at, row in picture.rows {
+    invariant are_in_order(spots) and every spot in spots { spot.row < at }
+    invariant every done in 0..at {
+      if is_unlisted(picture, picture.rows[done]) {
+        any spot in spots { spot.row == done }
+      }
+    }
+
     if not row.is_present() { continue }
     folder = row.folder else continue
     reason = reason_for(picture.atlas.folders[folder], oldest) else continue

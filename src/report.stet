@@ -128,7 +128,7 @@ fn plan_lines(picture: Picture, next: plan.Plan) -> List<Text> {
     count = errand.folders.size.with_noun("blind spot")
     lines.push("{errand.who.name}, on {errand.who.host}, can probably cover {count}:")
     for folder in errand.folders { lines.push("  {folder.path}  [{folder.grounds.words}]") }
-    for start in errand.starts { lines.push("  Survey from {start}") }
+    for start in errand.starts { lines.push("  Survey from {start.path}") }
   }
 
   if not next.over_limit.is_empty() { lines.push("Asking more people (--people) would cover:") }
