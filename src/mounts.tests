@@ -44,6 +44,18 @@ test "and if their surveys are joined, it has one row and no dispute" (
   for node in drive.nodes { expect rows_of(drive, picture, node) <= 1 }
 }
 
+// However badly the surveys align, no folder's entries are lost or laid out twice.
+test "each folder has one row, unless everybody only passed through it" (
+  history: History,
+  mounts: Mounts,
+) {
+  picture = history.play(mounts).picture()
+  for number, folder in picture.atlas.folders {
+    rows = picture.rows.count(row => row.folder == number)
+    expect rows == 1 or rows == 0 and folder.looks.all(look => look.visit.outcome is :passed)
+  }
+}
+
 // Everyone has mounted the whole drive, and is given its real inode numbers.
 fn with_true_inodes(mounts: Mounts) -> Mounts {
   var kept = Mounts { ..mounts, has_submounts: false }

@@ -99,14 +99,22 @@ spec fn bytes_before(rows: [Row], end: Int) -> Int {
     .sum(at => if is_counted_file(rows, at) { rows[at].details?.size else 0 } else { 0 })
 }
 
+spec fn is_counted_folder(row: Row) -> Bool {
+  row.kind is :folder and row.gone is none and row.moved_to is none
+}
+
 pub fn add_up(rows: [Row]) -> Totals {
   // Each file that's there counts at its first row, and at no other.
   claim result.files == files_before(rows, rows.size)
   claim result.bytes == bytes_before(rows, rows.size)
 
+  // A folder doesn't count at a place that it has left.
+  claim result.folders == rows.count(row => is_counted_folder(row))
+
   var totals = Totals {}
   for at, original in originals(rows) {
     invariant totals.files == files_before(rows, at) and totals.bytes == bytes_before(rows, at)
+    invariant totals.folders == rows[..at].count(done => is_counted_folder(done))
 
     row = rows[at]
     if not row.is_present() { continue }
