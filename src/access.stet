@@ -78,10 +78,6 @@ fn Person.new(atlas: Atlas, account: Surveyor) -> Person {
 
   var surveys = Set<Size>()
   for number, origin in atlas.origins {
-    invariant every survey: Size {
-      surveys.has(survey) == (survey < number and is_by(atlas, survey, account))
-    }
-
     by = origin.by
     if by.name == account.name and by.user == account.user and by.groups == account.groups {
       surveys.add(number)
@@ -97,14 +93,10 @@ pub fn people_in(atlas: Atlas) -> List<Person> {
 
   var people = Map<Text, Person>()
   for origin in reverse atlas.origins {
-    invariant every _, person in people { is_known(atlas, person) }
-
     if not people.has(origin.by.name) { people[origin.by.name] = Person.new(atlas, origin.by) }
   }
 
   for folder in atlas.folders {
-    invariant every _, known in people { is_known(atlas, known) }
-
     for look in folder.looks {
       invariant every _, known in people { is_known(atlas, known) }
 

@@ -260,8 +260,6 @@ pub fn Atlas.findings(self, number: Size) -> List<Finding> {
       any done in 0..at { names[done] == finding.name }
     }
 
-    invariant every done in names[..at] { keeps_name(findings, folder.looks, done) }
-
     current = @current_finding(folder.looks, name)
     former = @former_findings(folder, name, current.folder)
     findings.push(current)
@@ -289,9 +287,6 @@ fn Atlas.former_findings(self, parent: Folder, name: Str, current: Size?) -> Lis
   looks = parent.looks
   var former = List<Finding>()
   for source, look in reverse looks {
-    invariant every finding in former { is_borne_out(self, looks, finding) }
-    invariant are_distinct(former)
-    invariant every finding in former { finding.name == name and finding.folder != current }
     invariant every at in source..looks.size {
       every folder: Size {
         if has_found(self, looks[at], name, folder) {

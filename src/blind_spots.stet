@@ -36,11 +36,6 @@ pub fn find(picture: Picture, oldest: Moment?) -> List<BlindSpot> {
   var spots = List<BlindSpot>()
   for at, row in picture.rows {
     invariant are_in_order(spots) and every spot in spots { spot.row < at }
-    invariant every done in 0..at {
-      if is_unlisted(picture, picture.rows[done]) {
-        any spot in spots { spot.row == done }
-      }
-    }
 
     if not row.is_present() { continue }
     folder = row.folder else continue

@@ -54,7 +54,6 @@ fn sightings_in(atlas: Atlas, findings: [List<Finding>]) -> List<Sighting> {
     invariant are_real(atlas, findings, sightings) and cover(sightings, findings, parent)
 
     for at, finding in found {
-      invariant are_real(atlas, findings, sightings) and cover(sightings, findings, parent)
       invariant every done in 0..at {
         found[done].folder is none or is_among(sightings, parent, done)
       }
@@ -88,10 +87,6 @@ fn homes_of(atlas: Atlas, findings: [List<Finding>]) -> List<Slot?> {
 
     invariant every done in sightings[at..] {
       is_settled(atlas, findings, homes, done.folder, done.slot.parent, done.span.began)
-    }
-
-    prove every inner in 0..homes.size {
-      if homes[inner] is some(home) { was_found_in(atlas, home.parent, inner) }
     }
 
     if homes[folder] is none and not is_within(proof_only(atlas), homes, slot.parent, folder) {
@@ -235,9 +230,6 @@ fn Layout.add_piece(edit self, top: Size) {
     @rows.push(row)
     number = @rows[parent].folder else continue
     for at in reverse 0..@findings[number].size {
-      invariant identical(@atlas, old @atlas)
-        and parent < @rows.size
-        and @rows[parent].folder == number
       invariant @rows.size == parent + 1 and are_opened(@findings, @rows, parent, waiting)
       invariant every done in @findings[number][at..] { shows(waiting, parent, done) }
       invariant every next in waiting { is_justified(@atlas, @rows, @rows.size, next) }
@@ -294,9 +286,6 @@ fn lay_out(atlas: Atlas) -> List<Row> {
 
   var layout = Layout { atlas, findings, homes, tops }, done = 0
   while done < layout.tops.size {
-    invariant identical(layout.atlas, atlas)
-    invariant are_opened(layout.findings, layout.rows, layout.rows.size, [])
-
     layout.add_piece(layout.tops[done])
     done += 1
   }

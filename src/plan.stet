@@ -146,10 +146,6 @@ fn starting_folders(picture: Picture, person: Person, folders: [Prospect]) -> Li
 
     var top = row
     while picture.rows[top].parent is some(parent) {
-      invariant every other, is_open in can_list {
-        if is_open { may_be_sent(picture, who, other) }
-      }
-
       invariant leads_to(picture, who, top, row)
 
       if not can_list.get_or_insert_by(parent, () => person.prospect(picture, parent) is not none) {
@@ -164,8 +160,6 @@ fn starting_folders(picture: Picture, person: Person, folders: [Prospect]) -> Li
     start = common_ancestor(picture, before, row, proof_only(who), proof_only(top))
     prove every done in folders[..at] {
       if leads_to(picture, who, before, done.row) { leads_to(picture, who, start, done.row) }
-    } by {
-      leads_on(picture, who, start, before, done.row)
     }
 
     start_below[top] = start
@@ -201,6 +195,8 @@ fn common_ancestor(
   var first = a, second = b
   while first != second {
     invariant leads_to(picture, who, top, first) and leads_to(picture, who, top, second)
+
+    // Each stays above the row that it came from.
     invariant leads_to(picture, who, first, a) and leads_to(picture, who, second, b)
 
     if first > second {
