@@ -1,4 +1,3 @@
-import arrays
 import ./samples { folder }
 import ./survey { Survey }
 
@@ -43,8 +42,8 @@ test "what happened outweighs the bits" {
 }
 
 test "but not once the permissions have changed" {
-  [opened, shut] =
-    arrays.map([open, closed], now => samples.Folder { ..guarded(2, now), changed: 5 })
+  opened = samples.Folder { ..guarded(2, open), changed: 5 }
+  shut = samples.Folder { ..guarded(2, closed), changed: 5 }
   expect ann_for(opened, [("x", guarded(2, closed))]) == :permitted
   expect ann_for(shut, [("x", guarded(2, open, :listed))]) is none
 }
