@@ -6,6 +6,9 @@
   was removed, that's reported as a contradiction. Should the entries stay in the totals then?
 - "Later" is judged by the volunteers' own clocks. A clock that's evidently wrong is reported, and
   not corrected. Should its survey be set aside?
+- A mount that gives no birth times, or makes up inode numbers, can leave it unclear which folder a
+  look was at (see Combining). A wrong guess can mark entries as gone, against rule 1, until they're
+  listed again. Should a folder that was displaced by such a guess be kept as a piece of its own?
 
 ## Rules that must always hold
 1. Being refused entry never erases what someone else saw.
@@ -25,27 +28,31 @@ Surveying
   start are entered.
 - A folder that changes while it's read is read up to three times. After that, its entries count as
   seen, and the listing isn't complete. Nor is one that met an error other than a refusal.
-- A listing of names whose details were refused is complete. Earlier details stand, unless they're of
-  a folder that has turned up elsewhere and the name may have been used again.
+- A listing of names whose details were refused is complete. Earlier details stand, unless they're
+  of a folder that has turned up elsewhere and the name may have been used again.
 
 Combining
 - Two looks whose times touch or overlap have no order, and a sighting outweighs an absence.
-- The picture begins at the lowest folder that's above every start. Surveys that nothing connects are
-  shown as separate pieces, and all pieces count in the totals.
-- A folder is where it was last seen, and takes its contents along. One that's surveyed after it went
-  missing, or at the same time, becomes a piece of its own, unless that look failed and read no name.
+- The picture begins at the lowest folder that's above every start. Surveys that nothing connects
+  are shown as separate pieces, and all pieces count in the totals.
+- A folder is where it was last seen, and takes its contents along. One that's surveyed after it
+  went missing, or at the same time, becomes a piece of its own, unless that look failed and read no
+  name.
 - One that overlapping looks found in two places is in whichever it hasn't gone from.
-- One that's moved during a survey and met twice counts twice, until another survey connects the two.
+- One that's moved during a survey and met twice counts twice, until another survey connects the
+  two.
 - A folder with no birth time, as any refused one is, can be followed through a move only if its
-  entries haven't changed. Otherwise it's a new blind spot, and its old contents go with its old name.
-- Such a folder is taken to be the last one that had its name, unless that one is known to have moved.
-  If it proves to have been a newer one, what only that look saw in it goes with the older.
-- A mount that makes up inode numbers can't show a move. There a folder is the one that was last seen
-  under its name, or else one with most of the same entries, even if those are copies or links.
-- Sizes are apparent sizes, of regular files only. Hard links count once, and so does a file that was
-  seen before and after a move, unless it changed between the two sightings or they gave different
-  inode numbers. If its modification time is in whole seconds and it shows no hard link, it's known
-  only by its path. A file that's missed in these ways counts twice until both folders are listed again.
+  entries haven't changed. Otherwise it's a new blind spot, and its old contents go with its old
+  name.
+- Such a folder is taken to be the last one that had its name, unless that one is known to have
+  moved. If it proves to have been a newer one, what only that look saw in it goes with the older.
+- A mount that makes up inode numbers can't show a move. There a folder is the one that was last
+  seen under its name, or else one with most of the same entries, even if those are copies or links.
+- Sizes are apparent sizes, of regular files only. Hard links count once, and so does a file that
+  was seen before and after a move, unless it changed between the two sightings or they gave
+  different inode numbers. If its modification time is in whole seconds and it shows no hard link,
+  it's known only by its path. A file that's missed in these ways counts twice until both folders
+  are listed again.
 
 Reporting
 - A contradiction is: overlapping looks that disagree; a difference with no change recorded by the
@@ -54,8 +61,9 @@ Reporting
 - A blind spot is a folder that was never listed, is known only by names, has been seen to change
   since it was listed, or is older than `--max-age`.
 - A person is their `--by` name, with the user and groups of their latest survey. Their own last try
-  at a folder decides if they can list it, then its mode bits, then whether the same permissions have
-  always let them in elsewhere. They also have to be able to get there from a folder they've been to.
+  at a folder decides if they can list it, then its mode bits, then whether the same permissions
+  have always let them in elsewhere. They also have to be able to get there from a folder they've
+  been to.
 - That try stops counting when the folder's permissions and its change time have both changed.
 - A path in the plan is on the machine of the person's latest survey, unless it begins with a host.
 - Whoever adds the most blind spots is picked next, with ties by name, so it may not be the fewest.
