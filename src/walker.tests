@@ -30,6 +30,17 @@ test "a refusal is recorded, and the walk goes on" {
   expect surveyed("drive/north")[3..] == ["refused: "]
 }
 
+test "a refused folder is recorded as it is then, and not as its parent's listing found it" {
+  start = step_at("/here/drive", "drive")
+  earlier = file_details.metadata("drive/north", false) else panic("it exists")
+  file_details.chmod("drive/north", 0)
+  FileInfo.stat.answer_next(:ok(earlier))
+  var visits = List<Visit>()
+  walk(edit visits, start)
+  expect visits[0].entries["north"].details == details_of(earlier)
+  expect visits[1].outcome == :refused and visits[1].details.permissions.mode == 0
+}
+
 test "a folder that can be read but not entered gives its names" {
   file_details.chmod("drive/north", 0o400)
   expect surveyed("drive")[3..] == ["names_only: camp map", "listed: list"]

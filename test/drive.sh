@@ -73,6 +73,17 @@ has '7 folders, 6 files, 17 bytes'
 lacks 'drive/staff: never'
 grep -A1 '^Contradictions' out | grep -q none
 
+# It's renamed again, and gains a file before anyone is refused at its new name.
+mv drive/hospital drive/ward
+chmod 700 drive/ward
+printf 1 > drive/ward/visitors
+chmod 000 drive/ward
+survey ed drive
+run list ./*.survey
+has '^file .* ann +5 +drive/ward/patients$'
+run report ./*.survey
+has 'drive/ward: changed since it was listed by ann'
+
 "$PROGRAM" combine ann.survey bo.survey cy.survey di.survey --out first > out
 "$PROGRAM" combine di.survey bo.survey --out second > out
 "$PROGRAM" combine cy.survey di.survey ann.survey --out second > out
