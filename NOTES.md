@@ -41,9 +41,9 @@ Combining
 - One that overlapping looks found in two places is in whichever it hasn't gone from.
 - One that's moved during a survey and met twice counts twice, until another survey connects the
   two.
-- A folder with no birth time, as any refused one is, can be followed through a move only if its
-  entries haven't changed. Otherwise it's a new blind spot, and its old contents go with its old
-  name.
+- A folder with no birth time can be followed through a move only if its entries haven't changed.
+  Otherwise it's a new folder, and its old contents go with its old name. Where the mount gives birth
+  times, a refused folder has one too, unless its path is over 4,000 bytes or has just changed.
 - Such a folder is taken to be the last one that had its name, unless that one is known to have
   moved. If it proves to have been a newer one, what only that look saw in it goes with the older.
 - A mount that makes up inode numbers can't show a move. There a folder is the one that was last

@@ -277,7 +277,7 @@ fn spots_of(surveys: [Survey]) -> List<Spot> {
   spots
 }
 
-// A folder that can't be opened has no birth time, and nor do some file systems' folders. These
+// Some file systems give no birth times, and older surveys have none for a refused folder. These
 // rules make do with inode numbers. The mounts that give only whole seconds tend to make those up,
 // so there they count only on one machine.
 fn Joiner.join_by_inodes(edit self, spots: [Spot], surveys: [Survey]) {

@@ -89,6 +89,31 @@ test "a folder that's as it was listed holds just what's there, whatever was ref
   }
 }
 
+test "with birth times, a folder that anyone got to keeps what was seen in it, however it changed" (
+  steps: world.Steps,
+) {
+  var history = History { steps, has_birth_times: true, has_overlaps: false }
+  history.steps = :these(history.list().map(step => {
+    :look(trip) = step else return step
+    troubles = trip.troubles.filter(((_, trouble)) => trouble is not :failed(none))
+    :look(Trip { ..trip, troubles, is_old_version: false })
+  }))
+
+  drive = history.play()
+  present = present_paths(drive.picture())
+  for folder in drive.nodes {
+    visits = drive.witnesses.filter(witness => witness.folder.id == folder.id)
+    if not visits.any(witness => witness.tick > folder.placed) { continue }
+    for node in drive.inside(folder) {
+      was_seen_here = visits.any(witness => {
+        witness.tick > node.named and witness.found.any(other => other.id == node.id)
+      })
+
+      if was_seen_here { expect present.has(node.path) }
+    }
+  }
+}
+
 // A line of the inventory, read back. `gone_by` is the visit that it says the entry is missing for.
 data Line { state: Text, seen_by: Witness, bytes: Text, path: Text, gone_by: Witness? }
 

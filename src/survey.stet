@@ -69,7 +69,8 @@ pub data Visit {
   entries: Map<Text, Entry> = Map(),
 }
 
-// If the folder wasn't opened, its details are from the earlier listing of its parent.
+// If the folder wasn't opened, its details may be from the earlier listing of its parent. They are
+// if it couldn't be looked up again, and in surveys that older versions saved.
 pub fn Visit.got_in(self) -> Bool {
   @outcome is not :refused | :failed or not @entries.is_empty()
 }

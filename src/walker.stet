@@ -1,9 +1,9 @@
-// Takes a survey. It opens only folders, each through its parent's handle, and follows no link
-// below the starting folder.
+// Takes a survey. It opens only folders, lists each through its parent's handle, and follows no
+// link below the starting folder.
 import error
 import file_details
 import io
-import system { FileKind }
+import system { FileKind, OpenFile }
 import unix { FileInfo, Metadata, Process }
 import ./survey { Details, Entry, Kind, Outcome, Permissions, Span, Survey, Surveyor, Visit }
 
@@ -32,8 +32,9 @@ fn surveyor(name: Str) -> Surveyor {
 // A folder on the way from the top of the file system to the starting folder.
 data Step { path: Text, name: Text, metadata: Metadata }
 
-// The steps come from the real path of the folder that the user named, and from no file's contents.
-fn Step.location(self) -> Path { system.any_path(@path) }
+// Paths come from the real path of the folder that the user named and from listings below it, and
+// from no file's contents.
+fn location(path: Str) -> Path { system.any_path(path) }
 
 // Returns the folders that lead to `start`, and then `start`. They let two surveys meet even if
 // nobody may list the folder that's above both.
@@ -51,9 +52,9 @@ fn way_down(start: Str) -> List<Step> {
 }
 
 fn step_at(path: Str, name: Str) -> Step {
-  location = system.any_path(path)
-  metadata = file_details.metadata(location, false) else fail io.error(location, :missing)
-  if metadata.kind is not :folder { fail io.error(location, :not_folder) }
+  place = location(path)
+  metadata = file_details.metadata(place, false) else fail io.error(place, :missing)
+  if metadata.kind is not :folder { fail io.error(place, :not_folder) }
   Step { path, name, metadata }
 }
 
@@ -61,23 +62,18 @@ fn passing_visits(steps: [Step], span: Span) -> List<Visit> {
   List.filled_by(steps.size - 1, at => {
     next = steps[at + 1]
     entry = Entry { kind: :folder, details: details_of(next.metadata), visit: at + 1 }
-
-    // Passing through a folder doesn't take the right to open it, and the birth time is optional.
-    created = birth_time(io.Folder.open_to_read(steps[at].location())) catch _ { none }
+    created = birth_time_at(steps[at].path, steps[at].metadata)
     details = details_of(steps[at].metadata)
     Visit { span, outcome: :passed, details, created, entries: Map.of_pairs([(next.name, entry)]) }
   })
 }
 
 // An open folder, the position of its visit, and the subfolders that are still to be visited.
-type Level { folder: io.Folder, visit: Size, waiting: List<(Text, Details)> }
+type Level { folder: io.Folder, path: Text, visit: Size, waiting: List<(Text, Details)> }
 
 fn walk(edit visits: List<Visit>, start: Step) {
   var levels = List<Level>()
-  enter(edit visits, edit levels, details_of(start.metadata), _ => {
-    io.Folder.open_to_read(start.location())
-  })
-
+  enter(edit visits, edit levels, start.path, start.name, details_of(start.metadata))
   while edit levels.last() is some(level) {
     (name, details) = level.waiting.pop() else {
       _ = levels.pop()
@@ -85,39 +81,60 @@ fn walk(edit visits: List<Visit>, start: Step) {
     }
 
     visits[level.visit].entries[name].visit = visits.size
-    enter(edit visits, edit levels, details, above => above[above.size - 1].folder.subfolder(name))
+    path = survey.join_path(level.path, name)
+    enter(edit visits, edit levels, path, name, details)
   }
 }
 
-// Adds one visit, whether or not the folder opens. `details` are what its parent's listing gave.
+// Adds one visit, whether or not the folder opens. It's `name` in the last of the levels, or else
+// it's the start. `listed` is what was found there earlier.
 fn enter(
   edit visits: List<Visit>,
   edit levels: List<Level>,
-  details: Details,
-  open: fn([Level]) -> io.Folder fails io.Error,
+  path: Str,
+  name: Str,
+  listed: Details,
 ) {
   began = Clock.now()
   {
-    folder = open(levels)
+    folder = open(levels, path, name)
     visit = read_until_settled(folder)
     var waiting = List<(Text, Details)>()
-    for name, entry in visit.entries {
-      if entry.kind is :folder and entry.details is some(inner) { waiting.push((name, inner)) }
+    for inner, entry in visit.entries {
+      if entry.kind is :folder and entry.details is some(details) { waiting.push((inner, details)) }
     }
 
     waiting.reverse()
-    levels.push(Level { folder, visit: visits.size, waiting })
+    levels.push(Level { folder, path, visit: visits.size, waiting })
     visits.push(visit)
   } catch e {
+    var details = listed, created: Int? = none
+
+    // The visit has already gone wrong, and that's the reason to record.
+    found = look_up(levels, path, name) catch _ { none }
+    if found is some(metadata) and metadata.kind is :folder {
+      (details, created) = (details_of(metadata), birth_time_at(path, metadata))
+    }
+
     span = span_since(began)
     visits.push(
       if e.reason is :denied {
-        Visit { span, outcome: :refused, details }
+        Visit { span, outcome: :refused, details, created }
       } else {
-        Visit { span, outcome: :failed, problem: "{e.reason}", details }
+        Visit { span, outcome: :failed, problem: "{e.reason}", details, created }
       }
     )
   }
+}
+
+fn open(levels: [Level], path: Str, name: Str) -> io.Folder {
+  above = levels.last() else return io.Folder.open_to_read(location(path))
+  above.folder.subfolder(name)
+}
+
+fn look_up(levels: [Level], path: Str, name: Str) -> Metadata? {
+  above = levels.last() else return file_details.metadata(location(path), false)
+  file_details.metadata_in(above.folder, name)
 }
 
 fn read_until_settled(folder: io.Folder) -> Visit {
@@ -151,7 +168,7 @@ fn read_once(folder: io.Folder) -> Visit {
   after = file_details.metadata_of(folder)
   has_changed = after.changed != before.changed or after.modified != before.modified
   outcome = outcome_of(has_failed: problem is not none, has_changed, is_refused)
-  created = birth_time(folder)
+  created = birth_time(folder.handle)
   Visit { span: span_since(began), outcome, problem, details: details_of(after), created, entries }
 }
 
@@ -179,8 +196,17 @@ fn names_in(folder: io.Folder) -> List<(Text, FileKind)> {
   found
 }
 
-fn birth_time(folder: io.Folder) -> Int? {
-  :ok(identity) = FileInfo.id_of(folder.handle) else return none
+// This needs no right to the folder itself. It asks for the parent of a name in it, which needn't
+// exist, and gets a handle that can't list it. By now the path may lead to another folder.
+fn birth_time_at(path: Str, expected: Metadata) -> Int? {
+  :ok(handle) =
+    FileInfo.open_parent(location(survey.join_path(path, "any")), :read) else return none
+  :ok(found) = FileInfo.stat_of(handle) else return none
+  if found.is_same_file(expected) { birth_time(handle) } else { none }
+}
+
+fn birth_time(handle: OpenFile) -> Int? {
+  :ok(identity) = FileInfo.id_of(handle) else return none
 
   // Some file systems give 0 when they don't keep one.
   if identity.created == 0 { none } else { identity.created }

@@ -33,9 +33,10 @@ pub data Trip {
   start: u8 = 0,
   mounts_start: Bool = false,  // whether they've mounted just the starting folder
   troubles: List<(u8, Trouble)> = [],
+  is_old_version: Bool = false,  // which gave no birth time to a folder that refused
   pause_after: Few? = none,  // the number of visits to make before the next step
-  early: Few = 0,            // about how many ticks before it reads its folder each visit begins
-  late: Few = 0,             // and how long afterward it ends
+  early: Few = 0,  // about how many ticks before it reads its folder each visit begins
+  late: Few = 0,  // and how long afterward it ends
 }
 
 type Few = Int where 0 <= it <= 7
@@ -51,7 +52,7 @@ pub type Step =
   | resume(visits: Few)  // goes on with the survey that was paused first
 
 // An entry on the drive. Its `id` is never used again, and a folder has no size. `placed` is when
-// it, or a folder above it, came to be where it is.
+// it, or a folder above it, came to be where it is, and `named` is when it last moved by itself.
 pub data Node {
   id: Int,
   path: Text,
@@ -60,6 +61,7 @@ pub data Node {
   modified: Int,
   changed: Int,
   placed: Int,
+  named: Int = 0,
 }
 
 pub fn Node.name(self) -> Str { @path.cut_last('/').1 else @path }
@@ -154,6 +156,7 @@ fn World.move(edit self, from: Str, to: Str) {
   if @at(to) is not none or is_under(to, from) { return }
   @touch_links(@nodes.filter(node => node.path == from))
   for edit node in @nodes {
+    if node.path == from { node.named = @tick }
     if is_under(node.path, from) {
       (node.path, node.placed) = ("{to}{node.path[from.size..]}", @tick)
     }
@@ -282,10 +285,9 @@ fn World.visit(edit self, edit walk: Walk, folder: Node, path: Str) {
   span = Span { began, ended }
   outcome = if is_passed { :passed } else { outcome_of(trouble) }
   var visit = Visit { span, outcome, details: @details_of(folder, who) }, found = List<Node>()
-  if @mounts.of[Int(who)].style is :with_births
-      and trouble is not some(:refused) | some(:failed(none)) {
-    visit.created = folder.id
-  }
+  is_unborn =
+    trouble is some(:failed(none)) or trouble is some(:refused) and walk.trip.is_old_version
+  if @mounts.of[Int(who)].style is :with_births and not is_unborn { visit.created = folder.id }
 
   for node in @inside(folder) {
     if is_passed and not is_under(walk.start, node.path) { continue }
@@ -337,6 +339,7 @@ fn seeded_trip(edit rng: random.Rng) -> Trip {
   var trip = Trip { who: Who.all[rng.below(3)] }
   if rng.chance(0.5) { trip.start = u8.wrap(rng.next()) }
   trip.mounts_start = rng.chance(0.3)
+  trip.is_old_version = rng.chance(0.5)
   if rng.chance(0.3) { trip.pause_after = rng.below(4) }
   if rng.chance(0.3) { (trip.early, trip.late) = (rng.below(8), rng.below(8)) }
   for _ in 0..rng.below(4) {
