@@ -4,8 +4,12 @@ import ./survey { Details, Entry, Outcome, Permissions, Span, Survey, Surveyor, 
 
 pub fn at(second: Int) -> Moment { Moment.from_seconds(1_800_000_000 + second) }
 
+fn file_time(second: Int) -> FileTime { FileTime.from_seconds(1_700_000_000 + second, 500_123) }
+
+pub fn birth(second: Int) -> Int { file_time(second).to_nanos() else panic("it's in range") }
+
 pub fn details(inode: Int, size: Int = 0, second: Int = 0) -> Details {
-  time = FileTime.from_seconds(1_700_000_000 + second, 500_000)
+  time = file_time(second)
   permissions = Permissions { owner: 1, group: 1, mode: 0o755 }
   Details { size, inode, links: 1, modified: time, changed: time, permissions }
 }
@@ -18,7 +22,7 @@ pub fn file(inode: Int, size: Int = 10) -> Entry {
 pub data Folder {
   inode: Int,
   outcome: Outcome = :listed,
-  created: Int? = none,
+  created: Int? = none,  // in seconds, like `changed`
   changed: Int = 0,
   permissions: Permissions = Permissions { owner: 1, group: 1, mode: 0o755 },
   files: List<(Text, Entry)> = [],
@@ -41,7 +45,7 @@ fn add_visits(edit visits: List<Visit>, folder: Folder, span: Span) -> Entry {
     span,
     outcome: folder.outcome,
     details: own,
-    created: folder.created,
+    created: folder.created.map(second => birth(second)),
     entries,
   })
 
@@ -68,4 +72,22 @@ pub fn refused(inode: Int) -> Folder { Folder { inode, outcome: :refused } }
 // Surveys by ann, bo, cy and di, in that order and ten seconds apart.
 pub fn in_turn(tops: [Folder]) -> List<Survey> {
   List.filled_by(tops.size, at => survey(["ann", "bo", "cy", "di"][at], 10 * at, tops[at]))
+}
+
+// The same survey through a mount that, like SMB, gives times in steps of 100 ns.
+pub fn coarsened(take taken: Survey) -> Survey {
+  for edit visit in taken.visits {
+    coarsen(edit visit.details)
+    visit.created = visit.created.map(nanos => nanos / 100 * 100)
+    for _, edit entry in visit.entries {
+      if edit entry.details is some(seen) { coarsen(edit seen) }
+    }
+  }
+
+  taken
+}
+
+fn coarsen(edit seen: Details) {
+  seen.modified.subsecond_nanos -= seen.modified.subsecond_nanos % 100
+  seen.changed.subsecond_nanos -= seen.changed.subsecond_nanos % 100
 }

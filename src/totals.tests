@@ -10,6 +10,13 @@ test "an overlap counts once, at its latest size" {
     == Totals { folders: 2, files: 2, bytes: 25 }
 }
 
+test "even if one mount gives times less finely than the other" {
+  whole = folder(1, [("north", folder(2, files: [("map", file(3))]))])
+  var surveys = samples.in_turn([whole, whole])
+  surveys[1] = samples.coarsened(surveys[1])
+  expect add_up(Picture.of(surveys).rows) == Totals { folders: 2, files: 1, bytes: 10 }
+}
+
 test "a file that was seen before and after a move counts once" {
   before = folder(1, [("a", folder(2, files: [("x", file(4))])), ("b", refused(3))])
   after = folder(1, [("a", refused(2)), ("b", folder(3, files: [("y", file(4))]))])

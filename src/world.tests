@@ -287,7 +287,9 @@ fn World.visit(edit self, edit walk: Walk, folder: Node, path: Str) {
   var visit = Visit { span, outcome, details: @details_of(folder, who) }, found = List<Node>()
   is_unborn =
     trouble is some(:failed(none)) or trouble is some(:refused) and walk.trip.is_old_version
-  if @mounts.of[Int(who)].style is :with_births and not is_unborn { visit.created = folder.id }
+  if @mounts.of[Int(who)].style is :with_births and not is_unborn {
+    visit.created = samples.birth(folder.id)
+  }
 
   for node in @inside(folder) {
     if is_passed and not is_under(walk.start, node.path) { continue }
