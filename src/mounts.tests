@@ -1,9 +1,13 @@
 // Plays the random histories for people who have mounted the drive in different ways. Their surveys
 // may then have too little in common to be joined, and each piece counts in the totals.
 import ./contradictions
+import ./inventory
 import ./picture { Picture }
+import ./report
+import ./samples
+import ./survey { Survey }
 import ./totals
-import ./world { History, Mount, Mounts, Node, World }
+import ./world { History, Mount, Mounts, Node, Who, World }
 
 fn is_one_piece(picture: Picture) -> Bool { picture.rows.count(row => row.parent is none) == 1 }
 
@@ -111,4 +115,30 @@ test "a full survey that joins them all leaves just what's there" (
   files = world.files_among(drive.nodes)
   sums = totals.add_up(picture.rows)
   expect sums.files == files.size and sums.bytes == files.sum(node => node.size else 0)
+}
+
+fn all_output(surveys: [Survey], now: Moment) -> Text {
+  picture = Picture.of(surveys.sorted_by(taken => taken.started))
+  inventory.render(picture, now) + report.render(picture, now, 3, none)
+}
+
+// A file is hidden from one listing, as some servers do, so that there's something to contradict.
+test "nothing that's printed depends on whether someone's mount gives nanoseconds" (
+  history: History,
+  mounts: Mounts,
+  who: Who,
+  hidden: world.Name,
+) {
+  var drive = history.play(mounts)
+  drive.apply(:look(world.Trip { who }))
+  for edit visit in drive.surveys[drive.surveys.size - 1].visits {
+    visit.entries.retain((name, entry) => name != hidden.name or entry.kind is not :file)
+  }
+
+  mixed = drive.surveys.map(taken => {
+    if taken.by.name == who.name { samples.coarsened(taken) } else { copy taken }
+  })
+
+  now = world.moment(drive.tick + 8)
+  expect all_output(mixed, now) == all_output(drive.surveys, now)
 }
