@@ -33,6 +33,7 @@ Surveying
 
 Combining
 - Two looks whose times touch or overlap have no order, and a sighting outweighs an absence.
+- The drive's times are compared to the microsecond, since mounts differ below that.
 - The picture begins at the lowest folder that's above every start. Surveys that nothing connects
   are shown as separate pieces, and all pieces count in the totals.
 - A folder is where it was last seen, and takes its contents along. One that's surveyed after it

@@ -4,6 +4,7 @@
 // visits are joined by evidence, the strongest first, and the overlaps are then followed up and
 // down.
 import graph { UnionFind }
+import system { FileTime }
 import ./survey { Details, Survey, Visit }
 
 // One visit, and where it stands in its survey. Spots are numbered through all the surveys in
@@ -17,13 +18,15 @@ type Spot {
 }
 
 // An inode number may be used again, but not with the same birth time.
-data Identity { inode: Int, created: Int }
+data Identity { inode: Int, created: FileTime }
 
 fn Spot.inode(self) -> Int { @visit.details.inode }
 
 fn Spot.has_exact_times(self) -> Bool { survey.is_exact(@visit.details.changed) }
 
-fn Spot.identity(self) -> Identity? { Identity { inode: @inode(), created: try @visit.created } }
+fn Spot.identity(self) -> Identity? {
+  Identity { inode: @inode(), created: survey.to_micros(FileTime.from_nanos(try @visit.created)) }
+}
 
 // The inode number that one survey found.
 data Member { survey: Size, inode: Int }
@@ -285,7 +288,7 @@ fn Joiner.join_by_inodes(edit self, spots: [Spot], surveys: [Survey]) {
   // removed folder with the same inode number may have had.
   @join_by(spots, spot => {
     modified = spot.visit.details.modified
-    if survey.is_exact(modified) { (spot.inode(), modified) } else { none }
+    if survey.is_exact(modified) { (spot.inode(), survey.to_micros(modified)) } else { none }
   })
 
   // It's the top of a mount at the same path.

@@ -126,7 +126,10 @@ fn went_back(before: Details, after: Details) -> Bool {
 }
 
 fn is_unchanged(before: Details, after: Details) -> Bool {
-  before.inode == after.inode and before.changed == after.changed and survey.is_exact(after.changed)
+  before.inode == after.inode
+    and survey.is_exact(before.changed)
+    and survey.is_exact(after.changed)
+    and survey.compare_times(before.changed, after.changed) == 0
 }
 
 fn testimony(look: Look, name: Str) -> Text {

@@ -28,6 +28,11 @@ pub data Details {
 // Some mounts give file times in whole seconds.
 pub fn is_exact(time: FileTime) -> Bool { time.subsecond_nanos != 0 }
 
+// Others give them in steps of 100 ns, so a time has to go through this before it's used as a key.
+pub fn to_micros(time: FileTime) -> FileTime {
+  FileTime { ..time, subsecond_nanos: time.subsecond_nanos / 1000 * 1000 }
+}
+
 // Returns -1, 0 or 1, comparing no more finely than both mounts can be relied on to report.
 pub fn compare_times(a: FileTime, b: FileTime) -> Int {
   if a.seconds != b.seconds {

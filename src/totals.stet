@@ -17,7 +17,8 @@ pub fn file_id(row: Row) -> FileId? {
     result is some(id)
       and id.inode == seen.inode
       and id.size == seen.size
-      and id.modified == seen.modified
+      and id.modified.seconds == seen.modified.seconds
+      and id.modified.subsecond_nanos == seen.modified.subsecond_nanos / 1000 * 1000
   } else {
     result is none
   }
@@ -27,7 +28,7 @@ pub fn file_id(row: Row) -> FileId? {
 
   // With whole seconds and made-up inode numbers, two files could match by chance.
   if details.links <= 1 and not survey.is_exact(details.modified) { return none }
-  FileId { inode: details.inode, size: details.size, modified: details.modified }
+  FileId { inode: details.inode, size: details.size, modified: survey.to_micros(details.modified) }
 }
 
 // For each row that repeats a file, returns the first row that has it.
