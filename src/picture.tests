@@ -20,6 +20,15 @@ test "a refusal leaves what someone else saw, even under a new name" {
   expect found.has("drive/{name} bo") and found.has("drive/{name}/map ann")
 }
 
+test "and on a mount that gives birth times, but numbers all except its top afresh" {
+  north = samples.Folder { ..folder(2, [("camp", refused(13))]), inode: 12 }
+  found = rows([
+    folder(1, [("north", folder(2, [("camp", with_map(3))]))]),
+    folder(1, [("north", north)]),
+  ])
+  expect found == ["drive bo", "drive/north bo", "drive/north/camp bo", "drive/north/camp/map ann"]
+}
+
 test "what was in a removed folder is gone with it" {
   expect rows([folder(1, [("north", with_map(2))]), folder(1)])
     == ["drive bo", "drive/north ann, gone says bo", "drive/north/map ann, gone says bo"]

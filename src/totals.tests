@@ -17,6 +17,15 @@ test "even if one mount gives times less finely than the other" {
   expect add_up(Picture.of(surveys).rows) == Totals { folders: 2, files: 1, bytes: 10 }
 }
 
+test "or gives birth times and makes up its inode numbers" {
+  tops = [0, 100].map(offset => {
+    north = Folder { ..folder(2, files: [("map", file(offset + 3))]), inode: offset + 2 }
+    Folder { ..folder(1, [("north", north)]), inode: offset + 1 }
+  })
+
+  expect totals_of(tops) == Totals { folders: 2, files: 1, bytes: 10 }
+}
+
 test "a file that was seen before and after a move counts once" {
   before = folder(1, [("a", folder(2, files: [("x", file(4))])), ("b", refused(3))])
   after = folder(1, [("a", refused(2)), ("b", folder(3, files: [("y", file(4))]))])
