@@ -48,6 +48,25 @@ test "and if their surveys are joined, it has one row and no dispute" (
   for node in drive.nodes { expect rows_of(drive, picture, node) <= 1 }
 }
 
+// The drive is built by the history's changes, and then stays as it is.
+test "people who all list the top have one picture, however they've mounted it" (
+  history: History,
+  mounts: Mounts,
+) {
+  var drive = World { mounts }
+  drive.apply(:add_folder(0, :a))
+  for step in history.list() {
+    if step is not :look(_) | :resume(_) { drive.apply(step) }
+  }
+
+  drive.apply(:add_file(0, :b))
+  for who in Who.all { drive.apply(:look(world.Trip { who })) }
+
+  picture = drive.picture()
+  expect picture.rows.map(row => row.path[..].cut('/').1 else "").sorted()
+    == drive.nodes.map(node => node.path[..].cut('/').1 else "").sorted()
+}
+
 // However badly the surveys align, no folder's entries are lost or laid out twice.
 test "each folder has one row, unless everybody only passed through it" (
   history: History,
@@ -65,6 +84,7 @@ fn with_true_inodes(mounts: Mounts) -> Mounts {
   var kept = Mounts { ..mounts, has_submounts: false }
   for edit mount in kept.of {
     if mount.style is :made_up { mount.style = :birthless }
+    if mount.style is :renumbered { mount.style = :with_births }
   }
 
   kept

@@ -10,8 +10,13 @@ pub type Name = a | b | c
 pub type Who = ann | bo | cy
 
 // What a mount says about entries. With `made_up`, it has its own inode numbers, times in whole
-// seconds, and no sign of hard links.
-pub type Style = with_births | birthless | made_up
+// seconds, and no sign of hard links. `renumbered` is like that, but has exact times and birth times.
+pub table Style | has_births: Bool | has_true_inodes: Bool {
+  with_births | true | true
+  birthless | false | true
+  made_up | false | false
+  renumbered | true | false
+}
 
 // How someone has mounted the drive: at /drive as the others may have, or at a path of their own.
 pub data Mount { style: Style, has_own_path: Bool = false }
@@ -184,10 +189,14 @@ pub fn World.apply(edit self, step: Step) {
 fn World.details_of(self, node: Node, who: Who) -> Details {
   var details = samples.details(node.inode, node.size else 0, node.modified)
   details.changed = samples.details(0, second: node.changed).changed
-  if @mounts.of[Int(who)].style is :made_up {
-    details.inode = 1 + node.id + Int(who)
+  style = @mounts.of[Int(who)].style
+  if style is :made_up {
     details.modified = FileTime.from_seconds(details.modified.seconds)
     details.changed = FileTime.from_seconds(details.changed.seconds)
+  }
+
+  if not style.has_true_inodes {
+    details.inode = 1 + node.id + Int(who)
   } else if node.size is not none {
     details.links = @nodes.count(other => other.inode == node.inode)
   }
@@ -287,7 +296,7 @@ fn World.visit(edit self, edit walk: Walk, folder: Node, path: Str) {
   var visit = Visit { span, outcome, details: @details_of(folder, who) }, found = List<Node>()
   is_unborn =
     trouble is some(:failed(none)) or trouble is some(:refused) and walk.trip.is_old_version
-  if @mounts.of[Int(who)].style is :with_births and not is_unborn {
+  if @mounts.of[Int(who)].style.has_births and not is_unborn {
     visit.created = samples.birth(folder.id)
   }
 
