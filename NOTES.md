@@ -49,6 +49,7 @@ Combining
   moved. If it proves to have been a newer one, what only that look saw in it goes with the older.
 - A mount that makes up inode numbers can't show a move. There a folder is the one that was last
   seen under its name, or else one with most of the same entries, even if those are copies or links.
+  Different birth times tell two folders apart on any mount, and different inode numbers alone don't.
 - Sizes are apparent sizes, of regular files only. Hard links count once, and so does a file that
   was seen before and after a move, unless it changed between the two sightings or they gave
   different inode numbers. If its modification time is in whole seconds and it shows no hard link,

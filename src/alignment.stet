@@ -17,34 +17,62 @@ type Spot {
   route: Text = "",  // from the survey's mount, such as /north/camp
 }
 
-// An inode number may be used again, but not with the same birth time.
-data Identity { inode: Int, created: FileTime }
-
 fn Spot.inode(self) -> Int { @visit.details.inode }
 
 fn Spot.has_exact_times(self) -> Bool { survey.is_exact(@visit.details.changed) }
 
-fn Spot.identity(self) -> Identity? {
-  Identity { inode: @inode(), created: survey.to_micros(FileTime.from_nanos(try @visit.created)) }
-}
+fn Spot.birth(self) -> FileTime? { survey.to_micros(FileTime.from_nanos(try @visit.created)) }
 
 // The inode number that one survey found.
 data Member { survey: Size, inode: Int }
 
-// What's known about the spots that have been joined into one folder.
-type Group { members: List<Member>, identity: Identity? }
+// What's known about the spots that have been joined into one folder. They may have different
+// inode numbers, since some mounts make those up, but not different birth times.
+type Group { members: List<Member>, birth: FileTime? }
 
 // A survey meets a folder twice only if it's moved meanwhile. A snapshot looks just the same, so
 // that takes other evidence, which `may_repeat` says that there is.
 fn may_be_same(a: Group, b: Group, may_repeat: Bool = false) -> Bool {
-  if a.identity is not none and b.identity is not none and a.identity != b.identity { return false }
+  if a.birth is not none and b.birth is not none and a.birth != b.birth { return false }
   a.members.all(one => {
     b.members.all(other => one.survey != other.survey or may_repeat and one.inode == other.inode)
   })
 }
 
+fn surveys_of(a: Spot, b: Spot) -> (Size, Size) {
+  (min(a.survey, b.survey), max(a.survey, b.survey))
+}
+
+// Returns the pairs of surveys that give different inode numbers to most of the folders that both
+// found in the same place and state. Between those, a number that matches elsewhere is chance.
+fn numbered_apart(spots: [Spot]) -> Set<(Size, Size)> {
+  var alike = Map<(Str, FileTime), List<Size>>()
+  for number, spot in spots {
+    if spot.parent is none or not spot.has_exact_times() { continue }
+    alike.get_or_insert((spot.route[..], survey.to_micros(spot.visit.details.changed)), [])
+      .push(number)
+  }
+
+  var margins = Map<(Size, Size), Int>()
+  for _, numbers in alike {
+    for at, b in numbers {
+      for a in numbers[..at] {
+        vote = if spots[a].inode() == spots[b].inode() { -1 } else { 1 }
+        margins.get_or_insert(surveys_of(spots[a], spots[b]), 0) += vote
+      }
+    }
+  }
+
+  Set.of(margins.keys().filter(pair => margins[pair] > 0))
+}
+
 // `groups` is up to date at each set's root. `matches` has the pairs that were joined by evidence.
-type Joiner { sets: UnionFind, groups: List<Group>, matches: List<(Size, Size)> = [] }
+type Joiner {
+  sets: UnionFind,
+  groups: List<Group>,
+  numbered_apart: Set<(Size, Size)>,
+  matches: List<(Size, Size)> = [],
+}
 
 // Returns whether the two are now one folder.
 fn Joiner.join(edit self, a: Size, b: Size, may_repeat: Bool = false) -> Bool {
@@ -54,7 +82,7 @@ fn Joiner.join(edit self, a: Size, b: Size, may_repeat: Bool = false) -> Bool {
 
   joined = Group {
     members: @groups[first].members + @groups[second].members,
-    identity: @groups[first].identity else @groups[second].identity,
+    birth: @groups[first].birth else @groups[second].birth,
   }
 
   _ = @sets.union(first, second)
@@ -64,9 +92,11 @@ fn Joiner.join(edit self, a: Size, b: Size, may_repeat: Bool = false) -> Bool {
 }
 
 // Joins each of these spots to the latest one before it that it may be.
-fn Joiner.join_in_turn(edit self, alike: [Size]) {
+fn Joiner.join_in_turn(edit self, spots: [Spot], alike: [Size]) {
   for at, spot in alike {
     for earlier in reverse alike[..at] {
+      (a, b) = (spots[earlier], spots[spot])
+      if a.route != b.route and @numbered_apart.has(surveys_of(a, b)) { continue }
       if @join(earlier, spot) {
         @matches.push((earlier, spot))
         break
@@ -83,7 +113,8 @@ fn Joiner.join_by<K: Key + Copy>(edit self, spots: [Spot], key: fn(Spot) -> K?) 
 
   // A survey that began first may have got here last.
   for _, numbers in alike {
-    @join_in_turn(unambiguous(spots, numbers).sorted_by(number => spots[number].visit.span.ended))
+    in_order = unambiguous(spots, numbers).sorted_by(number => spots[number].visit.span.ended)
+    @join_in_turn(spots, in_order)
   }
 }
 
@@ -255,7 +286,8 @@ fn Joiner.join_above_meetings(edit self, spots: [Spot]) {
   var deepest = Map<Size, Size>()
   for number, spot in spots {
     edit other = deepest.get_or_insert(@sets.find(number), number)
-    if not (spot.has_exact_times() and spots[other].has_exact_times()) {
+    are_exact = spot.has_exact_times() and spots[other].has_exact_times()
+    if not are_exact or spot.inode() != spots[other].inode() {
       @join_in_place(spots, other, number)
     }
 
@@ -280,6 +312,16 @@ fn spots_of(surveys: [Survey]) -> List<Spot> {
   spots
 }
 
+// The root of each survey's first spot.
+fn Joiner.tops(edit self, spots: [Spot]) -> List<Size> {
+  var tops = List<Size>()
+  for number, spot in spots {
+    if spot.parent is none { tops.push(@sets.find(number)) }
+  }
+
+  tops
+}
+
 // Some file systems give no birth times, and older surveys have none for a refused folder. These
 // rules make do with inode numbers. The mounts that give only whole seconds tend to make those up,
 // so there they count only on one machine.
@@ -300,11 +342,7 @@ fn Joiner.join_by_inodes(edit self, spots: [Spot], surveys: [Survey]) {
 
   // It's in the same place below the same top, wherever each person has mounted that.
   @follow_up(spots)
-  var tops = List<Size>()
-  for number, spot in spots {
-    if spot.parent is none { tops.push(@sets.find(number)) }
-  }
-
+  tops = @tops(spots)
   @join_by(spots, spot => some((tops[spot.survey], copy spot.route, spot.inode())))
 
   // It's in the same place under another mount. The tops of many file systems share a number.
@@ -322,19 +360,19 @@ fn lacks_birth_times(taken: Survey) -> Bool { taken.visits.all(visit => visit.cr
 pub fn align(surveys: [Survey]) -> List<List<Size>> {
   spots = spots_of(surveys)
   groups = spots.map(spot => {
-    Group {
-      members: [Member { survey: spot.survey, inode: spot.inode() }],
-      identity: spot.identity(),
-    }
+    Group { members: [Member { survey: spot.survey, inode: spot.inode() }], birth: spot.birth() }
   })
 
-  var joiner = Joiner { sets: UnionFind.new(), groups }
+  var joiner = Joiner { sets: UnionFind.new(), groups, numbered_apart: numbered_apart(spots) }
 
-  joiner.join_by(spots, spot => spot.identity())
+  // An inode number may be used again, but not with the same birth time.
+  joiner.join_by(spots, spot => some((spot.inode(), try spot.birth())))
   joiner.join_by_inodes(spots, surveys)
   joiner.follow_up(spots)
   _ = joiner.follow_down(spots, needs_same_inode: true)
-  if surveys.any(taken => lacks_birth_times(taken)) {
+
+  // Contents are slow to compare, and add nothing to birth times once all the tops have met.
+  if surveys.any(taken => lacks_birth_times(taken)) or Set.of(joiner.tops(spots)).size > 1 {
     joiner.join_by_contents(spots)
     joiner.join_above_meetings(spots)
   }

@@ -30,7 +30,7 @@ test "a folder that was moved and changed is followed by its birth time" {
 }
 
 test "a new folder with an old one's name and inode is another folder" {
-  with_x = each(born(2, created: 7), born(3))
+  with_x = each(born(2, created: 7), born(3, created: 7))
   expect aligned([born(1, folders: [("x", born(2))]), born(1, folders: [("x", with_x)])])
     == [[0, 1], [0, 2]]
 }
@@ -111,6 +111,19 @@ test "on a mount that makes up inode numbers, a name is the folder that has move
   expect align(surveys) == [[0, 1], [0, 1], [0, number]]
 }
 
+test "made-up numbers that match by chance don't show a move" {
+  created = each<Int?>(none, 1)
+  tops = [0, 1].map(shift => {
+    inner = [("x", 2), ("y", 3), ("z", 4)].map(((name, inode)) => {
+      (Text(name), Folder { inode: inode + shift, created })
+    })
+
+    Folder { inode: 1, created, folders: inner }
+  })
+
+  expect aligned(tops) == [[0, 1, 2, 3], [0, 1, 2, 3]]
+}
+
 test "a snapshot isn't taken for the folder that it copies" {
   top = born(1, folders: [(".snapshot", born(2)), ("north", born(2))])
   expect aligned([top, born(1, folders: [("north", born(2))])]) == [[0, 1, 2], [0, 2]]
@@ -125,7 +138,7 @@ test "a folder that's moved during a survey, and so met twice, is one folder" {
 
 test "a refused folder is the namesake with its inode number, before any other" {
   shut = Folder { inode: 3, outcome: :refused, changed: 5 }
-  expect aligned([born(2), shut, born(3)].map(x => born(1, folders: [("x", x)])))
+  expect aligned([born(2), shut, born(3, created: 7)].map(x => born(1, folders: [("x", x)])))
     == [[0, 1], [0, 2], [0, 2]]
 }
 
@@ -162,7 +175,7 @@ test "so are the folders above them, though a mount further down has joined some
 
 test "a name is the latest folder that had it, though only contents connect the two surveys" {
   var surveys = samples.in_turn([20, 2, 3, 30].map(inode => {
-    x: List<(Text, Folder)> = [("x", Folder { ..born(inode), changed: inode })]
+    x: List<(Text, Folder)> = [("x", Folder { ..born(inode, created: inode), changed: inode })]
     top = Folder { ..holding(1, ["a", "b"]), folders: x }
     if inode < 20 { Folder { ..top, inode: 7, changed: 7 } } else { top }
   }))

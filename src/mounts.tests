@@ -48,18 +48,22 @@ test "and if their surveys are joined, it has one row and no dispute" (
   for node in drive.nodes { expect rows_of(drive, picture, node) <= 1 }
 }
 
-// The drive is built by the history's changes, and then stays as it is.
+// The drive is built by the history's changes, and then stays as it is. One folder's entries are
+// like no other's, or a mount that makes up inode numbers might give nothing to go by.
 test "people who all list the top have one picture, however they've mounted it" (
   history: History,
   mounts: Mounts,
 ) {
   var drive = World { mounts }
-  drive.apply(:add_folder(0, :a))
   for step in history.list() {
     if step is not :look(_) | :resume(_) { drive.apply(step) }
   }
 
-  drive.apply(:add_file(0, :b))
+  for (path, size) in [("drive/notes", none), ("drive/notes/map", some(1))] {
+    drive.tick += 1
+    drive.add(path, size)
+  }
+
   for who in Who.all { drive.apply(:look(world.Trip { who })) }
 
   picture = drive.picture()

@@ -10,12 +10,13 @@ pub type Name = a | b | c
 pub type Who = ann | bo | cy
 
 // What a mount says about entries. With `made_up`, it has its own inode numbers, times in whole
-// seconds, and no sign of hard links. `renumbered` is like that, but has exact times and birth times.
+// seconds, and no sign of hard links. `renumbered` is like that, but has exact times and birth
+// times.
 pub table Style | has_births: Bool | has_true_inodes: Bool {
-  with_births | true | true
-  birthless | false | true
-  made_up | false | false
-  renumbered | true | false
+  with_births   | true             | true
+  birthless     | false            | true
+  made_up       | false            | false
+  renumbered    | true             | false
 }
 
 // How someone has mounted the drive: at /drive as the others may have, or at a path of their own.
@@ -120,7 +121,7 @@ fn World.touch_parent(edit self, path: Str) {
 
 // Like ext4, this hands out the lowest free inode number. But if only some mounts give birth times,
 // nobody could tell which of two folders with one name and number the others saw, so each is new.
-fn World.add(edit self, path: Str, size: Int?) {
+pub fn World.add(edit self, path: Str, size: Int?) {
   if @at(path) is not none { return }
   is_mixed = @mounts.of.any(mount => mount.style != @mounts.of[0].style)
   var inode = if is_mixed { 1 + @tick } else { 1 }
@@ -197,6 +198,9 @@ fn World.details_of(self, node: Node, who: Who) -> Details {
 
   if not style.has_true_inodes {
     details.inode = 1 + node.id + Int(who)
+
+    // Between mounts of different folders, a chance match looks just like a real one (NOTES.md).
+    if style is :renumbered and @mounts.has_submounts { details.inode += 1000 * (1 + Int(who)) }
   } else if node.size is not none {
     details.links = @nodes.count(other => other.inode == node.inode)
   }
