@@ -6,6 +6,10 @@ fn between(first: samples.Folder, second: samples.Folder, gap: Int = 10) -> List
   find(Picture.of(copy surveys[..])).map(found => "{found.path} {found.conflict}")
 }
 
+fn among(tops: [samples.Folder]) -> List<Text> {
+  find(Picture.of(samples.in_turn(tops))).map(found => "{found.path} {found.conflict}")
+}
+
 // A folder that last changed at this time, and may hold x.
 fn holding(changed: Int, entry: Entry? = none) -> samples.Folder {
   var top = samples.Folder { ..folder(1), changed }
@@ -38,6 +42,13 @@ test "an entry can't come, go or grow without a change being recorded" {
 test "a later look that saw an older state shows a wrong clock" {
   expect between(holding(5), holding(0)) == ["drive backwards"]
   expect between(holding(0, version(20, 5)), holding(0, file(2))) == ["drive/x backwards"]
+}
+
+test "even if someone was refused between the two" {
+  names: List<(Text, Entry)> = [("x", Entry { kind: :file })]
+  expect among([holding(5, file(2)), refused(1), holding(0)]) == ["drive backwards"]
+  expect among([holding(0, version(20, 5)), folder(1, [], names, :names_only), holding(0, file(2))])
+    == ["drive/x backwards"]
 }
 
 test "unless the folder wasn't opened, since its details are then from earlier in the survey" {
