@@ -75,3 +75,39 @@ test "a folder that took another's place may differ from it, whatever their time
   after = folder(1, [("a", samples.Folder { inode: 3 })])
   expect between(before, after).is_empty()
 }
+
+type Version = Int where 0 <= it <= 2
+type Second = Int where 0 <= it <= 5
+
+// A look at the top, in any state and at any time, as with clocks that are wrong.
+data Glimpse {
+  second: Second,
+  outcome: survey.Outcome,
+  state: Version,
+  x: Version?,
+  is_folder: Bool,
+}
+
+fn Glimpse.survey(self) -> survey.Survey {
+  entry = match @x {
+    none => none
+    some(_) if @outcome is :refused => none
+    some(_) if @outcome is :names_only => some(Entry { kind: :unknown })
+    some(_) if @is_folder => some(Entry { kind: :folder })
+    some(number) => some(version(10 + number, number))
+  }
+
+  samples.survey("ann", @second, samples.Folder { ..holding(@state, entry), outcome: @outcome })
+}
+
+fn disputed(glimpses: [Glimpse]) -> Set<Text> {
+  surveys = glimpses.sorted_by(glimpse => glimpse.second).map(glimpse => glimpse.survey())
+  Set.of(find(Picture.of(surveys)).map(found => copy found.path))
+}
+
+test "what two looks dispute is disputed, whatever else was seen" (glimpses: [Glimpse; 4]) {
+  all = disputed(glimpses)
+  for at, second in glimpses {
+    for first in glimpses[..at] { expect all.has_all(disputed([first, second])) }
+  }
+}
