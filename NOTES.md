@@ -59,7 +59,7 @@ Combining
 Reporting
 - A contradiction is: overlapping looks that disagree; a difference with no change recorded by the
   drive; a later look at an older state; one thing in two places; or a survey dated over a minute
-  ahead. It changes nothing in the inventory.
+  ahead. It changes nothing in the inventory. Only the latest about each folder or name is shown.
 - A blind spot is a folder that was never listed, is known only by names, has been seen to change
   since it was listed, or is older than `--max-age`.
 - A person is their `--by` name, with the user and groups of their latest survey. Their own last try

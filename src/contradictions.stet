@@ -48,19 +48,7 @@ fn in_folder(folder: Folder, path: Str) -> List<Contradiction> {
   var found = List<Contradiction>()
   looks = folder.looks
   if looks.size < 2 { return found }
-  for at in 1..looks.size {
-    (first, second) = (looks[at - 1].visit, looks[at].visit)
-    is_later = second.got_in() and first.span.is_before(second.span)
-    if is_later and went_back(first.details, second.details) {
-      found.push(Contradiction {
-        path,
-        conflict: :backwards,
-        sources: [source_of(looks[at - 1]), source_of(looks[at])],
-        said: ["saw a newer state", "saw an older one"],
-      })
-    }
-  }
-
+  if about_folder(looks, path) is some(contradiction) { found.push(contradiction) }
   for name in folder.names() {
     if about_name(looks, path, name) is some(contradiction) { found.push(contradiction) }
   }
@@ -68,32 +56,63 @@ fn in_folder(folder: Folder, path: Str) -> List<Contradiction> {
   found
 }
 
-// Compares each look that says something about the name with the one before it, and returns the
-// latest contradiction.
-fn about_name(looks: [Look], path: Str, name: Str) -> Contradiction? {
-  var next: Size? = none
-  for at, first in reverse looks {
-    if not first.saw(name) and not first.missed(name) { continue }
-    second = looks[replace(edit next, at) else continue]
-    conflict = conflict_between(first, second, name) else continue
+// This and `about_name` compare every two looks, since one between them may say less than they do.
+// Each returns the latest contradiction.
+fn about_folder(looks: [Look], path: Str) -> Contradiction? {
+  for at, second in reverse looks {
+    if not second.visit.got_in() { continue }
+    first = looks[..at].last_where(look => {
+      look.is_before(second) and went_back(look.visit.details, second.visit.details)
+    }) else continue
+
     return Contradiction {
-      path: survey.join_path(path, name),
-      conflict,
+      path,
+      conflict: :backwards,
       sources: [source_of(first), source_of(second)],
-      said: [testimony(first, name), testimony(second, name)],
+      said: ["saw a newer state", "saw an older one"],
     }
   }
 
   none
 }
 
-// `second` ended no earlier than `first`.
-fn conflict_between(first: Look, second: Look, name: Str) -> Conflict? {
-  one = first.visit.entries.get(name) else {
-    return if second.saw(name) { unless_changed(first, second) } else { none }
+// What a look found under a name. With no entry, it shows that the name wasn't there.
+data Testimony { look: read Look, entry: read Entry? }
+
+fn about_name(looks: [Look], path: Str, name: Str) -> Contradiction? {
+  var testimonies = List<Testimony>()
+  for look in looks {
+    entry = look.visit.entries.get(name)
+    if entry is not none or look.visit.outcome.is_complete {
+      testimonies.push(Testimony { look, entry })
+    }
   }
 
-  other = second.visit.entries.get(name) else return unless_changed(first, second)
+  // Most entries never change, and there may be hundreds of looks.
+  if testimonies.all(other => other.entry == testimonies[0].entry) { return none }
+  for at, second in reverse testimonies {
+    for first in reverse testimonies[..at] {
+      conflict = conflict_between(first, second) else continue
+      return Contradiction {
+        path: survey.join_path(path, name),
+        conflict,
+        sources: [source_of(first.look), source_of(second.look)],
+        said: [first.words(), second.words()],
+      }
+    }
+  }
+
+  none
+}
+
+// `later` ended no earlier than `earlier`.
+fn conflict_between(earlier: Testimony, later: Testimony) -> Conflict? {
+  (first, second) = (earlier.look, later.look)
+  one = earlier.entry else {
+    return if later.entry is not none { unless_changed(first, second) } else { none }
+  }
+
+  other = later.entry else return unless_changed(first, second)
   if one.kind is :unknown or other.kind is :unknown { return none }
   if one.kind != other.kind { return unless_changed(first, second) }
 
@@ -132,8 +151,8 @@ fn is_unchanged(before: Details, after: Details) -> Bool {
     and survey.compare_times(before.changed, after.changed) == 0
 }
 
-fn testimony(look: Look, name: Str) -> Text {
-  entry = look.visit.entries.get(name) else return "found nothing"
+fn Testimony.words(self) -> Text {
+  entry = @entry else return "found nothing"
   match entry {
     Entry { kind: :file, details: some(details), .. } => {
       "saw a file of {details.size.with_noun("byte", "bytes")}"
