@@ -92,3 +92,12 @@ test "a path on a machine that they used earlier says so" {
   surveys[1].by.host = "laptop"
   expect ann_at("drive/north/x", surveys)?.path == "ann-pc:/drive/north/x"
 }
+
+test "but what they may do on one machine doesn't send them to another, which refused them" {
+  var surveys: List<Survey> = [
+    samples.survey("ann", 0, folder(1, [("x", guarded(2, (5, 5, 0o700))), ("y", folder(3))])),
+    samples.survey("ann", 10, folder(3), mount: "/srv/y"),
+  ]
+  surveys[1].by = Surveyor { name: "ann", host: "server", user: 5, groups: [5] }
+  expect ann_at("drive/x", surveys) is none
+}
