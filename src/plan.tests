@@ -23,7 +23,13 @@ fn Outing.host(self) -> Text { "{@who}-{@machine}" }
 
 fn Outing.mount(self) -> Text { "/{@host()}/{["drive", "share"][@machine]}" }
 
-data Drive { nodes: List<Node>, share: Size = 0, outings: List<Outing> }
+// With `has_swapped_accounts`, each person has the next one's user and group on the second machine.
+data Drive { nodes: List<Node>, share: Size = 0, outings: List<Outing>, has_swapped_accounts: Bool }
+
+fn Drive.account(self, outing: Outing) -> Who {
+  shift = if @has_swapped_accounts { outing.machine } else { 0 }
+  Who.all[(Int(outing.who) + shift) % Who.all.size]
+}
 
 fn Drive.top(self, outing: Outing) -> Size {
   if outing.machine == 0 { 0 } else { @share }
@@ -32,8 +38,8 @@ fn Drive.top(self, outing: Outing) -> Size {
 const modes = [0o755, 0o755, 0o750, 0o750, 0o700, 0o711, 0o751, 0o744, 0o705]
 
 // Ann can always list the top.
-fn Drive.of(seed: u64) -> Drive {
-  var rng = random.new(seed), drive = Drive { nodes: [], outings: [] }
+fn Drive.of(seed: u64, has_swapped_accounts: Bool = false) -> Drive {
+  var rng = random.new(seed), drive = Drive { nodes: [], outings: [], has_swapped_accounts }
   for at in 0..=rng.below(12) {
     owner = if at == 0 { 1 } else { 1 + rng.below(4) }
     permissions = Permissions { owner, group: 7 + rng.below(3), mode: modes[rng.below(modes.size)] }
@@ -62,7 +68,7 @@ fn Drive.allows(self, who: Who, at: Size, bit: Int) -> Bool {
 fn Drive.can_get_to(self, from: Outing, at: Size) -> Bool {
   if at == @top(from) { return true }
   parent = @nodes[at].parent else return false
-  @allows(from.who, parent, 1) and @can_get_to(from, parent)
+  @allows(@account(from), parent, 1) and @can_get_to(from, parent)
 }
 
 fn Drive.outcome(self, who: Who, at: Size) -> Outcome {
@@ -75,7 +81,7 @@ fn Drive.is_within(self, inner: Size, outer: Size) -> Bool {
 }
 
 fn Drive.walk(self, outing: Outing, at: Size) -> Folder {
-  outcome = if @is_within(at, outing.start) { @outcome(outing.who, at) } else { :passed }
+  outcome = if @is_within(at, outing.start) { @outcome(@account(outing), at) } else { :passed }
   var folder = Folder { inode: 1 + at, outcome, permissions: @nodes[at].permissions }
   if outcome is not :refused { folder.created = at }
   for inner, node in @nodes {
@@ -92,8 +98,8 @@ fn Drive.walk(self, outing: Outing, at: Size) -> Folder {
 
 fn Drive.survey(self, outing: Outing, second: Int) -> Survey {
   var taken = samples.survey(outing.who.name, second, @walk(outing, @top(outing)), outing.mount())
-  taken.by = Surveyor { ..taken.by, host: outing.host(), user: outing.who.user }
-  taken.by.groups = [outing.who.group]
+  taken.by = Surveyor { ..taken.by, host: outing.host(), user: @account(outing).user }
+  taken.by.groups = [@account(outing).group]
   taken
 }
 
@@ -192,8 +198,9 @@ test "the surveys that are asked for list each blind spot that's promised" (
   seed: u64,
   people: People,
   oldest: Second,
+  has_swapped_accounts: Bool,
 ) {
-  drive = Drive.of(seed)
+  drive = Drive.of(seed, has_swapped_accounts)
   printed = drive.read_report(people, oldest)
   for request in printed.requests {
     var listed = List<Size>()
@@ -208,7 +215,7 @@ test "the surveys that are asked for list each blind spot that's promised" (
 
     // Nor is anything walked twice, unless the picture can't show the way from one start to
     // another.
-    if request.from.who is not :admin and printed.pieces.size == 1 {
+    if drive.account(request.from) is not :admin and printed.pieces.size == 1 {
       expect Set.of(listed).size == listed.size
     }
   }
