@@ -68,4 +68,5 @@ Reporting
   been to.
 - That try stops counting when the folder's permissions and its change time have both changed.
 - A path in the plan is on the machine of the person's latest survey, unless it begins with a host.
+  Another machine is only suggested if they had the same user and groups there.
 - Whoever adds the most blind spots is picked next, with ties by name, so it may not be the fewest.

@@ -179,6 +179,12 @@ fn Person.may_pass(self, folder: Folder) -> Bool {
 // host, if it isn't the one that they last used.
 pub data Prospect { row: Size, grounds: Grounds, path: Text }
 
+// Whether they could go where this look went, with the account that they're judged by.
+fn Person.can_repeat(self, atlas: Atlas, look: Look) -> Bool {
+  by = atlas.origins[look.survey].by
+  @surveys.has(look.survey) or by.name == @account.name and by.host == @account.host
+}
+
 // They have to be able to get there, from the highest folder above it that they've been to.
 pub fn Person.prospect(self, picture: Picture, row: Size) -> Prospect? {
   claim if result is some(found) {
@@ -190,9 +196,7 @@ pub fn Person.prospect(self, picture: Picture, row: Size) -> Prospect? {
   while next is some(at) {
     folder = folder_of(picture, at)
     is_open = is_open and (at == row or @may_pass(folder))
-    own = folder.looks.last_where(
-      look => picture.atlas.origins[look.survey].by.name == @account.name
-    )
+    own = folder.looks.last_where(look => @can_repeat(picture.atlas, look))
     if own is some(look) {
       if not is_open { return none }
       host = picture.atlas.origins[look.survey].by.host[..]
