@@ -83,6 +83,18 @@ test "the path is the one on their own machine, and has to be under their mount"
   expect ann_at("drive/south", surveys) is none
 }
 
+test "a shut folder above is no obstacle to someone who has mounted what's inside it" {
+  inner = folder(3, [("x", guarded(4, open, :failed))])
+  surveys: List<Survey> = [
+    samples.survey("ann", 0, folder(3, outcome: :unsettled), mount: "/media/inner"),
+    samples.survey("ann", 10, folder(1, [("shut", guarded(2, closed))])),
+    samples.survey("bo", 20, folder(1, [
+      ("shut", guarded(2, closed, :listed, [("inner", inner)])),
+    ])),
+  ]
+  expect ann_at("drive/shut/inner/x", surveys)?.path == "/media/inner/x"
+}
+
 test "a path on a machine that they used earlier says so" {
   north = folder(2, [("x", folder(4))])
   var surveys: List<Survey> = [
