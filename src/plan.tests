@@ -48,7 +48,7 @@ fn Drive.of(seed: u64, has_swapped_accounts: Bool = false) -> Drive {
     drive.nodes.push(Node { path, parent, permissions })
   }
 
-  drive.share = Size(rng.below(min(drive.nodes.size, 3)))
+  drive.share = Size(rng.below(min(drive.nodes.size, 5)))
   drive.outings.push(Outing { who: :ann, machine: 0, start: 0 })
   for _ in 0..rng.below(8) {
     start = Size(rng.below(drive.nodes.size))
@@ -221,14 +221,22 @@ test "the surveys that are asked for list each blind spot that's promised" (
   }
 }
 
-// The admin's way in doesn't show in the bits. A way in through the share alone isn't counted on.
-test "an owner is asked only if the bits keep everyone out" (seed: u64, oldest: Second) {
-  drive = Drive.of(seed)
+// The admin's way in doesn't show in the bits.
+test "an owner is asked only if the bits keep everyone out" (seed: u64, oldest: Second, who: Who?) {
+  var drive = Drive.of(seed)
+
+  // Someone may use both machines, and the admin shows how the share is joined to the rest.
+  if who is some(user) {
+    drive.outings.push(Outing { who: :admin, machine: 0, start: drive.share })
+    drive.outings.push(Outing { who: user, machine: 0, start: 0 })
+    drive.outings.push(Outing { who: user, machine: 1, start: drive.share })
+  }
+
   printed = drive.read_report(1, oldest)
   if printed.pieces.size > 1 { return }
   for spot in printed.out_of_reach {
     for outing in drive.outings {
-      if outing.who is :admin or outing.machine != 0 { continue }
+      if outing.who is :admin { continue }
       expect not drive.can_get_to(outing, spot) or drive.outcome(outing.who, spot) is not :listed
     }
   }
