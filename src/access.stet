@@ -185,29 +185,36 @@ fn Person.can_repeat(self, atlas: Atlas, look: Look) -> Bool {
   @surveys.has(look.survey) or by.name == @account.name and by.host == @account.host
 }
 
-// They have to be able to get there, from the highest folder above it that they've been to.
+// They have to be able to get there, from the highest folder above it that they've been to. If that
+// way is shut, they need a mount of their own below the folder that shuts it.
 pub fn Person.prospect(self, picture: Picture, row: Size) -> Prospect? {
   claim if result is some(found) {
     found.row == row and if is_known(picture.atlas, self) { may_be_sent(picture, @account, row) }
   }
 
   grounds = try @may_list(folder_of(picture, row))
-  var path: Text? = none, is_open = true, next: Size? = row
+  var path: Text? = none, mounted_path: Text? = none, is_open = true, next: Size? = row
   while next is some(at) {
     folder = folder_of(picture, at)
     is_open = is_open and (at == row or @may_pass(folder))
-    own = folder.looks.last_where(look => @can_repeat(picture.atlas, look))
-    if own is some(look) {
-      if not is_open { return none }
-      host = picture.atlas.origins[look.survey].by.host[..]
-      there = joined(picture.atlas.path_of(look), picture.rows[at].path, picture.rows[row].path)
-      path = if host == @account.host { there } else { "{host}:{there}" }
+    if folder.looks.last_where(look => @can_repeat(picture.atlas, look)) is some(look) {
+      if not is_open { return Prospect { row, grounds, path: try mounted_path } }
+      path = @path_from(picture, look, at, row)
     }
 
+    mount = folder.looks.last_where(look => look.number == 0 and @can_repeat(picture.atlas, look))
+    if mount is some(look) { mounted_path = @path_from(picture, look, at, row) }
     next = picture.rows[at].parent
   }
 
   Prospect { row, grounds, path: try path }
+}
+
+// The path of the row `inner`, by way of their look at the row `outer`.
+fn Person.path_from(self, picture: Picture, look: Look, outer: Size, inner: Size) -> Text {
+  host = picture.atlas.origins[look.survey].by.host
+  there = joined(picture.atlas.path_of(look), picture.rows[outer].path, picture.rows[inner].path)
+  if host == @account.host { there } else { "{host}:{there}" }
 }
 
 fn folder_of(picture: Picture, row: Size) -> read Folder {
