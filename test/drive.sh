@@ -92,3 +92,7 @@ cmp first second
 head -c 200 first > cut
 if "$PROGRAM" report cut 2> out; then exit 1; fi
 has 'damaged or cut short'
+
+# An output that isn't a file is turned down at once. The exit code for a hang is 124.
+{ timeout 10 "$PROGRAM" survey drive --by ann --out /dev/stdout 2> /dev/null || echo "exit $?"; } | cat > out
+has '^exit 1$'
