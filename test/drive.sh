@@ -94,5 +94,9 @@ if "$PROGRAM" report cut 2> out; then exit 1; fi
 has 'damaged or cut short'
 
 # An output that isn't a file is turned down at once. The exit code for a hang is 124.
-{ timeout 10 "$PROGRAM" survey drive --by ann --out /dev/stdout 2> /dev/null || echo "exit $?"; } | cat > out
-has '^exit 1$'
+for command in "survey drive --by ann" "combine ann.survey"; do
+  for output in /dev/stdout /dev/null drive/camps/pipe drive/camps; do
+    { timeout 10 "$PROGRAM" $command --out $output 2>&1 || echo "exit $?"; } | cat > out
+    has '^exit 1$'
+  done
+done
