@@ -81,10 +81,10 @@ fn print_saved(out: cli.File, total: Size) {
 data Rehearsal {}
 
 // A walk may take hours, so this finds out first if it could be saved. A save that fails leaves the
-// file as it was.
+// file as it was. It comes first because it turns down a pipe, where a read would wait forever.
 fn check_output(path: Path) {
-  if io.exists(path) { _ = decode(path, io.read(path)) }
   io.save_with(path, _ => fail Rehearsal {}) catch Rehearsal(_) {}
+  if io.exists(path) { _ = decode(path, io.read(path)) }
 }
 
 fn run_survey(folder: cli.File, options: Surveying) {
