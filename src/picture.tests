@@ -29,6 +29,13 @@ test "and on a mount that gives birth times, but numbers all except its top afre
   expect found == ["drive bo", "drive/north bo", "drive/north/camp bo", "drive/north/camp/map ann"]
 }
 
+test "and if they saw it without birth times, in a folder with an older one's name and number" {
+  unborn = samples.Folder { ..with_map(2), created: none, changed: 8 }
+  shut = samples.Folder { ..refused(2), created: 7, changed: 9 }
+  found = rows([folder(2), unborn, shut].map(north => folder(1, [("north", north)])))
+  expect found.has("drive/north/map bo")
+}
+
 test "what was in a removed folder is gone with it" {
   expect rows([folder(1, [("north", with_map(2))]), folder(1)])
     == ["drive bo", "drive/north ann, gone says bo", "drive/north/map ann, gone says bo"]
