@@ -117,6 +117,28 @@ test "with true inode numbers, what has been seen where it is now is kept, throu
   expect_seen_are_kept(History { ..history, has_overlaps: false }.play(with_true_inodes(mounts)))
 }
 
+// The only folder below the top may be replaced, and then gains a file and is surveyed.
+data Turn { is_replaced: Bool, added: world.Name, who: Who, is_refused: Bool }
+
+test "even in a folder that's replaced again and again, when Bo's mount can't tell" (
+  turns: [Turn; 5],
+) {
+  (born, unborn) = (Mount { style: :with_births }, Mount { style: :birthless })
+  var drive = World { mounts: Mounts { of: [born, unborn, born] } }
+  drive.apply(:add_folder(0, :a))
+  for turn in turns {
+    if turn.is_replaced {
+      drive.apply(:remove(1))
+      drive.apply(:add_folder(0, :a))
+    }
+
+    drive.apply(:add_file(1, turn.added))
+    troubles: List<(u8, world.Trouble)> = if turn.is_refused { [(1, :refused)] } else { [] }
+    drive.apply(:look(world.Trip { who: turn.who, troubles }))
+    expect_seen_are_kept(drive)
+  }
+}
+
 // Made-up inode numbers can't show that a folder was moved or replaced. Nor can they tell it from
 // one with the same entries, which matters if it has links to the other's files, or is mounted by
 // itself.

@@ -119,11 +119,12 @@ fn World.touch_parent(edit self, path: Str) {
   }
 }
 
-// Like ext4, this hands out the lowest free inode number. But if only some mounts give birth times,
-// nobody could tell which of two folders with one name and number the others saw, so each is new.
+// Like ext4, this hands out the lowest free inode number. But if some mounts make theirs up, a
+// reused one could match those by chance (NOTES.md), so each is new.
 pub fn World.add(edit self, path: Str, size: Int?) {
   if @at(path) is not none { return }
   is_mixed = @mounts.of.any(mount => mount.style != @mounts.of[0].style)
+    and @mounts.of.any(mount => not mount.style.has_true_inodes)
   var inode = if is_mixed { 1 + @tick } else { 1 }
   while @nodes.any(node => node.inode == inode) { inode += 1 }
   @nodes.push(Node { id: @tick, path, inode, size, modified: @tick, changed: @tick, placed: @tick })
