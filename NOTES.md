@@ -46,7 +46,7 @@ Combining
   Otherwise it's a new folder, and its old contents go with its old name. Where the mount gives birth
   times, a refused folder has one too, unless its path is over 4,000 bytes or has just changed.
 - Such a folder is taken to be the last one that had its name, unless that one is known to have
-  moved. If it proves to have been a newer one, what only that look saw in it goes with the older.
+  moved, or someone's look shows that a newer one had been born there by then.
 - A mount that makes up inode numbers can't show a move. There a folder is the one that was last
   seen under its name, or else one with most of the same entries, even if those are copies or links.
   Different birth times tell two folders apart on any mount, and different inode numbers alone don't.

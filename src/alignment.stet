@@ -312,6 +312,13 @@ fn spots_of(surveys: [Survey]) -> List<Spot> {
   spots
 }
 
+// An inode number at a route below a top, which is given by its root.
+data Position { top: Size, route: Text, inode: Int }
+
+fn position_of(spot: Spot, tops: [Size]) -> Position {
+  Position { top: tops[spot.survey], route: spot.route, inode: spot.inode() }
+}
+
 // The root of each survey's first spot.
 fn Joiner.tops(edit self, spots: [Spot]) -> List<Size> {
   var tops = List<Size>()
@@ -343,7 +350,23 @@ fn Joiner.join_by_inodes(edit self, spots: [Spot], surveys: [Survey]) {
   // It's in the same place below the same top, wherever each person has mounted that.
   @follow_up(spots)
   tops = @tops(spots)
-  @join_by(spots, spot => some((tops[spot.survey], copy spot.route, spot.inode())))
+  var births = Map<Position, List<FileTime>>()
+  for spot in spots {
+    births.get_or_insert(position_of(spot, tops), []).push_unique(spot.birth() else continue)
+  }
+
+  // If several folders have been there with that number, it's the last to be born before it
+  // changed.
+  @join_by(spots, spot => {
+    position = position_of(spot, tops)
+    known = births[position].filter(birth => {
+      survey.compare_times(birth, spot.visit.details.changed) <= 0
+    })
+
+    some((position, try (spot.birth() else known.max())))
+  })
+
+  @join_by(spots, spot => some(position_of(spot, tops)))
 
   // It's in the same place under another mount. The tops of many file systems share a number.
   is_birthless = surveys.map(taken => lacks_birth_times(taken))

@@ -37,13 +37,13 @@ test "a new folder with an old one's name and inode is another folder" {
 
 test "a refused folder is the latest one that had its name" {
   shut = Folder { inode: 2, outcome: :refused, changed: 5 }
-  tops = [born(2), born(2, created: 7), shut].map(x => born(1, folders: [("x", x)]))
+  tops = [born(2), born(2, created: 2), shut].map(x => born(1, folders: [("x", x)]))
   expect aligned(tops) == [[0, 1], [0, 2], [0, 2]]
 }
 
 test "even if only someone with another mount has seen that one" {
   shut = Folder { inode: 2, outcome: :refused, changed: 5 }
-  tops = [born(2), born(2, created: 7), shut].map(x => born(1, folders: [("x", x)]))
+  tops = [born(2), born(2, created: 2), shut].map(x => born(1, folders: [("x", x)]))
   var surveys = samples.in_turn(tops)
   surveys[1].mount = "/mnt/bo"
   surveys[1].visits[1].details = samples.details(2, second: 3)
@@ -144,7 +144,7 @@ test "a refused folder is the namesake with its inode number, before any other" 
 
 test "and the one that was last visited before it, whenever its survey began" {
   shut = Folder { inode: 2, outcome: :refused, changed: 5 }
-  tops = [born(2), shut, Folder { ..born(2, created: 7), changed: 3 }]
+  tops = [born(2), shut, Folder { ..born(2, created: 2), changed: 3 }]
   var surveys = samples.in_turn(tops.map(x => born(1, folders: [("x", x)])))
   surveys[1].visits[1].span = survey.Span { began: samples.at(50), ended: samples.at(51) }
   expect align(surveys) == [[0, 1], [0, 2], [0, 2]]

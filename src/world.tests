@@ -119,8 +119,8 @@ fn World.touch_parent(edit self, path: Str) {
   }
 }
 
-// Like ext4, this hands out the lowest free inode number. But if some mounts make theirs up, a
-// reused one could match those by chance (NOTES.md), so each is new.
+// Like ext4, this hands out the lowest free inode number. But if only some mounts make theirs up,
+// which of two namesakes they saw is a guess (NOTES.md), so each number is new.
 pub fn World.add(edit self, path: Str, size: Int?) {
   if @at(path) is not none { return }
   is_mixed = @mounts.of.any(mount => mount.style != @mounts.of[0].style)
