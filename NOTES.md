@@ -7,8 +7,19 @@
 - "Later" is judged by the volunteers' own clocks. A clock that's evidently wrong is reported, and
   not corrected. Should its survey be set aside?
 - A mount that gives no birth times, or makes up inode numbers, can leave it unclear which folder a
-  look was at (see Combining). A wrong guess can mark entries as gone, against rule 1, until they're
-  listed again. Should a folder that was displaced by such a guess be kept as a piece of its own?
+  look was at (see Combining). Without birth times, a folder that's renamed and gains a file looks
+  like a new one. With made-up numbers the rename is enough, and two numbers can match by chance.
+  If the next person is refused there, its contents are marked as gone, against rule 1, until
+  they're listed again. Should a folder that may have been displaced be kept as a piece of its own?
+  Folders that really were removed would then stay in the totals too.
+- Two file systems can have tops with the same inode number and birth time: a snapshot and its
+  original, cloned disks, or two that were made at the same moment. Unless one survey met both,
+  they're taken for one folder, and the later listing marks the other's entries as gone, perhaps
+  with no warning. Should volunteers name the drive that they survey, so that this can't happen?
+- A file can count twice, with no warning, if it has moved or has a hard link and only one of its
+  folders has been listed since. That happens if it has also changed, or if it has moved and its
+  time is in whole seconds, as after unzipping. Should the inode number alone make it one file?
+  Different files on two disks, or with made-up numbers, could then count as one.
 
 ## Rules that must always hold
 1. Being refused entry never erases what someone else saw.
@@ -26,10 +37,13 @@
 Surveying
 - Links are recorded and never followed, apart from those in the starting path. Mounts below the
   start are entered.
+- Where the mount gives birth times, a refused folder has one too, unless its path is longer than
+  the system allows, or a folder above it moves during the survey.
 - A folder that changes while it's read is read up to three times. After that, its entries count as
   seen, and the listing isn't complete. Nor is one that met an error other than a refusal.
 - A listing of names whose details were refused is complete. Earlier details stand, unless they're
   of a folder that has turned up elsewhere and the name may have been used again.
+- A starting folder that can be read but not entered counts as refused, and gives no names.
 
 Combining
 - Two looks whose times touch or overlap have no order, and a sighting outweighs an absence.
@@ -43,13 +57,12 @@ Combining
 - One that's moved during a survey and met twice counts twice, until another survey connects the
   two.
 - A folder with no birth time can be followed through a move only if its entries haven't changed.
-  Otherwise it's a new folder, and its old contents go with its old name. Where the mount gives birth
-  times, a refused folder has one too, unless its path is over 4,000 bytes or has just changed.
+  Otherwise it's a new folder, and its old contents go with its old name.
 - Such a folder is taken to be the last one that had its name, unless that one is known to have
   moved, or someone's look shows that a newer one had been born there by then.
 - A mount that makes up inode numbers can't show a move. There a folder is the one that was last
   seen under its name, or else one with most of the same entries, even if those are copies or links.
-  Different birth times tell two folders apart on any mount, and different inode numbers alone don't.
+- Different birth times tell two folders apart on any mount. Different inode numbers alone don't.
 - Sizes are apparent sizes, of regular files only. Hard links count once, and so does a file that
   was seen before and after a move, unless it changed between the two sightings or they gave
   different inode numbers. If its modification time is in whole seconds and it shows no hard link,
@@ -64,8 +77,8 @@ Reporting
   since it was listed, or is older than `--max-age`.
 - A person is their `--by` name, with the user and groups of their latest survey. Their own last try
   at a folder decides if they can list it, then its mode bits, then whether the same permissions
-  have always let them in elsewhere. They also have to be able to get there from a folder they've
-  been to.
+  have always let them in elsewhere. They also have to be able to get there from the top of a mount
+  that they've used.
 - That try stops counting when the folder's permissions and its change time have both changed.
 - A path in the plan is on the machine of the person's latest survey, unless it begins with a host.
   Another machine is only suggested if they had the same user and groups there.
