@@ -14,7 +14,7 @@ table Who | user: Int | group: Int {
 }
 
 // A folder comes after its parent. Its path is from the top of the drive, such as /1/4.
-data Node { path: Text, parent: Size?, permissions: Permissions }
+data Node { path: Text, parent: Size?, permissions: Permissions, changed: Int = 0 }
 
 // Everyone has two machines. The first mounts the whole drive, and the second the folder `share`.
 data Outing { who: Who, machine: Int, start: Size }
@@ -24,7 +24,14 @@ fn Outing.host(self) -> Text { "{@who}-{@machine}" }
 fn Outing.mount(self) -> Text { "/{@host()}/{["drive", "share"][@machine]}" }
 
 // With `has_swapped_accounts`, each person has the next one's user and group on the second machine.
-data Drive { nodes: List<Node>, share: Size = 0, outings: List<Outing>, has_swapped_accounts: Bool }
+// The `earlier` surveys came before the outings, when the permissions were different.
+data Drive {
+  nodes: List<Node>,
+  share: Size = 0,
+  earlier: List<Survey> = [],
+  outings: List<Outing>,
+  has_swapped_accounts: Bool,
+}
 
 fn Drive.account(self, outing: Outing) -> Who {
   shift = if @has_swapped_accounts { outing.machine } else { 0 }
@@ -82,7 +89,8 @@ fn Drive.is_within(self, inner: Size, outer: Size) -> Bool {
 
 fn Drive.walk(self, outing: Outing, at: Size) -> Folder {
   outcome = if @is_within(at, outing.start) { @outcome(@account(outing), at) } else { :passed }
-  var folder = Folder { inode: 1 + at, outcome, permissions: @nodes[at].permissions }
+  Node { permissions, changed, .. } = @nodes[at]
+  var folder = Folder { inode: 1 + at, outcome, permissions, changed }
   if outcome is not :refused { folder.created = at }
   for inner, node in @nodes {
     if node.parent != at { continue }
@@ -101,6 +109,17 @@ fn Drive.survey(self, outing: Outing, second: Int) -> Survey {
   taken.by = Surveyor { ..taken.by, host: outing.host(), user: @account(outing).user }
   taken.by.groups = [@account(outing).group]
   taken
+}
+
+// Everyone has surveyed, and then this folder's owner shuts the others out. They all go again, from
+// as near to their old start as they can get.
+fn Drive.shut(edit self, at: Size) {
+  @earlier = List.filled_by(@outings.size, turn => @survey(@outings[turn], 10 * turn - 100))
+  @nodes[at].permissions.mode = 0o700
+  @nodes[at].changed = 50
+  for turn in 0..@outings.size {
+    if not @can_get_to(@outings[turn], @outings[turn].start) { @outings[turn].start = at }
+  }
 }
 
 // A report's lines about blind spots, read back. Each folder is a position among the nodes.
@@ -143,7 +162,7 @@ fn lines_under(title: Str, text: Str) -> List<Str> {
 
 // A listing that began before the second `oldest` is too old.
 fn Drive.read_report(self, people: Int, oldest: Int) -> Printed {
-  surveys = List.filled_by(@outings.size, at => @survey(@outings[at], 10 * at))
+  surveys = @earlier + List.filled_by(@outings.size, at => @survey(@outings[at], 10 * at))
   text = report.render(Picture.of(surveys), samples.at(1000), people, 1s * (1000 - oldest))
   var printed = Printed {}, heading = ""
   for line in lines_under("Picture", text) {
@@ -217,6 +236,19 @@ test "the surveys that are asked for list each blind spot that's promised" (
     // another.
     if drive.account(request.from) is not :admin and printed.pieces.size == 1 {
       expect Set.of(listed).size == listed.size
+    }
+  }
+}
+
+test "people can get to where they're sent, though a folder on the way has been shut since" (
+  seed: u64,
+  people: People,
+) {
+  for at in 0..Drive.of(seed).nodes.size {
+    var drive = Drive.of(seed)
+    drive.shut(at)
+    for request in drive.read_report(people, 1000).requests {
+      for start in request.starts { expect drive.can_get_to(start, start.start) }
     }
   }
 }

@@ -89,3 +89,23 @@ test "a folder that can only be passed through takes a survey for each side of i
   expect render(Picture.of([ann, cy]), at(600), 3, none)
     .ends_with("    Survey from /mnt/cy/drive/a\n    Survey from /mnt/cy/drive/b\n")
 }
+
+test "nobody is sent below a folder that has just shut them out" {
+  permissions = Permissions { owner: 1, group: 1, mode: 0o700 }
+  shut = Folder { ..folder(3, outcome: :refused), permissions, changed: 5 }
+  tops = [folder(3, [("2026", folder(4))]), shut].map(funds => {
+    folder(1, [("drive", folder(2, [("funds", funds)]))], outcome: :passed)
+  })
+
+  surveys = List.filled_by(2, turn => samples.survey("ann", 10 * turn, tops[turn], mount: "/mnt"))
+  expect render(Picture.of(surveys), at(600), 3, 0s).ends_with("""
+    Who should look next
+      ann, on ann-pc, can probably cover 1 blind spot:
+        /mnt/drive  [has listed it before]
+        Survey from /mnt/drive
+      Nobody who has taken a survey is likely to get into these, so ask their owners:
+        drive/funds  [user 1, group 1, mode 700]
+        drive/funds/2026  [user 1, group 1, mode 755]
+
+    """)
+}
