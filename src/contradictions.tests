@@ -39,6 +39,21 @@ test "an entry can't come, go or grow without a change being recorded" {
   expect between(holding(0), holding(0, file(2))) == ["drive/x unexplained"]
 }
 
+test "change times that agree only to the whole second don't show that nothing changed" {
+  var tops = [holding(0, file(2)), each(holding(0), holding(0, version(20, 0)))]
+  if each(false, true) { tops.reverse() }
+
+  // These let the surveys be aligned, whatever their times.
+  for edit top in tops { top.files.extend([("y", file(3)), ("z", file(4))]) }
+  var surveys = samples.in_turn(tops)
+  for at in each<List<Int>>([0], [1], [0, 1]) {
+    surveys[at] = samples.in_whole_seconds(surveys[at])
+  }
+
+  picture = Picture.of(surveys)
+  expect picture.atlas.folders.size == 1 and find(picture).is_empty()
+}
+
 test "a later look that saw an older state shows a wrong clock" {
   expect between(holding(5), holding(0)) == ["drive backwards"]
   expect between(holding(0, version(20, 5)), holding(0, file(2))) == ["drive/x backwards"]

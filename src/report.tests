@@ -1,3 +1,4 @@
+import ./inventory
 import ./samples { Folder, at, file, folder }
 import ./survey { Permissions, Survey }
 
@@ -108,4 +109,26 @@ test "nobody is sent below a folder that has just shut them out" {
         drive/funds/2026  [user 1, group 1, mode 755]
 
     """)
+}
+
+// Each line of `list` without its age, and with single spaces.
+fn listed(picture: Picture) -> List<Text> {
+  inventory.render(picture, at(600)).lines()[1..].map(line => {
+    cells = line.words().list()
+    "{cells[0]} {cells[3..].join(" ")}"
+  })
+}
+
+fn reported(picture: Picture) -> Text { render(picture, at(600), 3, none) }
+
+const readme = (Text("readme"), file(8, 10))
+const payroll = (Text("payroll"), file(9, 100))
+
+test "a removal in the same second as the last change is an ordinary one" {
+  var surveys = samples.in_turn([folder(1, files: [readme, payroll]), folder(1, files: [readme])])
+  surveys[1].by.host = surveys[0].by.host
+  picture = Picture.of(surveys.map(taken => samples.in_whole_seconds(taken)))
+  expect listed(picture).has("gone ann 100 drive/payroll [missing for bo, 9m ago]")
+  expect reported(picture).contains("1 folder, 1 file, 10 bytes\n")
+  expect reported(picture).contains("Contradictions\n  none\n")
 }

@@ -91,3 +91,21 @@ fn coarsen(edit seen: Details) {
   seen.modified.subsecond_nanos -= seen.modified.subsecond_nanos % 100
   seen.changed.subsecond_nanos -= seen.changed.subsecond_nanos % 100
 }
+
+// The same survey through a mount that gives whole seconds, and no birth times.
+pub fn in_whole_seconds(take taken: Survey) -> Survey {
+  for edit visit in taken.visits {
+    drop_fractions(edit visit.details)
+    visit.created = none
+    for _, edit entry in visit.entries {
+      if edit entry.details is some(seen) { drop_fractions(edit seen) }
+    }
+  }
+
+  taken
+}
+
+fn drop_fractions(edit seen: Details) {
+  seen.modified.subsecond_nanos = 0
+  seen.changed.subsecond_nanos = 0
+}
