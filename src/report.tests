@@ -1,6 +1,7 @@
+import system { FileTime }
 import ./inventory
 import ./samples { Folder, at, file, folder }
-import ./survey { Permissions, Survey }
+import ./survey { Entry, Permissions, Survey }
 
 // A folder that only the members of one group may read.
 fn for_group(group: Int, inode: Int) -> Folder {
@@ -131,4 +132,29 @@ test "a removal in the same second as the last change is an ordinary one" {
   expect listed(picture).has("gone ann 100 drive/payroll [missing for bo, 9m ago]")
   expect reported(picture).contains("1 folder, 1 file, 10 bytes\n")
   expect reported(picture).contains("Contradictions\n  none\n")
+}
+
+// A map whose modification time is a whole second, and whose inode last changed at this time.
+fn unzipped(inode: Int, changed: Int) -> List<(Text, Entry)> {
+  var details = samples.details(inode, 100, changed)
+  details.modified = FileTime.from_seconds(1_600_000_000)
+  [("map", Entry { kind: :file, details })]
+}
+
+// Ann sees the map in the inbox, and then Bo surveys from the clinic and sees this one.
+fn map_in_clinic(inode: Int) -> Text {
+  before = folder(1, [("clinic", folder(2)), ("inbox", folder(3, files: unzipped(4, 0)))])
+  clinic = Folder { ..folder(2, files: unzipped(inode, 5)), changed: 5 }
+  reported(Picture.of(samples.in_turn([before, folder(1, [("clinic", clinic)], outcome: :passed)])))
+}
+
+test "an unzipped file that has moved counts once" {
+  expect map_in_clinic(4).contains("3 folders, 1 file, 100 bytes\n")
+  expect map_in_clinic(4)
+    .contains("drive/inbox/map: also seen at drive/clinic/map, so it has probably moved\n")
+}
+
+test "but a copy that kept its modification time is another file" {
+  expect map_in_clinic(5).contains("3 folders, 2 files, 200 bytes\n")
+  expect map_in_clinic(5).contains("Contradictions\n  none\n")
 }
