@@ -2,7 +2,7 @@
 // find is a file with two rows: it has a hard link, or it was seen both before and after a move.
 import system { FileTime }
 import ./picture { Row }
-import ./survey
+import ./survey { Details }
 
 // Linking or moving a file keeps all three.
 pub data FileId { inode: Int, size: Int, modified: FileTime }
@@ -60,18 +60,38 @@ pub fn originals(rows: [Row]) -> List<Size?> {
   found
 }
 
+spec fn has_fine_time(seen: Details) -> Bool {
+  seen.modified.subsecond_nanos != 0 or seen.changed.subsecond_nanos != 0
+}
+
+spec fn is_file_there(row: Row) -> Bool {
+  row.kind is :file and row.gone is none and row.moved_to is none
+}
+
+// These restate rule 4 of NOTES.md for files, without the code's helpers.
+spec fn are_alike(a: Row, b: Row) -> Bool {
+  (some(one), some(other)) = (a.details, b.details) else return false
+  is_file_there(a)
+    and is_file_there(b)
+    and one.inode == other.inode
+    and one.size == other.size
+    and one.modified.seconds == other.modified.seconds
+    and one.modified.subsecond_nanos / 1000 == other.modified.subsecond_nanos / 1000
+    and (has_fine_time(one) and has_fine_time(other) or one.links > 1 and other.links > 1)
+}
+
+// They're alike, or are both like a third.
+spec fn are_one_file(rows: [Row], a: Row, b: Row) -> Bool {
+  any row in rows { are_alike(a, row) and are_alike(row, b) }
+}
+
 spec fn is_first(rows: [Row], at: Int) -> Bool {
-  0 <= at < rows.size and every earlier in 0..at {
-    file_id(rows[at]) is none or file_id(rows[earlier]) != file_id(rows[at])
-  }
+  0 <= at < rows.size and every earlier in 0..at { not are_one_file(rows, rows[earlier], rows[at]) }
 }
 
 spec fn is_original_of(rows: [Row], at: Int, original: Size?) -> Bool {
   first = original else return is_first(rows, at)
-  first < at < rows.size
-    and is_first(rows, first)
-    and file_id(rows[at]) is not none
-    and file_id(rows[first]) == file_id(rows[at])
+  first < at < rows.size and is_first(rows, first) and are_one_file(rows, rows[first], rows[at])
 }
 
 // `unsized` of the files were seen only by name. `repeats` are further names of counted files.
@@ -85,10 +105,7 @@ pub data Totals {
 }
 
 spec fn is_counted_file(rows: [Row], at: Int) -> Bool {
-  is_first(rows, at)
-    and rows[at].kind is :file
-    and rows[at].gone is none
-    and rows[at].moved_to is none
+  is_first(rows, at) and is_file_there(rows[at])
 }
 
 spec fn files_before(rows: [Row], end: Int) -> Int {
