@@ -16,10 +16,6 @@
   original, cloned disks, or two that were made at the same moment. Unless one survey met both,
   they're taken for one folder, and the later listing marks the other's entries as gone, perhaps
   with no warning. Should volunteers name the drive that they survey, so that this can't happen?
-- A file can count twice, with no warning, if it has moved or has a hard link and only one of its
-  folders has been listed since. That happens if it has also changed, or if it has moved and its
-  time is in whole seconds, as after unzipping. Should the inode number alone make it one file?
-  Different files on two disks, or with made-up numbers, could then count as one.
 
 ## Rules that must always hold
 1. Being refused entry never erases what someone else saw.
@@ -65,9 +61,9 @@ Combining
 - Different birth times tell two folders apart on any mount. Different inode numbers alone don't.
 - Sizes are apparent sizes, of regular files only. Hard links count once, and so does a file that
   was seen before and after a move, unless it changed between the two sightings or they gave
-  different inode numbers. If its modification time is in whole seconds and it shows no hard link,
-  it's known only by its path. A file that's missed in these ways counts twice until both folders
-  are listed again.
+  different inode numbers. If its modification time is in whole seconds, both sightings also have to
+  give a finer change time, or both show a hard link. The inode number alone never makes two files
+  one.
 
 Reporting
 - A contradiction is: overlapping looks that disagree; a difference with no change recorded by the

@@ -13,7 +13,7 @@ pub fn file_id(row: Row) -> FileId? {
       and row.moved_to is none
       and row.kind is :file
       and row.details is some(seen)
-      and (seen.links > 1 or seen.modified.subsecond_nanos != 0) {
+      and (seen.links > 1 or has_fine_time(seen)) {
     result is some(id)
       and id.inode == seen.inode
       and id.size == seen.size
@@ -27,8 +27,31 @@ pub fn file_id(row: Row) -> FileId? {
   details = try row.details
 
   // With whole seconds and made-up inode numbers, two files could match by chance.
-  if details.links <= 1 and not survey.is_exact(details.modified) { return none }
+  if details.links <= 1 and not is_finely_timed(row) { return none }
   FileId { inode: details.inode, size: details.size, modified: survey.to_micros(details.modified) }
+}
+
+// Unzipping sets a modification time in whole seconds, but it can't set the change time.
+fn is_finely_timed(row: Row) -> Bool {
+  details = row.details else return false
+  survey.is_exact(details.modified) or survey.is_exact(details.changed)
+}
+
+// Gives two rows the same key if they're one file. A hard link that was seen in whole seconds is
+// only known to be a finely timed file if that was seen with a link too.
+fn file_keys(rows: [Row]) -> List<(FileId, Bool)?> {
+  claim result.size == rows.size
+  claim every a in 0..rows.size {
+    every b in 0..rows.size {
+      (result[a] is not none and result[a] == result[b]) == are_one_file(rows, rows[a], rows[b])
+    }
+  }
+
+  linked = Set.of(rows.filter_map(row => {
+    if is_finely_timed(row) and (row.details?.links else 0) > 1 { file_id(row) } else { none }
+  }))
+
+  rows.map(row => file_id(row).map(id => (id, is_finely_timed(row) or linked.has(id))))
 }
 
 // For each row that repeats a file, returns the first row that has it.
@@ -36,20 +59,21 @@ pub fn originals(rows: [Row]) -> List<Size?> {
   claim result.size == rows.size
   claim every at in 0..rows.size { is_original_of(rows, at, result[at]) }
 
-  var first_rows = Map<FileId, Size>(), found = List<Size?>()
-  for at, row in rows {
+  keys = file_keys(rows)
+  var first_rows = Map<(FileId, Bool), Size>(), found = List<Size?>()
+  for at, key in keys {
     invariant found.size == at
     invariant every done in 0..at { is_original_of(rows, done, found[done]) }
     invariant every id, first in first_rows {
-      first < at and file_id(rows[first]) == id and is_first(rows, first)
+      first < at and keys[first] == id and is_first(rows, first)
     }
 
     invariant every done in 0..at {
-      if file_id(rows[done]) is some(id) { first_rows.has(id) }
+      if keys[done] is some(id) { first_rows.has(id) }
     }
 
     var original: Size? = none
-    if file_id(row) is some(id) {
+    if key is some(id) {
       original = first_rows.get(id)
       if original is none { first_rows[id] = at }
     }

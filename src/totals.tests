@@ -43,11 +43,26 @@ test "files that were seen only by name count with no size" {
     == Totals { folders: 1, files: 1, others: 1, unsized: 1 }
 }
 
+// How many files these sightings make. They share an inode number, a size and a modification time
+// in whole seconds, and each has a number of links and the nanoseconds of its change time.
+fn files_from(sightings: [(Int, u16)]) -> Int {
+  files = List.filled_by(sightings.size, at => {
+    var details = Details { ..samples.details(2), modified: FileTime.from_seconds(7) }
+    (details.links, details.changed.subsecond_nanos) = sightings[at]
+    ("{at}", Entry { kind: :file, details })
+  })
+
+  totals_of([folder(1, files: files)]).files
+}
+
 test "with times in whole seconds, only hard links are taken for one file" {
-  links = each(1, 2)
-  details = survey.Details { ..samples.details(2), links, modified: FileTime.from_seconds(7) }
-  entry = Entry { kind: :file, details }
-  expect totals_of([folder(1, files: [("a", entry), ("b", entry)])]).repeats == links - 1
+  expect files_from([(2, 0), (2, each(0, 5000))]) == 1
+  expect files_from([(each(1, 2), 0), (1, each(0, 5000))]) == 2
+}
+
+test "unless both sightings give a finer change time" {
+  expect files_from([(each(1, 2), 5000), (1, 9000)]) == 1
+  expect files_from([(1, 9000), (2, 0), (2, 5000)]) == 1
 }
 
 test "huge sparse files don't overflow the total" {
