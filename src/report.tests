@@ -158,3 +158,26 @@ test "but a copy that kept its modification time is another file" {
   expect map_in_clinic(5).contains("3 folders, 2 files, 200 bytes\n")
   expect map_in_clinic(5).contains("Contradictions\n  none\n")
 }
+
+test "an entry that a server hides stays, until a listing shows that it has really gone" {
+  (whole, hiding) = (folder(1, files: [readme, payroll]), folder(1, files: [readme]))
+  picture = Picture.of(samples.in_turn([whole, hiding]))
+  expect listed(picture).has("file ann 100 drive/payroll")
+  expect reported(picture).contains("1 folder, 2 files, 110 bytes\n  Oldest part: ann, 10m ago\n")
+  expect reported(picture).contains("drive/payroll: the drive recorded no change")
+
+  removed = Picture.of(samples.in_turn([whole, hiding, Folder { ..hiding, changed: 5 }]))
+  expect listed(removed).has("gone ann 100 drive/payroll [missing for cy, 9m ago]")
+}
+
+test "an old listing from a fast clock doesn't wipe out a newer file" {
+  newer = Folder { ..folder(1, files: [readme, ("roster", file(9, 100))]), changed: 5 }
+  picture = Picture.of([
+    samples.survey("ann", 10, newer),
+    samples.survey("bo", 86_400, folder(1, files: [readme])),
+  ])
+  expect listed(picture).has("file ann 100 drive/roster")
+  expect reported(picture).contains("1 folder, 2 files, 110 bytes\n")
+  expect reported(picture).contains("bo's survey is dated 23h ahead")
+  expect reported(picture).contains("drive: the later look saw the older state")
+}
