@@ -1,6 +1,6 @@
 // All the surveys, regrouped by folder, and what they establish about each folder's entries.
 import ./alignment
-import ./evidence { Look, is_sighting, proves_gone }
+import ./evidence { Look, is_later, is_sighting, proves_gone }
 import ./survey { Survey, Surveyor }
 
 // What's kept of a survey once its visits are handed out. The lists have an item for each visit.
@@ -195,7 +195,7 @@ spec fn shows_otherwise(atlas: Atlas, look: Look, name: Str, folder: Size) -> Bo
 
 spec fn proves_replaced(atlas: Atlas, later: Look, looks: [Look], name: Str, folder: Size) -> Bool {
   shows_otherwise(atlas, later, name, folder) and every look in looks {
-    if has_found(atlas, look, name, folder) { look.visit.span.ended < later.visit.span.began }
+    if has_found(atlas, look, name, folder) { is_later(later, look) }
   }
 }
 

@@ -15,14 +15,28 @@ pub fn Look.is_before(self, other: Look) -> Bool { @visit.span.is_before(other.v
 // listing that shows that the entry has gone.
 pub data Verdict { source: Size, gone_by: Size? }
 
-// These two restate the brief, without the helpers above.
+// These restate rule 2 of NOTES.md, without the helpers above.
 pub spec fn is_sighting(look: Look, name: Str) -> Bool { look.visit.entries.has(name) }
+
+// The folder held still for the sighting, and its change time in the listing is the same or earlier.
+spec fn is_no_newer(listing: Look, sighting: Look) -> Bool {
+  (now, then) = (listing.visit.details.changed, sighting.visit.details.changed)
+  are_fine = now.seconds == then.seconds and now.subsecond_nanos > 0 and then.subsecond_nanos > 0
+  (now_micros, then_micros) = (now.subsecond_nanos / 1000, then.subsecond_nanos / 1000)
+  sighting.visit.outcome is :listed | :names_only | :passed
+    and (now.seconds < then.seconds or are_fine and now_micros <= then_micros)
+}
+
+// It came after the sighting by the volunteers' clocks, and the drive's doesn't say otherwise.
+pub spec fn is_later(listing: Look, sighting: Look) -> Bool {
+  sighting.visit.span.ended < listing.visit.span.began and not is_no_newer(listing, sighting)
+}
 
 pub spec fn proves_gone(listing: Look, looks: [Look], name: Str) -> Bool {
   listing.visit.outcome is :listed | :names_only
     and not is_sighting(listing, name)
     and every look in looks {
-      if is_sighting(look, name) { look.visit.span.ended < listing.visit.span.began }
+      if is_sighting(look, name) { is_later(listing, look) }
     }
 }
 
@@ -33,7 +47,7 @@ pub fn judge(looks: [Look], name: Str) -> Verdict? {
     verdict.source < looks.size and is_sighting(looks[verdict.source], name)
   }
 
-  // An entry is gone exactly if a complete listing without it began after every sighting ended.
+  // An entry is gone exactly if a complete listing without it is later than every sighting.
   claim if result is some(verdict) {
     if verdict.gone_by is some(at) {
       at < looks.size and proves_gone(looks[at], looks, name)

@@ -5,7 +5,7 @@ import ./inventory
 import ./picture { Picture }
 import ./report
 import ./samples
-import ./survey { Survey }
+import ./survey { Span, Survey }
 import ./totals
 import ./world { History, Mount, Mounts, Node, Who, World }
 
@@ -163,12 +163,65 @@ test "a full survey that joins them all leaves just what's there" (
   expect sums.files == files.size and sums.bytes == files.sum(node => node.size else 0)
 }
 
+test "nothing is gone from a drive that only grows, whoever's clock is wrong" (
+  history: History,
+  mounts: Mounts,
+  days_ahead: [i16; 3],
+) {
+  steps = history.list().filter(step => step is not :move(_, _, _) | :link(_, _, _) | :remove(_))
+  growing = History { ..history, steps: :these(steps), has_overlaps: false }
+  var drive = growing.play(Mounts { ..mounts, has_submounts: false })
+  drive.apply(:look(world.Trip { who: :cy }))
+  for edit taken in drive.surveys {
+    error = 24h * days_ahead[Int(Who.from_name(taken.by.name) else panic("it's one of them"))]
+    taken.started += error
+    for edit visit in taken.visits {
+      visit.span = Span { began: visit.span.began + error, ended: visit.span.ended + error }
+    }
+  }
+
+  expect drive.picture().rows.all(row => row.gone is none)
+}
+
+// Takes the files with this name out of the last survey, as some servers do.
+fn World.hide(edit self, hidden: world.Name) {
+  for edit visit in @surveys[@surveys.size - 1].visits {
+    visit.entries.retain((name, entry) => name != hidden.name or entry.kind is not :file)
+  }
+}
+
+// Whole seconds can't show that nothing has changed.
+test "what's hidden from someone on an unchanged drive stays, and is disputed" (
+  history: History,
+  mounts: Mounts,
+  hidden: world.Name,
+) {
+  var fine = Mounts { ..mounts, has_submounts: false }
+  for edit mount in fine.of {
+    if mount.style is :made_up { mount.style = :renumbered }
+  }
+
+  var drive = World { mounts: fine }
+  for step in history.list() {
+    if step is not :look(_) | :resume(_) { drive.apply(step) }
+  }
+
+  for who in [Who.ann, :bo] { drive.apply(:look(world.Trip { who })) }
+  drive.hide(hidden)
+  picture = drive.picture()
+  if not is_one_piece(picture) { return }
+  expect picture.rows.size == drive.nodes.size and picture.rows.all(row => row.is_present())
+  unseen = drive.nodes.filter(node => node.size is not none and node.name() == hidden.name)
+  expect contradictions.find(picture).map(found => copy found.path).sorted()
+    == unseen.map(node => copy node.path).sorted()
+}
+
 fn all_output(surveys: [Survey], now: Moment) -> Text {
   picture = Picture.of(surveys.sorted_by(taken => taken.started))
   inventory.render(picture, now) + report.render(picture, now, 3, none)
 }
 
-// A file is hidden from one listing, as some servers do, so that there's something to contradict.
+// A file is hidden from one listing, so that there's something to contradict.
 test "nothing that's printed depends on whether someone's mount gives nanoseconds" (
   history: History,
   mounts: Mounts,
@@ -177,10 +230,7 @@ test "nothing that's printed depends on whether someone's mount gives nanosecond
 ) {
   var drive = history.play(mounts)
   drive.apply(:look(world.Trip { who }))
-  for edit visit in drive.surveys[drive.surveys.size - 1].visits {
-    visit.entries.retain((name, entry) => name != hidden.name or entry.kind is not :file)
-  }
-
+  drive.hide(hidden)
   mixed = drive.surveys.map(taken => {
     if taken.by.name == who.name { samples.coarsened(taken) } else { copy taken }
   })
