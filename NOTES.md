@@ -1,11 +1,6 @@
 # Notes
 
 ## Open questions
-- Some file servers hide the entries that a user can't read, and report no error. Such a listing
-  looks complete, so it marks those entries as gone. If the folder's change time shows that nothing
-  was removed, that's reported as a contradiction. Should the entries stay in the totals then?
-- "Later" is judged by the volunteers' own clocks. A clock that's evidently wrong is reported, and
-  not corrected. Should its survey be set aside?
 - A mount that gives no birth times, or makes up inode numbers, can leave it unclear which folder a
   look was at (see Combining). Without birth times, a folder that's renamed and gains a file looks
   like a new one. With made-up numbers the rename is enough, and two numbers can match by chance.
@@ -20,7 +15,8 @@
 ## Rules that must always hold
 1. Being refused entry never erases what someone else saw.
 2. An entry is marked as gone only by a complete listing that began after it was last seen, or by a
-   later sight of something else in its place. What was inside it goes with it.
+   later sight of something else in its place. What was inside it goes with it. Neither counts if
+   the folder's own change time shows that look to be no newer than a sighting.
 3. The order in which surveys are combined never changes the result, and neither does giving one
    twice.
 4. What several people saw counts once in the totals, wherever each of them started.
@@ -44,6 +40,12 @@ Surveying
 Combining
 - Two looks whose times touch or overlap have no order, and a sighting outweighs an absence.
 - The drive's times are compared to the microsecond, since mounts differ below that.
+- A look is no newer than a sighting if the folder's change time in it is the same or earlier, and
+  the folder held still for the sighting, which an unsettled or failed look can't show. Times that
+  agree only to the whole second, because one is no finer, show nothing.
+- Otherwise "later" is by the volunteers' own clocks, and no survey is set aside for its clock. So a
+  fast clock's sighting is still the one that's shown, and may stand beside a newer folder of the
+  same name.
 - The picture begins at the lowest folder that's above every start. Surveys that nothing connects
   are shown as separate pieces, and all pieces count in the totals.
 - A folder is where it was last seen, and takes its contents along. One that's surveyed after it
@@ -69,6 +71,7 @@ Reporting
 - A contradiction is: overlapping looks that disagree; a difference with no change recorded by the
   drive; a later look at an older state; one thing in two places; or a survey dated over a minute
   ahead. It changes nothing in the inventory. Only the latest about each folder or name is shown.
+- An entry that a change time keeps from being gone is a contradiction, whatever the inode numbers.
 - A blind spot is a folder that was never listed, is known only by names, has been seen to change
   since it was listed, or is older than `--max-age`.
 - A person is their `--by` name, with the user and groups of their latest survey. Their own last try

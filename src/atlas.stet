@@ -297,7 +297,15 @@ fn Atlas.former_findings(self, parent: Folder, name: Str, current: Size?) -> Lis
 
     folder = @folder_at(look, name) else continue
     if folder == current or former.any(finding => finding.folder == folder) { continue }
-    gone_by = looks.find_where(later => look.is_before(later) and @rules_out(later, name, folder))
+    gone_by = looks.find_where(later => {
+      if not look.is_before(later) or not @rules_out(later, name, folder) { return false }
+
+      // Any sight of the name speaks against a listing that lacks it.
+      not later.is_stale(looks, other => {
+        if later.saw(name) { @folder_at(other, name) == folder } else { other.saw(name) }
+      })
+    })
+
     former.push(Finding { name, source, gone_by, folder })
   }
 
@@ -320,7 +328,7 @@ fn Atlas.sighting_to_show(self, looks: [Look], name: Str, best: Size) -> Size {
 }
 
 // Whether this look shows that the name wasn't that folder's.
-fn Atlas.rules_out(self, look: Look, name: Str, folder: Size) -> Bool {
+pub fn Atlas.rules_out(self, look: Look, name: Str, folder: Size) -> Bool {
   claim result == shows_otherwise(self, look, name, folder)
 
   entry = look.visit.entries.get(name) else return look.missed(name)

@@ -35,6 +35,6 @@ test "or if the listing is too old" {
 }
 
 test "a folder that's gone is no blind spot" {
-  picture = Picture.of(samples.in_turn([folder(1, [("north", refused(2))]), folder(1)]))
-  expect find(picture, none).is_empty()
+  tops = [folder(1, [("north", refused(2))]), folder(1).changed_at(5)]
+  expect find(Picture.of(samples.in_turn(tops)), none).is_empty()
 }

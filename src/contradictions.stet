@@ -1,5 +1,5 @@
 // Finds what the surveys say that ordinary changes to the drive don't explain.
-import ./atlas { Folder }
+import ./atlas { Atlas }
 import ./evidence { Look }
 import ./picture { Picture, Source, source_of }
 import ./survey { Details, Entry }
@@ -19,9 +19,7 @@ pub fn find(picture: Picture) -> List<Contradiction> {
   for at, original in totals.originals(picture.rows) {
     row = picture.rows[at]
     if row.gone is not none { continue }
-    if row.folder is some(number) {
-      found.append(in_folder(picture.atlas.folders[number], row.path))
-    }
+    if row.folder is some(number) { found.append(in_folder(picture.atlas, number, row.path)) }
 
     other = picture.rows[other_place(picture, at, original) else continue]
     found.push(Contradiction {
@@ -44,13 +42,14 @@ fn other_place(picture: Picture, at: Size, original: Size?) -> Size? {
   if has_one_name and row.seen.survey != other.seen.survey { original } else { none }
 }
 
-fn in_folder(folder: Folder, path: Str) -> List<Contradiction> {
+fn in_folder(atlas: Atlas, number: Size, path: Str) -> List<Contradiction> {
   var found = List<Contradiction>()
+  folder = atlas.folders[number]
   looks = folder.looks
   if looks.size < 2 { return found }
   if about_folder(looks, path) is some(contradiction) { found.push(contradiction) }
   for name in folder.names() {
-    if about_name(looks, path, name) is some(contradiction) { found.push(contradiction) }
+    if about_name(atlas, looks, path, name) is some(contradiction) { found.push(contradiction) }
   }
 
   found
@@ -79,7 +78,7 @@ fn about_folder(looks: [Look], path: Str) -> Contradiction? {
 // What a look found under a name. With no entry, it shows that the name wasn't there.
 data Testimony { look: read Look, entry: read Entry? }
 
-fn about_name(looks: [Look], path: Str, name: Str) -> Contradiction? {
+fn about_name(atlas: Atlas, looks: [Look], path: Str, name: Str) -> Contradiction? {
   var testimonies = List<Testimony>()
   for look in looks {
     entry = look.visit.entries.get(name)
@@ -92,7 +91,8 @@ fn about_name(looks: [Look], path: Str, name: Str) -> Contradiction? {
   if testimonies.all(other => other.entry == testimonies[0].entry) { return none }
   for at, second in reverse testimonies {
     for first in reverse testimonies[..at] {
-      conflict = conflict_between(first, second) else continue
+      conflict =
+        (conflict_between(first, second) else overruled(atlas, first, second, name)) else continue
       return Contradiction {
         path: survey.join_path(path, name),
         conflict,
@@ -131,12 +131,31 @@ fn conflict_between(earlier: Testimony, later: Testimony) -> Conflict? {
 // The two looks disagree about what has a name, which takes a change to the folder between them.
 fn unless_changed(first: Look, second: Look) -> Conflict? {
   if not first.is_before(second) { return :simultaneous }
-  is_settled = first.visit.outcome is not :unsettled | :failed
-  if is_settled and is_unchanged(first.visit.details, second.visit.details) {
+  if first.held_still() and is_unchanged(first.visit.details, second.visit.details) {
     :unexplained
   } else {
     none
   }
+}
+
+// An entry that a later look lacks, and that the folder's change time keeps from being gone, is
+// always disputed. That includes mounts whose inode numbers differ.
+fn overruled(atlas: Atlas, earlier: Testimony, later: Testimony, name: Str) -> Conflict? {
+  (first, second) = (earlier.look, later.look)
+  if not first.is_before(second) or not second.is_no_newer_than(first) { return none }
+  one = try earlier.entry
+  if later.entry is some(other) {
+    folder = try atlas.folder_at(first, name)
+    if not atlas.rules_out(second, name, folder) { return none }
+
+    // It may have been replaced between the listing and the visit to it.
+    if one.details?.inode == other.details?.inode { return none }
+  }
+
+  // `about_folder` reports this one.
+  (before, after) = (first.visit.details, second.visit.details)
+  if went_back(before, after) { return none }
+  if survey.compare_times(before.changed, after.changed) == 0 { :unexplained } else { :backwards }
 }
 
 // Change times come from the drive's clock, and users can't set them back.

@@ -85,10 +85,24 @@ test "but a hard link can" {
   expect between(before, after).is_empty()
 }
 
-test "a folder that took another's place may differ from it, whatever their times" {
+test "a folder that took another's place may differ from it" {
   before = folder(1, [("a", samples.Folder { inode: 2, files: [("x", file(4))] })])
-  after = folder(1, [("a", samples.Folder { inode: 3 })])
+  after = folder(1, [("a", samples.Folder { inode: 3, changed: 5 })]).changed_at(5)
   expect between(before, after).is_empty()
+}
+
+test "an entry that the change time keeps is disputed, even if the inode numbers differ" {
+  before = folder(1, [("a", samples.Folder { inode: 2, changed: 5, files: [("x", file(4))] })])
+  (changed, conflict) = each((5, "unexplained"), (3, "backwards"))
+  expect between(before, folder(1, [("a", samples.Folder { inode: 3, changed })]))
+    == ["drive/a/x {conflict}"]
+}
+
+test "so is a folder that it keeps, whose name someone saw on another" {
+  (before, after) = (folder(1, [("x", folder(2))]), folder(1, [("x", folder(3))]))
+  expect between(before, after) == ["drive/x unexplained"]
+  expect between(before.changed_at(5), after) == ["drive backwards"]
+  expect between(before, after.changed_at(5)).is_empty()
 }
 
 type Version = Int where 0 <= it <= 2

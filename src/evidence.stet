@@ -11,6 +11,28 @@ pub fn Look.missed(self, name: Str) -> Bool { @visit.outcome.is_complete and not
 
 pub fn Look.is_before(self, other: Look) -> Bool { @visit.span.is_before(other.visit.span) }
 
+pub fn Look.held_still(self) -> Bool { @visit.outcome is not :unsettled | :failed }
+
+// Whether the folder's own change time shows that it hadn't changed since the other look. Then a
+// name that's missing here was hidden by the server, or wasn't there yet and a clock is wrong.
+pub fn Look.is_no_newer_than(self, other: Look) -> Bool {
+  claim result == is_no_newer(self, other)
+
+  (now, then) = (@visit.details.changed, other.visit.details.changed)
+  order = survey.compare_times(now, then)
+  is_same = order == 0 and survey.is_exact(now) and survey.is_exact(then)
+  other.held_still() and (order < 0 or is_same)
+}
+
+// Whether this look is no newer than a sighting that seems to have come before it.
+pub inline fn Look.is_stale(self, looks: [Look], saw: fn(Look) -> Bool) -> Bool {
+  looks.any(other => other.is_before(self) and @is_no_newer_than(other) and saw(other))
+}
+
+fn Look.shows_removal(self, looks: [Look], name: Str) -> Bool {
+  @missed(name) and not @is_stale(looks, other => other.saw(name))
+}
+
 // These are positions among the looks. `source` is the sighting to show, and `gone_by` the first
 // listing that shows that the entry has gone.
 pub data Verdict { source: Size, gone_by: Size? }
@@ -18,12 +40,13 @@ pub data Verdict { source: Size, gone_by: Size? }
 // These restate rule 2 of NOTES.md, without the helpers above.
 pub spec fn is_sighting(look: Look, name: Str) -> Bool { look.visit.entries.has(name) }
 
-// The folder held still for the sighting, and its change time in the listing is the same or earlier.
+// The folder held still for the sighting, and its change time in the listing is the same or
+// earlier.
 spec fn is_no_newer(listing: Look, sighting: Look) -> Bool {
   (now, then) = (listing.visit.details.changed, sighting.visit.details.changed)
-  are_fine = now.seconds == then.seconds and now.subsecond_nanos > 0 and then.subsecond_nanos > 0
+  are_fine = now.seconds == then.seconds and now.subsecond_nanos != 0 and then.subsecond_nanos != 0
   (now_micros, then_micros) = (now.subsecond_nanos / 1000, then.subsecond_nanos / 1000)
-  sighting.visit.outcome is :listed | :names_only | :passed
+  sighting.visit.outcome is not :unsettled | :failed
     and (now.seconds < then.seconds or are_fine and now_micros <= then_micros)
 }
 
@@ -57,7 +80,8 @@ pub fn judge(looks: [Look], name: Str) -> Verdict? {
   }
 
   latest = try latest_where(looks, look => look.saw(name))
-  gone_by = looks.find_where(look => look.missed(name) and looks[latest].is_before(look))
+  gone_by =
+    looks.find_where(look => looks[latest].is_before(look) and look.shows_removal(looks, name))
   Verdict { source: best_sighting(looks, name, latest), gone_by }
 }
 
@@ -92,7 +116,9 @@ fn best_sighting(looks: [Look], name: Str, latest: Size) -> Size {
   kind = looks[latest].visit.entries[name].kind
   is_same_kind = kind is :unknown or kind == looks[detailed].visit.entries[name].kind
   was_removed = looks.any(look => {
-    look.missed(name) and looks[detailed].is_before(look) and look.is_before(looks[latest])
+    looks[detailed].is_before(look)
+      and look.is_before(looks[latest])
+      and look.shows_removal(looks, name)
   })
 
   if is_same_kind and not was_removed { detailed } else { latest }

@@ -1,10 +1,11 @@
+import system { FileTime }
 import ./samples { at, file }
 import ./survey { Entry, Outcome, Span }
 
-// A look that takes a second, and may see an entry called x.
+// A look that takes a second, just after the folder changed, and may see an entry called x.
 fn look(second: Int, outcome: Outcome, entry: Entry? = none) -> Look {
   span = Span { began: at(second), ended: at(second + 1) }
-  var visit = Visit { span, outcome, details: samples.details(1) }
+  var visit = Visit { span, outcome, details: samples.details(1, second: second) }
   if entry is some(seen) { visit.entries["x"] = seen }
   Look { survey: 0, number: 0, visit }
 }
@@ -38,4 +39,42 @@ test "but not the details of something that was removed or replaced" {
   expect judge([saw(0), look(9, :names_only, Entry { kind: :folder })], "x")?.source == 1
   name_only = look(9, :names_only, Entry { kind: :file })
   expect judge([saw(0), look(5, :listed), name_only], "x")?.source == 2
+}
+
+// The same look, if the folder last changed at this second and nanosecond.
+fn changed(take seen: Look, second: Int, nanos: Int = 5000) -> Look {
+  seen.visit.details.changed = FileTime.from_seconds(second, nanos)
+  seen
+}
+
+fn is_gone(sighting: Look, listing: Look) -> Bool {
+  judge([sighting, listing], "x")?.gone_by is not none
+}
+
+test "a listing has to be newer by the folder's change time too" {
+  (sighting, listing) = (changed(saw(0), 3), look(5, each(:listed, :names_only)))
+  expect is_gone(sighting, each(changed(listing, 4, 0), changed(listing, 3, 6000)))
+  expect not is_gone(sighting, changed(listing, 3, each(4000, 5000, 5100)))
+  expect not is_gone(sighting, changed(listing, 2, each(0, 9000)))
+}
+
+test "times that agree only to the whole second show nothing" {
+  (first, second) = each((0, 0), (0, 5000), (5000, 0))
+  expect is_gone(changed(saw(0), 3, first), changed(look(5, :listed), 3, second))
+}
+
+test "nor does a sighting for which the folder may not have held still" {
+  outcome = each<Outcome>(:listed, :names_only, :passed, :unsettled, :failed)
+  expect is_gone(changed(look(0, outcome, file(2)), 3), changed(look(5, :listed), 3))
+    == (outcome is :unsettled | :failed)
+}
+
+test "any sighting can hold a listing back, and a newer listing still counts" {
+  looks = [changed(saw(0), 7), changed(saw(2), 1), changed(look(5, :listed), 6), look(9, :listed)]
+  expect judge(looks, "x")?.gone_by == 3
+}
+
+test "a listing that hid the entry doesn't cost it its details" {
+  name_only = look(9, :names_only, Entry { kind: :file })
+  expect judge([changed(saw(0), 3), changed(look(5, :listed), 3), name_only], "x")?.source == 0
 }

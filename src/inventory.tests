@@ -15,7 +15,7 @@ fn slow_survey(name: Str, hour: Int, top: samples.Folder) -> Survey {
 test "each age is that of its own look, however long the survey took" {
   north = folder(2, [("camp", folder(3, files: [("beds", file(4))]))], [("map", file(5))])
   ann = slow_survey("ann", 0, folder(1, [("north", north)]))
-  bo = slow_survey("bo", 4, folder(1, [("north", folder(2, [("camp", refused(3))]))]))
+  bo = slow_survey("bo", 4, folder(1, [("north", folder(2, [("camp", refused(3))]).changed_at(5))]))
   expect render(Picture.of([ann, bo]), at(0) + 10h) == """
     STATE     SEEN  BY   BYTES  PATH
     folder  5h ago  bo       -  drive/

@@ -212,7 +212,10 @@ test "what's hidden from someone on an unchanged drive stays, and is disputed" (
   if not is_one_piece(picture) { return }
   expect picture.rows.size == drive.nodes.size and picture.rows.all(row => row.is_present())
   unseen = drive.nodes.filter(node => node.size is not none and node.name() == hidden.name)
-  expect contradictions.find(picture).map(found => copy found.path).sorted()
+
+  // A mount that shows no links can make a linked file seem to have moved.
+  disputed = contradictions.find(picture).filter(found => found.conflict is not :two_places(_))
+  expect disputed.map(found => copy found.path).sorted()
     == unseen.map(node => copy node.path).sorted()
 }
 

@@ -1,9 +1,11 @@
 import ./samples { file, folder, refused }
 import ./survey { Entry }
 
-// Each row's path and who saw it, and what has become of it.
+// Each row's path and who saw it, and what has become of it. The top changes between surveys.
 fn rows(tops: [samples.Folder]) -> List<Text> {
-  picture = Picture.of(samples.in_turn(tops))
+  var surveys = samples.in_turn(tops)
+  for at in 0..surveys.size { surveys[at].visits[0].details.changed.seconds += 10 * at }
+  picture = Picture.of(surveys)
   picture.rows.map(row => {
     var line = "{row.path} {picture.name_of(row.seen)}"
     if row.gone is some(gone) { line.add(", gone says {picture.name_of(gone)}") }
@@ -63,6 +65,23 @@ test "or by the listing that first lacked its name" {
   expect found.last() == "drive/north/map ann, gone says bo"
 }
 
+test "but not by a look at an older state, whatever that found under the name" {
+  older = each(folder(1, [("north", folder(3))]), folder(1, files: [("north", file(3))]))
+  expect rows([folder(1, [("north", with_map(2))]).changed_at(99), older]).last()
+    == "drive/north/map ann"
+}
+
+test "nor by a listing that only hid its name" {
+  name_only = folder(1, files: [("north", Entry { kind: :folder })], outcome: :names_only)
+  found = rows([
+    folder(1, [("north", with_map(2))]),
+    name_only.changed_at(20),
+    folder(1),
+    folder(1, [("north", folder(3))]).changed_at(20),
+  ])
+  expect found.last() == "drive/north/map ann, gone says di"
+}
+
 test "two folders that were seen under one name at the same time both stay" {
   ann = samples.survey("ann", 0, folder(1, [("north", with_map(2))]))
   bo = samples.survey("bo", each(0, 1), folder(1, [("north", folder(3))]))
@@ -93,10 +112,13 @@ fn path_after_race(second: Int, last: samples.Folder) -> Text? {
 }
 
 test "a folder that was seen in two places at once, and has gone from one, is in the other" {
-  last = each(folder(1, [("a", folder(2)), ("b", refused(3))]), folder(1, [("b", refused(3))]))
+  last = each(
+    folder(1, [("a", folder(2).changed_at(5)), ("b", refused(3))]),
+    folder(1, [("b", refused(3))]).changed_at(5),
+  )
   expect path_after_race(9, last) == "drive/b/x/map"
   expect path_after_race(8, last) is none
-  expect path_after_race(9, folder(1)) is none
+  expect path_after_race(9, folder(1).changed_at(5)) is none
 }
 
 test "a name that's seen again isn't taken for the folder that has left it" {
@@ -146,7 +168,7 @@ test "but what was seen in it is kept, even if that look then failed" {
 
 test "so is what was seen in it at the same time as it was missed" {
   ann = samples.survey("ann", 0, folder(1, [("north", with_map(2))]))
-  bo = samples.survey("bo", 10, folder(1))
+  bo = samples.survey("bo", 10, folder(1).changed_at(5))
   cy = samples.survey("cy", each(9, 10, 11), with_map(2))
   expect Picture.of([ann, bo, cy]).rows.any(row => row.kind is :file and row.is_present())
 }

@@ -40,8 +40,7 @@ test "a whole report" {
 
     Picture
       drive/ is cy-pc:/mnt/cy/drive
-      6 folders, 0 files, 0 bytes
-      Entries that are gone: 1
+      6 folders, 1 file, 1.5 kB (1,500 bytes)
       Oldest part: ann, 10m ago
 
     Contradictions
@@ -144,7 +143,7 @@ fn unzipped(inode: Int, changed: Int) -> List<(Text, Entry)> {
 // Ann sees the map in the inbox, and then Bo surveys from the clinic and sees this one.
 fn map_in_clinic(inode: Int) -> Text {
   before = folder(1, [("clinic", folder(2)), ("inbox", folder(3, files: unzipped(4, 0)))])
-  clinic = Folder { ..folder(2, files: unzipped(inode, 5)), changed: 5 }
+  clinic = folder(2, files: unzipped(inode, 5)).changed_at(5)
   reported(Picture.of(samples.in_turn([before, folder(1, [("clinic", clinic)], outcome: :passed)])))
 }
 
@@ -166,12 +165,12 @@ test "an entry that a server hides stays, until a listing shows that it has real
   expect reported(picture).contains("1 folder, 2 files, 110 bytes\n  Oldest part: ann, 10m ago\n")
   expect reported(picture).contains("drive/payroll: the drive recorded no change")
 
-  removed = Picture.of(samples.in_turn([whole, hiding, Folder { ..hiding, changed: 5 }]))
+  removed = Picture.of(samples.in_turn([whole, hiding, hiding.changed_at(5)]))
   expect listed(removed).has("gone ann 100 drive/payroll [missing for cy, 9m ago]")
 }
 
 test "an old listing from a fast clock doesn't wipe out a newer file" {
-  newer = Folder { ..folder(1, files: [readme, ("roster", file(9, 100))]), changed: 5 }
+  newer = folder(1, files: [readme, ("roster", file(9, 100))]).changed_at(5)
   picture = Picture.of([
     samples.survey("ann", 10, newer),
     samples.survey("bo", 86_400, folder(1, files: [readme])),

@@ -69,6 +69,9 @@ pub fn folder(
 
 pub fn refused(inode: Int) -> Folder { Folder { inode, outcome: :refused } }
 
+// The folder as it is after a change to its entries.
+pub fn Folder.changed_at(self, second: Int) -> Folder { Folder { ..self, changed: second } }
+
 // Surveys by ann, bo, cy and di, in that order and ten seconds apart.
 pub fn in_turn(tops: [Folder]) -> List<Survey> {
   List.filled_by(tops.size, at => survey(["ann", "bo", "cy", "di"][at], 10 * at, tops[at]))

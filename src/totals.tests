@@ -33,7 +33,8 @@ test "a file that was seen before and after a move counts once" {
 }
 
 test "a file that's gone doesn't count, or hide its new name" {
-  expect totals_of([folder(1, files: [("a", file(2))]), folder(1, files: [("b", file(2))])])
+  renamed = folder(1, files: [("b", file(2))]).changed_at(5)
+  expect totals_of([folder(1, files: [("a", file(2))]), renamed])
     == Totals { folders: 1, files: 1, bytes: 10 }
 }
 
@@ -45,7 +46,7 @@ test "files that were seen only by name count with no size" {
 
 // How many files these sightings make. They share an inode number, a size and a modification time
 // in whole seconds, and each has a number of links and the nanoseconds of its change time.
-fn files_from(sightings: [(Int, u16)]) -> Int {
+fn files_from(sightings: [(Int, Int)]) -> Int {
   files = List.filled_by(sightings.size, at => {
     var details = Details { ..samples.details(2), modified: FileTime.from_seconds(7) }
     (details.links, details.changed.subsecond_nanos) = sightings[at]
