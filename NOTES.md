@@ -43,6 +43,9 @@ Combining
 - A look is no newer than a sighting if the folder's change time in it is the same or earlier, and
   the folder held still for the sighting, which an unsettled or failed look can't show. Times that
   agree only to the whole second, because one is no finer, show nothing.
+- An earlier change time is taken for another folder's, as when an older tree is moved into place,
+  if the inode numbers differ, one of the looks has no birth time, and a folder above has changed
+  since the sighting.
 - Otherwise "later" is by the volunteers' own clocks, and no survey is set aside for its clock. So a
   fast clock's sighting is still the one that's shown, and may stand beside a newer folder of the
   same name.

@@ -87,7 +87,7 @@ pub fn Atlas.of(take surveys: List<Survey>) -> Atlas {
       are_filed(looks, origins[done].folders, done, (old surveys)[done].visits.size)
     }
 
-    (summary, paths) = (taken.summary(), taken.paths())
+    (summary, paths, changes) = (taken.summary(), taken.paths(), taken.last_changes())
     Survey { by, started, start, visits, .. } = take taken
     origins.push(Origin { by, started, start, summary, paths, folders: numbers[at] })
     for number, visit in take visits {
@@ -101,7 +101,8 @@ pub fn Atlas.of(take surveys: List<Survey>) -> Atlas {
 
       invariant are_filed(looks, numbers[at], at, number)
 
-      looks[numbers[at][number]].push(Look { survey: at, number, visit })
+      look = Look { survey: at, number, visit, last_change: changes[number] }
+      looks[numbers[at][number]].push(look)
     }
   }
 

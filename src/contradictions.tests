@@ -85,9 +85,9 @@ test "but a hard link can" {
   expect between(before, after).is_empty()
 }
 
-test "a folder that took another's place may differ from it" {
+test "a folder that took another's place may differ from it, whether it's older or newer" {
   before = folder(1, [("a", samples.Folder { inode: 2, files: [("x", file(4))] })])
-  after = folder(1, [("a", samples.Folder { inode: 3, changed: 5 })]).changed_at(5)
+  after = folder(1, [("a", samples.Folder { inode: 3, changed: each(-5, 5) })]).changed_at(5)
   expect between(before, after).is_empty()
 }
 

@@ -1,8 +1,10 @@
 // Weighs all the looks at one folder, to say whether a name is in it.
+import system { FileTime }
 import ./survey { Visit }
 
-// A visit, the number of its survey, and its own number in that survey.
-pub data Look { survey: Size, number: Size, visit: Visit }
+// A visit, the number of its survey, and its own number in that survey. `last_change` is the latest
+// change time that it found for the folder and those above it.
+pub data Look { survey: Size, number: Size, visit: Visit, last_change: FileTime }
 
 pub fn Look.saw(self, name: Str) -> Bool { @visit.entries.has(name) }
 
@@ -21,7 +23,16 @@ pub fn Look.is_no_newer_than(self, other: Look) -> Bool {
   (now, then) = (@visit.details.changed, other.visit.details.changed)
   order = survey.compare_times(now, then)
   is_same = order == 0 and survey.is_exact(now) and survey.is_exact(then)
-  other.held_still() and (order < 0 or is_same)
+  other.held_still() and (is_same or order < 0 and not @is_of_replacement(other))
+}
+
+// Moving a tree into another's place leaves the change times inside it as they were, and without
+// birth times its folders are taken for their namesakes. An earlier time there isn't the folder's
+// own, and the change above it shows that this look is the newer one after all.
+fn Look.is_of_replacement(self, other: Look) -> Bool {
+  @visit.details.inode != other.visit.details.inode
+    and (@visit.created is none or other.visit.created is none)
+    and survey.compare_times(@last_change, other.last_change) > 0
 }
 
 // Whether this look is no newer than a sighting that seems to have come before it.
@@ -40,14 +51,23 @@ pub data Verdict { source: Size, gone_by: Size? }
 // These restate rule 2 of NOTES.md, without the helpers above.
 pub spec fn is_sighting(look: Look, name: Str) -> Bool { look.visit.entries.has(name) }
 
+// Above 0 if `a` is later. It's none if the two agree only to the whole second.
+spec fn lead_of(a: FileTime, b: FileTime) -> Int? {
+  if a.seconds != b.seconds { return a.seconds - b.seconds }
+  is_coarse = a.subsecond_nanos == 0 or b.subsecond_nanos == 0
+  if is_coarse { none } else { a.subsecond_nanos / 1000 - b.subsecond_nanos / 1000 }
+}
+
 // The folder held still for the sighting, and its change time in the listing is the same or
-// earlier.
+// earlier. An earlier one may be another folder's, if neither inode numbers nor birth times say
+// that it's the same one, and a folder above it has changed since.
 spec fn is_no_newer(listing: Look, sighting: Look) -> Bool {
-  (now, then) = (listing.visit.details.changed, sighting.visit.details.changed)
-  are_fine = now.seconds == then.seconds and now.subsecond_nanos != 0 and then.subsecond_nanos != 0
-  (now_micros, then_micros) = (now.subsecond_nanos / 1000, then.subsecond_nanos / 1000)
-  sighting.visit.outcome is not :unsettled | :failed
-    and (now.seconds < then.seconds or are_fine and now_micros <= then_micros)
+  (now, then) = (listing.visit, sighting.visit)
+  lead = lead_of(now.details.changed, then.details.changed) else return false
+  is_own_time = now.details.inode == then.details.inode
+    or now.created is not none and then.created is not none
+    or (lead_of(listing.last_change, sighting.last_change) else 0) <= 0
+  then.outcome is not :unsettled | :failed and (lead == 0 or lead < 0 and is_own_time)
 }
 
 // It came after the sighting by the volunteers' clocks, and the drive's doesn't say otherwise.

@@ -7,7 +7,7 @@ fn look(second: Int, outcome: Outcome, entry: Entry? = none) -> Look {
   span = Span { began: at(second), ended: at(second + 1) }
   var visit = Visit { span, outcome, details: samples.details(1, second: second) }
   if entry is some(seen) { visit.entries["x"] = seen }
-  Look { survey: 0, number: 0, visit }
+  Look { survey: 0, number: 0, visit, last_change: visit.details.changed }
 }
 
 fn saw(second: Int) -> Look { look(second, :listed, file(2)) }
@@ -67,6 +67,21 @@ test "nor does a sighting for which the folder may not have held still" {
   outcome = each<Outcome>(:listed, :names_only, :passed, :unsettled, :failed)
   expect is_gone(changed(look(0, outcome, file(2)), 3), changed(look(5, :listed), 3))
     == (outcome is :unsettled | :failed)
+}
+
+test "an earlier time may be another folder's, but only if everything points that way" {
+  var sighting = changed(saw(0), 3), listing = changed(look(5, :listed), 2)
+  listing.visit.details.inode = 7
+  expect is_gone(sighting, listing)
+
+  match each("same time", "same inode", "births", "no change above") {
+    "same time" => listing = changed(listing, 3)
+    "same inode" => listing.visit.details.inode = 1
+    "births" => (sighting.visit.created, listing.visit.created) = (some(1), some(1))
+    else => listing.last_change = sighting.last_change
+  }
+
+  expect not is_gone(sighting, listing)
 }
 
 test "any sighting can hold a listing back, and a newer listing still counts" {

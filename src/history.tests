@@ -53,6 +53,26 @@ test "if the surveys took turns, it leaves just what's there" (history: History)
   expect sums.folders == drive.nodes.count(node => node.size is none)
 }
 
+// Moving a folder leaves the change times of those inside it, which may be older than the ones that
+// they replace.
+test "even if a tree was replaced by an older one that nobody had seen" (has_birth_times: Bool) {
+  var drive = History { steps: :these([]), has_birth_times, has_overlaps: false }.play()
+  steps: List<world.Step> = [
+    :add_folder(2, :b),  // drive/b/b
+    :add_folder(1, :c),  // drive/a/c
+    :add_folder(4, :c),  // drive/b/b/c
+    :add_file(5, :a),    // drive/a/c/a
+    :look(Trip { who: :ann, troubles: [(2, :refused)] }),
+  ]
+  for step in steps { drive.apply(step) }
+  drive.apply(:remove(1))
+  staged = drive.nodes.find_where(node => node.path == "drive/b/b") else panic("it was added")
+  drive.apply(:move(u8(staged), 0, :a))
+  drive.apply(:look(Trip { who: :bo }))
+  expect present_paths(drive.picture()) == drive.nodes.map(node => copy node.path).sorted()
+  expect contradictions.find(drive.picture()).is_empty()
+}
+
 test "surveys of a drive that stays as it is add up to all that they saw" (history: History) {
   drive = history.without_changes().play()
   picture = drive.picture()

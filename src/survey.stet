@@ -126,6 +126,18 @@ pub fn Survey.summary(self) -> Text {
   if unfinished == 0 { counts } else { "{counts}, {unfinished.with_commas()} unfinished" }
 }
 
+// For each visit, the latest change time of its folder and those above it.
+pub fn Survey.last_changes(self) -> List<FileTime> {
+  var times = @visits.map(visit => visit.details.changed)
+  for at, visit in @visits {
+    for _, entry in visit.entries {
+      if entry.visit is some(child) { times[child] = max(times[child], times[at]) }
+    }
+  }
+
+  times
+}
+
 // The path of each visit, on the surveyor's machine.
 pub fn Survey.paths(self) -> List<Text> {
   var paths = List.filled(@visits.size, @mount)
