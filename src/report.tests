@@ -180,3 +180,81 @@ test "an old listing from a fast clock doesn't wipe out a newer file" {
   expect reported(picture).contains("bo's survey is dated 23h ahead")
   expect reported(picture).contains("drive: the later look saw the older state")
 }
+
+// Only Ann may enter this.
+fn private(take inner: Folder) -> Folder {
+  Folder { ..inner, permissions: Permissions { owner: 5, group: 5, mode: 0o700 } }
+}
+
+fn drive_with(take folders: List<(Text, Folder)>, changed: Int) -> Folder {
+  folder(1, folders, [readme]).changed_at(changed)
+}
+
+const ledger = (Text("ledger"), file(7, 100))
+
+// Ann lists funds, and then Bo and she take turns to find the drive in these states.
+fn after_funds(tops: [Folder], has_births: Bool = false) -> Picture {
+  all = [drive_with([("funds", private(folder(2, files: [ledger])))], 0)] + tops
+  Picture.of(List.filled_by(all.size, turn => {
+    var taken = samples.survey(["ann", "bo"][turn % 2], 10 * turn, all[turn])
+    if turn % 2 == 0 { taken.by.user = 5 }
+    if not has_births {
+      for edit visit in taken.visits { visit.created = none }
+    }
+
+    taken
+  }))
+}
+
+fn with_money(take money: Folder) -> Folder {
+  drive_with([("money", private(money).changed_at(6))], 5)
+}
+
+test "a folder that may have been renamed keeps what was seen in it" {
+  picture = after_funds([with_money(folder(2, outcome: :refused))])
+  expect listed(picture) == [
+    "folder bo - drive/",
+    "moved ann - drive/funds/ [may now be drive/money]",
+    "folder bo - drive/money/ [never listed; refused bo]",
+    "file bo 10 drive/readme",
+    "folder ann - funds/",
+    "file ann 100 funds/ledger",
+  ]
+  expect reported(picture).ends_with("""
+    Picture
+      drive/ is bo-pc:/drive
+      funds/ may now be drive/money
+      3 folders, 2 files, 110 bytes
+      Oldest part: ann, 10m ago
+
+    Contradictions
+      none
+
+    Blind spots
+      drive/money: never listed; refused bo
+
+    Who should look next
+      ann, on ann-pc, can probably cover 1 blind spot:
+        /drive/money  [its permissions allow it]
+        Survey from /drive/money
+
+    """)
+}
+
+test "until the folder that it may be has been listed" {
+  whole = folder(2, files: [ledger, ("new", file(6, 5))])
+  picture = after_funds([with_money(folder(2, outcome: :refused)), with_money(whole)])
+  expect listed(picture)[1..3] == [
+    "gone ann - drive/funds/ [missing for bo, 9m ago]",
+    "gone ann 100 drive/funds/ledger [missing for bo, 9m ago]",
+  ]
+  expect reported(picture).contains("drive/ is ann-pc:/drive\n  2 folders, 3 files, 115 bytes\n")
+}
+
+test "it's gone if nobody was refused, or if birth times tell the two apart" {
+  (picture, counts) = each(
+    (after_funds([drive_with([], 5)]), "1 folder"),
+    (after_funds([with_money(folder(3, outcome: :refused))], has_births: true), "2 folders"),
+  )
+  expect reported(picture).contains("  {counts}, 1 file, 10 bytes\n  Entries that are gone: 2\n")
+}
