@@ -1,5 +1,6 @@
 // Plays the random histories for people who have mounted the drive in different ways. Their surveys
 // may then have too little in common to be joined, and each piece counts in the totals.
+import arrays
 import ./contradictions
 import ./inventory
 import ./picture { Picture }
@@ -161,6 +162,42 @@ test "a full survey that joins them all leaves just what's there" (
   files = world.files_among(drive.nodes)
   sums = totals.add_up(picture.rows)
   expect sums.files == files.size and sums.bytes == files.sum(node => node.size else 0)
+}
+
+// Ann sees everything, and then a folder goes to a new name, anywhere, and may gain a file.
+test "a refusal at a folder's new name loses nothing, and listing it leaves just what's there" (
+  history: History,
+  styles: [world.Style; 2],
+  choices: [u8; 2],
+  has_grown: Bool,
+  has_names: Bool,
+) {
+  (ann, bo) = (Mount { style: styles[0] }, Mount { style: styles[1] })
+  var drive =
+    History { ..history, has_overlaps: false }.play(with_true_inodes(Mounts { of: [ann, bo, ann] }))
+  drive.apply(:look(world.Trip { who: :ann }))
+  seen = world.files_among(drive.nodes)
+  folders = drive.nodes.filter(node => node.size is none)
+  [moved, parent] = arrays.map(choices, choice => folders[Int(choice) % folders.size])
+  if world.is_under(parent.path, moved.path) { return }
+
+  drive.tick += 1
+  drive.move(moved.path, "{parent.path}/renamed")
+  drive.tick += 1
+  if has_grown { drive.add("{parent.path}/renamed/new", 0) }
+  at = folders.find(moved) else panic("it's one of them")
+  trouble: world.Trouble = if has_names { :names_only(true) } else { :refused }
+  drive.apply(:look(world.Trip { who: :bo, troubles: [(u8(at), trouble)] }))
+  picture = drive.picture()
+  for file in seen {
+    expect picture.rows.any(row => row.is_present() and row.details?.inode == file.inode)
+  }
+
+  expect totals.add_up(picture.rows).bytes == seen.sum(node => node.size else 0)
+
+  drive.apply(:look(world.Trip { who: :cy }))
+  expect drive.picture().rows.filter(row => row.is_present()).map(row => copy row.path).sorted()
+    == drive.nodes.map(node => copy node.path).sorted()
 }
 
 test "nothing is gone from a drive that only grows, whoever's clock is wrong" (

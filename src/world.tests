@@ -159,7 +159,7 @@ fn World.remove(edit self, path: Str) {
   @touch_parent(path)
 }
 
-fn World.move(edit self, from: Str, to: Str) {
+pub fn World.move(edit self, from: Str, to: Str) {
   if @at(to) is not none or is_under(to, from) { return }
   @touch_links(@nodes.filter(node => node.path == from))
   for edit node in @nodes {
