@@ -1,16 +1,10 @@
 # Notes
 
 ## Open questions
-- A mount that gives no birth times, or makes up inode numbers, can leave it unclear which folder a
-  look was at (see Combining). Without birth times, a folder that's renamed and gains a file looks
-  like a new one. With made-up numbers the rename is enough, and two numbers can match by chance.
-  If the next person is refused there, its contents are marked as gone, against rule 1, until
-  they're listed again. Should a folder that may have been displaced be kept as a piece of its own?
-  Folders that really were removed would then stay in the totals too.
-- Two file systems can have tops with the same inode number and birth time: a snapshot and its
-  original, cloned disks, or two that were made at the same moment. Unless one survey met both,
-  they're taken for one folder, and the later listing marks the other's entries as gone, perhaps
-  with no warning. Should volunteers name the drive that they survey, so that this can't happen?
+- A missing folder is kept if the refused one was first seen after its last sighting, going by each
+  look's own time. So a folder that has always been shut counts as new if the only survey to see the
+  missing one came upon it later in its walk, and a removed folder then lingers. Should two folders
+  that one survey met be taken as different? A folder that moved during that survey could be lost.
 
 ## Rules that must always hold
 1. Being refused entry never erases what someone else saw.
@@ -24,6 +18,8 @@
 6. Nobody is sent to a folder that just refused them, and everyone who is asked to look closes a gap
    that those before them don't.
 7. Surveying changes nothing on the drive, and saving never loses a survey that was already saved.
+8. A folder that's kept because it may have been renamed counts once, and stops being kept when the
+   folders that it may be have been listed.
 
 ## Other rules
 Surveying
@@ -58,7 +54,12 @@ Combining
 - One that's moved during a survey and met twice counts twice, until another survey connects the
   two.
 - A folder with no birth time can be followed through a move only if its entries haven't changed.
-  Otherwise it's a new folder, and its old contents go with its old name.
+  Otherwise it's a new folder, and its old contents go with its old name, unless it's kept as
+  README.md says.
+- For that, a listing of just names is a refusal, and isn't a listing in full. A folder is seen when
+  it's visited or its name is, and seeing two at overlapping times makes neither one new. Birth times
+  tell two apart only if both have one. A folder inside a kept piece hasn't gone.
+- A kept folder takes along all that was in it, apart from a folder that has been surveyed since.
 - Such a folder is taken to be the last one that had its name, unless that one is known to have
   moved, or someone's look shows that a newer one had been born there by then.
 - A mount that makes up inode numbers can't show a move. There a folder is the one that was last

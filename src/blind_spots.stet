@@ -18,6 +18,7 @@ spec fn is_unlisted(picture: Picture, row: Row) -> Bool {
   number = row.folder else return false
   row.gone is none
     and row.moved_to is none
+    and row.kept is none
     and number < picture.atlas.folders.size
     and every look in picture.atlas.folders[number].looks { look.visit.outcome is not :listed }
 }
@@ -26,7 +27,12 @@ spec fn is_unlisted(picture: Picture, row: Row) -> Bool {
 pub fn find(picture: Picture, oldest: Moment?) -> List<BlindSpot> {
   claim are_in_order(result)
 
-  // A folder that's there, and that nobody has listed in full, is always one.
+  // Nobody is sent to a folder that's missing, even if it's kept.
+  claim every spot in result {
+    spot.row < picture.rows.size and picture.rows[spot.row].kept is none
+  }
+
+  // Any other that's there, and that nobody has listed in full, is always one.
   claim every at in 0..picture.rows.size {
     if is_unlisted(picture, picture.rows[at]) {
       any spot in result { spot.row == at }
@@ -37,7 +43,7 @@ pub fn find(picture: Picture, oldest: Moment?) -> List<BlindSpot> {
   for at, row in picture.rows {
     invariant are_in_order(spots) and every spot in spots { spot.row < at }
 
-    if not row.is_present() { continue }
+    if not row.is_present() or row.kept is not none { continue }
     folder = row.folder else continue
     reason = reason_for(picture.atlas.folders[folder], oldest) else continue
     spots.push(BlindSpot { row: at, folder, reason })

@@ -43,6 +43,7 @@ fn size_of(row: Row) -> Text {
 }
 
 fn notes_on(picture: Picture, row: Row, now: Moment) -> List<Text> {
+  if row.may_be is some(folder) { return [words.guess(picture, folder)] }
   if row.moved_to is some(folder) {
     return picture.path_of(folder).map(path => ["later seen at {path}"])
       else ["later seen elsewhere"]

@@ -6,6 +6,7 @@ import ./atlas {
   stands_for,
 }
 import ./evidence { Look }
+import ./renames { Guess, is_plausible }
 import ./survey { Details, Kind, Span, Survey }
 
 pub data Source { survey: Size, span: Span }
@@ -19,7 +20,9 @@ pub data Row {
   seen: Source,
   gone: Source? = none,  // what shows that it, or a folder above it, is no longer there
   folder: Size? = none,  // the folder that it is, whose entries follow
-  moved_to: Size? = none,  // the folder that it is, if that has since been seen somewhere else
+  moved_to: Size? = none,  // the folder that it is, if that's laid out somewhere else
+  may_be: Size? = none,  // what `moved_to` may now be, if it's missing and is kept as a piece
+  kept: Guess? = none,  // why the piece that it's in is kept, if that's missing
   finding: ProofOnly<Finding?> = proof_only(none),  // what it shows, of its parent's findings
 }
 
@@ -162,26 +165,29 @@ fn is_within(atlas: ProofOnly<Atlas>, homes: [Slot?], inner: Size, outer: Size) 
 }
 
 // Someone who was at a folder after it went missing, or as it did, has found it, even if we can't
-// tell where. A look that failed before it read a name may have failed because the folder had gone.
+// tell where.
 fn outlived(folder: Folder, gone: Source) -> Bool {
   claim result == was_visited_since(folder, gone)
 
-  folder.looks.any(look => {
-    was_there = look.visit.got_in() or look.visit.outcome is :refused
-    was_there and not look.visit.span.is_before(gone.span)
-  })
+  folder.looks.any(look => look.visit.found_folder() and not look.visit.span.is_before(gone.span))
 }
 
-// `tops` has the folders that begin a piece, and grows as the rows are laid out.
+// A folder that begins a piece.
+data Top { folder: Size, kept: Guess? = none }
+
+// `tops` grows as the rows are laid out. `guesses` has the missing folders to keep.
 type Layout {
   atlas: read Atlas,
-  findings: List<List<Finding>>,
-  homes: List<Slot?>,
-  tops: List<Size>,
+  findings: [List<Finding>],
+  homes: [Slot?],
+  guesses: read Map<Size, Guess>,
+  tops: List<Top>,
   labels: Set<Text> = Set(),
   rows: List<Row> = [],
 }
   claim are_findings_of(@atlas, @findings) and are_latest(@atlas, @findings, @homes)
+  claim every folder, guess in @guesses { is_plausible(@atlas, folder, guess) }
+  claim every top in @tops { is_kept_fairly(@atlas, top.folder, top.kept) }
   claim every at in 0..@rows.size { is_justified(@atlas, @rows, at, @rows[at]) }
 
 // Skips the folders that everybody only passed through, on one way down.
@@ -211,17 +217,18 @@ fn Layout.new_label(edit self, path: Str) -> Text {
   label
 }
 
-fn Layout.add_piece(edit self, top: Size) {
+fn Layout.add_piece(edit self, top: Top) {
   proved require are_opened(@findings, @rows, @rows.size, [])
+  proved require is_kept_fairly(@atlas, top.folder, top.kept)
   claim are_opened(@findings, @rows, @rows.size, [])
   claim identical(@atlas, old @atlas)
 
-  folder = @trimmed(top)
+  folder = if top.kept is none { @trimmed(top.folder) } else { top.folder }
   look = @atlas.folders[folder].latest()
   path = @new_label(@atlas.path_of(look))
   (details, seen) = (look.visit.details, source_of(look))
   var waiting = List<Row>()
-  waiting.push(Row { path, parent: none, kind: :folder, details, seen, folder })
+  waiting.push(Row { path, parent: none, kind: :folder, details, seen, folder, kept: top.kept })
   while waiting.pop() is some(row) {
     invariant identical(@atlas, old @atlas) and are_opened(@findings, @rows, @rows.size, waiting)
     invariant every next in waiting { is_justified(@atlas, @rows, @rows.size, next) }
@@ -257,20 +264,50 @@ fn Layout.row_for(edit self, slot: Slot, parent: Size) -> Row {
     details: entry.details,
     seen: source_of(looks[finding.source]),
     gone: finding.gone_by.map(at => source_of(looks[at])) else above.gone,
+    kept: above.kept,
     finding: proof_only(finding),
   }
 
   folder = finding.folder else return row
   if @homes[folder] != slot {
     row.moved_to = folder
-  } else if row.gone is some(gone) and outlived(@atlas.folders[folder], gone) {
+  } else if (row.gone else row.kept?.missed) is some(gone)
+      and outlived(@atlas.folders[folder], gone) {
     row.moved_to = folder
-    @tops.push(folder)
+    @tops.push(Top { folder })
+  } else if @guesses.get(folder) is some(guess) and row.gone == guess.missed {
+    (row.moved_to, row.may_be) = (some(folder), some(guess.folder))
+    @tops.push(Top { folder, kept: guess })
   } else {
     row.folder = folder
   }
 
   row
+}
+
+fn rows_for(
+  atlas: Atlas,
+  findings: [List<Finding>],
+  homes: [Slot?],
+  guesses: Map<Size, Guess>,
+) -> List<Row> {
+  proved require are_findings_of(atlas, findings) and are_latest(atlas, findings, homes)
+  proved require every folder, guess in guesses { is_plausible(atlas, folder, guess) }
+  claim every at in 0..result.size { is_justified(atlas, result, at, result[at]) }
+  claim every at in 0..result.size { is_complete(atlas, result, at) }
+
+  var tops = List<Top>()
+  for folder, home in homes {
+    if home is none { tops.push(Top { folder }) }
+  }
+
+  var layout = Layout { atlas, findings, homes, guesses, tops }, done = 0
+  while done < layout.tops.size {
+    layout.add_piece(layout.tops[done])
+    done += 1
+  }
+
+  layout.rows
 }
 
 fn lay_out(atlas: Atlas) -> List<Row> {
@@ -279,18 +316,16 @@ fn lay_out(atlas: Atlas) -> List<Row> {
 
   findings = List.filled_by(atlas.folders.size, number => atlas.findings(number))
   homes = homes_of(atlas, findings)
-  var tops = List<Size>()
-  for folder, home in homes {
-    if home is none { tops.push(folder) }
-  }
 
-  var layout = Layout { atlas, findings, homes, tops }, done = 0
-  while done < layout.tops.size {
-    layout.add_piece(layout.tops[done])
-    done += 1
+  // Keeping one folder can bring back what another may now be. It never takes a folder away, so the
+  // guesses settle.
+  var guesses = Map<Size, Guess>()
+  loop {
+    rows = rows_for(atlas, findings, homes, guesses)
+    needed = renames.guess(atlas, findings, rows)
+    if needed.all((folder, guess) => guesses.get(folder) == guess) { return rows }
+    guesses = needed
   }
-
-  layout.rows
 }
 
 pub fn Picture.of(take surveys: List<Survey>) -> Picture {

@@ -1,4 +1,4 @@
-// What every row of a picture is proved to meet. This restates rules 1, 2 and 5 of NOTES.md in
+// What every row of a picture is proved to meet. This restates rules 1, 2, 5 and 8 of NOTES.md in
 // terms of the looks, without the code's helpers.
 part of picture
 
@@ -6,11 +6,17 @@ spec fn is_source(source: Source, look: Look) -> Bool {
   source.survey == look.survey and source.span == look.visit.span
 }
 
+spec fn is_kept_fairly(atlas: Atlas, folder: Size, kept: Guess?) -> Bool {
+  if kept is some(guess) { is_plausible(atlas, folder, guess) }
+}
+
 // A piece's top is credited to a look at it, and is never gone or moved.
 spec fn is_top(atlas: Atlas, row: Row) -> Bool {
   folder = row.folder else return false
   row.gone is none
     and row.moved_to is none
+    and row.may_be is none
+    and is_kept_fairly(atlas, folder, row.kept)
     and folder < atlas.folders.size
     and any look in atlas.folders[folder].looks { is_source(row.seen, look) }
 }
@@ -60,13 +66,22 @@ spec fn has_enclosed(atlas: Atlas, outer: Size, inner: Size) -> Bool {
 }
 
 // A folder is marked as moved only if it was found elsewhere no earlier, or was visited after it
-// went missing, or would otherwise be inside itself. One that was visited then never goes with its
-// name.
+// went missing, or would otherwise be inside itself, or may have been renamed. One that was visited
+// then never goes with its name.
 spec fn is_placed(atlas: Atlas, parent: Size, finding: Finding, row: Row) -> Bool {
-  folder = finding.folder else return row.folder is none and row.moved_to is none
-  is_still_there = row.gone is some(gone)
+  folder =
+    finding.folder else return row.folder is none and row.moved_to is none and row.may_be is none
+  is_still_there = (row.gone else row.kept?.missed) is some(gone)
     and folder < atlas.folders.size
     and was_visited_since(atlas.folders[folder], gone)
+  if row.may_be is some(other) {
+    missed = row.gone else return false
+    return row.moved_to == folder
+      and row.folder is none
+      and not is_still_there
+      and is_plausible(atlas, folder, Guess { missed, folder: other })
+  }
+
   if row.moved_to is none { return row.folder == folder and not is_still_there }
   row.moved_to == folder
     and row.folder is none
@@ -87,6 +102,7 @@ spec fn is_entry(atlas: Atlas, above: Row, row: Row) -> Bool {
     and survey.is_joined(row.path, above.path, finding.name)
     and row.kind == entry.kind
     and row.details == entry.details
+    and row.kept == above.kept
     and is_placed(atlas, number, finding, row)
     and if finding.gone_by is some(at) {
       row.gone is some(gone) and is_source(gone, looks[at])

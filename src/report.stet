@@ -35,19 +35,25 @@ fn survey_line(origin: Origin, now: Moment) -> Text {
 }
 
 fn piece_lines(picture: Picture) -> List<Text> {
-  var lines = List<Text>()
+  var lines = List<Text>(), guesses = List<Text>()
   for row in picture.rows {
     if row.parent is not none { continue }
+    top = survey.join_path(row.path, "")
+    if row.kept is some(guess) {
+      guesses.push("{top} {words.guess(picture, guess.folder)}")
+      continue
+    }
+
     look = picture.atlas.folders[row.folder else panic("a piece begins with a folder")].latest()
     host = picture.atlas.origins[look.survey].by.host
-    lines.push("{survey.join_path(row.path, "")} is {host}:{picture.atlas.path_of(look)}")
+    lines.push("{top} is {host}:{picture.atlas.path_of(look)}")
   }
 
   if lines.size > 1 {
     lines.push("No overlap joins these {lines.size} pieces. Survey a folder that's above them all.")
   }
 
-  lines
+  lines + guesses
 }
 
 fn total_lines(picture: Picture, now: Moment) -> List<Text> {

@@ -80,6 +80,9 @@ pub fn Visit.got_in(self) -> Bool {
   @outcome is not :refused | :failed or not @entries.is_empty()
 }
 
+// A visit that failed before it read a name may have failed because the folder had gone.
+pub fn Visit.found_folder(self) -> Bool { @got_in() or @outcome is :refused }
+
 pub data Surveyor { name: Text, host: Text, user: Int, groups: List<Int> }
 
 // The first visit is to `mount`, the top of the file system that holds `start`.

@@ -25,6 +25,11 @@ pub fn credit(picture: Picture, source: Source, now: Moment) -> Text {
   "{picture.name_of(source)}, {age(source.span.began, now)}"
 }
 
+// What's said of a missing folder that may be this one.
+pub fn guess(picture: Picture, folder: Size) -> Text {
+  "may now be {picture.path_of(folder) else panic("a folder that refused someone has a row")}"
+}
+
 pub fn timestamp(moment: Moment) -> Text { time.format(moment.round_down(1s)).replace(".000", "") }
 
 pub fn size(bytes: i128) -> Text {

@@ -1,0 +1,160 @@
+import ./blind_spots
+import ./picture { Picture }
+import ./samples { file, refused }
+import ./survey { Entry, Outcome, Survey }
+import ./world { History, Mounts }
+
+type Named = (Text, samples.Folder)
+
+// A folder with no birth time. Its inode number is also its change time, so it's like no other.
+fn plain(inode: Int, take folders: List<Named> = [], outcome: Outcome = :listed) -> samples.Folder {
+  samples.Folder { inode, changed: inode, folders, outcome }
+}
+
+const funds = samples.Folder { inode: 2, changed: 2, files: [("ledger", file(99))] }
+
+fn shut(inode: Int) -> samples.Folder { plain(inode, outcome: :refused) }
+
+// Surveys in turn of a top that holds these folders, and changes each time.
+fn surveys_of(states: [List<Named>]) -> List<Survey> {
+  samples.in_turn(List.filled_by(states.size, at => plain(1, states[at]).changed_at(100 + at)))
+}
+
+fn guesses_in(take surveys: List<Survey>) -> List<Text> {
+  picture = Picture.of(surveys)
+  picture.rows.filter_map(row => "{row.path} is {try picture.path_of(try row.may_be)}")
+}
+
+fn guesses(states: [List<Named>]) -> List<Text> { guesses_in(surveys_of(states)) }
+
+test "a folder is kept for a refusal of either kind, and for no other trouble" (outcome: Outcome) {
+  expect guesses([[("funds", funds)], [("money", plain(3, outcome: outcome))]]).size
+    == if outcome is :refused | :names_only { 1 } else { 0 }
+}
+
+test "not if nothing was seen in it" {
+  expect guesses([[("funds", each(plain(2), shut(2)))], [("money", shut(3))]]).is_empty()
+}
+
+test "not for a refusal in a later survey than the one that missed it" {
+  expect guesses([[("funds", funds)], [], [("money", shut(3))]]).is_empty()
+}
+
+test "not if the refused folder was seen beside it, though it was visited afterward" {
+  var surveys = surveys_of([[("funds", funds), ("money", shut(3))], [("money", shut(3))]])
+  for at, edit visit in surveys[0].visits {
+    visit.span = Span { began: samples.at(2 * at), ended: samples.at(2 * at + 1) }
+  }
+
+  expect guesses_in(surveys).is_empty()
+}
+
+test "or if just their names were seen together" {
+  var surveys = surveys_of([[("funds", funds)], [], [("money", shut(3))]])
+  edit top = surveys[1].visits[0]
+  top.outcome = :names_only
+  top.entries["funds"] = Entry { kind: :unknown }
+  expect guesses_in(surveys) == ["drive/funds is drive/money"]
+
+  surveys[1].visits[0].entries["money"] = Entry { kind: each(:unknown, :folder) }
+  expect guesses_in(surveys).is_empty()
+}
+
+test "birth times tell two folders apart only if both have one, and they differ" {
+  (before, after) = (each<Int?>(none, 1), each<Int?>(none, 1, 2))
+  found = guesses([
+    [("funds", samples.Folder { ..funds, created: before })],
+    [("money", samples.Folder { ..shut(3), created: after })],
+  ])
+  expect found.is_empty() == (before == 1 and after == 2)
+}
+
+test "it's the first by path that's new, still there and not yet listed" {
+  before: List<Named> = [("a", shut(3)), ("funds", funds)]
+  after: List<Named> = [("d", shut(6)), ("c", shut(5)), ("b", shut(4)), ("a", shut(3))]
+  expect guesses([before, after]) == ["drive/funds is drive/b"]
+  expect guesses([before, after, [("b", plain(4)), ("d", shut(6))]]) == ["drive/funds is drive/d"]
+  expect guesses([before, after, [("b", plain(4)), ("d", plain(6))]]).is_empty()
+}
+
+test "what it may now be can be inside another folder that's kept" {
+  expect guesses([
+    [("funds", funds), ("team", plain(3))],
+    [("team", plain(3, [("money", shut(4))]).changed_at(50))],
+    [("crew", shut(5))],
+  ]) == ["drive/funds is team/money", "drive/team is drive/crew"]
+}
+
+test "it's kept once and whole, with no blind spots, even if it was only passed through" {
+  outer = plain(3, [("funds", plain(2, [("old", shut(4))]))], each(:listed, :passed))
+  picture = Picture.of(surveys_of([[("team", outer)], [("b", shut(5)), ("c", shut(6))]]))
+  expect picture.rows.filter(row => row.is_present()).map(row => copy row.path)
+    == ["drive", "drive/b", "drive/c", "team", "team/funds", "team/funds/old"]
+  expect blind_spots.find(picture, samples.at(99)).map(spot => copy picture.rows[spot.row].path)
+    == ["drive", "drive/b", "drive/c"]
+}
+
+test "a folder in it that has been visited since is still a piece of its own" {
+  var surveys = surveys_of([[("team", plain(3, [("old", shut(4))]))], [("crew", shut(5))]])
+  picture = Picture.of(surveys + [samples.survey("cy", 20, shut(4), mount: "/old")])
+  expect blind_spots.find(picture, none).map(spot => copy picture.rows[spot.row].path)
+    == ["drive/crew", "old"]
+}
+
+// Every look that saw the folder. A name with no details is that of the nearest folder before or
+// after it, unless a look between them lacks the name or has something else under it.
+fn sightings(atlas: Atlas, number: Size) -> List<Span> {
+  var spans = List<Span>()
+  for look in atlas.folders[number].looks {
+    if look.visit.outcome is not :failed or look.visit.entries.size > 0 {
+      spans.push(look.visit.span)
+    }
+  }
+
+  for parent in atlas.folders {
+    for name in parent.names() {
+      for run in parent.looks.split_where(look => atlas.rules_out(look, name, number)) {
+        if not run.any(look => atlas.folder_at(look, name) == number) { continue }
+        spans.extend(run.filter(look => look.saw(name)).map(look => look.visit.span))
+      }
+    }
+  }
+
+  spans
+}
+
+// The rule in README.md, word for word.
+fn may_now_be(picture: Picture, number: Size, missed: Source) -> Size? {
+  looks = picture.atlas.folders[number].looks
+  if not looks.any(look => look.visit.entries.size > 0) { return none }
+  seen = sightings(picture.atlas, number)
+  picture.rows
+    .filter(row => {
+      other = row.folder else return false
+      tries = picture.atlas.folders[other].looks
+      are_told_apart = looks.any(a => {
+        tries.any(b => a.visit.created is some(x) and b.visit.created is some(y) and x != y)
+      })
+
+      tries.any(look => look.survey == missed.survey and look.visit.outcome.is_refusal)
+        and sightings(picture.atlas, other).all(b => seen.all(a => a.ended < b.began))
+        and not are_told_apart
+        and row.gone is none
+        and tries.all(look => look.visit.outcome is not :listed)
+    })
+    .min_by(row => row.path[..])?.folder
+}
+
+test "just the folders that the rule names are kept, after any history" (
+  history: History,
+  mounts: Mounts,
+) {
+  picture = history.play(mounts).picture()
+  for row in picture.rows {
+    missed = row.gone else continue
+    number = (if row.may_be is none { row.folder } else { row.moved_to }) else continue
+    expect row.may_be == may_now_be(picture, number, missed)
+    pieces = picture.rows.filter(top => top.parent is none and top.folder == number)
+    expect pieces.map(top => top.kept?.folder) == if row.may_be is none { [] } else { [row.may_be] }
+  }
+}
