@@ -57,8 +57,10 @@ Combining
   Otherwise it's a new folder, and its old contents go with its old name, unless it's kept as
   README.md says.
 - For that, a listing of just names is a refusal, and isn't a listing in full. A folder is seen when
-  it's visited or its name is, and seeing two at overlapping times makes neither one new. Birth times
-  tell two apart only if both have one. A folder inside a kept piece hasn't gone.
+  it's visited or its name is, and seeing two at overlapping times makes neither one new. A folder
+  inside a kept piece hasn't gone.
+- Birth times tell those two apart only if both have one. If the missing one had changed when it was
+  last read, and that look gave no birth time, they don't tell it from a folder born by that change.
 - A kept folder takes along all that was in it, apart from a folder that has been surveyed since.
 - Such a folder is taken to be the last one that had its name, unless that one is known to have
   moved, or someone's look shows that a newer one had been born there by then.

@@ -21,8 +21,6 @@ fn Spot.inode(self) -> Int { @visit.details.inode }
 
 fn Spot.has_exact_times(self) -> Bool { survey.is_exact(@visit.details.changed) }
 
-fn Spot.birth(self) -> FileTime? { survey.to_micros(FileTime.from_nanos(try @visit.created)) }
-
 // The inode number that one survey found.
 data Member { survey: Size, inode: Int }
 
@@ -352,7 +350,7 @@ fn Joiner.join_by_inodes(edit self, spots: [Spot], surveys: [Survey]) {
   tops = @tops(spots)
   var births = Map<Position, List<FileTime>>()
   for spot in spots {
-    births.get_or_insert(position_of(spot, tops), []).push_unique(spot.birth() else continue)
+    births.get_or_insert(position_of(spot, tops), []).push_unique(spot.visit.birth() else continue)
   }
 
   // If several folders have been there with that number, it's the last to be born before it
@@ -363,7 +361,7 @@ fn Joiner.join_by_inodes(edit self, spots: [Spot], surveys: [Survey]) {
       survey.compare_times(birth, spot.visit.details.changed) <= 0
     })
 
-    some((position, try (spot.birth() else known.max())))
+    some((position, try (spot.visit.birth() else known.max())))
   })
 
   @join_by(spots, spot => some(position_of(spot, tops)))
@@ -383,13 +381,16 @@ fn lacks_birth_times(taken: Survey) -> Bool { taken.visits.all(visit => visit.cr
 pub fn align(surveys: [Survey]) -> List<List<Size>> {
   spots = spots_of(surveys)
   groups = spots.map(spot => {
-    Group { members: [Member { survey: spot.survey, inode: spot.inode() }], birth: spot.birth() }
+    Group {
+      members: [Member { survey: spot.survey, inode: spot.inode() }],
+      birth: spot.visit.birth(),
+    }
   })
 
   var joiner = Joiner { sets: UnionFind.new(), groups, numbered_apart: numbered_apart(spots) }
 
   // An inode number may be used again, but not with the same birth time.
-  joiner.join_by(spots, spot => some((spot.inode(), try spot.birth())))
+  joiner.join_by(spots, spot => some((spot.inode(), try spot.visit.birth())))
   joiner.join_by_inodes(spots, surveys)
   joiner.follow_up(spots)
   _ = joiner.follow_down(spots, needs_same_inode: true)

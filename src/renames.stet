@@ -1,8 +1,9 @@
 // Guesses which missing folders have only been renamed or moved. Without a birth time, one that has
 // also changed looks like a new folder, and a refusal there mustn't erase what was seen in it.
+import system { FileTime }
 import ./atlas { Atlas, Finding, Folder }
 import ./picture { Row, Source }
-import ./survey { Span }
+import ./survey { Span, Visit }
 
 // `missed` is the look that first found a folder missing, and `folder` is what it may now be.
 pub data Guess { missed: Source, folder: Size }
@@ -14,20 +15,19 @@ spec fn is_still_shut(folder: Folder, survey: Size) -> Bool {
   }) and every look in folder.looks { look.visit.outcome is not :listed }
 }
 
-spec fn is_born(folder: Folder, micros: Int?) -> Bool {
-  if micros is none {
+spec fn is_born(folder: Folder, birth: FileTime?) -> Bool {
+  if birth is none {
     return every look in folder.looks { look.visit.created is none }
   }
 
-  any look in folder.looks {
-    look.visit.created is some(nanos) and nanos.floor_div(1000) == micros
-  }
+  any look in folder.looks { look.visit.birth() == birth }
 }
 
-spec fn may_share_birth(a: Folder, b: Folder) -> Bool {
-  is_born(a, none)
-    or is_born(b, none)
-    or any micros: Int { is_born(a, micros) and is_born(b, micros) }
+spec fn may_share_birth(missing: Folder, other: Folder) -> Bool {
+  is_born(missing, none)
+    or is_born(other, none)
+    or (any birth: FileTime { is_born(missing, birth) and is_born(other, birth) })
+    or any look in missing.looks { look.visit.created is none and look.visit.entries.size > 0 }
 }
 
 pub spec fn is_plausible(atlas: Atlas, folder: Size, guess: Guess) -> Bool {
@@ -38,12 +38,10 @@ pub spec fn is_plausible(atlas: Atlas, folder: Size, guess: Guess) -> Bool {
     and may_share_birth(atlas.folders[folder], atlas.folders[guess.folder])
 }
 
-// In microseconds.
-fn birth_of(folder: Folder) -> Int? {
+fn birth_of(folder: Folder) -> FileTime? {
   claim is_born(folder, result)
 
-  look = try folder.looks.first_where(look => look.visit.created is not none)
-  (try look.visit.created).floor_div(1000)
+  (try folder.looks.first_where(look => look.visit.created is not none)).visit.birth()
 }
 
 fn widened(span: Span?, added: Span) -> Span {
@@ -83,7 +81,7 @@ fn times_seen(atlas: Atlas, findings: [List<Finding>]) -> List<Span?> {
 // A folder that's there, and that nobody has listed in full.
 data Candidate { folder: Size, path: Str, first_seen: Moment }
 
-type Births = any_birth | only(Int?)
+type Births = any_birth | only(FileTime?)
 
 // The candidates that refused each survey, in order of path, both together and by birth time. Only
 // the first that's new enough is ever wanted, so each list keeps those that are newer than all
@@ -126,10 +124,54 @@ fn Candidates.of(atlas: Atlas, rows: [Row], seen: [Span?]) -> Candidates {
   Candidates { lists }
 }
 
+// The birth times that don't tell a candidate from this folder. If it had changed when it was last
+// read, and that gave none, then its name may have passed to any folder that had been born by then.
+fn Candidates.births_for(self, folder: Folder, last_read: Visit) -> List<Births> {
+  claim every births in result {
+    births is :only(none)
+      or births is :only(birth) and is_born(folder, birth)
+      or is_born(folder, none)
+      or last_read.created is none
+  }
+
+  birth = birth_of(folder) else return [:any_birth]
+  var fitting: List<Births> = [:only(none), :only(birth)]
+  changed = last_read.details.changed
+  is_in_doubt = last_read.created is none and folder.looks.all(look => {
+    look.visit.created is none or survey.compare_times(look.visit.details.changed, changed) < 0
+  })
+
+  if not is_in_doubt { return fitting }
+  for (_, births), _ in @lists {
+    if births is :only(some(other)) and survey.compare_times(other, changed) <= 0 {
+      fitting.push(births)
+    }
+  }
+
+  fitting
+}
+
 // The first by path that nobody had seen by `last_seen`.
 fn Candidates.first(self, survey: Size, births: Births, last_seen: Moment) -> Candidate? {
   list = try @lists.get((survey, births))
   list.get(list.partition_point(candidate => candidate.first_seen <= last_seen))
+}
+
+fn Candidates.guess_for(
+  self,
+  atlas: Atlas,
+  number: Size,
+  missed: Source,
+  last_seen: Moment,
+) -> Guess? {
+  proved require are_filed(atlas, self)
+  claim if result is some(found) { is_plausible(atlas, number, found) }
+
+  folder = atlas.folders[number]
+  last_read = try folder.looks.last_where(look => not look.visit.entries.is_empty())
+  firsts = @births_for(folder, last_read.visit)
+    .filter_map(births => @first(missed.survey, births, last_seen))
+  Guess { missed, folder: (try firsts.min_by(candidate => candidate.path)).folder }
 }
 
 // Returns a guess for each folder that the rows show as missing, and that should be kept.
@@ -142,16 +184,11 @@ pub fn guess(atlas: Atlas, findings: [List<Finding>], rows: [Row]) -> Map<Size, 
   candidates = Candidates.of(atlas, rows, seen)
   for row in rows {
     missed = row.gone else continue
-    number = (if row.may_be is none { row.folder } else { row.moved_to }) else continue
-    folder = atlas.folders[number]
-    if folder.looks.all(look => look.visit.entries.is_empty()) { continue }
-
-    last_seen = (seen[number] else panic("it was seen in its parent")).ended
-    birth = birth_of(folder)
-    fitting: List<Births> = if birth is none { [:any_birth] } else { [:only(none), :only(birth)] }
-    firsts = fitting.filter_map(births => candidates.first(missed.survey, births, last_seen))
-    first = firsts.min_by(candidate => candidate.path) else continue
-    guesses[number] = Guess { missed, folder: first.folder }
+    folder = (if row.may_be is none { row.folder } else { row.moved_to }) else continue
+    last_seen = (seen[folder] else panic("it was seen in its parent")).ended
+    if candidates.guess_for(atlas, folder, missed, last_seen) is some(found) {
+      guesses[folder] = found
+    }
   }
 
   guesses

@@ -1,4 +1,5 @@
 import ./blind_spots
+import ./evidence { Look }
 import ./picture { Picture }
 import ./samples { file, refused }
 import ./survey { Entry, Outcome, Survey }
@@ -69,6 +70,16 @@ test "birth times tell two folders apart only if both have one, and they differ"
   expect found.is_empty() == (before == 1 and after == 2)
 }
 
+test "nor if it was last read without one, and may by then have been the newer folder" {
+  (changed, created, is_kept) = each((8, 7, true), (8, 9, false), (6, 5, false))
+  found = guesses([
+    [("funds", samples.Folder { ..funds, created: 1, changed: 6 })],
+    [("funds", samples.Folder { ..funds, changed })],
+    [("money", samples.Folder { ..shut(2), created, changed: 10 })],
+  ])
+  expect found.size == if is_kept { 1 } else { 0 }
+}
+
 test "it's the first by path that's new, still there and not yet listed" {
   before: List<Named> = [("a", shut(3)), ("funds", funds)]
   after: List<Named> = [("d", shut(6)), ("c", shut(5)), ("b", shut(4)), ("a", shut(3))]
@@ -123,6 +134,18 @@ fn sightings(atlas: Atlas, number: Size) -> List<Span> {
   spans
 }
 
+// Whether it was last read with no birth time, in a state that's later than any that was seen with
+// one, and not before this birth.
+fn may_be_newer(looks: [Look], born: Int) -> Bool {
+  last = looks.filter(look => look.visit.entries.size > 0).last()?.visit else return false
+  last.created is none
+    and survey.compare_times(FileTime.from_nanos(born), last.details.changed) <= 0
+    and looks.all(look => {
+      look.visit.created is none
+        or survey.compare_times(look.visit.details.changed, last.details.changed) < 0
+    })
+}
+
 // The rule in README.md, word for word.
 fn may_now_be(picture: Picture, number: Size, missed: Source) -> Size? {
   looks = picture.atlas.folders[number].looks
@@ -133,7 +156,12 @@ fn may_now_be(picture: Picture, number: Size, missed: Source) -> Size? {
       other = row.folder else return false
       tries = picture.atlas.folders[other].looks
       are_told_apart = looks.any(a => {
-        tries.any(b => a.visit.created is some(x) and b.visit.created is some(y) and x != y)
+        tries.any(
+          b => a.visit.created is some(x)
+            and b.visit.created is some(y)
+            and x != y
+            and not may_be_newer(looks, y)
+        )
       })
 
       tries.any(look => look.survey == missed.survey and look.visit.outcome.is_refusal)

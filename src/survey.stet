@@ -74,6 +74,8 @@ pub data Visit {
   entries: Map<Text, Entry> = Map(),
 }
 
+pub fn Visit.birth(self) -> FileTime? { to_micros(FileTime.from_nanos(try @created)) }
+
 // If the folder wasn't opened, its details may be from the earlier listing of its parent. They are
 // if it couldn't be looked up again, and in surveys that older versions saved.
 pub fn Visit.got_in(self) -> Bool {
