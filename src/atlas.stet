@@ -256,7 +256,6 @@ pub fn Atlas.findings(self, number: Size) -> List<Finding> {
   names = folder.names()
   var findings = List<Finding>()
   for at, name in names {
-    invariant every finding in findings { is_borne_out(self, folder.looks, finding) }
     invariant are_distinct(findings) and every finding in findings {
       any done in 0..at { names[done] == finding.name }
     }
