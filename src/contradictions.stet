@@ -142,14 +142,14 @@ fn unless_changed(first: Look, second: Look) -> Conflict? {
 // always disputed. That includes mounts whose inode numbers differ.
 fn overruled(atlas: Atlas, earlier: Testimony, later: Testimony, name: Str) -> Conflict? {
   (first, second) = (earlier.look, later.look)
-  if not first.is_before(second) or not second.is_no_newer_than(first) { return none }
   one = try earlier.entry
-  if later.entry is some(other) {
-    folder = try atlas.folder_at(first, name)
-    if not atlas.rules_out(second, name, folder) { return none }
 
-    // It may have been replaced between the listing and the visit to it.
-    if one.details?.inode == other.details?.inode { return none }
+  // With the same inode number, it was at most replaced between the listing and the visit to it.
+  if later.entry is some(other) and one.details?.inode == other.details?.inode { return none }
+  if not first.is_before(second) or not second.is_no_newer_than(first) { return none }
+  if later.entry is not none
+      and not atlas.rules_out(second, name, try atlas.folder_at(first, name)) {
+    return none
   }
 
   // `about_folder` reports this one.

@@ -1,6 +1,5 @@
 // Plays the random histories for people who have mounted the drive in different ways. Their surveys
 // may then have too little in common to be joined, and each piece counts in the totals.
-import arrays
 import ./contradictions
 import ./inventory
 import ./picture { Picture }
@@ -178,14 +177,14 @@ test "a refusal at a folder's new name loses nothing, and listing it leaves just
   drive.apply(:look(world.Trip { who: :ann }))
   seen = world.files_among(drive.nodes)
   folders = drive.nodes.filter(node => node.size is none)
-  [moved, parent] = arrays.map(choices, choice => folders[Int(choice) % folders.size])
+  (at, to) = (Int(choices[0]) % folders.size, Int(choices[1]) % folders.size)
+  (moved, parent) = (folders[at], folders[to])
   if world.is_under(parent.path, moved.path) { return }
 
   drive.tick += 1
   drive.move(moved.path, "{parent.path}/renamed")
   drive.tick += 1
   if has_grown { drive.add("{parent.path}/renamed/new", 0) }
-  at = folders.find(moved) else panic("it's one of them")
   trouble: world.Trouble = if has_names { :names_only(true) } else { :refused }
   drive.apply(:look(world.Trip { who: :bo, troubles: [(u8(at), trouble)] }))
   picture = drive.picture()

@@ -182,7 +182,7 @@ type Layout {
   homes: [Slot?],
   guesses: read Map<Size, Guess>,
   tops: List<Top>,
-  labels: Set<Text> = Set(),
+  labels: Map<Text, Int> = Map(),  // with the last number that has been added to each
   rows: List<Row> = [],
 }
   claim are_findings_of(@atlas, @findings) and are_latest(@atlas, @findings, @homes)
@@ -207,13 +207,14 @@ fn Layout.trimmed(self, top: Size) -> Size {
 fn Layout.new_label(edit self, path: Str) -> Text {
   last = path.cut_last('/').1 else path
   name = if last.is_empty() { "/" } else { last }
-  var label = Text(name), copies = 1
+  var label = Text(name), copies = @labels.get(name) else 1
   while @labels.has(label) {
     copies += 1
     label = "{name} ({copies})"
   }
 
-  @labels.add(label)
+  @labels[label] = 1
+  @labels[name] = copies
   label
 }
 

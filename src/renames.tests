@@ -105,6 +105,16 @@ test "it's kept once and whole, with no blind spots, even if it was only passed 
     == ["drive", "drive/b", "drive/c"]
 }
 
+test "kept folders of one name are numbered" {
+  holders = [3, 4, 5].map(
+    inode => ("{inode}", plain(inode, [("funds", samples.Folder { ..funds, inode: 10 * inode })]))
+  )
+  emptied = [3, 4, 5].map(inode => ("{inode}", plain(inode).changed_at(50)))
+  picture = Picture.of(surveys_of([holders, emptied + [("money", shut(6))]]))
+  expect picture.rows.filter(row => row.parent is none).map(row => copy row.path)
+    == ["drive", "funds", "funds (2)", "funds (3)"]
+}
+
 test "a folder in it that has been visited since is still a piece of its own" {
   var surveys = surveys_of([[("team", plain(3, [("old", shut(4))]))], [("crew", shut(5))]])
   picture = Picture.of(surveys + [samples.survey("cy", 20, shut(4), mount: "/old")])
