@@ -54,14 +54,7 @@ Combining
 - One that's moved during a survey and met twice counts twice, until another survey connects the
   two.
 - A folder with no birth time can be followed through a move only if its entries haven't changed.
-  Otherwise it's a new folder, and its old contents go with its old name, unless it's kept as
-  README.md says.
-- For that, a listing of just names is a refusal, and isn't a listing in full. A folder is seen when
-  it's visited or its name is, and seeing two at overlapping times makes neither one new. A folder
-  inside a kept piece hasn't gone.
-- Birth times tell those two apart only if both have one. If the missing one had changed when it was
-  last read, and that look gave no birth time, they don't tell it from a folder born by that change.
-- A kept folder takes along all that was in it, apart from a folder that has been surveyed since.
+  Otherwise it's a new folder, and its old contents go with its old name, unless it's kept.
 - Such a folder is taken to be the last one that had its name, unless that one is known to have
   moved, or someone's look shows that a newer one had been born there by then.
 - A mount that makes up inode numbers can't show a move. There a folder is the one that was last
@@ -72,6 +65,15 @@ Combining
   different inode numbers. If its modification time is in whole seconds, both sightings also have to
   give a finer change time, or both show a hard link. The inode number alone never makes two files
   one.
+
+Keeping a folder that may have been renamed (README.md has the rule)
+- A listing of just names is a refusal, and isn't a listing in full.
+- A folder is seen when it's visited or its name is. Seeing two at overlapping times makes neither
+  one new.
+- Birth times tell the two apart only if both have one. If the missing one had changed when it was
+  last read, and that look gave no birth time, they don't tell it from a folder born by that change.
+- It takes along all that was in it, apart from a folder that has been surveyed since. A refused
+  folder in it hasn't gone, so it can keep another missing folder in turn.
 
 Reporting
 - A contradiction is: overlapping looks that disagree; a difference with no change recorded by the
