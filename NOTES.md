@@ -1,10 +1,9 @@
 # Notes
 
 ## Open questions
-- A missing folder is kept if the refused one was first seen after its last sighting, going by each
-  look's own time. So a folder that has always been shut counts as new if the only survey to see the
-  missing one came upon it later in its walk, and a removed folder then lingers. Should two folders
-  that one survey met be taken as different? A folder that moved during that survey could be lost.
+- When a moved file takes another file's name, `changes` gives the overwritten one a `gone` line.
+  The ticket's `gone` only names replacement by another kind or folder, but `changed` would give the
+  moved file a second line. Is `gone` the word that the teams want there?
 
 ## Rules that must always hold
 1. Being refused entry never erases what someone else saw.
@@ -20,6 +19,10 @@
 7. Surveying changes nothing on the drive, and saving never loses a survey that was already saved.
 8. A folder that's kept because it may have been renamed counts once, and stops being kept when the
    folders that it may be have been listed.
+9. A difference in who was let in, or where they started, is never reported as a change to the
+   drive.
+10. Every entry that has come, gone, moved or changed between the two inventories that `changes`
+    compares is accounted for by exactly one line.
 
 ## Other rules
 Surveying
@@ -90,3 +93,20 @@ Reporting
 - A path in the plan is on the machine of the person's latest survey, unless it begins with a host.
   Another machine is only suggested if they had the same user and groups there.
 - Whoever adds the most blind spots is picked next, with ties by name, so it may not be the fewest.
+
+Saying what has changed (README.md has the words)
+- WHEN may be any age that `--max-age` takes, or any RFC 3339 time. A survey begun just then is
+  later.
+- An entry is in the same place if it has the same name in the same folder, wherever that folder is.
+- A starting folder's place is known from the way down to it, so it can be `moved`. The folders
+  above it weren't in the inventory, so they can only be new.
+- Where earlier pieces turn out to be one, an entry that's in both is compared as it was last seen.
+- A folder that moved and then went is `gone` from the place that it had then.
+- A name whose kind or details weren't known is taken to be whatever has that name now.
+- A file's name has also gone if something else has it: another kind, or a file with another inode
+  number and another size, modification time or change time. Names that have gone are paired first.
+- One survey that finds a file under two names, with one change time, has shown a hard link.
+- An earlier listing doesn't make an entry `added` if any sighting is no newer than it, apart from
+  one that the listing itself shows to be out of date.
+- A `gone` line gives the sizes that were known then. Sizes in Changes are exact numbers of bytes.
+- A listing of just names is complete, but doesn't check a folder again.
