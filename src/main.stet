@@ -4,11 +4,14 @@ import cli
 import error
 import io
 import system
+import ./bulletin
 import ./collection { Collection }
+import ./comparison { Comparison }
 import ./inventory
 import ./picture { Picture }
 import ./report
 import ./walker
+import ./when { When }
 
 // Builds one inventory of a shared drive from surveys by people who can each read only part of it.
 type Command =
@@ -16,6 +19,7 @@ type Command =
   | combine(files: Files, Combining)  // gather survey files into one
   | list(files: Files)  // print the inventory, with the age and source of every entry
   | report(files: Files, Reporting)  // print totals, contradictions, gaps and who should look next
+  | changes(files: Files, Comparing)  // print what has changed since a given time
 
 data Surveying {
   by: Name,       // your name, as the others know it
@@ -31,6 +35,10 @@ data Reporting {
   max_age: Age?,       // count a listing older than this, such as 48h, as a blind spot
 }
 
+data Comparing {
+  since: When,  // an age such as 24h, or a UTC time as the report prints it
+}
+
 type People = Int where it >= 1
 type Age = Duration where it >= 0s, "can't be negative"
 type Files = List<cli.File> where it.size > 0
@@ -40,6 +48,7 @@ Command is cli.Cli
 Surveying is cli.Cli { by as "--by NAME", out as "-o --out" }
 Combining is cli.Cli { out as "-o --out" }
 Reporting is cli.Cli
+Comparing is cli.Cli { since as "--since WHEN" }
 
 // Only `add_to` finishes a write, so no command can lose a survey that was saved.
 claim never uses files except [files.read, add_to, check_output]
@@ -102,6 +111,10 @@ fn run(command: Command) {
     :list(files) => print(inventory.render(picture_of(files), Clock.now()))
     :report(files, options) => {
       print(report.render(picture_of(files), Clock.now(), options.people, options.max_age))
+    }
+    :changes(files, options) => {
+      since = options.since.moment(Clock.now())
+      print(bulletin.render(Comparison.of(load(files).surveys(), since)))
     }
   }
 }

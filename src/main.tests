@@ -132,3 +132,35 @@ test "an output that can't be saved is noticed before the walk" with scenarios {
     expect run_command("survey nowhere --by ann -o a").exit_code == 1 and read_file("a") is none
   })
 }
+
+test "--since takes an age, or a time that the report printed" with scenarios {
+  with_drive(() => {
+    _ = output("survey drive/north --by ann -o all")
+    _ = output("survey drive --by bo -o all")
+    expect output("changes all --since 90s").contains("Then: 2 folders, 2 files, 8 bytes\n")
+    expect output("changes all --since 0s").contains("Then: 4 folders, 3 files, 15 bytes\n")
+    expect output("changes all --since 36000y").contains("Then: 0 folders, 0 files, 0 bytes\n")
+
+    (_, some(line)) = output("report all").cut_text("  bo, ") else panic("Bo's survey is listed")
+    expect output("changes all --since {line.cut(' ').0}").contains("Then: 2 folders, 2 files")
+  })
+}
+
+test "a missing, negative or unreadable time is a mistake on the command line" with scenarios {
+  with_drive(() => {
+    _ = output("survey drive --by ann -o a")
+    ran = run_command(
+      "changes a {each("", "--since", "--since yesterday", "--since -1h", "--since=-1s")}"
+    )
+    expect (ran.exit_code, ran.stdout) == (2, "") and ran.stderr.contains("since")
+  })
+}
+
+test "changes turns down a file that isn't a survey file" with scenarios {
+  with_drive(() => {
+    _ = output("survey drive --by ann -o a")
+    stderr = "onepicture: \"drive/north/map\": this isn't a survey file\n"
+    expect run_command("changes a drive/north/map --since 24h")
+      == CommandResult { exit_code: 1, stderr }
+  })
+}

@@ -7,7 +7,7 @@ import ./picture { Picture }
 import ./plan
 import ./survey
 import ./totals
-import ./words
+import ./words { section }
 
 // A survey that's dated further ahead than this is reported.
 const clock_tolerance = 1m
@@ -22,11 +22,6 @@ pub fn render(picture: Picture, now: Moment, max_people: Int, max_age: Duration?
     section("Who should look next", plan_lines(picture, plan.make(picture, spots, max_people))),
   ]
   sections.join("\n")
-}
-
-fn section(title: Str, lines: [Text]) -> Text {
-  "{title}\n"
-    + words.page(if lines.is_empty() { ["  none"] } else { lines.map(line => "  {line}") })
 }
 
 fn survey_line(origin: Origin, now: Moment) -> Text {
@@ -58,8 +53,7 @@ fn piece_lines(picture: Picture) -> List<Text> {
 
 fn total_lines(picture: Picture, now: Moment) -> List<Text> {
   sums = totals.add_up(picture.rows)
-  counts = "{sums.folders.with_noun("folder")}, {sums.files.with_noun("file")}"
-  var lines: List<Text> = ["{counts}, {words.size(sums.bytes)}"]
+  var lines: List<Text> = [words.counts(sums)]
   for (label, count) in [
     ("Files of unknown size", sums.unsized),
     ("Further names of those files, not counted", sums.repeats),

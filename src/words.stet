@@ -1,7 +1,8 @@
-// Phrases that the inventory and the report share.
+// Phrases that the inventory, the report and the changes share.
 import printf
 import time
 import ./picture { Picture, Source }
+import ./totals { Totals }
 
 // Such as "5m" or "3d", rounded down.
 pub fn rough(length: Duration) -> Text {
@@ -38,9 +39,17 @@ pub fn size(bytes: i128) -> Text {
   if exact < 1000 { count } else { "{printf.format_size(exact, :decimal)} ({count})" }
 }
 
+pub fn counts(sums: Totals) -> Text {
+  "{sums.folders.with_noun("folder")}, {sums.files.with_noun("file")}, {size(sums.bytes)}"
+}
+
 // Other people chose the names, and one mustn't be able to forge a line or control the terminal.
 pub fn page(lines: [Text]) -> Text {
   lines.map(line => "{printf.replace_control_chars(line)}\n").join("")
+}
+
+pub fn section(title: Str, lines: [Text]) -> Text {
+  "{title}\n" + page(if lines.is_empty() { ["  none"] } else { lines.map(line => "  {line}") })
 }
 
 expect [59s, 60s, 47h, 48h].map(length => rough(length)) == ["59s", "1m", "47h", "2d"]
