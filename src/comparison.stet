@@ -1,4 +1,5 @@
 // The inventory as it was at some time, beside the present one.
+import ./evidence { Look }
 import ./picture { Picture }
 import ./survey { Survey }
 
@@ -10,3 +11,5 @@ pub fn Comparison.of(take surveys: List<Survey>, since: Moment) -> Comparison {
   earlier = surveys.partition_point(taken => taken.started < since)
   Comparison { then: Picture.of(copy surveys[..earlier]), now: Picture.of(surveys) }
 }
+
+pub fn Comparison.is_earlier(self, look: Look) -> Bool { look.survey < @then.atlas.origins.size }
