@@ -143,6 +143,8 @@ pub fn Folder.latest(self) -> read Look { @looks.last() else panic("every folder
 // Where the folder was on the machine of the one who looked.
 pub fn Atlas.path_of(self, look: Look) -> Str { @origins[look.survey].paths[look.number] }
 
+pub fn Atlas.folder_of(self, look: Look) -> Size { @origins[look.survey].folders[look.number] }
+
 // The folder that this look found under that name, if it did.
 pub fn Atlas.folder_at(self, look: Look, name: Str) -> Size? {
   entry = try look.visit.entries.get(name)

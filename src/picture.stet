@@ -28,6 +28,8 @@ pub data Row {
 
 pub fn Row.is_present(self) -> Bool { @gone is none and @moved_to is none }
 
+pub fn Row.name(self) -> Str { @path.cut_last('/').1 else @path }
+
 // The rows are in the order of a walk. `row_of` has each folder's row.
 pub type Picture {
   pub readonly atlas: Atlas,
