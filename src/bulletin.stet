@@ -1,21 +1,68 @@
 // Writes what the `changes` command prints.
+import ./changes { Change }
 import ./comparison { Comparison }
+import ./picture { Picture, Row }
 import ./survey
 import ./totals
 import ./unchecked
 import ./words { section }
 
-pub fn render(comparison: Comparison) -> Text {
+pub fn render(comparison: Comparison, now: Moment) -> Text {
   sections = [
+    section(
+      "Changes",
+      changes.find(comparison).map(change => change_line(comparison, change, now)),
+    ),
     section("Not checked again", unchecked_lines(comparison)),
     section("Totals", total_lines(comparison)),
   ]
   sections.join("\n")
 }
 
+fn path_of(row: Row, is_folder: Bool) -> Text {
+  if is_folder { survey.join_path(row.path, "") } else { row.path }
+}
+
+fn change_line(comparison: Comparison, change: Change, now: Moment) -> Text {
+  picture = comparison.now
+  entry = entry_of(comparison, change)
+  is_folder = change.folder is not none or entry.kind is :folder
+  note = match change.word {
+    :moved => destination(picture, change)
+    :changed =>
+      "{size_of(entry).with_commas()} to {words.exact_size(size_of(picture.rows[change.place]))}"
+    :gone => description(entry)
+  }
+
+  path = path_of(picture.rows[change.place], is_folder)
+  "{change.word}  {path}  [{note}; {words.credit(picture, change.source, now)}]"
+}
+
+// The entry as it was then, if it was there.
+fn entry_of(comparison: Comparison, change: Change) -> read Row {
+  if change.before is some(at) {
+    comparison.then.rows[at]
+  } else {
+    comparison.now.rows[change.place]
+  }
+}
+
+fn size_of(file: Row) -> Int { file.details?.size else panic("a changed file has details") }
+
+fn destination(picture: Picture, change: Change) -> Text {
+  row = picture.rows[change.after else return "later seen elsewhere"]
+  if changes.guess_for(row) is some(guess) { return words.guess(picture, guess.folder) }
+  "to {path_of(row, row.kind is :folder)}"
+}
+
+fn description(entry: Row) -> Text {
+  if entry.kind is not :file { return entry.kind.word }
+  words.exact_size(entry.details?.size else return "unknown size")
+}
+
 fn unchecked_lines(comparison: Comparison) -> List<Text> {
   unchecked.find(comparison).map((at, count) => {
-    "{survey.join_path(comparison.now.rows[at].path, "")}  [{count.with_noun("folder")}]"
+    "{path_of(comparison.now.rows[at], true)}  [{count.with_noun("folder")}]"
   })
 }
 

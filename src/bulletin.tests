@@ -11,12 +11,12 @@ test "a survey is earlier only if it began before the time" {
     (at(10), "1 folder, 1 file, 10 bytes"),
     (at(10) + 1us, "1 folder, 2 files, 1.5 kB (1,500 bytes)"),
   )
-  expect render(Comparison.of(surveys, since))
+  expect render(Comparison.of(surveys, since), at(60))
     .ends_with("Totals\n  Then: {then}\n  Now: 1 folder, 2 files, 1.5 kB (1,500 bytes)\n")
 }
 
 test "with no later survey, nothing has been checked again" {
   surveys = samples.in_turn([folder(1, [("clinic", folder(2))])])
-  expect render(Comparison.of(surveys, at(5)))
+  expect render(Comparison.of(surveys, at(5)), at(60))
     .contains("Not checked again\n  drive/  [2 folders]\n\n")
 }

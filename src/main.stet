@@ -113,8 +113,8 @@ fn run(command: Command) {
       print(report.render(picture_of(files), Clock.now(), options.people, options.max_age))
     }
     :changes(files, options) => {
-      since = options.since.moment(Clock.now())
-      print(bulletin.render(Comparison.of(load(files).surveys(), since)))
+      now = Clock.now()
+      print(bulletin.render(Comparison.of(load(files).surveys(), options.since.moment(now)), now))
     }
   }
 }

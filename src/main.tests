@@ -164,3 +164,25 @@ test "changes turns down a file that isn't a survey file" with scenarios {
       == CommandResult { exit_code: 1, stderr }
   })
 }
+
+test "with no later survey there are no changes, and nothing has been checked again"
+    with scenarios {
+  scenarios.run(main, autostart: false, () => {
+    write_file("drive/readme", "0123456789")
+    write_file("drive/clinic/list", "abcde")
+    expect output("survey drive --by ann --out ann.survey")
+      == "2 folders listed, 0 refused.\nann.survey now holds 1 survey.\n"
+    expect output("changes ann.survey --since 2100-01-01T00:00:00Z") == """
+      Changes
+        none
+
+      Not checked again
+        drive/  [2 folders]
+
+      Totals
+        Then: 2 folders, 2 files, 15 bytes
+        Now: 2 folders, 2 files, 15 bytes
+
+      """
+  })
+}

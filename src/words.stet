@@ -33,9 +33,13 @@ pub fn guess(picture: Picture, folder: Size) -> Text {
 
 pub fn timestamp(moment: Moment) -> Text { time.format(moment.round_down(1s)).replace(".000", "") }
 
+pub fn exact_size(bytes: i128) -> Text {
+  (Int.of(bytes) else return "{bytes} bytes").with_noun("byte", "bytes")
+}
+
 pub fn size(bytes: i128) -> Text {
-  exact = Int.of(bytes) else return "{bytes} bytes"
-  count = exact.with_noun("byte", "bytes")
+  count = exact_size(bytes)
+  exact = Int.of(bytes) else return count
   if exact < 1000 { count } else { "{printf.format_size(exact, :decimal)} ({count})" }
 }
 

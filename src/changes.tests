@@ -1,0 +1,95 @@
+// These read the lines of the Changes section, for surveys ten seconds apart.
+import ./bulletin
+import ./samples { Folder, details, file, folder }
+import ./survey { Entry, Kind, Survey }
+
+// Only the first `earlier` surveys are earlier. Each line is given without its age.
+fn lines_for(surveys: [Survey], earlier: Size = 1) -> List<Text> {
+  compared = Comparison.of(copy surveys, samples.at(10 * earlier - 5))
+  section = bulletin.render(compared, samples.at(3700)).cut_text("\n\n").0
+  section.lines()[1..]
+    .filter(line => line != "  none")
+    .map(line => line.trim().replace(", 1h ago", ""))
+}
+
+// The top changes between each survey and the next.
+fn lines(tops: [Folder], earlier: Size = 1) -> List<Text> {
+  lines_for(samples.in_turn(List.filled_by(tops.size, at => tops[at].changed_at(at))), earlier)
+}
+
+fn with_files(files: [(Text, Entry)]) -> Folder { folder(1, files: copy files) }
+
+fn edited(inode: Int, size: Int) -> Entry {
+  Entry { kind: :file, details: details(inode, size, 5) }
+}
+
+fn other(kind: Kind) -> Entry { Entry { kind, details: details(7) } }
+
+fn names_only(files: [(Text, Entry)]) -> Folder {
+  Folder { ..with_files(files), outcome: :names_only }
+}
+
+const clinic = folder(2, files: [("list", file(9))])
+
+test "a file has changed if its size or its modification time has, whatever its inode number" {
+  (before, inode) = (with_files([("a", file(9))]), each(8, 9))
+  expect lines([before, with_files([("a", file(inode, 15))])])
+    == ["changed  drive/a  [10 to 15 bytes; bo]"]
+  expect lines([before, with_files([("a", edited(inode, 10))])])
+    == ["changed  drive/a  [10 to 10 bytes; bo]"]
+  expect lines([before, with_files([("a", file(inode))])]).is_empty()
+}
+
+test "a mount that gives coarser times changes nothing" {
+  var surveys = samples.in_turn([clinic, clinic])
+  at = each(0, 1)
+  surveys[at] = each(samples.coarsened(surveys[at]), samples.in_whole_seconds(surveys[at]))
+  expect lines_for(surveys).is_empty()
+}
+
+test "learning the details of a name, or being refused them, is no change" {
+  known = names_only([("a", Entry { kind: each(:file, :unknown) })])
+  expect lines([known, with_files([("a", file(9))])]).is_empty()
+  expect lines([with_files([("a", file(9))]), known]).is_empty()
+}
+
+test "what has gone gives its size then, or its kind, and the look that missed it" {
+  before = with_files([("a", file(9, 1500)), ("b", Entry { kind: :file }), ("c", other(:link))])
+  expect lines([
+    before,
+    Folder { ..with_files([("a", edited(9, 1))]), outcome: :unsettled },
+    folder(1),
+    folder(1),
+  ])
+    == [
+      "gone  drive/a  [1,500 bytes; cy]",
+      "gone  drive/b  [unknown size; cy]",
+      "gone  drive/c  [link; cy]",
+    ]
+}
+
+test "what came and went in between has no line" {
+  expect lines([folder(1), folder(1, [("clinic", clinic)], [("a", file(8))]), folder(1)]).is_empty()
+}
+
+test "a moved folder's contents have lines only for their own changes" {
+  before = folder(2, files: [("a", file(7)), ("b", file(8)), ("c", file(9))])
+  after = folder(2, files: [("a", file(7)), ("b", file(8, 1))]).changed_at(5)
+  expect lines([folder(1, [("funds", before)]), folder(1, [("money", after)])]) == [
+    "moved  drive/funds/  [to drive/money/; bo]",
+    "changed  drive/money/b  [10 to 1 byte; bo]",
+    "gone  drive/money/c  [10 bytes; bo]",
+  ]
+}
+
+test "a folder that moves twice has one line, and none if it comes back" {
+  (a, b, c) = (folder(1, [("a", clinic)]), folder(1, [("b", clinic)]), folder(1, [("c", clinic)]))
+  expect lines([a, b, c]) == ["moved  drive/a/  [to drive/c/; cy]"]
+  expect lines([a, b, a]).is_empty()
+}
+
+test "a folder that's found after it went missing has moved to a piece of its own" {
+  var surveys = samples.in_turn([folder(1, [("clinic", clinic)]), folder(1).changed_at(1)])
+  surveys.push(samples.survey("cy", 20, clinic, mount: "/ward"))
+  expect lines_for(surveys) == ["moved  drive/clinic/  [to ward/; cy]"]
+}
