@@ -31,7 +31,7 @@ fn change_line(comparison: Comparison, change: Change, now: Moment) -> Text {
     :moved => destination(picture, change)
     :changed =>
       "{size_of(entry).with_commas()} to {words.exact_size(size_of(picture.rows[change.place]))}"
-    :gone => description(entry)
+    :gone | :added | :found => description(entry)
   }
 
   path = path_of(picture.rows[change.place], is_folder)

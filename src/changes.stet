@@ -1,4 +1,5 @@
 // Gives a word to each entry that differs between the two inventories.
+import ./atlas { Atlas }
 import ./comparison { Comparison }
 import ./evidence { Look }
 import ./picture { Picture, Row, Source, source_of }
@@ -6,7 +7,7 @@ import ./renames { Guess }
 import ./survey { Details }
 import ./traces { Trace, are_different_kinds }
 
-pub type Word = moved | gone | changed
+pub type Word = moved | gone | added | found | changed
 
 pub data Change {
   word: Word,
@@ -76,13 +77,96 @@ fn change_in_place(comparison: Comparison, trace: Trace) -> Change? {
   change_of(trace, :changed, trace.place, row.seen)
 }
 
+// Whether this look shows that the name wasn't this row's entry.
+fn lacks(atlas: Atlas, look: Look, row: Row) -> Bool {
+  if row.folder is some(folder) { return atlas.rules_out(look, row.name(), folder) }
+  entry = look.visit.entries.get(row.name()) else return look.visit.outcome.is_complete
+  are_different_kinds(entry.kind, row.kind)
+}
+
+// Whether an earlier complete listing shows that the entry wasn't there yet. If it was seen with no
+// newer change time, it may only have been hidden. A sighting from before a removal doesn't show
+// that.
+fn was_absent(comparison: Comparison, row: Row) -> Bool {
+  (atlas, looks) = (comparison.now.atlas, looks_around(comparison.now, row))
+  looks.any(listing => {
+    if not comparison.is_earlier(listing) or not listing.visit.outcome.is_complete { return false }
+    lacks(atlas, listing, row) and not looks.any(look => {
+      look.is_no_newer_than(listing)
+        and (not look.is_before(listing) or listing.is_no_newer_than(look))
+        and look.saw(row.name())
+        and not lacks(atlas, look, row)
+    })
+  })
+}
+
+// The rows that have one name in one folder.
+data Spot { parent: Size?, path: Str }
+
+fn spot_of(row: Row) -> Spot { Spot { parent: row.parent, path: row.path } }
+
+// The row that an entry has now, unless it's a file that has moved.
+fn successor(comparison: Comparison, trace: Trace) -> Size? {
+  if trace.folder is some(folder) { return comparison.now.row_of.get(folder) }
+  (before, row) = (comparison.then.rows[trace.row], comparison.now.rows[trace.place])
+  if are_different_kinds(before.kind, row.kind) { none } else { trace.place }
+}
+
+// The changes for what's there now, apart from the `known` rows.
+fn arrivals(comparison: Comparison, known: Set<Size>, departures: [Change]) -> List<Change> {
+  rows = comparison.now.rows
+  vacated = Set.of(departures.filter_map(change => {
+    if change.word is :moved | :gone { spot_of(rows[change.place]) } else { none }
+  }))
+
+  var added = Set<Size>(), found = List<Change>()
+  for at, row in rows {
+    if not row.is_present() or known.has(at) { continue }
+    is_added = row.parent is some(parent) and added.has(parent)
+      or vacated.has(spot_of(row))
+      or was_absent(comparison, row)
+    if is_added { added.add(at) }
+    word: Word = if is_added { :added } else { :found }
+    found.push(Change {
+      word,
+      place: at,
+      folder: row.folder,
+      before: none,
+      after: at,
+      source: row.seen,
+    })
+  }
+
+  found
+}
+
+// The inventory has a name's present entry first, and the changes have its old one first.
+fn in_order(rows: [Row], take found: List<Change>) -> List<Change> {
+  var firsts = Map<Spot, Size>()
+  for change in found {
+    edit first = firsts.get_or_insert(spot_of(rows[change.place]), change.place)
+    first = min(first, change.place)
+  }
+
+  found.sort_by(change => {
+    if change.word is not :moved | :gone { return (change.place, 1) }
+    (firsts[spot_of(rows[change.place])], 0)
+  })
+
+  found
+}
+
 // Returns them in the order of the present inventory.
 pub fn find(comparison: Comparison) -> List<Change> {
-  traces.find(comparison).filter_map(trace => {
+  traced = traces.find(comparison)
+  departures = traced.filter_map(trace => {
     if trace.folder is some(folder) {
       change_to_folder(comparison.now, trace, folder)
     } else {
       change_in_place(comparison, trace)
     }
   })
+
+  known = Set.of(traced.filter_map(trace => successor(comparison, trace)))
+  in_order(comparison.now.rows, departures + arrivals(comparison, known, departures))
 }

@@ -1,7 +1,7 @@
 // These read the lines of the Changes section, for surveys ten seconds apart.
 import ./bulletin
 import ./samples { Folder, details, file, folder }
-import ./survey { Entry, Kind, Survey }
+import ./survey { Entry, Kind, Outcome, Survey }
 
 // Only the first `earlier` surveys are earlier. Each line is given without its age.
 fn lines_for(surveys: [Survey], earlier: Size = 1) -> List<Text> {
@@ -92,4 +92,50 @@ test "a folder that's found after it went missing has moved to a piece of its ow
   var surveys = samples.in_turn([folder(1, [("clinic", clinic)]), folder(1).changed_at(1)])
   surveys.push(samples.survey("cy", 20, clinic, mount: "/ward"))
   expect lines_for(surveys) == ["moved  drive/clinic/  [to ward/; cy]"]
+}
+
+test "what's new is added if an earlier listing was complete, and otherwise found" (
+  outcome: Outcome,
+) {
+  word = if outcome is :listed | :names_only { "added" } else { "found" }
+  expect lines([folder(1, outcome: outcome), with_files([("a", file(9))])])
+    == ["{word}  drive/a  [10 bytes; bo]"]
+}
+
+test "a later listing that lacked it doesn't make it added" {
+  expect lines([folder(1, outcome: :refused), folder(1), with_files([("a", file(9))])])
+    == ["found  drive/a  [10 bytes; cy]"]
+}
+
+test "what was only hidden is found, even if its folder has changed since it was first seen" {
+  shown = with_files([("a", file(9))])
+  expect lines_for(samples.in_turn([folder(1), shown])) == ["found  drive/a  [10 bytes; bo]"]
+  expect lines_for(samples.in_turn([folder(1), shown, shown.changed_at(5)]))
+    == ["found  drive/a  [10 bytes; cy]"]
+}
+
+test "so is what a later survey saw in an older state of its folder" {
+  expect lines_for(samples.in_turn([folder(1).changed_at(5), with_files([("a", file(9))])]))
+    == ["found  drive/a  [10 bytes; bo]"]
+}
+
+test "what had gone by then and is back is added" {
+  shown = with_files([("a", file(9))])
+  expect lines([shown, folder(1), shown], earlier: 2) == ["added  drive/a  [10 bytes; cy]"]
+}
+
+test "another kind replaces an entry, by the first look that showed it to have gone" {
+  before = Folder { ..with_files([("a", file(9))]), outcome: each(:listed, :unsettled) }
+  after = with_files([("a", other(:link))])
+  expect lines([before, each(folder(1), after), after])
+    == ["gone  drive/a  [10 bytes; bo]", "added  drive/a  [link; cy]"]
+  expect lines([before, with_files([("a", edited(8, 1))]), after, after])
+    == ["gone  drive/a  [10 bytes; cy]", "added  drive/a  [link; di]"]
+}
+
+test "a start that's replaced by a link is added there, though nobody had listed its parent" {
+  expect lines([
+    folder(1, [("clinic", clinic)], outcome: :passed),
+    folder(1, [("ward", clinic)], [("clinic", other(:link))]),
+  ])[1..] == ["moved  drive/clinic/  [to drive/ward/; bo]", "added  drive/clinic  [link; bo]"]
 }
