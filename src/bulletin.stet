@@ -1,6 +1,7 @@
 // Writes what the `changes` command prints.
 import ./changes { Change }
 import ./comparison { Comparison }
+import ./folding
 import ./picture { Picture, Row }
 import ./survey
 import ./totals
@@ -9,10 +10,7 @@ import ./words { section }
 
 pub fn render(comparison: Comparison, now: Moment) -> Text {
   sections = [
-    section(
-      "Changes",
-      changes.find(comparison).map(change => change_line(comparison, change, now)),
-    ),
+    section("Changes", change_lines(comparison, now)),
     section("Not checked again", unchecked_lines(comparison)),
     section("Totals", total_lines(comparison)),
   ]
@@ -23,7 +21,20 @@ fn path_of(row: Row, is_folder: Bool) -> Text {
   if is_folder { survey.join_path(row.path, "") } else { row.path }
 }
 
-fn change_line(comparison: Comparison, change: Change, now: Moment) -> Text {
+fn change_lines(comparison: Comparison, now: Moment) -> List<Text> {
+  found = changes.find(comparison)
+  var members = Map<Size, List<Change>>()
+  for at, leader in folding.leaders_of(comparison.now.rows, found) {
+    members.get_or_insert(leader, []).push(found[at])
+  }
+
+  members.keys()
+    .sorted()
+    .map(leader => change_line(comparison, found[leader], members[leader], now))
+}
+
+// `members` are the changes that the line stands for.
+fn change_line(comparison: Comparison, change: Change, members: [Change], now: Moment) -> Text {
   picture = comparison.now
   entry = entry_of(comparison, change)
   is_folder = change.folder is not none or entry.kind is :folder
@@ -31,6 +42,7 @@ fn change_line(comparison: Comparison, change: Change, now: Moment) -> Text {
     :moved => destination(picture, change)
     :changed =>
       "{size_of(entry).with_commas()} to {words.exact_size(size_of(picture.rows[change.place]))}"
+    :gone | :added | :found if is_folder => contents(comparison, members)
     :gone | :added | :found => description(entry)
   }
 
@@ -53,6 +65,11 @@ fn destination(picture: Picture, change: Change) -> Text {
   row = picture.rows[change.after else return "later seen elsewhere"]
   if changes.guess_for(row) is some(guess) { return words.guess(picture, guess.folder) }
   "to {path_of(row, row.kind is :folder)}"
+}
+
+fn contents(comparison: Comparison, members: [Change]) -> Text {
+  sums = totals.add_up(members.map(member => copy entry_of(comparison, member)))
+  "{sums.files.with_noun("file")}, {words.exact_size(sums.bytes)}"
 }
 
 fn description(entry: Row) -> Text {

@@ -137,5 +137,59 @@ test "a start that's replaced by a link is added there, though nobody had listed
   expect lines([
     folder(1, [("clinic", clinic)], outcome: :passed),
     folder(1, [("ward", clinic)], [("clinic", other(:link))]),
-  ])[1..] == ["moved  drive/clinic/  [to drive/ward/; bo]", "added  drive/clinic  [link; bo]"]
+  ])
+    == [
+      "found  drive/  [0 files, 0 bytes; bo]",
+      "moved  drive/clinic/  [to drive/ward/; bo]",
+      "added  drive/clinic  [link; bo]",
+    ]
+}
+
+test "a folder's line stands for what's in it, and counts each file once" {
+  link = Entry { kind: :file, details: survey.Details { ..details(9, 10), links: 2 } }
+  inner = folder(3, files: [
+    ("a", link),
+    ("b", file(8, 5)),
+    ("c", other(:link)),
+    ("d", Entry { kind: :file }),
+  ])
+  full = folder(1, [("photos", folder(2, [("inner", inner)], [("a", link)]))])
+  expect lines([folder(1), full]) == ["added  drive/photos/  [3 files, 15 bytes; bo]"]
+  expect lines([full, folder(1)]) == ["gone  drive/photos/  [3 files, 15 bytes; bo]"]
+  expect lines([full], earlier: 0) == ["found  drive/  [3 files, 15 bytes; ann]"]
+}
+
+test "but not for a folder that was moved into it, or for what's new in that" {
+  grown = Folder { ..clinic, files: [("list", file(9)), ("new", file(8, 1))], changed: 5 }
+  expect lines([
+    folder(1, [("clinic", clinic)]),
+    folder(1, [("all", folder(3, [("clinic", grown)]))]),
+  ])
+    == [
+      "added  drive/all/  [0 files, 0 bytes; bo]",
+      "added  drive/all/clinic/new  [1 byte; bo]",
+      "moved  drive/clinic/  [to drive/all/clinic/; bo]",
+    ]
+}
+
+test "a folder that's replaced by another comes before it" {
+  expect lines([
+    folder(1, [("a", clinic)]),
+    folder(1, [("a", folder(3, files: [("list", edited(8, 1))]))]),
+  ]) == ["gone  drive/a/  [1 file, 10 bytes; bo]", "added  drive/a/  [1 file, 1 byte; bo]"]
+}
+
+test "a folder that moved and then went is gone from where it was, with what it held then" {
+  grown = Folder { ..clinic, files: [("list", file(9)), ("new", file(8))], changed: 5 }
+  expect lines([folder(1, [("clinic", clinic)]), folder(1, [("ward", grown)]), folder(1)])
+    == ["gone  drive/clinic/  [1 file, 10 bytes; cy]"]
+}
+
+test "two folders that changed places and then went still have a line" {
+  swapped = folder(3, [("outer", folder(2).changed_at(5))]).changed_at(5)
+  expect lines_for([
+    samples.survey("ann", 0, folder(2, [("inner", folder(3))]), mount: "/outer"),
+    samples.survey("bo", 10, folder(1, [("inner", swapped)])),
+    samples.survey("cy", 20, folder(1).changed_at(9)),
+  ]).filter(line => line.starts_with("gone")).size == 1
 }
