@@ -2,9 +2,9 @@
 import ./atlas { Atlas }
 import ./comparison { Comparison }
 import ./evidence { Look }
+import ./moves
 import ./picture { Picture, Row, Source, source_of }
 import ./renames { Guess }
-import ./survey { Details }
 import ./traces { Trace, are_different_kinds }
 
 pub type Word = moved | gone | added | found | changed
@@ -20,10 +20,6 @@ pub data Change {
 
 fn change_of(trace: Trace, word: Word, after: Size?, source: Source) -> Change {
   Change { word, place: trace.place, folder: trace.folder, before: trace.row, after, source }
-}
-
-fn is_edited(before: Details, after: Details) -> Bool {
-  before.size != after.size or survey.compare_times(before.modified, after.modified) != 0
 }
 
 // Returns none if the folder is where it was.
@@ -50,11 +46,14 @@ fn looks_around(now: Picture, row: Row) -> [Look] {
 // The look that first missed an entry or found something else there, on the way to what `row`
 // shows.
 fn replaced_by(now: Picture, before: Row, row: Row) -> Source {
+  is_overwritten = not are_different_kinds(before.kind, row.kind)
   var first = row.seen
   for look in reverse looks_around(now, row) {
     if look.visit.span.ended > row.seen.span.ended { continue }
     if look.visit.entries.get(row.name()) is some(entry) {
-      if not are_different_kinds(before.kind, entry.kind) { break }
+      is_other = are_different_kinds(before.kind, entry.kind)
+        or is_overwritten and moves.is_another_file(before.details, entry.details)
+      if not is_other { break }
     } else if not look.visit.outcome.is_complete {
       continue
     }
@@ -65,15 +64,10 @@ fn replaced_by(now: Picture, before: Row, row: Row) -> Source {
   first
 }
 
-// This is for an entry that's known only by its place.
-fn change_in_place(comparison: Comparison, trace: Trace) -> Change? {
-  (before, row) = (comparison.then.rows[trace.row], comparison.now.rows[trace.place])
-  if are_different_kinds(before.kind, row.kind) {
-    return change_of(trace, :gone, none, replaced_by(comparison.now, before, row))
-  }
-
+// This is for an entry that's known only by its place, and that nothing has replaced.
+fn change_in_place(trace: Trace, before: Row, row: Row) -> Change? {
   if row.gone is some(missed) { return change_of(trace, :gone, none, missed) }
-  if before.kind is not :file or not is_edited(try before.details, try row.details) { return none }
+  if before.kind is not :file or not moves.is_edited(before.details, row.details) { return none }
   change_of(trace, :changed, trace.place, row.seen)
 }
 
@@ -104,13 +98,6 @@ fn was_absent(comparison: Comparison, row: Row) -> Bool {
 data Spot { parent: Size?, path: Str }
 
 fn spot_of(row: Row) -> Spot { Spot { parent: row.parent, path: row.path } }
-
-// The row that an entry has now, unless it's a file that has moved.
-fn successor(comparison: Comparison, trace: Trace) -> Size? {
-  if trace.folder is some(folder) { return comparison.now.row_of.get(folder) }
-  (before, row) = (comparison.then.rows[trace.row], comparison.now.rows[trace.place])
-  if are_different_kinds(before.kind, row.kind) { none } else { trace.place }
-}
 
 // The changes for what's there now, apart from the `known` rows.
 fn arrivals(comparison: Comparison, known: Set<Size>, departures: [Change]) -> List<Change> {
@@ -158,15 +145,35 @@ fn in_order(rows: [Row], take found: List<Change>) -> List<Change> {
 
 // Returns them in the order of the present inventory.
 pub fn find(comparison: Comparison) -> List<Change> {
+  (then, now) = (comparison.then, comparison.now)
   traced = traces.find(comparison)
-  departures = traced.filter_map(trace => {
-    if trace.folder is some(folder) {
-      change_to_folder(comparison.now, trace, folder)
-    } else {
-      change_in_place(comparison, trace)
-    }
-  })
+  moved = moves.find(comparison, traced)
+  new_names = Map.of_pairs(moved.map((at, trace) => (trace.row, at)))
 
-  known = Set.of(traced.filter_map(trace => successor(comparison, trace)))
-  in_order(comparison.now.rows, departures + arrivals(comparison, known, departures))
+  // `known` has the present rows of the entries that were there then.
+  var departures = List<Change>(), known = Set.of(moved.keys())
+  for trace in traced {
+    (before, row) = (then.rows[trace.row], now.rows[trace.place])
+    var change: Change? = none
+    if trace.folder is some(folder) {
+      change = change_to_folder(now, trace, folder)
+      if now.row_of.get(folder) is some(at) { known.add(at) }
+    } else if new_names.get(trace.row) is some(at) {
+      change = change_of(trace, :moved, at, now.rows[at].seen)
+
+      // The old name stays in the inventory until its folder is listed again.
+      if not moves.has_left(before, row) and not moves.is_edited(before.details, row.details) {
+        known.add(trace.place)
+      }
+    } else if are_different_kinds(before.kind, row.kind) or moved.has(trace.place) {
+      change = change_of(trace, :gone, none, replaced_by(now, before, row))
+    } else {
+      change = change_in_place(trace, before, row)
+      known.add(trace.place)
+    }
+
+    departures.push(change else continue)
+  }
+
+  in_order(now.rows, departures + arrivals(comparison, known, departures))
 }

@@ -146,7 +146,7 @@ test "a start that's replaced by a link is added there, though nobody had listed
 }
 
 test "a folder's line stands for what's in it, and counts each file once" {
-  link = Entry { kind: :file, details: survey.Details { ..details(9, 10), links: 2 } }
+  link = linked(9)
   inner = folder(3, files: [
     ("a", link),
     ("b", file(8, 5)),
@@ -192,4 +192,114 @@ test "two folders that changed places and then went still have a line" {
     samples.survey("bo", 10, folder(1, [("inner", swapped)])),
     samples.survey("cy", 20, folder(1).changed_at(9)),
   ]).filter(line => line.starts_with("gone")).size == 1
+}
+
+fn linked(inode: Int) -> Entry {
+  Entry { kind: :file, details: survey.Details { ..details(inode, 10), links: 2 } }
+}
+
+// The file as it is after a move, which sets its change time.
+fn renamed(take entry: Entry) -> Entry {
+  if edit entry.details is some(seen) { seen.changed = details(0, second: 5).changed }
+  entry
+}
+
+test "a file that's moved has one line, and one that's also edited has two" {
+  before = with_files([("a", file(9))])
+  expect lines([before, with_files([("b", renamed(file(9)))])])
+    == ["moved  drive/a  [to drive/b; bo]"]
+  expect lines([before, with_files([("b", edited(9, 15))])])
+    == ["gone  drive/a  [10 bytes; bo]", "added  drive/b  [15 bytes; bo]"]
+}
+
+test "whole seconds can't show that a file has moved, unless both sightings show a link" {
+  entry = each(file(9), linked(9))
+  surveys = [
+    samples.survey("ann", 0, with_files([("a", entry)])),
+    samples.survey("ann", 10, with_files([("b", entry)]).changed_at(1)),
+  ]
+  expect lines_for(surveys.map(taken => samples.in_whole_seconds(taken)))
+    == if entry == linked(9) {
+      ["moved  drive/a  [to drive/b; ann]"]
+    } else {
+      ["gone  drive/a  [10 bytes; ann]", "added  drive/b  [10 bytes; ann]"]
+    }
+}
+
+test "if its old name hasn't gone, it has moved only if neither sighting shows a link" {
+  (first, second) = (each(file(9), linked(9)), each(file(9), linked(9)))
+  after = Folder { ..with_files([("b", renamed(second))]), outcome: :unsettled }
+  expect lines([with_files([("a", first)]), after])
+    == if first == file(9) and second == file(9) {
+      ["moved  drive/a  [to drive/b; bo]"]
+    } else {
+      ["added  drive/b  [10 bytes; bo]"]
+    }
+}
+
+test "a second name that a survey finds beside the first is a link, even if the mount shows none" {
+  expect lines_for(samples.in_turn([
+    folder(1, [("hr", folder(2, outcome: :refused))], [("a", file(9))]),
+    folder(1, [("hr", folder(2, files: [("b", file(9))]))], [("a", file(9))]),
+  ])) == ["found  drive/hr/b  [10 bytes; bo]"]
+}
+
+test "several names are paired in order, and the rest have gone or are added" {
+  three = with_files([("a", linked(9)), ("b", linked(9)), ("c", linked(9)), ("k", linked(9))])
+  two = with_files([("k", linked(9)), ("x", linked(9)), ("y", linked(9))])
+  expect lines([three, two]) == [
+    "moved  drive/a  [to drive/x; bo]",
+    "moved  drive/b  [to drive/y; bo]",
+    "gone  drive/c  [10 bytes; bo]",
+  ]
+  expect lines([two, three]) == [
+    "added  drive/c  [10 bytes; bo]",
+    "moved  drive/x  [to drive/a; bo]",
+    "moved  drive/y  [to drive/b; bo]",
+  ]
+}
+
+test "a name that has gone is paired before one that's only out of date" {
+  shut = folder(2, outcome: :refused).changed_at(5)
+  expect lines(
+    [
+      folder(1, [("a", folder(2, files: [("map", file(9))]))]),
+      folder(1, [("a", shut)], [("b", file(9))]),
+      folder(1, [("a", shut)], [("c", file(9))]),
+    ],
+    earlier: 2,
+  ) == ["moved  drive/b  [to drive/c; cy]"]
+}
+
+test "two files that change names have both moved, though they look alike" {
+  expect lines([
+    with_files([("a", file(8)), ("b", file(9))]),
+    with_files([("a", renamed(file(9))), ("b", renamed(file(8)))]),
+  ]) == ["moved  drive/a  [to drive/b; bo]", "moved  drive/b  [to drive/a; bo]"]
+}
+
+test "but not if only a mount's inode numbers differ" {
+  expect lines([
+    with_files([("a", file(8)), ("b", file(9))]),
+    with_files([("a", file(9)), ("b", file(10))]),
+  ]).is_empty()
+}
+
+test "a log that's rotated has moved, the new one is added, and the one written over has gone" {
+  after = with_files([("log", edited(7, 1)), ("log.1", renamed(file(8, 20)))])
+  expect lines([with_files([("log", file(8, 20)), ("log.1", file(9, 30))]), after, after]) == [
+    "moved  drive/log  [to drive/log.1; cy]",
+    "added  drive/log  [1 byte; cy]",
+    "gone  drive/log.1  [30 bytes; bo]",
+  ]
+}
+
+test "a file that's moved out of a folder that has gone, or into a new one, isn't counted there" {
+  (before, after) =
+    (folder(2, files: [("a", file(8)), ("b", file(9))]), folder(3, files: [("b", file(9))]))
+  expect lines([folder(1, [("old", before)]), folder(1, [("new", after)])]) == [
+    "added  drive/new/  [0 files, 0 bytes; bo]",
+    "gone  drive/old/  [1 file, 10 bytes; bo]",
+    "moved  drive/old/b  [to drive/new/b; bo]",
+  ]
 }
