@@ -105,7 +105,9 @@ Saying what has changed (README.md has the words)
 - A name whose kind or details weren't known is taken to be whatever has that name now.
 - A file's name has also gone if something else has it: another kind, or a file with another inode
   number and another size, modification time or change time. Names that have gone are paired first.
-- One survey that finds a file under two names, with one change time, has shown a hard link.
+- If nobody has missed an entry at its old place, and it has the same change time at the new one, it
+  may be just another way to it (rule 9). Then it has moved only if two surveys saw it, and either an
+  earlier listing lacked the new place, or its two folders may be one that has no birth time.
 - An earlier listing doesn't make an entry `added` if any sighting is no newer than it, apart from
   one that the listing itself shows to be out of date.
 - A `gone` line gives the sizes that were known then. Sizes in Changes are exact numbers of bytes.

@@ -1,11 +1,10 @@
 // Gives a word to each entry that differs between the two inventories.
-import ./atlas { Atlas }
 import ./comparison { Comparison }
-import ./evidence { Look }
 import ./moves
 import ./picture { Picture, Row, Source, source_of }
 import ./renames { Guess }
-import ./traces { Trace, are_different_kinds }
+import ./survey { are_different_kinds }
+import ./traces { Spot, Trace, spot_of }
 
 pub type Word = moved | gone | added | found | changed
 
@@ -23,12 +22,13 @@ fn change_of(trace: Trace, word: Word, after: Size?, source: Source) -> Change {
 }
 
 // Returns none if the folder is where it was.
-fn change_to_folder(now: Picture, trace: Trace, folder: Size) -> Change? {
+fn change_to_folder(comparison: Comparison, trace: Trace, folder: Size) -> Change? {
+  now = comparison.now
   at = now.row_of.get(folder)
     else return change_of(trace, :moved, none, source_of(now.atlas.folders[folder].latest()))
   row = now.rows[at]
   if row.gone is some(missed) { return change_of(trace, :gone, none, missed) }
-  if at == trace.place { return none }
+  if at == trace.place or moves.may_both_hold(comparison, trace.place, at) { return none }
   change_of(trace, :moved, at, guess_for(row)?.missed else row.seen)
 }
 
@@ -37,18 +37,12 @@ pub fn guess_for(row: Row) -> Guess? {
   if row.parent is none { row.kept } else { none }
 }
 
-// The looks at the folder that a row is in.
-fn looks_around(now: Picture, row: Row) -> [Look] {
-  parent = row.parent else return []
-  now.atlas.folders[now.rows[parent].folder else panic("a parent is a folder")].looks
-}
-
 // The look that first missed an entry or found something else there, on the way to what `row`
 // shows.
 fn replaced_by(now: Picture, before: Row, row: Row) -> Source {
   is_overwritten = not are_different_kinds(before.kind, row.kind)
   var first = row.seen
-  for look in reverse looks_around(now, row) {
+  for look in reverse now.looks_around(row) {
     if look.visit.span.ended > row.seen.span.ended { continue }
     if look.visit.entries.get(row.name()) is some(entry) {
       is_other = are_different_kinds(before.kind, entry.kind)
@@ -71,34 +65,6 @@ fn change_in_place(trace: Trace, before: Row, row: Row) -> Change? {
   change_of(trace, :changed, trace.place, row.seen)
 }
 
-// Whether this look shows that the name wasn't this row's entry.
-fn lacks(atlas: Atlas, look: Look, row: Row) -> Bool {
-  if row.folder is some(folder) { return atlas.rules_out(look, row.name(), folder) }
-  entry = look.visit.entries.get(row.name()) else return look.visit.outcome.is_complete
-  are_different_kinds(entry.kind, row.kind)
-}
-
-// Whether an earlier complete listing shows that the entry wasn't there yet. If it was seen with no
-// newer change time, it may only have been hidden. A sighting from before a removal doesn't show
-// that.
-fn was_absent(comparison: Comparison, row: Row) -> Bool {
-  (atlas, looks) = (comparison.now.atlas, looks_around(comparison.now, row))
-  looks.any(listing => {
-    if not comparison.is_earlier(listing) or not listing.visit.outcome.is_complete { return false }
-    lacks(atlas, listing, row) and not looks.any(look => {
-      look.is_no_newer_than(listing)
-        and (not look.is_before(listing) or listing.is_no_newer_than(look))
-        and look.saw(row.name())
-        and not lacks(atlas, look, row)
-    })
-  })
-}
-
-// The rows that have one name in one folder.
-data Spot { parent: Size?, path: Str }
-
-fn spot_of(row: Row) -> Spot { Spot { parent: row.parent, path: row.path } }
-
 // The changes for what's there now, apart from the `known` rows.
 fn arrivals(comparison: Comparison, known: Set<Size>, departures: [Change]) -> List<Change> {
   rows = comparison.now.rows
@@ -111,7 +77,7 @@ fn arrivals(comparison: Comparison, known: Set<Size>, departures: [Change]) -> L
     if not row.is_present() or known.has(at) { continue }
     is_added = row.parent is some(parent) and added.has(parent)
       or vacated.has(spot_of(row))
-      or was_absent(comparison, row)
+      or comparison.was_absent(row)
     if is_added { added.add(at) }
     word: Word = if is_added { :added } else { :found }
     found.push(Change {
@@ -156,7 +122,7 @@ pub fn find(comparison: Comparison) -> List<Change> {
     (before, row) = (then.rows[trace.row], now.rows[trace.place])
     var change: Change? = none
     if trace.folder is some(folder) {
-      change = change_to_folder(now, trace, folder)
+      change = change_to_folder(comparison, trace, folder)
       if now.row_of.get(folder) is some(at) { known.add(at) }
     } else if new_names.get(trace.row) is some(at) {
       change = change_of(trace, :moved, at, now.rows[at].seen)

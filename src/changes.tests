@@ -244,6 +244,44 @@ test "a second name that a survey finds beside the first is a link, even if the 
   ])) == ["found  drive/hr/b  [10 bytes; bo]"]
 }
 
+test "and so is one that's only found, with the same change time as before" {
+  before = folder(1, [("hr", folder(2, outcome: :refused))], [("a", file(9))])
+  (entry, line) = each(
+    (file(9), "found  drive/hr/b  [10 bytes; bo]"),
+    (renamed(file(9)), "moved  drive/a  [to drive/hr/b; bo]"),
+  )
+  after = folder(1, [("hr", folder(2, files: [("b", entry)]))], outcome: :passed)
+  expect lines([before, after]) == [line]
+}
+
+test "but a file has moved along with a folder that has no birth time, and has changed" {
+  (funds, shut) = (Folder { inode: 3, files: [("a", file(9))] }, folder(2, outcome: :refused))
+  after = folder(2, [("money", funds.changed_at(5))])
+  expect lines([
+    folder(1, [("funds", funds), ("hr", shut)]),
+    folder(1, [("hr", after)], outcome: :passed),
+  ])
+    == [
+      "moved  drive/funds/a  [to drive/hr/money/a; bo]",
+      "found  drive/hr/money/  [0 files, 0 bytes; bo]",
+    ]
+}
+
+test "nothing has moved between pieces that haven't been joined" {
+  expect lines_for([
+    samples.survey("ann", 0, clinic, mount: "/clinic"),
+    samples.survey("bo", 10, Folder { ..clinic, inode: 3, created: 3 }, mount: "/ward"),
+  ]) == ["found  ward/  [1 file, 10 bytes; bo]"]
+}
+
+test "a start that's reached another way hasn't moved, unless its change time has" {
+  (start, count) = each((clinic, 0), (clinic.changed_at(5), 1))
+  expect lines([
+    folder(1, [("clinic", clinic)], outcome: :passed),
+    folder(1, [("ward", start)], outcome: :passed),
+  ]).count(line => line == "moved  drive/clinic/  [to drive/ward/; bo]") == count
+}
+
 test "several names are paired in order, and the rest have gone or are added" {
   three = with_files([("a", linked(9)), ("b", linked(9)), ("c", linked(9)), ("k", linked(9))])
   two = with_files([("k", linked(9)), ("x", linked(9)), ("y", linked(9))])
@@ -302,4 +340,47 @@ test "a file that's moved out of a folder that has gone, or into a new one, isn'
     "gone  drive/old/  [1 file, 10 bytes; bo]",
     "moved  drive/old/b  [to drive/new/b; bo]",
   ]
+}
+
+// Ann and Bo have surveyed one folder, and only Cy's mount shows that their pieces are the same.
+fn overlapping(ann: Folder, bo: Folder, cy: Folder) -> List<Survey> {
+  [
+    samples.survey("ann", 0, Folder { ..ann, inode: 1, created: none }, mount: "/a/drive"),
+    samples.survey("bo", 10, Folder { ..bo, inode: 1, created: 1, changed: 5 }, mount: "/b/drive"),
+    samples.survey("cy", 20, Folder { ..cy, inode: 1, created: 1, changed: 6 }, mount: "/a/drive"),
+  ]
+}
+
+test "an entry of two pieces that turn out to be one has one line, by its last details" {
+  surveys = overlapping(
+    with_files([("a", file(7)), ("b", file(8)), ("c", file(9))]),
+    with_files([("a", edited(7, 15)), ("b", edited(8, 15)), ("c", file(9))]),
+    with_files([("a", edited(7, 15)), ("b", edited(8, 20))]),
+  )
+  expect Picture.of(copy surveys[..2]).rows.size == 8
+  expect lines_for(surveys, earlier: 2)
+    == ["changed  drive/b  [15 to 20 bytes; cy]", "gone  drive/c  [10 bytes; cy]"]
+}
+
+test "even if one of them had only its name" {
+  surveys = overlapping(
+    folder(1, [("a", clinic)]),
+    names_only([("a", Entry { kind: :folder })]),
+    with_files([("a", file(7))]),
+  )
+  expect lines_for(surveys, earlier: 2)
+    == ["gone  drive/a/  [1 file, 10 bytes; cy]", "added  drive/a  [10 bytes; cy]"]
+}
+
+test "a folder that turns out to have moved, when its name seemed to be its own, takes its files along" {
+  funds = Folder { inode: 2, changed: 2, files: [("ledger", file(9))] }
+  shut = samples.refused(3).changed_at(3)
+  expect lines(
+    [
+      folder(1, [("funds", funds)]),
+      folder(1, [("funds", shut)]),
+      folder(1, [("funds", shut), ("money", funds)]),
+    ],
+    earlier: 2,
+  ) == ["moved  drive/funds/  [to drive/money/; cy]"]
 }

@@ -347,4 +347,10 @@ pub fn Picture.of(take surveys: List<Survey>) -> Picture {
 // The path of a folder, unless it's above the top of its piece.
 pub fn Picture.path_of(self, folder: Size) -> Str? { @rows[try @row_of.get(folder)].path }
 
+// The looks at the folder that a row is in.
+pub fn Picture.looks_around(self, row: Row) -> [Look] {
+  parent = row.parent else return []
+  @atlas.folders[@rows[parent].folder else panic("a parent is a folder")].looks
+}
+
 pub fn Picture.name_of(self, source: Source) -> Str { @atlas.origins[source.survey].by.name }

@@ -10,6 +10,10 @@ pub table Kind | word: Str {
   unknown      | "unknown"
 }
 
+pub fn are_different_kinds(a: Kind, b: Kind) -> Bool {
+  a != b and a is not :unknown and b is not :unknown
+}
+
 pub type Mode = Int where 0 <= it <= 0o7777
 pub type ByteCount = Int where it >= 0
 

@@ -3,15 +3,16 @@
 import ./comparison { Comparison }
 import ./evidence { Look }
 import ./picture { Picture, Row, source_of }
-import ./survey { Kind }
+import ./survey { are_different_kinds }
 
 // `row` is an entry's row then. `place` is the row that stands for that name in that folder now,
 // and `folder` is the folder that it is, by the present numbers.
 pub data Trace { row: Size, place: Size, folder: Size? }
 
-pub fn are_different_kinds(a: Kind, b: Kind) -> Bool {
-  a != b and a is not :unknown and b is not :unknown
-}
+// The rows that have one name in one folder.
+pub data Spot { parent: Size?, path: Str }
+
+pub fn spot_of(row: Row) -> Spot { Spot { parent: row.parent, path: row.path } }
 
 // A picture's rows, by their parent's row, their name and the folder that they stand for. With no
 // folder, it's the first row that has the name. `missing` has the old place of each kept folder.
@@ -86,29 +87,51 @@ fn sightings(comparison: Comparison, looks: [Look], row: Row, holders: Set<Size>
   found
 }
 
+// The top of a piece may have turned out to be several folders in the same way.
+fn trace_top(
+  comparison: Comparison,
+  places: Places,
+  at: Size,
+  way: (read Look, Str)?,
+  holders: Set<Size>,
+) -> List<Trace?> {
+  (row, now) = (comparison.then.rows[at], comparison.now.atlas)
+  top = comparison.then.atlas.folders[row.folder else panic("a piece begins with a folder")]
+  was_kept = row.kept is not none
+  shown = if way is some((look, name)) {
+    places.trace(at, look, name)
+  } else {
+    places.trace_piece(at, now.folder_of(top.latest()), was_kept)
+  }
+
+  var traces: List<Trace?> = [shown]
+  for look in top.looks {
+    other = now.folder_of(look)
+    if other != shown?.folder and holders.has(other) {
+      traces.push(places.trace_piece(at, other, was_kept))
+    }
+  }
+
+  traces
+}
+
 // This goes backward, so that it has met a folder's contents before the folder.
 fn trace_all(comparison: Comparison) -> List<Trace> {
-  then = comparison.then
-  (places, ways) = (Places.of(comparison.now), ways_down(then))
+  (then, now) = (comparison.then, comparison.now)
+  (places, ways) = (Places.of(now), ways_down(then))
   var traces = List<Trace?>(), holders = Set<Size>()
   for at, row in reverse then.rows {
     if not row.is_present() { continue }
-    parent = row.parent else {
-      top = row.folder else panic("a piece begins with a folder")
-      if ways.get(top) is some((look, name)) {
-        traces.push(places.trace(at, look, name))
-      } else {
-        folder = comparison.now.atlas.folder_of(then.atlas.folders[top].latest())
-        traces.push(places.trace_piece(at, folder, was_kept: row.kept is not none))
-      }
-
+    if row.parent is none {
+      way = ways.get(row.folder else panic("a piece begins with a folder"))
+      traces.append(trace_top(comparison, places, at, way, holders))
       continue
     }
 
-    looks = then.atlas.folders[then.rows[parent].folder else panic("a parent is a folder")].looks
+    looks = then.looks_around(row)
     for position in sightings(comparison, looks, row, holders) {
       look = looks[position]
-      holders.add(comparison.now.atlas.folder_of(look))
+      holders.add(now.atlas.folder_of(look))
       traces.push(places.trace(at, look, row.name()))
     }
   }
@@ -121,6 +144,17 @@ fn trace_all(comparison: Comparison) -> List<Trace> {
 pub fn find(comparison: Comparison) -> List<Trace> {
   (then, now) = (comparison.then.rows, comparison.now.rows)
   var traces = trace_all(comparison)
+  measured = Map.of_pairs(traces.filter_map(trace => {
+    if then[trace.row].details is none { none } else { (spot_of(now[trace.place]), trace.row) }
+  }))
+
+  traces.retain(trace => {
+    row = then[trace.row]
+    if row.details is not none { return true }
+    twin = then[measured.get(spot_of(now[trace.place])) else return true]
+    twin.parent == row.parent or are_different_kinds(twin.kind, row.kind)
+  })
+
   traces.sort_by(trace => {
     row = then[trace.row]
     is_replaced = are_different_kinds(row.kind, now[trace.place].kind)

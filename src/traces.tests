@@ -1,5 +1,5 @@
 import ./samples { file, folder }
-import ./survey { Entry, Survey }
+import ./survey { Entry, Kind, Survey }
 
 // Each entry's path then, and the path of its place now. Only the last survey is later.
 fn places(surveys: [Survey]) -> List<Text> {
