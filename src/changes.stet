@@ -95,10 +95,9 @@ fn arrivals(comparison: Comparison, known: Set<Size>, departures: [Change]) -> L
 
 // The inventory has a name's present entry first, and the changes have its old one first.
 fn in_order(rows: [Row], take found: List<Change>) -> List<Change> {
-  var firsts = Map<Spot, Size>()
-  for change in found {
-    edit first = firsts.get_or_insert(spot_of(rows[change.place]), change.place)
-    first = min(first, change.place)
+  var firsts = Map.of(found, change => (spot_of(rows[change.place]), change.place))
+  for at, row in reverse rows {
+    if edit firsts.get(spot_of(row)) is some(first) { first = at }
   }
 
   found.sort_by(change => {

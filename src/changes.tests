@@ -384,3 +384,12 @@ test "a folder that turns out to have moved, when its name seemed to be its own,
     earlier: 2,
   ) == ["moved  drive/funds/  [to drive/money/; cy]"]
 }
+
+test "an old entry also comes before what's in the one that has its path now" {
+  before = folder(1, [("a", folder(3)), ("b", clinic)])
+  expect lines([before, folder(1, [("a", folder(2).changed_at(5))])]) == [
+    "gone  drive/a/  [0 files, 0 bytes; bo]",
+    "gone  drive/a/list  [10 bytes; bo]",
+    "moved  drive/b/  [to drive/a/; bo]",
+  ]
+}
