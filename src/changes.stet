@@ -58,15 +58,36 @@ fn replaced_by(now: Picture, before: Row, row: Row) -> Source {
   first
 }
 
+// Times are compared to the microsecond, or to the second if either is no finer.
+spec fn differ(before: Row, after: Row) -> Bool {
+  (some(one), some(other)) = (before.details, after.details) else return false
+  (first, second) = (one.modified.subsecond_nanos, other.modified.subsecond_nanos)
+  one.size != other.size
+    or one.modified.seconds != other.modified.seconds
+    or first != 0 and second != 0 and first / 1000 != second / 1000
+}
+
 // This is for an entry that's known only by its place, and that nothing has replaced.
 fn change_in_place(trace: Trace, before: Row, row: Row) -> Change? {
+  claim (result?.word == :gone) == (row.gone is not none)
+  claim (result?.word == :changed)
+    == (row.gone is none and before.kind is :file and differ(before, row))
+  claim result is none or result?.word == :gone or result?.word == :changed
+
   if row.gone is some(missed) { return change_of(trace, :gone, none, missed) }
   if before.kind is not :file or not moves.is_edited(before.details, row.details) { return none }
   change_of(trace, :changed, trace.place, row.seen)
 }
 
+spec fn is_new(rows: [Row], known: Set<Size>, at: Int) -> Bool {
+  rows.get(at) is some(row) and row.gone is none and row.moved_to is none and not known.has(at)
+}
+
 // The changes for what's there now, apart from the `known` rows.
 fn arrivals(comparison: Comparison, known: Set<Size>, departures: [Change]) -> List<Change> {
+  claim result.map(change => change.place)
+    == range_list(0, comparison.now.rows.size).filter(at => is_new(comparison.now.rows, known, at))
+
   rows = comparison.now.rows
   vacated = Set.of(departures.filter_map(change => {
     if change.word is :moved | :gone { spot_of(rows[change.place]) } else { none }
@@ -74,6 +95,9 @@ fn arrivals(comparison: Comparison, known: Set<Size>, departures: [Change]) -> L
 
   var added = Set<Size>(), found = List<Change>()
   for at, row in rows {
+    invariant found.map(change => change.place)
+      == range_list(0, at).filter(done => is_new(rows, known, done))
+
     if not row.is_present() or known.has(at) { continue }
     is_added = row.parent is some(parent) and added.has(parent)
       or vacated.has(spot_of(row))

@@ -393,3 +393,14 @@ test "an old entry also comes before what's in the one that has its path now" {
     "moved  drive/b/  [to drive/a/; bo]",
   ]
 }
+
+test "a folder that was already kept is no change, until listing the new one shows that it has gone" {
+  funds = Folder { inode: 2, changed: 2, files: [("ledger", file(9))] }
+  (before, shut) =
+    (folder(1, [("funds", funds)]), folder(1, [("money", samples.refused(2).changed_at(7))]))
+  expect lines([before, shut, shut], earlier: 2).is_empty()
+  expect lines([before, shut, folder(1, [("money", funds.changed_at(7))])], earlier: 2) == [
+    "gone  drive/funds/  [0 files, 0 bytes; bo]",
+    "moved  drive/funds/ledger  [to drive/money/ledger; cy]",
+  ]
+}

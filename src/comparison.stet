@@ -1,5 +1,5 @@
 // The inventory as it was at some time, beside the present one.
-import ./atlas { Atlas }
+import ./atlas { Atlas, is_drawn_from }
 import ./evidence { Look }
 import ./picture { Picture, Row }
 import ./survey { Survey, are_different_kinds }
@@ -9,6 +9,14 @@ pub type Comparison { pub readonly then: Picture, pub readonly now: Picture }
 
 // The surveys come oldest first.
 pub fn Comparison.of(take surveys: List<Survey>, since: Moment) -> Comparison {
+  require surveys.map(taken => taken.started).is_sorted()
+  claim is_drawn_from(result.now.atlas, old surveys)
+  claim result.then.atlas.origins.size <= (old surveys).size
+    and is_drawn_from(result.then.atlas, (old surveys)[..result.then.atlas.origins.size])
+  claim every at, taken in old surveys {
+    (at < result.then.atlas.origins.size) == (taken.started < since)
+  }
+
   earlier = surveys.partition_point(taken => taken.started < since)
   Comparison { then: Picture.of(copy surveys[..earlier]), now: Picture.of(surveys) }
 }
@@ -26,6 +34,13 @@ fn lacks(atlas: Atlas, look: Look, row: Row) -> Bool {
 // newer change time, it may only have been hidden. A sighting from before a removal doesn't show
 // that.
 pub fn Comparison.was_absent(self, row: Row) -> Bool {
+  // Being refused, or starting further down, never makes an entry count as added.
+  claim if result {
+    any look in @now.looks_around(row) {
+      look.survey < @then.atlas.origins.size and look.visit.outcome is :listed | :names_only
+    }
+  }
+
   (atlas, looks) = (@now.atlas, @now.looks_around(row))
   looks.any(listing => {
     if not @is_earlier(listing) or not listing.visit.outcome.is_complete { return false }
