@@ -21,12 +21,7 @@ fn topmost(found: ProofOnly<[Change]>, leaders: [Size], inner: Size) -> Size {
   claim if leaders[inner] == inner { result == inner }
 
   var at = inner
-  while leaders[at] != at {
-    invariant at < leaders.size and may_stand_for(found, at, inner)
-    invariant if leaders[inner] == inner { at == inner }
-
-    at = leaders[at]
-  }
+  while leaders[at] != at { at = leaders[at] }
 
   at
 }

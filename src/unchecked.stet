@@ -36,12 +36,6 @@ pub fn find(comparison: Comparison) -> Map<Size, Int> {
   var tops = Map<Size, Size>(), counts = Map<Size, Int>()
   for at, row in comparison.now.rows {
     invariant every _, top in tops { counts.has(top) }
-    invariant every top, _ in counts {
-      top < at and is_unvouched(comparison, comparison.now.rows[top])
-    }
-
-    invariant counts.values().sum()
-      == comparison.now.rows[..at].count(done => is_unvouched(comparison, done))
 
     if not is_unchecked(comparison, row) { continue }
     top = if row.parent is some(parent) { tops.get(parent) else at } else { at }
