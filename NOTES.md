@@ -4,6 +4,9 @@
 - When a moved file takes another file's name, `changes` gives the overwritten one a `gone` line.
   The ticket's `gone` only names replacement by another kind or folder, but `changed` would give the
   moved file a second line. Is `gone` the word that the teams want there?
+- The ticket's rule for a moved file can call a hard link a move, on a mount that shows no links,
+  and so can pieces that haven't been joined. Rule 9 wins there (see the last section). A real move
+  can then show as `found`, but only if it left the change time alone. Is that the right way round?
 
 ## Rules that must always hold
 1. Being refused entry never erases what someone else saw.
@@ -106,8 +109,8 @@ Saying what has changed (README.md has the words)
 - A file's name has also gone if something else has it: another kind, or a file with another inode
   number and another size, modification time or change time. Names that have gone are paired first.
 - If nobody has missed an entry at its old place, and it has the same change time at the new one, it
-  may be just another way to it (rule 9). Then it has moved only if two surveys saw it, and either an
-  earlier listing lacked the new place, or its two folders may be one that has no birth time.
+  may be just another way to it (rule 9). Then it has moved only if two surveys saw it, and either
+  an earlier listing lacked the new place, or its two folders may be one that has no birth time.
 - An earlier listing doesn't make an entry `added` if any sighting is no newer than it, apart from
   one that the listing itself shows to be out of date.
 - A `gone` line gives the sizes that were known then. Sizes in Changes are exact numbers of bytes.
