@@ -1,12 +1,12 @@
 # Notes
 
 ## Open questions
-- When a moved file takes another file's name, `changes` gives the overwritten one a `gone` line.
-  The ticket's `gone` only names replacement by another kind or folder, but `changed` would give the
-  moved file a second line. Is `gone` the word that the teams want there?
-- The ticket's rule for a moved file can call a hard link a move, on a mount that shows no links,
-  and so can pieces that haven't been joined. Rule 9 wins there (see the last section). A real move
-  can then show as `found`, but only if it left the change time alone. Is that the right way round?
+- A skipped entry that nobody else has seen isn't in the inventory, so it's no blind spot, and only
+  its survey's summary shows that something was left out. Should the report say where?
+- A folder that Ann skips, and that refused Bo, is still a blind spot. The plan may send Ann there,
+  and a survey that starts there gives its names away. Should she be passed over?
+- A folder that holds a skipped file counts as listed, as the ticket says of the summary. So "Not
+  checked again" and `--max-age` don't point out that file. Should they?
 
 ## Rules that must always hold
 1. Being refused entry never erases what someone else saw.
@@ -26,6 +26,10 @@
    drive.
 10. Every entry that has come, gone, moved or changed between the two inventories that `changes`
     compares is accounted for by exactly one line.
+11. No name from inside a skipped folder reaches the survey file.
+12. Skipping an entry never shows that it's absent. So it doesn't erase or dispute what someone else
+    saw, and is never reported as a change to the drive.
+13. Where nobody has used `--skip`, that option has no effect on any answer.
 
 ## Other rules
 Surveying
@@ -38,9 +42,13 @@ Surveying
 - A listing of names whose details were refused is complete. Earlier details stand, unless they're
   of a folder that has turned up elsewhere and the name may have been used again.
 - A starting folder that can be read but not entered counts as refused, and gives no names.
+- A survey records which names it skipped in each folder, and nothing else about those entries. They
+  count as skipped even if the folder's other details were refused, or its listing is unfinished.
 
 Combining
 - Two looks whose times touch or overlap have no order, and a sighting outweighs an absence.
+- A listing that skipped an entry is complete for every other name. One that was told to skip a
+  name, and found nothing under it, shows that it isn't there.
 - The drive's times are compared to the microsecond, since mounts differ below that.
 - A look is no newer than a sighting if the folder's change time in it is the same or earlier, and
   the folder held still for the sighting, which an unsettled or failed look can't show. Times that
@@ -65,6 +73,7 @@ Combining
   moved, or someone's look shows that a newer one had been born there by then.
 - A mount that makes up inode numbers can't show a move. There a folder is the one that was last
   seen under its name, or else one with most of the same entries, even if those are copies or links.
+  Entries that either survey skipped are left out of that count.
 - Different birth times tell two folders apart on any mount. Different inode numbers alone don't.
 - Sizes are apparent sizes, of regular files only. Hard links count once, and so does a file that
   was seen before and after a move, unless it changed between the two sightings or they gave
@@ -74,8 +83,8 @@ Combining
 
 Keeping a folder that may have been renamed (README.md has the rule)
 - A listing of just names is a refusal, and isn't a listing in full.
-- A folder is seen when it's visited or its name is. Seeing two at overlapping times makes neither
-  one new.
+- A folder is seen when it's visited, or its name is seen or skipped. Seeing two at overlapping
+  times makes neither one new.
 - Birth times tell the two apart only if both have one. If the missing one had changed when it was
   last read, and that look gave no birth time, they don't tell it from a folder born by that change.
 - It takes along all that was in it, apart from a folder that has been surveyed since. A refused
