@@ -1,6 +1,6 @@
 // All the surveys, regrouped by folder, and what they establish about each folder's entries.
 import ./alignment
-import ./evidence { Look, is_later, is_sighting, proves_gone }
+import ./evidence { Look, is_later, is_sighting, is_skip, proves_gone }
 import ./survey { Survey, Surveyor }
 
 // What's kept of a survey once its visits are handed out. The lists have an item for each visit.
@@ -188,7 +188,9 @@ pub spec fn has_found(atlas: Atlas, look: Look, name: Str, folder: Size) -> Bool
 }
 
 spec fn shows_otherwise(atlas: Atlas, look: Look, name: Str, folder: Size) -> Bool {
-  entry = look.visit.entries.get(name) else return look.visit.outcome is :listed | :names_only
+  entry = look.visit.entries.get(name)
+    else return look.visit.outcome is :listed | :names_only and not is_skip(look, name)
+
   if entry.visit is none {
     entry.kind is :file | :link | :special
   } else {

@@ -38,3 +38,11 @@ test "a folder that's gone is no blind spot" {
   tops = [folder(1, [("north", refused(2))]), folder(1).changed_at(5)]
   expect find(Picture.of(samples.in_turn(tops)), none).is_empty()
 }
+
+test "skipping a folder neither makes it a blind spot nor closes one" {
+  skipping = folder(2).skipping(["camp"])
+  expect spots([skipping]).is_empty()
+  expect spots([folder(2, [("camp", refused(3))]), skipping]) == ["drive/north/camp never_listed"]
+  expect spots([folder(2, [("camp", folder(3))]), skipping], at(1))
+    == ["drive/north/camp too old from ann"]
+}

@@ -82,9 +82,7 @@ fn about_name(atlas: Atlas, looks: [Look], path: Str, name: Str) -> Contradictio
   var testimonies = List<Testimony>()
   for look in looks {
     entry = look.visit.entries.get(name)
-    if entry is not none or look.visit.outcome.is_complete {
-      testimonies.push(Testimony { look, entry })
-    }
+    if entry is not none or look.missed(name) { testimonies.push(Testimony { look, entry }) }
   }
 
   // Most entries never change, and there may be hundreds of looks.

@@ -140,3 +140,10 @@ test "what two looks dispute is disputed, whatever else was seen" (glimpses: [Gl
     for first in glimpses[..at] { expect all.has_all(disputed([first, second])) }
   }
 }
+
+test "skipping an entry doesn't dispute it, before, after or at the same time" {
+  (shown, gap) = (holding(0, file(2)), each(0, 10))
+  expect between(shown, shown.skipping(["x"]), gap).is_empty()
+  expect between(shown.skipping(["x"]), shown, gap).is_empty()
+  expect between(shown, holding(0).skipping(["y"])) == ["drive/x unexplained"]
+}

@@ -9,7 +9,9 @@ pub data Look { survey: Size, number: Size, visit: Visit, last_change: FileTime 
 pub fn Look.saw(self, name: Str) -> Bool { @visit.entries.has(name) }
 
 // Whether this look shows that the name wasn't there.
-pub fn Look.missed(self, name: Str) -> Bool { @visit.outcome.is_complete and not @saw(name) }
+pub fn Look.missed(self, name: Str) -> Bool {
+  @visit.outcome.is_complete and not @saw(name) and not @visit.has_skipped(name)
+}
 
 pub fn Look.is_before(self, other: Look) -> Bool { @visit.span.is_before(other.visit.span) }
 
@@ -51,6 +53,10 @@ pub data Verdict { source: Size, gone_by: Size? }
 // These restate rule 2 of NOTES.md, without the helpers above.
 pub spec fn is_sighting(look: Look, name: Str) -> Bool { look.visit.entries.has(name) }
 
+pub spec fn is_skip(look: Look, name: Str) -> Bool {
+  look.visit.skipped is some(names) and any skipped in names { skipped == name }
+}
+
 // Above 0 if `a` is later. It's none if the two agree only to the whole second.
 spec fn lead_of(a: FileTime, b: FileTime) -> Int? {
   if a.seconds != b.seconds { return a.seconds - b.seconds }
@@ -78,6 +84,7 @@ pub spec fn is_later(listing: Look, sighting: Look) -> Bool {
 pub spec fn proves_gone(listing: Look, looks: [Look], name: Str) -> Bool {
   listing.visit.outcome is :listed | :names_only
     and not is_sighting(listing, name)
+    and not is_skip(listing, name)
     and every look in looks {
       if is_sighting(look, name) { is_later(listing, look) }
     }
@@ -90,7 +97,8 @@ pub fn judge(looks: [Look], name: Str) -> Verdict? {
     verdict.source < looks.size and is_sighting(looks[verdict.source], name)
   }
 
-  // An entry is gone exactly if a complete listing without it is later than every sighting.
+  // An entry is gone exactly if a complete listing that neither saw nor skipped it is later than
+  // every sighting.
   claim if result is some(verdict) {
     if verdict.gone_by is some(at) {
       at < looks.size and proves_gone(looks[at], looks, name)
@@ -146,9 +154,10 @@ fn best_sighting(looks: [Look], name: Str, latest: Size) -> Size {
 
 spec fn is_present(verdict: Verdict?) -> Bool { verdict is some(found) and found.gone_by is none }
 
-// Whenever it happened, a look that was refused, failed or cut short takes nothing away.
+// Whenever it happened, a look that was refused, failed or cut short takes nothing away. Nor does
+// one that skipped the name.
 pub proof fn refusal_erases_nothing(before: [Look], after: [Look], added: Look, name: Str) {
-  require added.visit.outcome is :refused | :failed | :unsettled | :passed
+  require added.visit.outcome is :refused | :failed | :unsettled | :passed or is_skip(added, name)
   require every look in before { after.has(look) }
   require every look in after { look == added or before.has(look) }
   claim if is_present(judge(before, name)) { is_present(judge(after, name)) }

@@ -93,3 +93,10 @@ test "a listing that hid the entry doesn't cost it its details" {
   name_only = look(9, :names_only, Entry { kind: :file })
   expect judge([changed(saw(0), 3), changed(look(5, :listed), 3), name_only], "x")?.source == 0
 }
+
+test "a listing that skipped the name doesn't show that it's gone, though it does for others" {
+  var listing = look(5, each(:listed, :names_only))
+  name = each("x", "X", "y")
+  listing.visit.skipped = [name]
+  expect is_gone(saw(0), listing) == (name != "x")
+}

@@ -187,3 +187,27 @@ test "the picture begins at the lowest folder that's above every start" {
 }
 
 test "no surveys make an empty picture" { expect rows([]).is_empty() }
+
+test "skipping leaves what someone else saw, and an entry that's missing beside it is still gone" {
+  before = folder(1, [("north", with_map(2))], [("note", file(7)), ("old", file(8))])
+  expect rows([before, folder(1).skipping(["north", "note"])]) == [
+    "drive bo",
+    "drive/north ann",
+    "drive/north/map ann",
+    "drive/note ann",
+    "drive/old ann, gone says bo",
+  ]
+}
+
+test "a skipped name neither adds an entry nor brings one back" {
+  skipping = folder(1).skipping(["north"])
+  expect rows([skipping]) == ["drive ann"]
+  expect rows([folder(1, [("north", folder(2))]), folder(1), skipping])
+    == ["drive cy", "drive/north ann, gone says bo"]
+}
+
+test "a folder whose name was used again goes by the look that showed that, and not by a skip" {
+  (first, second) = (folder(1, [("north", folder(2))]), folder(1, [("north", folder(3))]))
+  expect rows([first, first.skipping(["north"]), second])
+    == ["drive cy", "drive/north cy", "drive/north ann, gone says cy"]
+}

@@ -27,6 +27,7 @@ pub data Folder {
   permissions: Permissions = Permissions { owner: 1, group: 1, mode: 0o755 },
   files: List<(Text, Entry)> = [],
   folders: List<(Text, Folder)> = [],
+  skipped: List<Text>? = none,
 }
 
 // Each surveyor has a machine of their own, and every visit takes one second.
@@ -34,7 +35,8 @@ pub fn survey(name: Str, second: Int, top: Folder, mount: Str = "/drive") -> Sur
   var visits = List<Visit>()
   _ = add_visits(edit visits, top, Span { began: at(second), ended: at(second + 1) })
   by = Surveyor { name, host: "{name}-pc", user: 1000, groups: [100] }
-  Survey { by, started: at(second), mount, start: mount, visits }
+  was_told_to_skip = visits.any(visit => visit.skipped is not none)
+  Survey { by, started: at(second), mount, start: mount, visits, was_told_to_skip }
 }
 
 fn add_visits(edit visits: List<Visit>, folder: Folder, span: Span) -> Entry {
@@ -47,6 +49,7 @@ fn add_visits(edit visits: List<Visit>, folder: Folder, span: Span) -> Entry {
     details: own,
     created: folder.created.map(second => birth(second)),
     entries,
+    skipped: folder.skipped,
   })
 
   for (name, inner) in folder.folders {
@@ -71,6 +74,16 @@ pub fn refused(inode: Int) -> Folder { Folder { inode, outcome: :refused } }
 
 // The folder as it is after a change to its entries.
 pub fn Folder.changed_at(self, second: Int) -> Folder { Folder { ..self, changed: second } }
+
+// The folder as it's recorded by someone who skips these names, which are all in it.
+pub fn Folder.skipping(self, names: [Str]) -> Folder {
+  Folder {
+    ..self,
+    files: @files.filter(((name, _)) => not names.has(name)),
+    folders: @folders.filter(((name, _)) => not names.has(name)),
+    skipped: names.map(name => Text(name)),
+  }
+}
 
 // Surveys by ann, bo, cy and di, in that order and ten seconds apart.
 pub fn in_turn(tops: [Folder]) -> List<Survey> {

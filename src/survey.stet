@@ -50,7 +50,7 @@ pub fn compare_times(a: FileTime, b: FileTime) -> Int {
 // `visit` is the position, in the survey, of the visit to this entry if it's a folder.
 pub data Entry { kind: Kind, details: Details? = none, visit: Size? = none }
 
-// How a visit ended. Only a complete one shows that a name isn't in the folder.
+// How a visit ended. Only a complete one can show that a name isn't in the folder.
 // - names_only: the names could be read, and their details were refused.
 // - unsettled: the folder kept changing while it was read, so a name may have been missed.
 // - passed: the folder is above the starting one. Only the name that leads there is recorded.
@@ -76,7 +76,10 @@ pub data Visit {
   details: Details,
   created: Int? = none,  // the folder's birth time in nanoseconds, if the system gave one
   entries: Map<Text, Entry> = Map(),
+  skipped: List<Text>? = none,  // any names that were there too, and were left out by request
 }
+
+pub fn Visit.has_skipped(self, name: Str) -> Bool { @skipped is some(names) and names.has(name) }
 
 pub fn Visit.birth(self) -> FileTime? { to_micros(FileTime.from_nanos(try @created)) }
 
@@ -92,9 +95,19 @@ pub fn Visit.found_folder(self) -> Bool { @got_in() or @outcome is :refused }
 pub data Surveyor { name: Text, host: Text, user: Int, groups: List<Int> }
 
 // The first visit is to `mount`, the top of the file system that holds `start`.
-pub data Survey { by: Surveyor, started: Moment, mount: Text, start: Text, visits: List<Visit> }
+pub data Survey {
+  by: Surveyor,
+  started: Moment,
+  mount: Text,
+  start: Text,
+  visits: List<Visit>,
+  was_told_to_skip: Bool = false,  // even if it found nothing to skip
+}
 
-pub Survey is Json { is_saved = true }
+pub Survey is Json {
+  is_saved = true
+  omits_defaults = true
+}
 
 // The visits have to form a tree, in which each comes after the one to its parent.
 pub fn Survey.is_well_formed(self) -> Bool {
@@ -131,8 +144,11 @@ pub fn Survey.summary(self) -> Text {
   listed = @visits.count(visit => visit.outcome is :listed)
   refused = @visits.count(visit => visit.outcome.is_refusal)
   unfinished = @visits.count(visit => visit.outcome is :unsettled | :failed)
-  counts = "{listed.with_noun("folder", "folders")} listed, {refused.with_commas()} refused"
-  if unfinished == 0 { counts } else { "{counts}, {unfinished.with_commas()} unfinished" }
+  var counts = "{listed.with_noun("folder", "folders")} listed, {refused.with_commas()} refused"
+  if unfinished > 0 { counts.add(", {unfinished.with_commas()} unfinished") }
+  skipped = @visits.sum(visit => visit.skipped?.size else 0)
+  if @was_told_to_skip { counts.add(", {skipped.with_commas()} skipped") }
+  counts
 }
 
 // For each visit, the latest change time of its folder and those above it.

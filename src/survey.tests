@@ -46,3 +46,24 @@ test "a time in whole seconds matches any time in that second" {
   expect compare_times(FileTime.from_seconds(5, 1000), FileTime.from_seconds(5, 9000)) == -1
   expect compare_times(FileTime.from_seconds(6), FileTime.from_seconds(5, 9000)) == 1
 }
+
+test "a survey that was told to skip names reads back, and its summary ends with how many it did" {
+  expect Survey { ..sample(), was_told_to_skip: true }.summary()
+    == "2 folders listed, 0 refused, 0 skipped"
+
+  inner = Folder { inode: 2, outcome: :unsettled }.skipping(["a"])
+  top = Folder { inode: 1, folders: [("north", inner)] }.skipping(["a", "b"])
+  taken = samples.survey("ann", 0, top)
+  expect taken.summary() == "1 folder listed, 0 refused, 1 unfinished, 3 skipped"
+  expect json.decode_saved<Survey>(json.encode(taken)) == taken
+}
+
+test "a survey from before there was skipping opens, and is written just as it was" {
+  saved = `{"by":{"name":"ann","host":"pc","user":1,"groups":[]},`
+    + `"started":"2027-01-09T12:00:00.000123Z","mount":"/","start":"/","visits":[{"span":`
+    + `{"began":"2027-01-09T12:00:00.000124Z","ended":"2027-01-09T12:00:00.000125Z"},`
+    + `"outcome":"listed","details":{"size":0,"inode":2,"links":2,"modified":"5","changed":"5",`
+    + `"permissions":{"owner":0,"group":0,"mode":493}},"entries":{}}]}`
+  taken = json.decode_saved<Survey>(saved)
+  expect taken.summary() == "1 folder listed, 0 refused" and json.encode(taken) == saved
+}
