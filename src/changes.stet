@@ -48,7 +48,7 @@ fn replaced_by(now: Picture, before: Row, row: Row) -> Source {
       is_other = are_different_kinds(before.kind, entry.kind)
         or is_overwritten and moves.is_another_file(before.details, entry.details)
       if not is_other { break }
-    } else if not look.visit.outcome.is_complete {
+    } else if not look.missed(row.name()) {
       continue
     }
 

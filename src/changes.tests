@@ -404,3 +404,29 @@ test "a folder that was already kept is no change, until listing the new one sho
     "moved  drive/funds/ledger  [to drive/money/ledger; cy]",
   ]
 }
+
+test "what a later survey skipped hasn't changed, and what an earlier one skipped is found" {
+  whole = folder(1, [("clinic", clinic)], [("a", file(8))])
+  skipping = whole.skipping(["a", "clinic"])
+  expect lines([whole, skipping]).is_empty()
+  expect lines([skipping, whole])
+    == ["found  drive/a  [10 bytes; bo]", "found  drive/clinic/  [1 file, 10 bytes; bo]"]
+}
+
+test "a listing that skipped one name still shows what's added or gone beside it" {
+  (before, after) = (with_files([("b", file(8))]), with_files([("c", file(9, 5))]))
+  expect lines([before.skipping(["a"]), after.skipping(["a"])])
+    == ["gone  drive/b  [10 bytes; bo]", "added  drive/c  [5 bytes; bo]"]
+}
+
+test "a replacement isn't credited to a look that skipped the name" {
+  before = with_files([("a", file(9))])
+  expect lines([before, before.skipping(["a"]), with_files([("a", other(:link))])])
+    == ["gone  drive/a  [10 bytes; cy]", "added  drive/a  [link; cy]"]
+}
+
+test "skipping one name of a file and then the other isn't a move, though no link shows" {
+  linked = with_files([("a", file(9)), ("b", file(9))])
+  expect lines([linked.skipping(["b"]), linked.skipping(["a"])])
+    == ["found  drive/b  [10 bytes; bo]"]
+}

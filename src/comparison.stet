@@ -1,6 +1,6 @@
 // The inventory as it was at some time, beside the present one.
 import ./atlas { Atlas, is_drawn_from }
-import ./evidence { Look }
+import ./evidence { Look, is_sighting, is_skip }
 import ./picture { Picture, Row }
 import ./survey { Survey, are_different_kinds }
 
@@ -26,7 +26,7 @@ pub fn Comparison.is_earlier(self, look: Look) -> Bool { look.survey < @then.atl
 // Whether this look shows that the name wasn't this row's entry.
 fn lacks(atlas: Atlas, look: Look, row: Row) -> Bool {
   if row.folder is some(folder) { return atlas.rules_out(look, row.name(), folder) }
-  entry = look.visit.entries.get(row.name()) else return look.visit.outcome.is_complete
+  entry = look.visit.entries.get(row.name()) else return look.missed(row.name())
   are_different_kinds(entry.kind, row.kind)
 }
 
@@ -34,10 +34,12 @@ fn lacks(atlas: Atlas, look: Look, row: Row) -> Bool {
 // newer change time, it may only have been hidden. A sighting from before a removal doesn't show
 // that.
 pub fn Comparison.was_absent(self, row: Row) -> Bool {
-  // Being refused, or starting further down, never makes an entry count as added.
+  // Being refused, starting further down or skipping an entry never makes it count as added.
   claim if result {
     any look in @now.looks_around(row) {
-      look.survey < @then.atlas.origins.size and look.visit.outcome is :listed | :names_only
+      look.survey < @then.atlas.origins.size
+        and look.visit.outcome is :listed | :names_only
+        and (is_sighting(look, row.name()) or not is_skip(look, row.name()))
     }
   }
 

@@ -29,3 +29,8 @@ test "a folder that has gone or is kept is left out, and a moved one is at its n
     folder(1, [("crew", folder(4, outcome: :refused).changed_at(4)), ("money", samples.refused(5))])
   expect found([before, after.changed_at(7)]) == ["drive/crew 1", "drive/money 1"]
 }
+
+test "a skipped folder hasn't been checked again, and the one that holds it has" {
+  whole = folder(1, [("a", folder(2, [("b", folder(3))]))])
+  expect found([whole, whole.skipping(["a"])]) == ["drive/a 2"]
+}
