@@ -252,6 +252,13 @@ fn Joiner.join_in_place(edit self, spots: [Spot], a: Size, b: Size) {
   for (one, other) in pairs { _ = @join(one, other) }
 }
 
+// Whether `shared` entries may be most of this visit's, apart from those that the other one
+// skipped.
+fn is_most_of(visit: Visit, other: Visit, shared: Int) -> Bool {
+  left_out = other.skipped.map(names => names.count(name => visit.entries.has(name))) else 0
+  not visit.outcome.is_complete or 2 * shared > visit.entries.size - left_out
+}
+
 // Joins folders that have most of their entries in common, for mounts that make up their own inode
 // numbers. This is too weak to show that a folder has moved.
 fn Joiner.join_by_contents(edit self, spots: [Spot]) {
@@ -269,12 +276,10 @@ fn Joiner.join_by_contents(edit self, spots: [Spot]) {
 
   for pair in shared.entry_list().sorted_by(pair => -pair.value) {
     (a, b) = pair.key
-    is_most = [a, b].all(number => {
-      visit = spots[number].visit
-      not visit.outcome.is_complete or 2 * pair.value > visit.entries.size
-    })
-
-    if is_most { @join_in_place(spots, a, b) }
+    (one, other) = (spots[a].visit, spots[b].visit)
+    if is_most_of(one, other, pair.value) and is_most_of(other, one, pair.value) {
+      @join_in_place(spots, a, b)
+    }
   }
 }
 

@@ -216,3 +216,14 @@ test "a move still counts once the folder is joined to an older visit" {
   ]
   expect align(samples.in_turn(tops)) == [[0, 1, 2], [0, 1, 2], [0, 2], [0, 1, 3]]
 }
+
+test "entries that one survey skipped don't count against two folders being the same" {
+  (whole, same) = (holding(2, ["a", "b", "c"]), holding(7, ["a", "b", "c"]))
+  expect aligned([whole, same.skipping(["b", "c"])]) == [[0], [0]]
+  expect aligned([whole.skipping(["b"]), same.skipping(["c"])]) == [[0], [0]]
+}
+
+test "nor do they count for it" {
+  other = holding(7, ["a", "c", "d"]).skipping(["c"])
+  expect aligned([holding(2, ["a", "b", "c"]), other]) == [[0], [1]]
+}

@@ -65,7 +65,7 @@ fn times_seen(atlas: Atlas, findings: [List<Finding>]) -> List<Span?> {
       for look in looks {
         if atlas.rules_out(look, finding.name, folder) {
           (run, is_its_own) = (none, false)
-        } else if look.saw(finding.name) {
+        } else if look.saw(finding.name) or look.visit.has_skipped(finding.name) {
           span = widened(run, look.visit.span)
           run = span
           is_its_own = is_its_own or atlas.folder_at(look, finding.name) == folder

@@ -196,3 +196,10 @@ test "just the folders that the rule names are kept, after any history" (
     expect pieces.map(top => top.kept?.folder) == if row.may_be is none { [] } else { [row.may_be] }
   }
 }
+
+test "a refused folder isn't new if its name was skipped beside the missing one" {
+  var surveys = surveys_of([[("funds", funds)], [("patients", shut(3))]])
+  expect guesses_in(surveys) == ["drive/funds is drive/patients"]
+  surveys[0].visits[0].skipped = ["patients"]
+  expect guesses_in(surveys).is_empty()
+}
