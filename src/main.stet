@@ -10,6 +10,7 @@ import ./comparison { Comparison }
 import ./inventory
 import ./picture { Picture }
 import ./report
+import ./survey
 import ./walker
 import ./when { When }
 
@@ -22,8 +23,9 @@ type Command =
   | changes(files: Files, Comparing)  // print what has changed since a given time
 
 data Surveying {
-  by: Name,       // your name, as the others know it
-  out: cli.File,  // the survey file to create or add to
+  by: Name,                // your name, as the others know it
+  out: cli.File,           // the survey file to create or add to
+  skips: List<EntryName>,  // leave out every entry with this name, and all that's in it
 }
 
 data Combining {
@@ -43,9 +45,10 @@ type People = Int where it >= 1
 type Age = Duration where it >= 0s, "can't be negative"
 type Files = List<cli.File> where it.size > 0
 type Name = Text where not it.is_blank(), "can't be blank"
+type EntryName = Text where survey.is_name(it), "can't be empty, . or .., or have a / in it"
 
 Command is cli.Cli
-Surveying is cli.Cli { by as "--by NAME", out as "-o --out" }
+Surveying is cli.Cli { by as "--by NAME", out as "-o --out", skips as "--skip NAME" }
 Combining is cli.Cli { out as "-o --out" }
 Reporting is cli.Cli
 Comparing is cli.Cli { since as "--since WHEN" }
@@ -98,7 +101,7 @@ fn check_output(path: Path) {
 
 fn run_survey(folder: cli.File, options: Surveying) {
   check_output(options.out.path())
-  taken = walker.take_survey(options.by, folder.path())
+  taken = walker.take_survey(options.by, folder.path(), options.skips)
   total = add_to(options.out.path(), Collection.of(taken))
   Console.print("{taken.summary()}.")
   print_saved(options.out, total)

@@ -1,5 +1,6 @@
 // These tests run the real main on a simulated machine.
 import file_details
+import gzip
 import tasks
 import server/scenarios { CommandResult, check_all_or_nothing, check_concurrent, main_host }
 import server/scenarios { read_file, read_file_bytes, run_command, write_file }
@@ -182,6 +183,87 @@ test "with no later survey there are no changes, and nothing has been checked ag
       Totals
         Then: 2 folders, 2 files, 15 bytes
         Now: 2 folders, 2 files, 15 bytes
+
+      """
+  })
+}
+
+fn with_clinic(scene: fn()) {
+  scenarios.run(main, autostart: false, () => {
+    write_file("drive/readme", "0123456789")
+    write_file("drive/clinic/list", "abcde")
+    write_file("drive/clinic/patients/jones", "abc")
+    write_file("drive/clinic/patients/year/smith", "abcd")
+    write_file("drive/shelter/patients", "ab")
+    write_file("drive/shelter/patients.txt", "abcdef")
+    write_file("drive/shelter/Patients", "abcdefg")
+    write_file("drive/.cache/thumb", "a")
+    scene()
+  })
+}
+
+test "skipped entries are left out of the file and the totals, and the report counts them"
+    with scenarios {
+  with_clinic(() => {
+    expect output("survey drive --by ann --skip patients --skip .cache --out ann.survey")
+      == "3 folders listed, 0 refused, 3 skipped.\nann.survey now holds 1 survey.\n"
+    saved = gzip.decompress(read_file_bytes("ann.survey") else panic("it was saved"))
+    for name in ["jones", "smith", "year", "thumb"] { expect not saved.contains(name) }
+    expect output("report ann.survey").contains("drive: 3 folders listed, 0 refused, 3 skipped\n")
+    expect output("changes ann.survey --since 2100-01-01T00:00:00Z") == """
+      Changes
+        none
+
+      Not checked again
+        drive/  [3 folders]
+
+      Totals
+        Then: 3 folders, 4 files, 28 bytes
+        Now: 3 folders, 4 files, 28 bytes
+
+      """
+  })
+}
+
+test "the summary counts just what was skipped, and only with --skip" with scenarios {
+  with_clinic(() => {
+    expect output(
+      "survey drive/clinic/patients --by bo --skip patients --skip clinic --skip j* --out bo.survey"
+    ) == "2 folders listed, 0 refused, 0 skipped.\nbo.survey now holds 1 survey.\n"
+    expect output(
+      "survey drive --by cy --skip year --skip patients --skip patients --out cy.survey"
+    ) == "4 folders listed, 0 refused, 2 skipped.\ncy.survey now holds 1 survey.\n"
+    expect output("survey drive --by di --out di.survey")
+      == "6 folders listed, 0 refused.\ndi.survey now holds 1 survey.\n"
+  })
+}
+
+test "a name that no entry can have is a mistake on the command line" with scenarios {
+  with_clinic(() => {
+    skips = each("patients/", ".cache --skip ..", ".", "''", "/", "clinic/patients")
+    ran = run_command("survey drive --by di --skip {skips} --out di.survey")
+    expect (ran.exit_code, ran.stdout) == (2, "") and ran.stderr.contains("--skip")
+    expect read_file_bytes("di.survey") is none
+  })
+}
+
+test "a name that's skipped stays as others saw it, until it really isn't there" with scenarios {
+  with_clinic(() => {
+    _ = output("survey drive --by ann -o all")
+    remove("drive/clinic/list")
+    remove("drive/shelter/patients")
+    _ = output("survey drive --by bo --skip patients -o all")
+    expect output("changes all --since 90s") == """
+      Changes
+        gone  drive/clinic/list  [5 bytes; bo, 1m ago]
+        gone  drive/shelter/patients  [2 bytes; bo, 1m ago]
+
+      Not checked again
+        drive/clinic/patients/  [2 folders]
+
+      Totals
+        Then: 6 folders, 8 files, 38 bytes
+        Now: 6 folders, 6 files, 31 bytes
 
       """
   })

@@ -127,7 +127,7 @@ pub fn Survey.is_well_formed(self) -> Bool {
   reached.size == @visits.size - 1
 }
 
-fn is_name(name: Str) -> Bool { name is not "" | "." | ".." and not name.has('/') }
+pub fn is_name(name: Str) -> Bool { name is not "" | "." | ".." and not name.has('/') }
 
 pub spec fn is_joined(path: [u8], folder: [u8], name: [u8]) -> Bool {
   path == if folder.last() == '/' { folder + name } else { folder + ['/'] + name }

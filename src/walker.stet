@@ -10,15 +10,17 @@ import ./survey { Details, Entry, Kind, Outcome, Permissions, Span, Survey, Surv
 // How many times to read a folder that changes while it's read, before calling it unsettled.
 const max_readings = 3
 
-pub fn take_survey(name: Str, folder: Path) -> Survey {
+// Every entry below the starting folder whose name is among `skips` is left out.
+pub fn take_survey(name: Str, folder: Path, skips: [Text] = []) -> Survey {
   claim never uses files except [files.read]
 
   started = Clock.now()
   start = io.real_path(folder)
   steps = way_down(start)
   var visits = passing_visits(steps, span_since(started))
-  walk(edit visits, steps[steps.size - 1])
-  Survey { by: surveyor(name), started, mount: steps[0].path, start, visits }
+  walk(edit visits, steps[steps.size - 1], Set.of(skips))
+  was_told_to_skip = not skips.is_empty()
+  Survey { by: surveyor(name), started, mount: steps[0].path, start, visits, was_told_to_skip }
 }
 
 fn surveyor(name: Str) -> Surveyor {
@@ -71,9 +73,9 @@ fn passing_visits(steps: [Step], span: Span) -> List<Visit> {
 // An open folder, the position of its visit, and the subfolders that are still to be visited.
 type Level { folder: io.Folder, path: Text, visit: Size, waiting: List<(Text, Details)> }
 
-fn walk(edit visits: List<Visit>, start: Step) {
+fn walk(edit visits: List<Visit>, start: Step, skips: Set<Text>) {
   var levels = List<Level>()
-  enter(edit visits, edit levels, start.path, start.name, details_of(start.metadata))
+  enter(edit visits, edit levels, start.path, start.name, details_of(start.metadata), skips)
   while edit levels.last() is some(level) {
     (name, details) = level.waiting.pop() else {
       _ = levels.pop()
@@ -82,7 +84,7 @@ fn walk(edit visits: List<Visit>, start: Step) {
 
     visits[level.visit].entries[name].visit = visits.size
     path = survey.join_path(level.path, name)
-    enter(edit visits, edit levels, path, name, details)
+    enter(edit visits, edit levels, path, name, details, skips)
   }
 }
 
@@ -94,11 +96,12 @@ fn enter(
   path: Str,
   name: Str,
   listed: Details,
+  skips: Set<Text>,
 ) {
   began = Clock.now()
   {
     folder = open(levels, path, name)
-    visit = read_until_settled(folder)
+    visit = read_until_settled(folder, skips)
     var waiting = List<(Text, Details)>()
     for inner, entry in visit.entries {
       if entry.kind is :folder and entry.details is some(details) { waiting.push((inner, details)) }
@@ -137,20 +140,26 @@ fn look_up(levels: [Level], path: Str, name: Str) -> Metadata? {
   file_details.metadata_in(above.folder, name)
 }
 
-fn read_until_settled(folder: io.Folder) -> Visit {
+fn read_until_settled(folder: io.Folder, skips: Set<Text>) -> Visit {
   for _ in 1..max_readings {
-    visit = read_once(folder)
+    visit = read_once(folder, skips)
     if visit.outcome is not :unsettled { return visit }
   }
 
-  read_once(folder)
+  read_once(folder, skips)
 }
 
-fn read_once(folder: io.Folder) -> Visit {
+fn read_once(folder: io.Folder, skips: Set<Text>) -> Visit {
   began = Clock.now()
   before = file_details.metadata_of(folder)
   var entries = Map<Text, Entry>(), is_refused = false, problem: Text? = none
+  var skipped: List<Text>? = none
   for (name, listed_kind) in names_in(folder) {
+    if skips.has(name) {
+      skipped = (skipped else []) + [name]
+      continue
+    }
+
     metadata = file_details.metadata_in(folder, name) catch e {
       if e.reason is :denied { is_refused = true } else { problem = "{e.reason}" }
       entries[name] = Entry { kind: kind_of(listed_kind) }
@@ -169,7 +178,15 @@ fn read_once(folder: io.Folder) -> Visit {
   has_changed = after.changed != before.changed or after.modified != before.modified
   outcome = outcome_of(has_failed: problem is not none, has_changed, is_refused)
   created = birth_time(folder.handle)
-  Visit { span: span_since(began), outcome, problem, details: details_of(after), created, entries }
+  Visit {
+    span: span_since(began),
+    outcome,
+    problem,
+    details: details_of(after),
+    created,
+    entries,
+    skipped,
+  }
 }
 
 table outcome_of(has_failed: Bool, has_changed: Bool, is_refused: Bool) -> Outcome {

@@ -12,8 +12,8 @@ fn drive() -> FakeDisk {
 
 with Fs, Disk, FileInfo, FileControl = drive(), Process = FakeProcess.new()
 
-fn surveyed(folder: Path) -> List<Text> {
-  taken = take_survey("ann", folder)
+fn surveyed(folder: Path, skips: [Text] = []) -> List<Text> {
+  taken = take_survey("ann", folder, skips)
   expect taken.is_well_formed()
   taken.visits.map(visit => "{visit.outcome.name}: {visit.entries.keys().join(" ")}")
 }
@@ -36,7 +36,7 @@ test "a refused folder is recorded as it is then, and not as its parent's listin
   file_details.chmod("drive/north", 0)
   FileInfo.stat.answer_next(:ok(earlier))
   var visits = List<Visit>()
-  walk(edit visits, start)
+  walk(edit visits, start, Set())
   expect visits[0].entries["north"].details == details_of(earlier)
   expect visits[1].outcome == :refused and visits[1].details.permissions.mode == 0
 }
@@ -71,9 +71,9 @@ test "a folder that changes while it's read is read again, up to a limit" {
 
   folder = io.Folder.open_to_read("drive/south")
   FileInfo.stat_of.answer_next(:ok(stale))
-  expect read_once(folder).outcome == :unsettled
+  expect read_once(folder, Set()).outcome == :unsettled
   FileInfo.stat_of.answer_next(:ok(stale))
-  expect read_until_settled(folder).outcome == :listed
+  expect read_until_settled(folder, Set()).outcome == :listed
 
   for second in 0..2 * max_readings {
     FileInfo.stat_of.answer_next(:ok(Metadata {
@@ -82,10 +82,43 @@ test "a folder that changes while it's read is read again, up to a limit" {
     }))
   }
 
-  expect read_until_settled(folder).outcome == :unsettled
+  expect read_until_settled(folder, Set()).outcome == :unsettled
 }
 
 test "the start has to be a folder" {
   expect take_survey("ann", "nowhere") fails io.Error { reason: :missing, .. }
   expect take_survey("ann", "drive/north/map") fails io.Error { reason: :not_folder, .. }
+}
+
+test "a skipped entry of any kind, at any depth, leaves just its name" {
+  file_details.make_symlink("../north", "drive/south/camp")
+  skips: List<Text> = ["camp", "map", "camp", "List", "lis"]
+  expect surveyed("drive", skips)[2..] == ["listed: north south", "listed: ", "listed: list"]
+  expect take_survey("ann", "drive", skips).visits[2..].map(visit => visit.skipped?.join(" "))
+    == [none, "camp map", "camp"]
+}
+
+test "a skipped folder isn't refused, and a listing of just names skips too" {
+  file_details.chmod("drive/north/camp", 0)
+  expect take_survey("ann", "drive", ["camp"]).summary() == "3 folders listed, 0 refused, 1 skipped"
+  file_details.chmod("drive/north", 0o400)
+  expect surveyed("drive", ["camp"])[3..] == ["names_only: map", "listed: list"]
+  expect take_survey("ann", "drive", ["camp"]).summary() == "2 folders listed, 1 refused, 1 skipped"
+}
+
+test "the start and the folders above it aren't skipped, though a namesake below is" {
+  io.make_folders("drive/north/north")
+  expect surveyed("drive/north", ["drive", "north"])
+    == ["passed: here", "passed: drive", "passed: north", "listed: camp map", "listed: beds"]
+}
+
+test "a folder that's read again counts its skipped entries once" {
+  stale = Metadata {
+    ..file_details.metadata("drive/north", false) else panic("it exists"),
+    changed: system.FileTime.from_seconds(5),
+  }
+
+  folder = io.Folder.open_to_read("drive/north")
+  FileInfo.stat_of.answer_next(:ok(stale))
+  expect read_until_settled(folder, Set.of(["map"])).skipped == ["map"]
 }
