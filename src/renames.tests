@@ -203,3 +203,10 @@ test "a refused folder isn't new if its name was skipped beside the missing one"
   surveys[0].visits[0].skipped = ["patients"]
   expect guesses_in(surveys).is_empty()
 }
+
+test "a folder stays kept while the one that it may be is skipped" {
+  var surveys = surveys_of([[("funds", funds)], [("money", shut(3))], []])
+  expect guesses_in(surveys).is_empty()
+  surveys[2].visits[0].skipped = ["money"]
+  expect guesses_in(surveys) == ["drive/funds is drive/money"]
+}

@@ -122,3 +122,33 @@ test "a folder that's read again counts its skipped entries once" {
   FileInfo.stat_of.answer_next(:ok(stale))
   expect read_until_settled(folder, Set.of(["map"])).skipped == ["map"]
 }
+
+type Part = a | ab | north
+
+// Each entry's path and details, unless a skipped name is on the way from the start.
+fn entries_outside(taken: Survey, skips: [Text]) -> List<(Text, Details?)> {
+  var found = List<(Text, Details?)>()
+  for at, folder in taken.paths() {
+    for name, entry in taken.visits[at].entries {
+      path = survey.join_path(folder, name)
+      below = path.strip_prefix(taken.start) else ""
+      if not skips.any(skip => below.split('/').has(skip)) { found.push((path, entry.details)) }
+    }
+  }
+
+  found
+}
+
+test "a survey that skips is a full one without the paths that have those names" (
+  paths: [[Part; 3]; 5],
+  parts: List<Part>,
+) {
+  for [first, second, third] in paths {
+    io.make_folders("drive/north/{first.name}/{second.name}")
+    io.save("drive/north/{first.name}/{second.name}/{third.name}", "123")
+  }
+
+  skips = parts.map(part => Text(part.name))
+  expect entries_outside(take_survey("ann", "drive/north", skips), [])
+    == entries_outside(take_survey("ann", "drive/north"), skips)
+}

@@ -81,8 +81,12 @@ pub fn Witness.has_measured(self, node: Node) -> Bool {
   @found.any(other => other.id == node.id and @visit.entries[other.name()].details is not none)
 }
 
+// The names that each survey is told to skip. They take these in turn, as they begin.
+pub data Skips { in_turn: [List<Name>; 4] = [[], [], [], []] }
+
 pub data World {
   mounts: Mounts,
+  skips: Skips = Skips {},
   nodes: List<Node> = [
     Node { id: 0, path: "drive", inode: 1, size: none, modified: 0, changed: 0, placed: 0 },
   ],
@@ -237,6 +241,7 @@ pub data Walk {
   trip: Trip,
   start: Text,
   troubles: Map<Int, Trouble>,
+  skips: List<Name>,
   survey: Survey,
   has_started: Bool = false,
   waiting: List<Pending> = [],
@@ -255,8 +260,17 @@ fn World.look(edit self, trip: Trip) {
 
   above = if @mounts.of[Int(trip.who)].has_own_path { "/mnt/{trip.who}" } else { "" }
   mount = "{above}/{top.name()}"
-  survey = Survey { by, started, mount, start: "{mount}{start[top.path.size..]}", visits: [] }
-  var walk = Walk { trip, start, troubles: Map.of_pairs(troubles), survey }
+  skips = @skips.in_turn[(@surveys.size + @paused.size) % 4]
+  survey = Survey {
+    by,
+    started,
+    mount,
+    start: "{mount}{start[top.path.size..]}",
+    visits: [],
+    was_told_to_skip: not skips.is_empty(),
+  }
+
+  var walk = Walk { trip, start, troubles: Map.of_pairs(troubles), skips, survey }
   @visit(edit walk, top, top.path)
   @go_on(walk, trip.pause_after)
 }
@@ -308,6 +322,11 @@ fn World.visit(edit self, edit walk: Walk, folder: Node, path: Str) {
   for node in @inside(folder) {
     if is_passed and not is_under(walk.start, node.path) { continue }
     entry = entry_for(node, @details_of(node, who), trouble) else continue
+    if not is_passed and walk.skips.any(skip => skip.name == node.name()) {
+      visit.skipped = (visit.skipped else []) + [Text(node.name())]
+      continue
+    }
+
     if entry.kind is :folder and entry.details is not none {
       walk.waiting.push(Pending {
         visit: walk.survey.visits.size,
@@ -393,9 +412,9 @@ pub fn History.without_changes(self) -> History {
 
 // Each history begins with a small tree, whose top Ann has listed, and ends after its last look.
 // Unless there are `mounts`, everyone has mounted the drive alike.
-pub fn History.play(self, mounts: Mounts? = none) -> World {
+pub fn History.play(self, mounts: Mounts? = none, skips: Skips = Skips {}) -> World {
   alike = Mount { style: if @has_birth_times { :with_births } else { :birthless } }
-  var world = World { mounts: mounts else Mounts { of: [alike; 3] } }
+  var world = World { mounts: mounts else Mounts { of: [alike; 3] }, skips }
   opening: List<Step> = [
     :add_folder(0, :a),
     :add_folder(0, :b),
