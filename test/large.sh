@@ -17,6 +17,12 @@ has '111 folders, 50,000 files'
 "$PROGRAM" list all > out
 [ "$(wc -l < out)" = 50112 ]
 
+# One name in every folder is skipped, and nothing is lost by it.
+"$PROGRAM" survey drive --by cy --skip 7 --out all > out
+has '91 folders listed, 0 refused, 91 skipped.'
+"$PROGRAM" report all > out
+has '111 folders, 50,000 files'
+
 # Every file of one team is moved, and another team's are removed.
 since=$(date -u +%FT%T.%6NZ)
 mkdir drive/moved
