@@ -10,9 +10,17 @@ import ./survey { Details, Entry, Kind, Outcome, Permissions, Span, Survey, Surv
 // How many times to read a folder that changes while it's read, before calling it unsettled.
 const max_readings = 3
 
+// Only the way down to the start may have an entry with a skipped name.
+spec fn leaves_out(visit: Visit, skips: Set<Text>) -> Bool {
+  visit.outcome is :passed or every name, _ in visit.entries { not skips.has(name) }
+}
+
 // Every entry below the starting folder whose name is among `skips` is left out.
 pub fn take_survey(name: Str, folder: Path, skips: [Text] = []) -> Survey {
   claim never uses files except [files.read]
+  claim if succeeds {
+    every visit in result.visits { leaves_out(visit, Set.of(skips)) }
+  }
 
   started = Clock.now()
   start = io.real_path(folder)
@@ -73,10 +81,24 @@ fn passing_visits(steps: [Step], span: Span) -> List<Visit> {
 // An open folder, the position of its visit, and the subfolders that are still to be visited.
 type Level { folder: io.Folder, path: Text, visit: Size, waiting: List<(Text, Details)> }
 
+spec fn may_go_on(levels: [Level], skips: Set<Text>) -> Bool {
+  every level in levels {
+    every next in level.waiting { not skips.has(next.0) }
+  }
+}
+
 fn walk(edit visits: List<Visit>, start: Step, skips: Set<Text>) {
+  proved require every visit in visits { leaves_out(visit, skips) }
+  claim every visit in visits { leaves_out(visit, skips) }
+
+  // No folder below the start is opened if its name is skipped.
+  claim before io.Folder.subfolder(_, name) { not skips.has(name) }
+
   var levels = List<Level>()
   enter(edit visits, edit levels, start.path, start.name, details_of(start.metadata), skips)
   while edit levels.last() is some(level) {
+    invariant may_go_on(levels, skips)
+
     (name, details) = level.waiting.pop() else {
       _ = levels.pop()
       continue
@@ -104,6 +126,8 @@ fn enter(
     visit = read_until_settled(folder, skips)
     var waiting = List<(Text, Details)>()
     for inner, entry in visit.entries {
+      invariant every next in waiting { not skips.has(next.0) }
+
       if entry.kind is :folder and entry.details is some(details) { waiting.push((inner, details)) }
     }
 
@@ -150,6 +174,13 @@ fn read_until_settled(folder: io.Folder, skips: Set<Text>) -> Visit {
 }
 
 fn read_once(folder: io.Folder, skips: Set<Text>) -> Visit {
+  claim if succeeds {
+    every name, _ in result.entries { not skips.has(name) }
+  }
+
+  // The system is asked nothing about a skipped entry.
+  claim before file_details.metadata_in(_, name) { not skips.has(name) }
+
   began = Clock.now()
   before = file_details.metadata_of(folder)
   var entries = Map<Text, Entry>(), is_refused = false, problem: Text? = none
