@@ -44,6 +44,7 @@ Surveying
 - A starting folder that can be read but not entered counts as refused, and gives no names.
 - A survey records which names it skipped in each folder, and nothing else about those entries. They
   count as skipped even if the folder's other details were refused, or its listing is unfinished.
+  A folder that can be read but not entered counts as listed if all of its entries are skipped.
 
 Combining
 - Two looks whose times touch or overlap have no order, and a sighting outweighs an absence.
