@@ -268,3 +268,32 @@ test "a name that's skipped stays as others saw it, until it really isn't there"
       """
   })
 }
+
+test "surveys that skip, and one that starts in what was skipped, add up" with scenarios {
+  scenarios.run(main, autostart: false, () => {
+    write_file("drive/readme", "0123456789")
+    write_file("drive/clinic/rota", "abcde")
+    write_file("drive/clinic/patients/jones", "abc")
+    write_file("drive/clinic/patients/year/smith", "abcd")
+    write_file("drive/teams/rota", "ab")
+    write_file("drive/teams/camp/a", "a")
+    expect output("survey drive --by ann --skip patients --out ann.survey")
+      == "4 folders listed, 0 refused, 1 skipped.\nann.survey now holds 1 survey.\n"
+    expect output("survey drive/clinic/patients --by ann --out ann.survey")
+      == "2 folders listed, 0 refused.\nann.survey now holds 2 surveys.\n"
+    expect output("survey drive/teams --by bo --skip camp --out bo.survey")
+      == "1 folder listed, 0 refused, 1 skipped.\nbo.survey now holds 1 survey.\n"
+    expect output("changes bo.survey ann.survey --since 2100-01-01T00:00:00Z") == """
+      Changes
+        none
+
+      Not checked again
+        drive/  [6 folders]
+
+      Totals
+        Then: 6 folders, 6 files, 25 bytes
+        Now: 6 folders, 6 files, 25 bytes
+
+      """
+  })
+}

@@ -258,3 +258,87 @@ test "it's gone if nobody was refused, or if birth times tell the two apart" {
   )
   expect reported(picture).contains("  {counts}, 1 file, 10 bytes\n  Entries that are gone: 2\n")
 }
+
+const anns_own = Permissions { owner: 1000, group: 1001, mode: 0o700 }
+
+fn clinic_with(patients: Folder) -> Folder { folder(2, [("patients", patients)]) }
+
+fn patients(permissions: Permissions = anns_own) -> Folder {
+  year = folder(4, files: [("smith", file(9))])
+  Folder { ..folder(3, [("2026", year)], [("jones", file(8))]), permissions }
+}
+
+fn beside_inbox(clinic: Folder) -> Folder { folder(1, [("clinic", clinic), ("inbox", folder(5))]) }
+
+fn anns_skip(second: Int) -> Survey {
+  samples.survey("ann", second, beside_inbox(clinic_with(patients()).skipping(["patients"])))
+}
+
+fn outsider(name: Str, second: Int, group: Int, top: Folder) -> Survey {
+  var taken = member(name, second, group, top)
+  taken.by.user = 2000
+  taken
+}
+
+fn bos_refusal(permissions: Permissions = anns_own) -> Survey {
+  shut = Folder { ..folder(3, outcome: :refused), permissions }
+  outsider("bo", 0, 1002, beside_inbox(clinic_with(shut)))
+}
+
+fn just_inbox() -> Folder { folder(1, [("inbox", folder(5))], outcome: :passed) }
+
+fn plan_for(take surveys: List<Survey>, max_age: Duration? = none) -> Text {
+  text = render(Picture.of(surveys), at(600), 3, max_age)
+  text.cut_text("Who should look next\n").1 else panic("every report has a plan")
+}
+
+test "nobody is sent to a folder that they skipped, even after they've surveyed elsewhere" {
+  since = each<List<Survey>>([], [samples.survey("ann", 20, just_inbox())])
+  surveys = [bos_refusal(), anns_skip(10)] + since
+  expect reported(Picture.of(surveys)).contains("drive/clinic/patients: never listed; refused bo")
+  expect plan_for(surveys) == """
+      Nobody who has taken a survey is likely to get into these, so ask their owners:
+        drive/clinic/patients  [user 1000, group 1001, mode 700; skipped by ann]
+
+    """
+}
+
+test "it goes to someone else who can reach it" {
+  shared = Permissions { ..anns_own, mode: 0o750 }
+  cy = outsider("cy", 20, 1001, just_inbox())
+  expect plan_for([bos_refusal(shared), anns_skip(10), cy]) == """
+      cy, on cy-pc, can probably cover 1 blind spot:
+        /mnt/cy/drive/clinic/patients  [its permissions allow it]
+        Survey from /mnt/cy/drive/clinic/patients
+
+    """
+}
+
+test "nor are they given what's in it, though they listed that before" {
+  top = folder(1, [("clinic", clinic_with(patients()))])
+  skipping = folder(1, [("clinic", folder(2).skipping(["patients"]))])
+  expect plan_for([samples.survey("ann", 0, top), samples.survey("ann", 10, skipping)], 0s) == """
+      ann, on ann-pc, can probably cover 2 blind spots:
+        /drive  [has listed it before]
+        /drive/clinic  [has listed it before]
+        Survey from /drive
+      Nobody who has taken a survey is likely to get into these, so ask their owners:
+        drive/clinic/patients  [user 1000, group 1001, mode 700; skipped by ann]
+        drive/clinic/patients/2026  [user 1, group 1, mode 755; skipped by ann]
+
+    """
+}
+
+test "a later survey of theirs that tries the folder ends that" {
+  full = samples.survey("ann", 20, beside_inbox(clinic_with(patients())))
+  expect plan_for([bos_refusal(), anns_skip(10), full], 0s) == """
+      ann, on ann-pc, can probably cover 5 blind spots:
+        /drive  [has listed it before]
+        /drive/clinic  [has listed it before]
+        /drive/clinic/patients  [has listed it before]
+        /drive/clinic/patients/2026  [has listed it before]
+        /drive/inbox  [has listed it before]
+        Survey from /drive
+
+    """
+}
