@@ -3,6 +3,7 @@ import ./access { Person, Prospect, is_known, may_be_sent }
 import ./blind_spots { BlindSpot, are_in_order }
 import ./cover
 import ./picture { Picture }
+import ./skipping { skips }
 import ./survey { Surveyor }
 
 // Surveys from `starts` would take in all of `folders`.
@@ -33,6 +34,10 @@ spec fn is_doable(picture: Picture, errand: Errand) -> Bool {
     }
 }
 
+spec fn keeps_out(picture: Picture, who: Surveyor, folders: [Prospect]) -> Bool {
+  every folder in folders { not skips(picture, who.name, folder.row) }
+}
+
 spec fn is_asked(errand: Errand, row: Size) -> Bool {
   any folder in errand.folders { folder.row == row }
 }
@@ -52,6 +57,11 @@ pub fn make(picture: Picture, spots: [BlindSpot], max_people: Int) -> Plan {
 
   // Everyone who's asked has a blind spot to cover, and their surveys reach all that they have.
   claim every errand in result.errands { are_among(errand, spots) and is_doable(picture, errand) }
+
+  // Nobody is asked to look at or inside a folder that they skip, or to start there.
+  claim every errand in result.errands {
+    keeps_out(picture, errand.who, errand.folders) and keeps_out(picture, errand.who, errand.starts)
+  }
 
   // Each blind spot is in just one part of the plan.
   claim every spot in spots {

@@ -74,7 +74,16 @@ pub fn Node.name(self) -> Str { @path.cut_last('/').1 else @path }
 
 // What a visit really was. `folder` is as it was then, and `found` has the entries that it
 // recorded. `path` is where the survey took it to be, which is wrong if it has moved meanwhile.
-pub data Witness { who: Who, tick: Int, path: Text, visit: Visit, folder: Node, found: List<Node> }
+pub data Witness {
+  who: Who,
+  started: Moment,  // when its survey began
+  tick: Int,
+  path: Text,
+  visit: Visit,
+  folder: Node,
+  found: List<Node>,
+  skipped: List<Node>,
+}
 
 // Whether this visit recorded the entry's details.
 pub fn Witness.has_measured(self, node: Node) -> Bool {
@@ -319,11 +328,13 @@ fn World.visit(edit self, edit walk: Walk, folder: Node, path: Str) {
     visit.created = samples.birth(folder.id)
   }
 
+  var skipped = List<Node>()
   for node in @inside(folder) {
     if is_passed and not is_under(walk.start, node.path) { continue }
     entry = entry_for(node, @details_of(node, who), trouble) else continue
     if not is_passed and walk.skips.any(skip => skip.name == node.name()) {
       visit.skipped = (visit.skipped else []) + [Text(node.name())]
+      skipped.push(node)
       continue
     }
 
@@ -340,7 +351,8 @@ fn World.visit(edit self, edit walk: Walk, folder: Node, path: Str) {
     found.push(node)
   }
 
-  @witnesses.push(Witness { who, tick: @tick, path, visit, folder, found })
+  started = walk.survey.started
+  @witnesses.push(Witness { who, started, tick: @tick, path, visit, folder, found, skipped })
   walk.survey.visits.push(visit)
 }
 
