@@ -1,12 +1,8 @@
 # Notes
 
 ## Open questions
-- A skipped entry that nobody else has seen isn't in the inventory, so it's no blind spot, and only
-  its survey's summary shows that something was left out. Should the report say where?
-- A folder that Ann skips, and that refused Bo, is still a blind spot. The plan may send Ann there,
-  and a survey that starts there gives its names away. Should she be passed over?
-- A folder that holds a skipped file counts as listed, as the ticket says of the summary. So "Not
-  checked again" and `--max-age` don't point out that file. Should they?
+- Someone who skips a folder may still be told to survey from one above it, and the plan doesn't
+  remind them to give `--skip` again. Should the "Survey from" line say so?
 
 ## Rules that must always hold
 1. Being refused entry never erases what someone else saw.
@@ -30,6 +26,7 @@
 12. Skipping an entry never shows that it's absent. So it doesn't erase or dispute what someone else
     saw, and is never reported as a change to the drive.
 13. Where nobody has used `--skip`, every answer is as it was before there was that option.
+14. Nobody is asked to look at or inside a folder that they skip, or to start there.
 
 ## Other rules
 Surveying
@@ -103,6 +100,10 @@ Reporting
   have always let them in elsewhere. They also have to be able to get there from the top of a mount
   that they've used.
 - That try stops counting when the folder's permissions and its change time have both changed.
+- A skip is its `--by` name's, on any machine or account. Any visit to the folder by a survey of
+  theirs that began later ends it, even one that's refused or fails, but passing through doesn't.
+- A skip covers whatever folder has that path in the inventory, such as a restored copy, and follows
+  one that has moved from there, unless it's known to have left before the skip.
 - A path in the plan is on the machine of the person's latest survey, unless it begins with a host.
   Another machine is only suggested if they had the same user and groups there.
 - Whoever adds the most blind spots is picked next, with ties by name, so it may not be the fewest.

@@ -3,14 +3,19 @@ import ./access { Person, Prospect, is_known, may_be_sent }
 import ./blind_spots { BlindSpot, are_in_order }
 import ./cover
 import ./picture { Picture }
-import ./skipping { skips }
+import ./skipping { Skippers, are_all_known, skips }
 import ./survey { Surveyor }
 
 // Surveys from `starts` would take in all of `folders`.
 pub data Errand { who: Surveyor, starts: List<Prospect>, folders: List<Prospect> }
 
 // `over_limit` could be covered by asking more people, and `out_of_reach` by nobody known.
-pub data Plan { errands: List<Errand>, over_limit: List<BlindSpot>, out_of_reach: List<BlindSpot> }
+pub data Plan {
+  errands: List<Errand>,
+  over_limit: List<BlindSpot>,
+  out_of_reach: List<BlindSpot>,
+  skippers: Skippers,
+}
 
 // The row is `start` or is below it, and they may be sent to both and to every folder between.
 spec fn leads_to(picture: Picture, who: Surveyor, start: Int, row: Int) -> Bool {
@@ -76,12 +81,18 @@ pub fn make(picture: Picture, spots: [BlindSpot], max_people: Int) -> Plan {
   claim result.errands.size == max_people or result.over_limit.is_empty()
 
   people = access.people_in(picture.atlas)
-  prospects = people.map(person => prospects_for(picture, person, spots))
+  skippers = skipping.find(picture)
+  prospects = people.map(person => prospects_for(picture, person, spots, skippers))
   picks = cover.choose(prospects.map(found => found.keys()), max_people)
   var errands = List<Errand>(), assigned = Set<Size>()
   for number, pick in picks {
     invariant errands.size == number
     invariant every errand in errands { are_among(errand, spots) and is_doable(picture, errand) }
+    invariant every errand in errands {
+      keeps_out(picture, errand.who, errand.folders)
+        and keeps_out(picture, errand.who, errand.starts)
+    }
+
     invariant every at: Size {
       assigned.has(at) == any done in 0..number { picks[done].spots.has(at) }
     }
@@ -112,20 +123,27 @@ pub fn make(picture: Picture, spots: [BlindSpot], max_people: Int) -> Plan {
     if is_reachable { over_limit.push(spot) } else { out_of_reach.push(spot) }
   }
 
-  Plan { errands, over_limit, out_of_reach }
+  Plan { errands, over_limit, out_of_reach, skippers }
 }
 
 // The keys are positions among the spots.
-fn prospects_for(picture: Picture, person: Person, spots: [BlindSpot]) -> Map<Size, Prospect> {
-  proved require is_known(picture.atlas, person)
+fn prospects_for(
+  picture: Picture,
+  person: Person,
+  spots: [BlindSpot],
+  skippers: Skippers,
+) -> Map<Size, Prospect> {
+  proved require is_known(picture.atlas, person) and are_all_known(picture, skippers)
   claim every at, found in result {
     at < spots.size
       and found.row == spots[at].row
       and may_be_sent(picture, person.account, found.row)
+      and not skips(picture, person.account.name, found.row)
   }
 
   var prospects = Map<Size, Prospect>()
   for at, spot in spots {
+    if skippers.has(spot.row, person.account.name) { continue }
     if person.prospect(picture, spot.row) is some(prospect) { prospects[at] = prospect }
   }
 
@@ -137,7 +155,9 @@ fn prospects_for(picture: Picture, person: Person, spots: [BlindSpot]) -> Map<Si
 fn starting_folders(picture: Picture, person: Person, folders: [Prospect]) -> List<Prospect> {
   proved require is_known(picture.atlas, person)
   proved require every folder in folders { may_be_sent(picture, person.account, folder.row) }
+  proved require keeps_out(picture, person.account, folders)
   claim every start in result { may_be_sent(picture, person.account, start.row) }
+  claim keeps_out(picture, person.account, result)
   claim every folder in folders {
     any start in result { leads_to(picture, person.account, start.row, folder.row) }
   }
@@ -150,6 +170,7 @@ fn starting_folders(picture: Picture, person: Person, folders: [Prospect]) -> Li
     }
 
     invariant every highest, lowest in start_below { leads_to(picture, who, highest, lowest) }
+    invariant every _, lowest in start_below { not skips(picture, who.name, lowest) }
     invariant every done in folders[..at] {
       any _, lowest in start_below { leads_to(picture, who, lowest, done.row) }
     }
@@ -172,6 +193,7 @@ fn starting_folders(picture: Picture, person: Person, folders: [Prospect]) -> Li
       if leads_to(picture, who, before, done.row) { leads_to(picture, who, start, done.row) }
     }
 
+    proof skipped_below(picture, who, start, row)
     start_below[top] = start
   }
 
@@ -187,6 +209,16 @@ proof fn leads_on(picture: Picture, who: Surveyor, start: Int, middle: Int, row:
 
   if row != middle and picture.rows[row].parent is some(parent) {
     leads_on(picture, who, start, middle, parent)
+  }
+}
+
+proof fn skipped_below(picture: Picture, who: Surveyor, start: Int, row: Int) {
+  require leads_to(picture, who, start, row)
+  claim if skips(picture, who.name, start) { skips(picture, who.name, row) }
+  decreases row
+
+  if row != start and picture.rows[row].parent is some(parent) {
+    skipped_below(picture, who, start, parent)
   }
 }
 

@@ -141,7 +141,9 @@ fn plan_lines(picture: Picture, next: plan.Plan) -> List<Text> {
   for spot in next.out_of_reach {
     rights = access.permissions_of(picture.atlas.folders[spot.folder])
     owners = "user {rights.owner}, group {rights.group}, mode {rights.mode.to_radix(8, 3)}"
-    lines.push("  {picture.rows[spot.row].path}  [{owners}]")
+    skippers = next.skippers.at(spot.row)
+    skipped = if skippers.is_empty() { "" } else { "; skipped by {skippers.join(", ")}" }
+    lines.push("  {picture.rows[spot.row].path}  [{owners}{skipped}]")
   }
 
   lines
