@@ -65,7 +65,7 @@ test "even if a server hides files from one survey" (
 ) {
   var fine = mounts
   for edit mount in fine.of {
-    if mount.style is :made_up { mount.style = :renumbered }
+    if not mount.style.has_exact_times { mount.style = :renumbered }
   }
 
   var drive = settled(history, fine)

@@ -83,11 +83,11 @@ test "each folder has one row, unless everybody only passed through it" (
   }
 }
 
-// Everyone has mounted the whole drive, and is given its real inode numbers.
+// Everyone has mounted the whole drive, and is given its real inode numbers and exact times.
 fn with_true_inodes(mounts: Mounts) -> Mounts {
   var kept = Mounts { ..mounts, has_submounts: false }
   for edit mount in kept.of {
-    if mount.style is :made_up { mount.style = :birthless }
+    if mount.style is :made_up | :unnumbered | :coarse { mount.style = :birthless }
     if mount.style is :renumbered { mount.style = :with_births }
   }
 
@@ -241,7 +241,7 @@ test "what's hidden from someone on an unchanged drive stays, and is disputed" (
 ) {
   var fine = Mounts { ..mounts, has_submounts: false }
   for edit mount in fine.of {
-    if mount.style is :made_up { mount.style = :renumbered }
+    if not mount.style.has_exact_times { mount.style = :renumbered }
   }
 
   var drive = World { mounts: fine }

@@ -9,14 +9,14 @@ import ./survey { Details, Entry, Kind, Outcome, Span, Survey, Surveyor, Visit }
 pub type Name = a | b | c
 pub type Who = ann | bo | cy
 
-// What a mount says about entries. With `made_up`, it has its own inode numbers, times in whole
-// seconds, and no sign of hard links. `renumbered` is like that, but has exact times and birth
-// times.
-pub table Style | has_births: Bool | has_true_inodes: Bool {
-  with_births   | true             | true
-  birthless     | false            | true
-  made_up       | false            | false
-  renumbered    | true             | false
+// What a mount says about entries. One that makes up its inode numbers shows no hard links either.
+pub table Style | has_births: Bool | has_true_inodes: Bool | has_exact_times: Bool {
+  with_births   | true             | true                  | true
+  birthless     | false            | true                  | true
+  made_up       | false            | false                 | false
+  renumbered    | true             | false                 | true
+  unnumbered    | false            | false                 | true
+  coarse        | false            | true                  | false
 }
 
 // How someone has mounted the drive: at /drive as the others may have, or at a path of their own.
@@ -205,7 +205,7 @@ fn World.details_of(self, node: Node, who: Who) -> Details {
   var details = samples.details(node.inode, node.size else 0, node.modified)
   details.changed = samples.details(0, second: node.changed).changed
   style = @mounts.of[Int(who)].style
-  if style is :made_up {
+  if not style.has_exact_times {
     details.modified = FileTime.from_seconds(details.modified.seconds)
     details.changed = FileTime.from_seconds(details.changed.seconds)
   }
@@ -214,7 +214,7 @@ fn World.details_of(self, node: Node, who: Who) -> Details {
     details.inode = 1 + node.id + Int(who)
 
     // Between mounts of different folders, a chance match looks just like a real one (NOTES.md).
-    if style is :renumbered and @mounts.has_submounts { details.inode += 1000 * (1 + Int(who)) }
+    if style.has_exact_times and @mounts.has_submounts { details.inode += 1000 * (1 + Int(who)) }
   } else if node.size is not none {
     details.links = @nodes.count(other => other.inode == node.inode)
   }
