@@ -3,7 +3,7 @@
 import ./changes
 import ./comparison { Comparison }
 import ./totals
-import ./world { History, Mount, Mounts, Style, Trip, Who, World }
+import ./world { History, Mount, Mounts, Node, Style, Trip, Who, World }
 
 // With submounts, no made-up inode number matches a real one by chance.
 fn mounts_for(ann: Style, bo: Style, has_own_path: Bool) -> Mounts {
@@ -76,4 +76,53 @@ test "or when he's just refused there" {
   var drive = after_a_rename()
   drive.survey(:bo, refused: ["drive/money"])
   expect drive.sums() == (3, 2, 12) and drive.news() == []
+}
+
+// Ann surveys the whole drive after some of its changes, and after the last. One folder's entries
+// are like no other's, or Bo's mount might give nothing to go by.
+fn known_to_ann(steps: [world.Step], mounts: Mounts) -> World {
+  var drive = World { mounts }
+  for path in ["a/a/a", "a/a/b", "a/b", "b/a", "b/c/a"] { drive.write(path, 1) }
+  drive.survey(:ann)
+  for step in steps {
+    if step is :look(_) { drive.survey(:ann) } else { drive.apply(step) }
+  }
+
+  drive.write("notes/map", 1)
+  drive.survey(:ann)
+  drive
+}
+
+fn World.present_paths(self) -> List<Text> {
+  @picture().rows.filter(row => row.is_present()).map(row => copy row.path).sorted()
+}
+
+// Bo's survey, and the files that grow just before it.
+data Return { style: Style, has_own_path: Bool, refused: List<u8>, edits: List<u8> }
+
+fn Return.mounts(self, ann_has_births: Bool) -> Mounts {
+  mounts_for(if ann_has_births { :with_births } else { :birthless }, @style, @has_own_path)
+}
+
+fn chosen(nodes: [Node], choices: [u8]) -> List<Node> {
+  if nodes.is_empty() { return [] }
+  choices.first_items(3).map(choice => copy nodes[Int(choice) % nodes.size])
+}
+
+// He finds the notes as Ann did, and may be refused anywhere else below the top.
+fn expect_bo_only_finds_edits(take drive: World, visit: Return) {
+  others = drive.nodes.filter(node => node.id != 0 and not world.is_under(node.path, "drive/notes"))
+  for node in chosen(others, visit.edits) { drive.apply(:grow(drive.node_choice(node.path))) }
+  shut = chosen(others.filter(node => node.size is none), visit.refused)
+  drive.survey(:bo, shut.map(node => node.path[..]))
+  expect drive.present_paths() == drive.nodes.map(node => copy node.path).sorted()
+  expect drive.news().all(line => line.starts_with("changed "))
+}
+
+test "wherever a folder has been, it counts once when Bo finds it where Ann last did" (
+  history: History,
+  ann_has_births: Bool,
+  visit: Return,
+) {
+  expect_bo_only_finds_edits(known_to_ann(history.list(), visit.mounts(ann_has_births)), visit)
 }
