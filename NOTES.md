@@ -68,7 +68,8 @@ Combining
 - A folder with no birth time can be followed through a move only if its entries haven't changed.
   Otherwise it's a new folder, and its old contents go with its old name, unless it's kept.
 - Such a folder is taken to be the last one that had its name, unless that one is known to have
-  moved, or someone's look shows that a newer one had been born there by then.
+  moved, or someone's look shows that a newer one had been born there by then. The move that brought
+  it there counts only if the inode numbers differ, on mounts that seem to give the same ones.
 - A mount that makes up inode numbers can't show a move. There a folder is the one that was last
   seen under its name, or else one with most of the same entries, even if those are copies or links.
   Entries that either survey skipped are left out of that count.

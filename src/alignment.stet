@@ -21,8 +21,8 @@ fn Spot.inode(self) -> Int { @visit.details.inode }
 
 fn Spot.has_exact_times(self) -> Bool { survey.is_exact(@visit.details.changed) }
 
-// The inode number that one survey found.
-data Member { survey: Size, inode: Int }
+// One spot, and the inode number that its survey found.
+data Member { spot: Size, survey: Size, inode: Int }
 
 // What's known about the spots that have been joined into one folder. They may have different
 // inode numbers, since some mounts make those up, but not different birth times.
@@ -151,51 +151,60 @@ fn Joiner.place_of(edit self, spot: Spot) -> Place? {
   Place { parent: @sets.find(try spot.parent), name: spot.name }
 }
 
-// For the root of each folder that has been seen in more than one place, returns its last spot.
-fn Joiner.moved(edit self, spots: [Spot]) -> Map<Size, Size> {
-  var places = Map<Size, Place>(), moved = Map<Size, Size>()
-  for number, spot in spots {
-    place = @place_of(spot) else continue
-    root = @sets.find(number)
-    if places.get_or_insert(root, place) != place or moved.has(root) { moved[root] = number }
-  }
+fn parent_of(spots: [Spot], spot: Spot) -> read Spot {
+  spots[spot.parent else panic("a namesake is in a folder")]
+}
 
-  moved
+fn is_untouched(a: Details, b: Details) -> Bool { survey.compare_times(a.changed, b.changed) == 0 }
+
+// A name can't pass to another folder without changing both that one and the folder that it's in.
+fn has_stayed_put(spots: [Spot], a: Spot, b: Spot) -> Bool {
+  is_untouched(a.visit.details, b.visit.details)
+    or is_untouched(parent_of(spots, a).visit.details, parent_of(spots, b).visit.details)
+}
+
+// Whether two namesakes' mounts seem to give the same inode numbers.
+fn Joiner.number_alike(self, spots: [Spot], a: Spot, b: Spot) -> Bool {
+  a.has_exact_times()
+    and b.has_exact_times()
+    and parent_of(spots, a).inode() == parent_of(spots, b).inode()
+    and not @numbered_apart.has(surveys_of(a, b))
+}
+
+// The spots at which this one's folder was found in another place.
+fn Joiner.spots_elsewhere(edit self, spots: [Spot], number: Size) -> List<Size> {
+  (root, place) = (@sets.find(number), @place_of(spots[number]))
+  var found = @groups[root].members.map(member => member.spot)
+  found.retain(other => @place_of(spots[other]) is some(there) and there != place)
+  found
 }
 
 // Whether a move shows that two namesakes with different inode numbers are different folders. If
-// either number may be made up, only a move to somewhere else does.
-fn Joiner.are_parted(edit self, spots: [Spot], moved: Map<Size, Size>, a: Size, b: Size) -> Bool {
-  for number in [a, b] {
-    last = moved.get(@sets.find(number)) else continue
-    if spots[a].has_exact_times() and spots[b].has_exact_times() { return true }
-    if @place_of(spots[last]) != @place_of(spots[number]) { return true }
-  }
-
-  false
+// either number may be made up, a move from before the earlier spot shows nothing.
+fn Joiner.are_parted(edit self, spots: [Spot], earlier: Size, later: Size) -> Bool {
+  (a, b) = (spots[earlier], spots[later])
+  left = @spots_elsewhere(spots, earlier)
+  elsewhere = left + @spots_elsewhere(spots, later)
+  if elsewhere.any(other => earlier < other < later) { return true }
+  if elsewhere.is_empty() or has_stayed_put(spots, a, b) { return false }
+  @number_alike(spots, a, b) or left.any(other => other > later)
 }
 
 // The same name in the same folder is the same folder, unless something shows otherwise. A
 // different inode number alone doesn't, since some mounts make them up. Parents come first, so one
 // pass nearly always does it all. Returns whether this pass joined anything.
 fn Joiner.follow_down(edit self, spots: [Spot], needs_same_inode: Bool = false) -> Bool {
-  var moved = @moved(spots)
   var named = Map<Place, List<Size>>(), has_joined = false
   for number, spot in spots {
     edit namesakes = named.get_or_insert(@place_of(spot) else continue, [])
     for earlier in reverse namesakes {
-      (first, second) = (@sets.find(earlier), @sets.find(number))
-      if first == second { break }
+      if @sets.find(earlier) == @sets.find(number) { break }
       has_same_inode = spots[earlier].inode() == spot.inode()
-      if not has_same_inode and (needs_same_inode or @are_parted(spots, moved, earlier, number)) {
+      if not has_same_inode and (needs_same_inode or @are_parted(spots, earlier, number)) {
         continue
       }
 
       if @join(earlier, number, may_repeat: has_same_inode) {
-        if (moved.get(second) else moved.get(first)) is some(last) {
-          moved[@sets.find(number)] = last
-        }
-
         has_joined = true
         break
       }
@@ -385,9 +394,10 @@ fn lacks_birth_times(taken: Survey) -> Bool { taken.visits.all(visit => visit.cr
 // surveys come oldest first.
 pub fn align(surveys: [Survey]) -> List<List<Size>> {
   spots = spots_of(surveys)
-  groups = spots.map(spot => {
+  groups = List.filled_by(spots.size, number => {
+    spot = spots[number]
     Group {
-      members: [Member { survey: spot.survey, inode: spot.inode() }],
+      members: [Member { spot: number, survey: spot.survey, inode: spot.inode() }],
       birth: spot.visit.birth(),
     }
   })

@@ -227,3 +227,14 @@ test "nor do they count for it" {
   other = holding(7, ["a", "c", "d"]).skipping(["c"])
   expect aligned([holding(2, ["a", "b", "c"]), other]) == [[0], [1]]
 }
+
+// Ann sees a folder get its name, and then Bo finds it changed, and with another inode number.
+fn after_rename(top: Folder) -> Size {
+  tops = [born(1, folders: [("a", born(2))]), born(1, folders: [("b", born(2))]).changed_at(5)]
+  align(samples.in_turn(tops + [Folder { ..top, created: 1, folders: [("b", plain(3, 9))] }]))[2][1]
+}
+
+test "an earlier move only tells namesakes apart if their inode numbers can be compared" {
+  expect after_rename(plain(1, 9)) == 2
+  expect after_rename(plain(1, 5)) == 1
+}
