@@ -126,3 +126,14 @@ test "wherever a folder has been, it counts once when Bo finds it where Ann last
 ) {
   expect_bo_only_finds_edits(known_to_ann(history.list(), visit.mounts(ann_has_births)), visit)
 }
+
+test "a folder that's moved to the top doesn't put the drive inside itself" {
+  camp: List<(Str, Int)> = [("teams/camp/a", 2), ("teams/camp/b", 2), ("teams/camp/c", 2)]
+  rest: List<(Str, Int)> = [("readme", 2), ("funds/ledger", 10), ("teams/rota", 2)]
+  var drive = drive_with(each(:unnumbered, :made_up, :coarse), rest + camp)
+  drive.survey(:ann)
+  drive.rename("drive/teams/camp", "drive/camp")
+  drive.survey(:bo)
+  expect drive.sums() == (4, 6, 20)
+  expect drive.news().all(line => line.contains("/camp"))
+}
