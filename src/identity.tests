@@ -137,3 +137,64 @@ test "a folder that's moved to the top doesn't put the drive inside itself" {
   expect drive.sums() == (4, 6, 20)
   expect drive.news().all(line => line.contains("/camp"))
 }
+
+// He has mounted the drive or a folder in it, and only the notes there are sure to be left alone.
+test "Bo's mount is put in its place, whatever has been moved into, out of or within it" (
+  history: History,
+  style: Style,
+  has_mounted_all: Bool,
+) {
+  var drive = World { mounts: mounts_for(:with_births, style, has_own_path: true) }
+  for folder in ["a", "a/a", "b/a", "b/c", "b/c/b", "c"] {
+    for name in ["x", "y", "z"] { drive.write("{folder}/{name}", 1) }
+  }
+
+  top = if has_mounted_all { "drive" } else { "drive/b" }
+  drive.write("{top}/notes/map".trim_prefix("drive/"), 1)
+  notes = drive.nodes.filter(node => world.is_under(node.path, "{top}/notes"))
+  drive.survey(:ann)
+  for step in history.list() {
+    if step is :look(_) { continue }
+    var changed = copy drive
+    changed.apply(step)
+    if notes.all(node => changed.nodes.has(node)) { drive = changed }
+  }
+
+  drive.apply(:look(Trip { who: :bo, start: drive.folder_choice(top), mounts_start: true }))
+  expect drive.present_paths().filter(path => world.is_under(path, top))
+    == drive.nodes.map(node => copy node.path).filter(path => world.is_under(path, top)).sorted()
+}
+
+// Each folder has a name of its own, and only those with nothing else in them have files.
+test "even if moves to or from the top are all that there is to go by" (
+  parents: [u8; 5],
+  moved: List<u8>,
+  style: Style,
+  is_undone: Bool,
+) {
+  var drive = World { mounts: mounts_for(:with_births, style, has_own_path: false) }
+  for number, choice in parents {
+    drive.tick += 1
+    drive.add("{drive.nodes[Int(choice) % drive.nodes.size].path}/{number}", none)
+  }
+
+  for node in drive.nodes.filter(node => drive.inside(node).is_empty()) {
+    for name in ["x", "y"] { drive.write("{node.path}/{name}".trim_prefix("drive/"), 1) }
+  }
+
+  if not is_undone { drive.survey(:ann) }
+  var moves = List<(Text, Text)>()
+  for choice in moved.first_items(3) {
+    folder = copy drive.nodes[1 + Int(choice) % parents.size]
+    moves.push((folder.path, "drive/{folder.name()}"))
+    drive.rename(folder.path, "drive/{folder.name()}")
+  }
+
+  if is_undone {
+    drive.survey(:ann)
+    for (from, to) in reverse moves { drive.rename(to, from) }
+  }
+
+  drive.survey(:bo)
+  expect drive.present_paths() == drive.nodes.map(node => copy node.path).sorted()
+}
