@@ -73,6 +73,8 @@ Combining
 - A mount that makes up inode numbers can't show a move. There a folder is the one that was last
   seen under its name, or else one with most of the same entries, even if those are copies or links.
   Entries that either survey skipped are left out of that count.
+- If a folder above fits a mount's top as well as the one that contents suggest, it's chosen only
+  when the top has the name that leads down from it, and the suggested one hasn't.
 - Different birth times tell two folders apart on any mount. Different inode numbers alone don't.
 - Sizes are apparent sizes, of regular files only. Hard links count once, and so does a file that
   was seen before and after a move, unless it changed between the two sightings or they gave

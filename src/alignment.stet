@@ -243,11 +243,12 @@ fn is_copy(a: Spot, b: Spot, name: Str) -> Bool {
 }
 
 // Joins two spots and the folders above them, as it would be if the folder hadn't moved. If that
-// can't be so all the way up, it joins nothing.
+// can't be so all the way up to where the surveys meet, it joins nothing.
 fn Joiner.join_in_place(edit self, spots: [Spot], a: Size, b: Size) {
   if not routes_agree(spots[a], spots[b]) { return }
   var pairs: List<(Size, Size)> = [(a, b)], first = a, second = b
-  while spots[first].parent is some(one) and spots[second].parent is some(other) {
+  loop {
+    (some(one), some(other)) = (spots[first].parent, spots[second].parent) else return
     if @sets.find(one) == @sets.find(other) { break }
     pairs.push((one, other))
     (first, second) = (one, other)
@@ -259,6 +260,75 @@ fn Joiner.join_in_place(edit self, spots: [Spot], a: Size, b: Size) {
   }
 
   for (one, other) in pairs { _ = @join(one, other) }
+}
+
+// How many entries have the same name and change time in both. Moving or copying one sets that.
+fn untouched_entries(a: Spot, b: Spot) -> Int {
+  a.visit.entries.count((name, entry) => {
+    (some(one), some(other)) = (entry.details, b.visit.entries.get(name)?.details) else return false
+    is_untouched(one, other)
+  })
+}
+
+// The top of one survey's mount, and a spot in another survey that it may be.
+data Mounting { top: Size, folder: Size }
+
+// The mounting that would make two spots one folder that hasn't moved. There's none if the surveys
+// already meet on the way up.
+fn Joiner.mounting_for(edit self, spots: [Spot], a: Size, b: Size) -> Mounting? {
+  if not routes_agree(spots[a], spots[b]) { return none }
+  var (top, folder) = if spots[a].route.size < spots[b].route.size { (a, b) } else { (b, a) }
+  while spots[top].parent is some(one) and spots[folder].parent is some(other) {
+    if @sets.find(one) == @sets.find(other) { return none }
+    (top, folder) = (one, other)
+  }
+
+  Mounting { top, folder }
+}
+
+// A folder that's moved up or down takes its contents along, so they may point below the real
+// mounting. That one has more untouched entries, or else the top has its way down to this one.
+fn best_fit(spots: [Spot], found: Mounting) -> Mounting {
+  (top, suggested) = (spots[found.top], spots[found.folder])
+  var best = found, most = untouched_entries(top, suggested), below = found.folder
+  while spots[below].parent is some(above) {
+    (name, count) = (spots[below].name, untouched_entries(top, spots[above]))
+    leads_down = top.visit.entries.has(name) and not suggested.visit.entries.has(name)
+    if count > most or count == most and leads_down { (best.folder, most) = (above, count) }
+    below = above
+  }
+
+  best
+}
+
+fn top_above(spots: [Spot], number: Size) -> Size {
+  var top = number
+  while spots[top].parent is some(parent) { top = parent }
+  top
+}
+
+// Two mounts can't each be inside the other.
+fn Joiner.mount(edit self, spots: [Spot], found: Mounting) {
+  (inner, outer) = (@sets.find(found.top), @sets.find(top_above(spots, found.folder)))
+  for member in copy @groups[outer].members {
+    if @sets.find(top_above(spots, member.spot)) == inner { return }
+  }
+
+  _ = @join(found.top, found.folder)
+}
+
+// Places the mounts that these pairs of spots suggest, those that fit best first. How much was in a
+// matching folder doesn't count, since one move accounts for it all.
+fn Joiner.mount_all(edit self, spots: [Spot], pairs: [(Size, Size)]) {
+  var suggested = Set<Mounting>()
+  for (a, b) in pairs { suggested.add(@mounting_for(spots, a, b) else continue) }
+  ranked = suggested.keys().map(found => {
+    best = best_fit(spots, found)
+    (top, folder) = (spots[best.top], spots[best.folder])
+    (best, (-untouched_entries(top, folder), (top.survey - folder.survey).abs()))
+  })
+
+  for (found, _) in ranked.sorted_by(pair => pair.1) { @mount(spots, found) }
 }
 
 // Whether `shared` entries may be most of this visit's, apart from those that the other one
@@ -283,13 +353,14 @@ fn Joiner.join_by_contents(edit self, spots: [Spot]) {
     }
   }
 
-  for pair in shared.entry_list().sorted_by(pair => -pair.value) {
-    (a, b) = pair.key
-    (one, other) = (spots[a].visit, spots[b].visit)
-    if is_most_of(one, other, pair.value) and is_most_of(other, one, pair.value) {
-      @join_in_place(spots, a, b)
-    }
-  }
+  pairs = shared.entry_list().sorted_by(pair => -pair.value).filter_map(pair => {
+    (one, other) = (spots[pair.key.0].visit, spots[pair.key.1].visit)
+    is_alike = is_most_of(one, other, pair.value) and is_most_of(other, one, pair.value)
+    if is_alike { pair.key } else { none }
+  })
+
+  @mount_all(spots, pairs)
+  for (a, b) in pairs { @join_in_place(spots, a, b) }
 }
 
 // Two surveys may meet only through a third, from a mount that's further down. If their inode
@@ -300,6 +371,7 @@ fn Joiner.join_above_meetings(edit self, spots: [Spot]) {
     edit other = deepest.get_or_insert(@sets.find(number), number)
     are_exact = spot.has_exact_times() and spots[other].has_exact_times()
     if not are_exact or spot.inode() != spots[other].inode() {
+      @mount_all(spots, [(other, number)])
       @join_in_place(spots, other, number)
     }
 

@@ -198,3 +198,18 @@ test "even if moves to or from the top are all that there is to go by" (
   drive.survey(:bo)
   expect drive.present_paths() == drive.nodes.map(node => copy node.path).sorted()
 }
+
+test "or if someone who has mounted just the moved folder connects the two" {
+  var drive = drive_with(:unnumbered, [("teams/camp/a", 2), ("teams/camp/b", 2), ("readme", 2)])
+  drive.mounts.of[Int(Who.cy)].style = :made_up
+  drive.survey(:ann)
+  drive.rename("drive/teams/camp", "drive/camp")
+  drive.survey(:bo)
+  drive.apply(:look(Trip {
+    who: :cy,
+    start: drive.folder_choice("drive/camp"),
+    mounts_start: true,
+  }))
+
+  expect drive.present_paths() == drive.nodes.map(node => copy node.path).sorted()
+}
