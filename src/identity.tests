@@ -213,3 +213,16 @@ test "or if someone who has mounted just the moved folder connects the two" {
 
   expect drive.present_paths() == drive.nodes.map(node => copy node.path).sorted()
 }
+
+test "after a folder is restored from a copy, a refusal in it changes nothing" {
+  var drive = drive_with(each(:made_up, :coarse), [("clinic/a", 2), ("clinic/private/2026/old", 4)])
+  drive.survey(:ann)
+  drive.restore("drive/clinic")
+  drive.apply(:remove(drive.node_choice("drive/clinic/private/2026/old")))
+  drive.write("clinic/private/2026/new", 4)
+  drive.survey(:ann)
+  drive.survey(:bo, refused: ["drive/clinic/private"])
+  expect drive.present_paths().filter(path => path.contains("2026/"))
+    == ["drive/clinic/private/2026/new"]
+  expect drive.news() == []
+}

@@ -186,6 +186,25 @@ pub fn World.move(edit self, from: Str, to: Str) {
   @touch_parent(to)
 }
 
+// Replaces a folder with a copy of itself, which keeps its sizes and modification times.
+pub fn World.restore(edit self, path: Str) {
+  originals = @nodes.filter(node => is_under(node.path, path)).sorted_by(node => copy node.path)
+  for node in originals {
+    @tick += 1
+    @add("drive/copy{node.path[path.size..]}", node.size)
+  }
+
+  for edit node in @nodes {
+    rest = node.path.strip_prefix("drive/copy") else continue
+    original = originals.first_where(other => other.path == "{path}{rest}")
+    node.modified = (original else panic("it was copied")).modified
+  }
+
+  @tick += 1
+  @remove(path)
+  @move("drive/copy", path)
+}
+
 pub fn World.apply(edit self, step: Step) {
   @tick += 1
   match step {
