@@ -226,3 +226,60 @@ test "after a folder is restored from a copy, a refusal in it changes nothing" {
     == ["drive/clinic/private/2026/new"]
   expect drive.news() == []
 }
+
+test "whatever has been replaced by a copy, Bo's folders are the ones that Ann last saw" (
+  history: History,
+  restored: [u8; 2],
+  ann_has_births: Bool,
+  visit: Return,
+) {
+  var drive = known_to_ann(history.list(), visit.mounts(ann_has_births))
+  for turn, choice in restored {
+    for folder in chosen(drive.nodes.filter(node => node.id != 0 and node.size is none), [choice]) {
+      drive.restore(folder.path)
+      drive.write("{folder.path}/new {turn}".trim_prefix("drive/"), 1)
+    }
+
+    drive.survey(:ann)
+  }
+
+  expect_bo_only_finds_edits(drive, visit)
+}
+
+test "or by a new folder with an old one's inode number" {
+  history = History {
+    steps: :seeded(34359739367, 5, 4),
+    has_birth_times: false,
+    has_overlaps: false,
+  }
+
+  visit = Return { style: :coarse, has_own_path: false, refused: [1], edits: [] }
+  expect_bo_only_finds_edits(known_to_ann(history.list(), visit.mounts(false)), visit)
+}
+
+// The clinic may be restored, the one file in its private folder is swapped, and someone surveys.
+data Turn { is_restored: Bool, is_bos: Bool, is_refused: Bool }
+
+test "whoever sees a copy first, a refusal neither erases a file nor brings one back" (
+  turns: [Turn; 6],
+  style: Style,
+) {
+  var drive = World { mounts: mounts_for(:with_births, style, has_own_path: false) }
+  for path in ["notes/map", "clinic/a", "clinic/private/2026/0"] { drive.write(path, 1) }
+  drive.survey(:ann)
+  var last_seen = 0, is_same_folder = true
+  for at, turn in turns {
+    if turn.is_restored { drive.restore("drive/clinic") }
+    drive.apply(:remove(drive.node_choice("drive/clinic/private/2026/{at}")))
+    drive.write("clinic/private/2026/{at + 1}", 1)
+    drive.survey(
+      if turn.is_bos { :bo } else { :ann },
+      if turn.is_refused { ["drive/clinic/private"] } else { [] },
+    )
+
+    if not turn.is_refused { last_seen = at + 1 }
+    is_same_folder = not turn.is_refused or is_same_folder and not turn.is_restored
+    files = drive.present_paths().filter(path => path.starts_with("drive/clinic/private/2026/"))
+    expect files == ["drive/clinic/private/2026/{last_seen}"] or files == [] and not is_same_folder
+  }
+}
