@@ -70,9 +70,12 @@ Combining
 - Such a folder is taken to be the last one that had its name, unless that one is known to have
   moved, or someone's look shows that a newer one had been born there by then. The move that brought
   it there counts only if the inode numbers differ, on mounts that seem to give the same ones.
-- A mount that makes up inode numbers can't show a move. There a folder is the one that was last
-  seen under its name, or else one with most of the same entries, even if those are copies or links.
-  Entries that either survey skipped are left out of that count.
+- A mount that makes up inode numbers can't show a move. Its place is suggested by folders with most
+  of the same entries, even if those are copies or links. Entries that either survey skipped are
+  left out of that count.
+- A look that comes between those at two folders of one name, and could be of either, goes by the
+  newer one's birth time, then by which it shares a change time or more untouched entries with, and
+  otherwise to the earlier.
 - If a folder above fits a mount's top as well as the one that contents suggest, it's chosen only
   when the top has the name that leads down from it, and the suggested one hasn't.
 - Different birth times tell two folders apart on any mount. Different inode numbers alone don't.

@@ -14,6 +14,7 @@ type Spot {
   visit: read Visit,
   parent: Size? = none,
   name: Str = "",
+  children: List<Size> = [],
   route: Text = "",  // from the survey's mount, such as /north/camp
 }
 
@@ -41,6 +42,11 @@ fn surveys_of(a: Spot, b: Spot) -> (Size, Size) {
   (min(a.survey, b.survey), max(a.survey, b.survey))
 }
 
+// A folder often has the same change time as one that was made in it, and may take that one's path.
+fn differ_in_size(a: Visit, b: Visit) -> Bool {
+  a.outcome.is_complete and b.outcome.is_complete and a.entries.size != b.entries.size
+}
+
 // Returns the pairs of surveys that give different inode numbers to most of the folders that both
 // found in the same place and state. Between those, a number that matches elsewhere is chance.
 fn numbered_apart(spots: [Spot]) -> Set<(Size, Size)> {
@@ -55,6 +61,7 @@ fn numbered_apart(spots: [Spot]) -> Set<(Size, Size)> {
   for _, numbers in alike {
     for at, b in numbers {
       for a in numbers[..at] {
+        if differ_in_size(spots[a].visit, spots[b].visit) { continue }
         vote = if spots[a].inode() == spots[b].inode() { -1 } else { 1 }
         margins.get_or_insert(surveys_of(spots[a], spots[b]), 0) += vote
       }
@@ -157,6 +164,14 @@ fn parent_of(spots: [Spot], spot: Spot) -> read Spot {
 
 fn is_untouched(a: Details, b: Details) -> Bool { survey.compare_times(a.changed, b.changed) == 0 }
 
+// How many entries have the same name and change time in both. Moving or copying one sets that.
+fn untouched_entries(a: Spot, b: Spot) -> Int {
+  a.visit.entries.count((name, entry) => {
+    (some(one), some(other)) = (entry.details, b.visit.entries.get(name)?.details) else return false
+    is_untouched(one, other)
+  })
+}
+
 // A name can't pass to another folder without changing both that one and the folder that it's in.
 fn has_stayed_put(spots: [Spot], a: Spot, b: Spot) -> Bool {
   is_untouched(a.visit.details, b.visit.details)
@@ -186,34 +201,82 @@ fn Joiner.are_parted(edit self, spots: [Spot], earlier: Size, later: Size) -> Bo
   left = @spots_elsewhere(spots, earlier)
   elsewhere = left + @spots_elsewhere(spots, later)
   if elsewhere.any(other => earlier < other < later) { return true }
-  if elsewhere.is_empty() or has_stayed_put(spots, a, b) { return false }
+  if elsewhere.is_empty() or has_stayed_put(spots, a, b) or untouched_entries(a, b) > 0 {
+    return false
+  }
+
   @number_alike(spots, a, b) or left.any(other => other > later)
 }
 
 // The same name in the same folder is the same folder, unless something shows otherwise. A
-// different inode number alone doesn't, since some mounts make them up. Parents come first, so one
-// pass nearly always does it all. Returns whether this pass joined anything.
-fn Joiner.follow_down(edit self, spots: [Spot], needs_same_inode: Bool = false) -> Bool {
-  var named = Map<Place, List<Size>>(), has_joined = false
-  for number, spot in spots {
-    edit namesakes = named.get_or_insert(@place_of(spot) else continue, [])
-    for earlier in reverse namesakes {
-      if @sets.find(earlier) == @sets.find(number) { break }
-      has_same_inode = spots[earlier].inode() == spot.inode()
-      if not has_same_inode and (needs_same_inode or @are_parted(spots, earlier, number)) {
-        continue
-      }
-
-      if @join(earlier, number, may_repeat: has_same_inode) {
-        has_joined = true
-        break
-      }
-    }
-
-    namesakes.push(number)
+// different inode number alone doesn't, since some mounts make them up.
+fn Joiner.join_by_name(edit self, spots: [Spot], earlier: Size, later: Size) -> Bool {
+  (first, second) = (@sets.find(earlier), @sets.find(later))
+  if first == second { return true }
+  if spots[earlier].inode() == spots[later].inode() {
+    return @join(first, second, may_repeat: true)
   }
 
-  has_joined
+  may_be_same(@groups[first], @groups[second])
+    and not @are_parted(spots, earlier, later)
+    and @join(first, second)
+}
+
+// Joins each namesake to the next. If they can't all be one folder, the pair that's tried last is
+// left apart, so that's the one where the name is likeliest to have changed hands.
+fn Joiner.join_neighbors(edit self, spots: [Spot], namesakes: [Size]) {
+  var births = Set<FileTime>(), pairs = List<(Size, Size)>()
+  for at, number in namesakes {
+    root = @sets.find(number)
+    if @groups[root].birth is some(birth) { births.add(birth) }
+    if at > 0 and @sets.find(namesakes[at - 1]) != root { pairs.push((namesakes[at - 1], number)) }
+  }
+
+  doubts = pairs.map(pair => {
+    (a, b) = (spots[pair.0], spots[pair.1])
+    has_birth_between = births.any(birth => {
+      survey.compare_times(a.visit.details.changed, birth) < 0
+        and survey.compare_times(birth, b.visit.details.changed) <= 0
+    })
+
+    (has_birth_between, not has_stayed_put(spots, a, b), -untouched_entries(a, b), pair)
+  })
+
+  for (_, _, _, (earlier, later)) in doubts.sorted() { _ = @join_by_name(spots, earlier, later) }
+}
+
+// `namesakes` are all the spots that have one name in one folder, in order.
+fn Joiner.join_namesakes(edit self, spots: [Spot], namesakes: [Size], needs_same_inode: Bool) {
+  if not needs_same_inode { @join_neighbors(spots, namesakes) }
+  for at, later in namesakes {
+    for earlier in reverse namesakes[..at] {
+      is_joined = if needs_same_inode and spots[earlier].inode() != spots[later].inode() {
+        @sets.find(earlier) == @sets.find(later)
+      } else {
+        @join_by_name(spots, earlier, later)
+      }
+
+      if is_joined { break }
+    }
+  }
+}
+
+// Goes down from the outermost tops, so that a folder has all its spots before its names are
+// settled. One that gains more, through another place that it has had, is opened again.
+fn Joiner.follow_down(edit self, spots: [Spot], needs_same_inode: Bool = false) {
+  var waiting = @tops(spots), opened = Map<Size, Size>()
+  waiting.sort_by(root => @groups[root].members.all(member => spots[member.spot].parent is none))
+  while waiting.pop() is some(number) {
+    root = @sets.find(number)
+    members = @groups[root].members
+    if opened.get(root) == members.size { continue }
+    opened[root] = members.size
+    children = members.flat_map(member => spots[member.spot].children).sorted()
+    for _, namesakes in children.group_by(child => spots[child].name) {
+      @join_namesakes(spots, namesakes, needs_same_inode)
+      waiting.extend(namesakes)
+    }
+  }
 }
 
 // An entry, as it looks from every kind of mount.
@@ -240,34 +303,6 @@ fn is_copy(a: Spot, b: Spot, name: Str) -> Bool {
   survey.is_exact(first.changed)
     and survey.is_exact(second.changed)
     and survey.compare_times(first.changed, second.changed) != 0
-}
-
-// Joins two spots and the folders above them, as it would be if the folder hadn't moved. If that
-// can't be so all the way up to where the surveys meet, it joins nothing.
-fn Joiner.join_in_place(edit self, spots: [Spot], a: Size, b: Size) {
-  if not routes_agree(spots[a], spots[b]) { return }
-  var pairs: List<(Size, Size)> = [(a, b)], first = a, second = b
-  loop {
-    (some(one), some(other)) = (spots[first].parent, spots[second].parent) else return
-    if @sets.find(one) == @sets.find(other) { break }
-    pairs.push((one, other))
-    (first, second) = (one, other)
-  }
-
-  for (one, other) in pairs {
-    roots = (@sets.find(one), @sets.find(other))
-    if roots.0 != roots.1 and not may_be_same(@groups[roots.0], @groups[roots.1]) { return }
-  }
-
-  for (one, other) in pairs { _ = @join(one, other) }
-}
-
-// How many entries have the same name and change time in both. Moving or copying one sets that.
-fn untouched_entries(a: Spot, b: Spot) -> Int {
-  a.visit.entries.count((name, entry) => {
-    (some(one), some(other)) = (entry.details, b.visit.entries.get(name)?.details) else return false
-    is_untouched(one, other)
-  })
 }
 
 // The top of one survey's mount, and a spot in another survey that it may be.
@@ -338,9 +373,9 @@ fn is_most_of(visit: Visit, other: Visit, shared: Int) -> Bool {
   not visit.outcome.is_complete or 2 * shared > visit.entries.size - left_out
 }
 
-// Joins folders that have most of their entries in common, for mounts that make up their own inode
-// numbers. This is too weak to show that a folder has moved.
-fn Joiner.join_by_contents(edit self, spots: [Spot]) {
+// Places the mounts that make up their own inode numbers, by folders that have most of their
+// entries in common. That's too weak to join those folders, since one may be a copy of the other.
+fn Joiner.mount_by_contents(edit self, spots: [Spot]) {
   var shared = Map<(Size, Size), Int>()
   for landmark, holders in landmarks(spots) {
     alike = unambiguous(spots, holders)
@@ -353,26 +388,23 @@ fn Joiner.join_by_contents(edit self, spots: [Spot]) {
     }
   }
 
-  pairs = shared.entry_list().sorted_by(pair => -pair.value).filter_map(pair => {
-    (one, other) = (spots[pair.key.0].visit, spots[pair.key.1].visit)
-    is_alike = is_most_of(one, other, pair.value) and is_most_of(other, one, pair.value)
-    if is_alike { pair.key } else { none }
+  pairs = shared.filter_map((pair, count) => {
+    (one, other) = (spots[pair.0].visit, spots[pair.1].visit)
+    if is_most_of(one, other, count) and is_most_of(other, one, count) { pair } else { none }
   })
 
   @mount_all(spots, pairs)
-  for (a, b) in pairs { @join_in_place(spots, a, b) }
 }
 
 // Two surveys may meet only through a third, from a mount that's further down. If their inode
-// numbers can't be compared, this joins the folders above where they meet.
-fn Joiner.join_above_meetings(edit self, spots: [Spot]) {
+// numbers can't be compared, this places their mounts by where they meet.
+fn Joiner.mount_by_meetings(edit self, spots: [Spot]) {
   var deepest = Map<Size, Size>()
   for number, spot in spots {
     edit other = deepest.get_or_insert(@sets.find(number), number)
     are_exact = spot.has_exact_times() and spots[other].has_exact_times()
     if not are_exact or spot.inode() != spots[other].inode() {
       @mount_all(spots, [(other, number)])
-      @join_in_place(spots, other, number)
     }
 
     if spot.route.size >= spots[other].route.size { other = number }
@@ -388,7 +420,15 @@ fn spots_of(surveys: [Survey]) -> List<Spot> {
       for name, entry in visit.entries {
         child = first + (entry.visit else continue)
         route = "{spots[first + at].route}/{name}"
-        spots[child] = Spot { ..spots[child], parent: first + at, name, route }
+        spots[child] = Spot {
+          survey: number,
+          visit: spots[child].visit,
+          parent: first + at,
+          name,
+          route,
+        }
+
+        spots[first + at].children.push(child)
       }
     }
   }
@@ -480,16 +520,16 @@ pub fn align(surveys: [Survey]) -> List<List<Size>> {
   joiner.join_by(spots, spot => some((spot.inode(), try spot.visit.birth())))
   joiner.join_by_inodes(spots, surveys)
   joiner.follow_up(spots)
-  _ = joiner.follow_down(spots, needs_same_inode: true)
+  joiner.follow_down(spots, needs_same_inode: true)
 
   // Contents are slow to compare, and add nothing to birth times once all the tops have met.
   if surveys.any(taken => lacks_birth_times(taken)) or Set.of(joiner.tops(spots)).size > 1 {
-    joiner.join_by_contents(spots)
-    joiner.join_above_meetings(spots)
+    joiner.mount_by_contents(spots)
+    joiner.mount_by_meetings(spots)
   }
 
   // A name alone comes last, since it's taken for the latest folder that's known to have had it.
-  while joiner.follow_down(spots) {}
+  joiner.follow_down(spots)
 
   var folders = Map<Size, Size>()
   var numbers = List.filled(surveys.size, List<Size>())

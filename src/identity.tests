@@ -246,7 +246,7 @@ test "whatever has been replaced by a copy, Bo's folders are the ones that Ann l
   expect_bo_only_finds_edits(drive, visit)
 }
 
-test "or by a new folder with an old one's inode number" {
+test "or by another folder with the very same change time" {
   history = History {
     steps: :seeded(34359739367, 5, 4),
     has_birth_times: false,
@@ -265,6 +265,10 @@ test "whoever sees a copy first, a refusal neither erases a file nor brings one 
   style: Style,
 ) {
   var drive = World { mounts: mounts_for(:with_births, style, has_own_path: false) }
+
+  // This gives each copy new inode numbers. One that gets an earlier copy's looks just like that
+  // one put back, to a mount without birth times (README.md).
+  drive.mounts.of[Int(Who.cy)].style = :made_up
   for path in ["notes/map", "clinic/a", "clinic/private/2026/0"] { drive.write(path, 1) }
   drive.survey(:ann)
   var last_seen = 0, is_same_folder = true
