@@ -287,3 +287,18 @@ test "whoever sees a copy first, a refusal neither erases a file nor brings one 
     expect files == ["drive/clinic/private/2026/{last_seen}"] or files == [] and not is_same_folder
   }
 }
+
+test "a new folder with an old one's name and inode number counts once when it's renamed" {
+  var drive = drive_with(:birthless, [("notes/map", 1), ("draft/outline", 1)])
+  drive.survey(:ann)
+  drive.apply(:remove(drive.node_choice("drive/draft")))
+  drive.write("draft/ledger", 10)
+  drive.survey(:bo)
+  drive.rename("drive/draft", "drive/final")
+  drive.survey(:bo)
+  drive.apply(:remove(drive.node_choice("drive/final/ledger")))
+  drive.write("final/summary", 5)
+  drive.survey(:ann)
+  expect drive.sums() == (3, 2, 6)
+  expect drive.news() == ["gone drive/final/ledger", "added drive/final/summary"]
+}
