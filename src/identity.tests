@@ -302,3 +302,22 @@ test "a new folder with an old one's name and inode number counts once when it's
   expect drive.sums() == (3, 2, 6)
   expect drive.news() == ["gone drive/final/ledger", "added drive/final/summary"]
 }
+
+// What becomes of the only folder beside the notes, before someone lists everything.
+data Fate { is_replaced: Bool, name: world.Name, has_grown: Bool, is_bos: Bool }
+
+test "however often its name and inode number are used again, a full survey leaves it there once" (
+  fates: [Fate; 5],
+  has_own_path: Bool,
+) {
+  var drive = World { mounts: mounts_for(:with_births, :birthless, has_own_path) }, name = "a"
+  for path in ["notes/map", "a/first"] { drive.write(path, 1) }
+  for at, fate in fates {
+    if fate.is_replaced { drive.apply(:remove(drive.node_choice("drive/{name}"))) }
+    if fate.is_replaced or fate.has_grown { drive.write("{name}/{at}", 1) }
+    drive.rename("drive/{name}", "drive/{fate.name}")
+    name = fate.name.name
+    drive.survey(if fate.is_bos { :bo } else { :ann })
+    expect drive.present_paths() == drive.nodes.map(node => copy node.path).sorted()
+  }
+}
