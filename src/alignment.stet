@@ -474,20 +474,20 @@ fn Joiner.join_by_inodes(edit self, spots: [Spot], surveys: [Survey]) {
   // It's in the same place below the same top, wherever each person has mounted that.
   @follow_up(spots)
   tops = @tops(spots)
-  var births = Map<Position, List<FileTime>>()
+  var births = Map<(Size, Int), List<FileTime>>()
   for spot in spots {
-    births.get_or_insert(position_of(spot, tops), []).push_unique(spot.visit.birth() else continue)
+    edit known = births.get_or_insert((tops[spot.survey], spot.inode()), [])
+    known.push_unique(spot.visit.birth() else continue)
   }
 
-  // If several folders have been there with that number, it's the last to be born before it
+  // If several folders have had that number, there or elsewhere, it's the last to be born before it
   // changed.
   @join_by(spots, spot => {
-    position = position_of(spot, tops)
-    known = births[position].filter(birth => {
+    known = births[(tops[spot.survey], spot.inode())].filter(birth => {
       survey.compare_times(birth, spot.visit.details.changed) <= 0
     })
 
-    some((position, try (spot.visit.birth() else known.max())))
+    some((position_of(spot, tops), try (spot.visit.birth() else known.max())))
   })
 
   @join_by(spots, spot => some(position_of(spot, tops)))
