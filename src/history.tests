@@ -187,3 +187,30 @@ test "what's there is credited to the last one who saw its details" (history: Hi
     }
   }
 }
+
+// Ann has listed `old` when it's moved to the trash and Bo surveys the drive. She then goes on.
+fn thrown_away_during_a_walk() -> World {
+  var drive = World { mounts: world.Mounts { of: [world.Mount { style: :with_births }; 3] } }
+  for path in ["live", "trash", "live/old", "live/old/a", "live/old/b", "live/old/b/ledger"] {
+    drive.tick += 1
+    drive.add("drive/{path}", if path.ends_with("ledger") { 10 } else { none })
+  }
+
+  drive.apply(:look(Trip { who: :ann, start: 1, pause_after: 2 }))
+  drive.tick += 1
+  drive.move("drive/live/old", "drive/trash/old")
+  drive.apply(:look(Trip { who: :bo, start: 1 }))
+  drive.apply(:resume(7))
+  drive
+}
+
+test "what a walk came upon after it was thrown away goes when its place is listed again" {
+  var drive = thrown_away_during_a_walk()
+  expect present_paths(drive.picture()) == ["a", "b", "b/ledger", "live"]
+
+  drive.apply(:remove(3))
+  drive.apply(:look(Trip { who: :cy }))
+  expect present_paths(drive.picture()) == ["drive", "drive/live", "drive/trash"]
+  ledger = printed(drive).first_where(line => line.path == "drive/live/old/b/ledger")
+  expect ledger?.gone_by?.who == :cy
+}
