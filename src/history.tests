@@ -29,7 +29,7 @@ test "if the surveys took turns, it's there at its path, once" (history: History
   }
 }
 
-// A folder that was visited as it went missing stays as a piece of its own.
+// A folder that a survey started in as it went missing stays as a piece of its own.
 test "a full survey puts the drive's own piece right" (history: History) {
   var drive = history.play()
   drive.apply(:look(Trip { who: :cy }))
@@ -37,6 +37,45 @@ test "a full survey puts the drive's own piece right" (history: History) {
   expect present_paths(picture).filter(path => world.is_under(path, "drive"))
     == drive.nodes.map(node => copy node.path).sorted()
   expect contradictions.find(picture).all(found => found.conflict is :simultaneous | :two_places(_))
+}
+
+test "if every survey started at the top, it leaves no other piece" (
+  steps: world.Steps,
+  has_birth_times: Bool,
+) {
+  var history = History { steps, has_birth_times, has_overlaps: true }
+  history.steps = :these(history.list().map(step => {
+    :look(trip) = step else return step
+    :look(Trip { ..trip, start: 0 })
+  }))
+
+  var drive = history.play()
+  drive.apply(:look(Trip { who: :cy }))
+  expect present_paths(drive.picture()) == drive.nodes.map(node => copy node.path).sorted()
+}
+
+// Whether a survey started in this folder, or passed through it on the way to its start.
+fn was_started_in(drive: World, folder: world.Node) -> Bool {
+  drive.surveys.any(taken => {
+    start = taken.visits.find_where(visit => visit.outcome is not :passed) else return false
+    drive.witnesses.any(witness => {
+      witness.folder.id == folder.id
+        and taken.visits[..=start].any(visit => visit.span == witness.visit.span)
+    })
+  })
+}
+
+test "otherwise, a survey has started in each piece that it leaves missing" (history: History) {
+  var drive = history.play()
+  drive.apply(:look(Trip { who: :cy }))
+  picture = drive.picture()
+  for place in picture.rows.filter(row => world.is_under(row.path, "drive")) {
+    top = picture.rows[picture.row_of[place.moved_to else continue]]
+    expect top.parent is not none or picture.rows.any(row => {
+      world.is_under(row.path, top.path)
+        and was_started_in(drive, drive.truth_of(row) else return false)
+    })
+  }
 }
 
 test "if the surveys took turns, it leaves just what's there" (history: History) {
