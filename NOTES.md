@@ -62,7 +62,11 @@ Combining
 - A folder is where it was last seen, and takes its contents along. One that's surveyed after it
   went missing, or at the same time, becomes a piece of its own, unless that look failed and read no
   name.
-- One that overlapping looks found in two places is in whichever it hasn't gone from.
+- Such a piece also goes when a later complete listing has something else in its old place, or
+  misses a folder above that. It stays while the folder that it was in is kept, and the listing that
+  ends it counts as the first to miss it, in telling whether it may have been renamed.
+- A survey started in a piece if it started at or below its top, as or after that went missing.
+- A folder that overlapping looks found in two places is in whichever it hasn't gone from.
 - One that's moved during a survey and met twice counts twice, until another survey connects the
   two.
 - A folder with no birth time can be followed through a move only if its entries haven't changed.

@@ -8,6 +8,7 @@ pub data Origin {
   by: Surveyor,
   started: Moment,
   start: Text,
+  depth: Size,  // the number of its visit to the start
   summary: Text,
   paths: List<Text>,
   folders: List<Size>,
@@ -88,8 +89,9 @@ pub fn Atlas.of(take surveys: List<Survey>) -> Atlas {
     }
 
     (summary, paths, changes) = (taken.summary(), taken.paths(), taken.last_changes())
+    depth = taken.depth()
     Survey { by, started, start, visits, .. } = take taken
-    origins.push(Origin { by, started, start, summary, paths, folders: numbers[at] })
+    origins.push(Origin { by, started, start, depth, summary, paths, folders: numbers[at] })
     for number, visit in take visits {
       invariant every some_looks in looks {
         every look in some_looks { was_taken(old surveys, look) }
@@ -144,6 +146,9 @@ pub fn Folder.latest(self) -> read Look { @looks.last() else panic("every folder
 pub fn Atlas.path_of(self, look: Look) -> Str { @origins[look.survey].paths[look.number] }
 
 pub fn Atlas.folder_of(self, look: Look) -> Size { @origins[look.survey].folders[look.number] }
+
+// Whether its survey started in this folder, or below it.
+pub fn Atlas.is_start(self, look: Look) -> Bool { look.number <= @origins[look.survey].depth }
 
 // The folder that this look found under that name, if it did.
 pub fn Atlas.folder_at(self, look: Look, name: Str) -> Size? {
@@ -301,19 +306,60 @@ fn Atlas.former_findings(self, parent: Folder, name: Str, current: Size?) -> Lis
 
     folder = @folder_at(look, name) else continue
     if folder == current or former.any(finding => finding.folder == folder) { continue }
-    gone_by = looks.find_where(later => {
-      if not look.is_before(later) or not @rules_out(later, name, folder) { return false }
-
-      // Any sight of the name speaks against a listing that lacks it.
-      not later.is_stale(looks, other => {
-        if later.saw(name) { @folder_at(other, name) == folder } else { other.saw(name) }
-      })
-    })
-
+    gone_by =
+      looks.find_where(later => look.is_before(later) and @shows_loss(later, looks, name, folder))
     former.push(Finding { name, source, gone_by, folder })
   }
 
   former
+}
+
+// Whether this look shows that the folder had lost the name, if it came after the last sighting.
+inline fn Atlas.shows_loss(self, later: Look, looks: [Look], name: Str, folder: Size) -> Bool {
+  // Any sight of the name speaks against a listing that lacks it.
+  @rules_out(later, name, folder) and not later.is_stale(looks, other => {
+    if later.saw(name) { @folder_at(other, name) == folder } else { other.saw(name) }
+  })
+}
+
+// It's a complete listing, and shows that the folder has gone from where it was once found.
+pub spec fn finds_missing(
+  atlas: Atlas,
+  listing: Look,
+  looks: [Look],
+  name: Str,
+  folder: Size,
+) -> Bool {
+  listing.visit.outcome is :listed | :names_only
+    and (any look in looks { has_found(atlas, look, name, folder) })
+    and proves_replaced(atlas, listing, looks, name, folder)
+}
+
+// The first complete listing of `parent` that began after `since`, and that shows that the folder
+// had lost its name there.
+pub fn Atlas.listing_without(
+  self,
+  parent: Folder,
+  name: Str,
+  folder: Size,
+  since: Moment,
+) -> Size? {
+  claim any look in parent.looks { has_found(self, look, name, folder) }
+  claim if result is some(at) {
+    at < parent.looks.size
+      and parent.looks[at].visit.span.began > since
+      and finds_missing(self, parent.looks[at], parent.looks, name, folder)
+  }
+
+  looks = parent.looks
+  last =
+    looks.find_last_where(look => @folder_at(look, name) == folder) else panic("it had that name")
+  looks.find_where(later => {
+    later.visit.outcome.is_complete
+      and later.visit.span.began > since
+      and looks[last].is_before(later)
+      and @shows_loss(later, looks, name, folder)
+  })
 }
 
 // A folder's details don't stand for a later sight of just its name, if the folder has turned up

@@ -2,8 +2,8 @@
 part picture_rules, proofs/picture
 
 import ./atlas {
-  Atlas, Finding, Folder, are_distinct, has_found, is_borne_out, is_drawn_from, keeps_names,
-  stands_for,
+  Atlas, Finding, Folder, are_distinct, finds_missing, has_found, is_borne_out, is_drawn_from,
+  keeps_names, stands_for,
 }
 import ./evidence { Look }
 import ./renames { Guess, is_plausible }
@@ -171,7 +171,11 @@ fn is_within(atlas: ProofOnly<Atlas>, homes: [Slot?], inner: Size, outer: Size) 
 fn outlived(folder: Folder, gone: Source) -> Bool {
   claim result == was_visited_since(folder, gone)
 
-  folder.looks.any(look => look.visit.found_folder() and not look.visit.span.is_before(gone.span))
+  folder.looks.any(look => is_since(look, gone))
+}
+
+fn is_since(look: Look, gone: Source) -> Bool {
+  look.visit.found_folder() and not look.visit.span.is_before(gone.span)
 }
 
 // A folder that begins a piece.
@@ -250,6 +254,55 @@ fn Layout.add_piece(edit self, top: Top) {
   }
 }
 
+// Whether a survey started in this folder, or in one that's in it, as or after it went missing.
+fn Layout.was_started_in(self, top: Size, gone: Source) -> Bool {
+  claim result or not was_started_since(@atlas, top, gone)
+
+  var waiting: List<Size> = [top]
+  while waiting.pop() is some(folder) {
+    invariant waiting == [top] or not was_started_since(@atlas, top, gone)
+
+    looks = @atlas.folders[folder].looks
+    if looks.any(look => @atlas.is_start(look) and is_since(look, gone)) { return true }
+    for at, finding in @findings[folder] {
+      inner = finding.folder else continue
+      is_inside = finding.gone_by is none and @homes[inner] == Slot { parent: folder, at }
+      if is_inside { waiting.push(inner) }
+    }
+  }
+
+  false
+}
+
+// A walk goes on in a folder that has been thrown away, so what it came upon stays only until a
+// later listing finds that folder missing again. Returns that listing. Someone who started there
+// did have a way to it, so then there's none.
+fn Layout.missed_again(self, row: Row, folder: Size) -> Source? {
+  claim if result is some(again) {
+    row.gone is some(first) and is_missed_again(@atlas, folder, first, again)
+  }
+
+  first = try row.gone
+  last = try @atlas.folders[folder].looks.last_where(look => look.visit.found_folder())
+  if not is_since(last, first) or @was_started_in(folder, first) { return none }
+  var inner = folder, name = Text(row.name()), parent = row.parent
+  spec var depth = Depth { levels: 0 }
+  loop {
+    invariant depth.levels >= 0 and was_found_below(@atlas, inner, folder, depth.levels)
+
+    above = @rows[parent else panic("a piece's top is never gone")]
+    outer = above.folder else panic("a parent is a folder")
+    holder = @atlas.folders[outer]
+    if @atlas.listing_without(holder, name, inner, last.visit.span.ended) is some(at) {
+      return source_of(holder.looks[at])
+    }
+
+    if above.gone is none { return none }
+    (inner, name, parent) = (outer, Text(above.name()), above.parent)
+    spec depth = Depth { levels: depth.levels + 1 }
+  }
+}
+
 fn Layout.row_for(edit self, slot: Slot, parent: Size) -> Row {
   proved require parent < @rows.size and @rows[parent].folder == slot.parent
   claim identical(self, Layout { ..old self, tops: @tops })
@@ -274,8 +327,11 @@ fn Layout.row_for(edit self, slot: Slot, parent: Size) -> Row {
   folder = finding.folder else return row
   if @homes[folder] != slot {
     row.moved_to = folder
-  } else if (row.gone else row.kept?.missed) is some(gone)
-      and outlived(@atlas.folders[folder], gone) {
+    return row
+  }
+
+  if @missed_again(row, folder) is some(again) { row.gone = again }
+  if (row.gone else row.kept?.missed) is some(gone) and outlived(@atlas.folders[folder], gone) {
     row.moved_to = folder
     @tops.push(Top { folder })
   } else if @guesses.get(folder) is some(guess) and row.gone == guess.missed {

@@ -211,3 +211,51 @@ test "a folder whose name was used again goes by the look that showed that, and 
   expect rows([first, first.skipping(["north"]), second])
     == ["drive cy", "drive/north cy", "drive/north ann, gone says cy"]
 }
+
+fn holding_old(take old_one: samples.Folder) -> samples.Folder { folder(1, [("old", old_one)]) }
+
+// Bo finds `old` missing at second 10, while Ann is still on her way to old/b, which she lists at
+// second 20. This says whether the map there is still in the picture after the later surveys.
+fn is_left_after(later: [survey.Survey]) -> Bool {
+  var ann =
+    samples.survey("ann", 0, holding_old(folder(2, [("b", folder(3, [("c", with_map(4))]))])))
+  for edit visit in ann.visits[2..] {
+    visit.span = Span { began: samples.at(20), ended: samples.at(21) }
+  }
+
+  surveys = [ann, samples.survey("bo", 10, folder(1).changed_at(5))] + later
+  Picture.of(surveys).rows.any(row => row.kind is :file and row.is_present())
+}
+
+fn by_cy(second: Int, take top: samples.Folder) -> survey.Survey {
+  samples.survey("cy", second, top.changed_at(5))
+}
+
+test "a piece that a walk came upon goes by a complete listing, and no other look" (
+  outcome: survey.Outcome,
+) {
+  expect is_left_after([by_cy(30, folder(1, outcome: outcome))]) == not outcome.is_complete
+}
+
+test "which has to begin after its last sighting" {
+  expect is_left_after([]) and is_left_after([by_cy(each(15, 21), folder(1))])
+  expect not is_left_after([by_cy(22, folder(1))])
+}
+
+test "and may find something else in its place, but can't skip that or be of an older state" {
+  expect not is_left_after([
+    by_cy(30, each(holding_old(folder(7)), folder(1, files: [("old", Entry { kind: :link })]))),
+  ])
+  expect is_left_after([by_cy(30, folder(1).skipping(["old"]))])
+  expect is_left_after([samples.survey("cy", 30, folder(1))])
+}
+
+test "it stays if a survey has started anywhere in it since it went missing" {
+  start = each(
+    folder(3, outcome: :refused),
+    with_map(4),
+    folder(3, [("c", with_map(4))], outcome: :passed),
+  )
+  expect is_left_after([samples.survey("di", 25, start), by_cy(30, folder(1))])
+  expect not is_left_after([samples.survey("di", 5, start), by_cy(30, folder(1))])
+}

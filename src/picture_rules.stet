@@ -90,8 +90,41 @@ spec fn is_placed(atlas: Atlas, parent: Size, finding: Finding, row: Row) -> Boo
       or has_enclosed(atlas, folder, parent))
 }
 
-// The row is just what its source saw under its name. It's gone by a look at its own folder that
-// shows that, or else exactly when that folder is.
+// A survey started in the folder or passed through it, and not before this look.
+spec fn was_started_since(atlas: Atlas, folder: Size, gone: Source) -> Bool {
+  folder < atlas.folders.size and any look in atlas.folders[folder].looks {
+    look.visit.span.ended >= gone.span.began
+      and (look.visit.outcome is not :failed or look.visit.entries.size > 0)
+      and atlas.origins.get(look.survey) is some(origin)
+      and look.number <= origin.depth
+  }
+}
+
+// The folder was only come upon after the `first` look missed it. The other is a complete listing
+// that began after every visit to it, and that misses it or a folder that it was in.
+spec fn is_missed_again(atlas: Atlas, folder: Size, first: Source, again: Source) -> Bool {
+  folder < atlas.folders.size
+    and was_visited_since(atlas.folders[folder], first)
+    and not was_started_since(atlas, folder, first)
+    and not was_visited_since(atlas.folders[folder], again)
+    and any holder in atlas.folders {
+      any listing in holder.looks {
+        is_source(again, listing) and any inner: Size {
+          has_enclosed(atlas, inner, folder)
+            and any name: Text { finds_missing(atlas, listing, holder.looks, name, inner) }
+        }
+      }
+    }
+}
+
+// It's missing by a look at its own folder that shows that, or else exactly when that folder is.
+spec fn is_first_missed(looks: [Look], finding: Finding, above: Row, gone: Source?) -> Bool {
+  at = finding.gone_by else return gone == above.gone
+  gone is some(source) and at < looks.size and is_source(source, looks[at])
+}
+
+// The row is just what its source saw under its name, and is gone by the look that first or again
+// found it missing.
 spec fn is_entry(atlas: Atlas, above: Row, row: Row) -> Bool {
   (some(number), some(finding)) = (above.folder, row.finding) else return false
   if number >= atlas.folders.size { return false }
@@ -104,11 +137,11 @@ spec fn is_entry(atlas: Atlas, above: Row, row: Row) -> Bool {
     and row.details == entry.details
     and row.kept == above.kept
     and is_placed(atlas, number, finding, row)
-    and if finding.gone_by is some(at) {
-      row.gone is some(gone) and is_source(gone, looks[at])
-    } else {
-      row.gone == above.gone
-    }
+    and (is_first_missed(looks, finding, above, row.gone)
+      or finding.folder is some(folder) and row.gone is some(again) and any first: Source {
+        is_first_missed(looks, finding, above, first)
+          and is_missed_again(atlas, folder, first, again)
+      })
 }
 
 // Whether this row may come after the first `count` of the others.

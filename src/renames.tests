@@ -210,3 +210,14 @@ test "a folder stays kept while the one that it may be is skipped" {
   surveys[2].visits[0].skipped = ["money"]
   expect guesses_in(surveys) == ["drive/funds is drive/money"]
 }
+
+test "what a walk came upon in a kept folder stays as long as that one does" {
+  team = plain(3, [("funds", funds)])
+  var surveys =
+    surveys_of([[("team", team)], [("crew", shut(5))], [("crew", shut(5))], [("crew", plain(5))]])
+  surveys[0].visits[2].span = Span { began: samples.at(15), ended: samples.at(16) }
+  for (count, is_there) in [(3, true), (4, false)] {
+    rows = Picture.of(copy surveys[..count]).rows
+    expect rows.any(row => row.kind is :file and row.is_present()) == is_there
+  }
+}

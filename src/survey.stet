@@ -151,6 +151,11 @@ pub fn Survey.summary(self) -> Text {
   counts
 }
 
+// How many visits only passed down to the start. They come first.
+pub fn Survey.depth(self) -> Size {
+  @visits.find_where(visit => visit.outcome is not :passed) else @visits.size
+}
+
 // For each visit, the latest change time of its folder and those above it.
 pub fn Survey.last_changes(self) -> List<FileTime> {
   var times = @visits.map(visit => visit.details.changed)
