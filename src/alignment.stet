@@ -33,8 +33,10 @@ type Group { members: List<Member>, birth: FileTime? }
 // that takes other evidence, which `may_repeat` says that there is.
 fn may_be_same(a: Group, b: Group, may_repeat: Bool = false) -> Bool {
   if a.birth is not none and b.birth is not none and a.birth != b.birth { return false }
-  a.members.all(one => {
-    b.members.all(other => one.survey != other.survey or may_repeat and one.inode == other.inode)
+
+  // `b` is usually the later, and a survey that saw both is then among its first.
+  b.members.all(other => {
+    a.members.all(one => one.survey != other.survey or may_repeat and one.inode == other.inode)
   })
 }
 
