@@ -80,8 +80,9 @@ Combining
 - A look that comes between those at two folders of one name, and could be of either, goes by the
   newer one's birth time, then by which it shares a change time or more untouched entries with, and
   otherwise to the earlier.
-- If a folder above fits a mount's top as well as the one that contents suggest, it's chosen only
-  when the top has the name that leads down from it, and the suggested one hasn't.
+- If a folder further up fits a mount's top as well as the one that contents suggest, it's chosen
+  when the top has the name that leads down from it, and the suggested one hasn't. Other ties go to
+  the survey that's nearest in order.
 - Different birth times tell two folders apart on any mount. Different inode numbers alone don't.
 - Sizes are apparent sizes, of regular files only. Hard links count once, and so does a file that
   was seen before and after a move, unless it changed between the two sightings or they gave

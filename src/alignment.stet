@@ -324,18 +324,19 @@ fn Joiner.mounting_for(edit self, spots: [Spot], a: Size, b: Size) -> Mounting? 
 }
 
 // A folder that's moved up or down takes its contents along, so they may point below the real
-// mounting. That one has more untouched entries, or else the top has its way down to this one.
-fn best_fit(spots: [Spot], found: Mounting) -> Mounting {
+// mounting. The top then has the name that leads down to where they point.
+fn raised(spots: [Spot], found: Mounting) -> Mounting {
   (top, suggested) = (spots[found.top], spots[found.folder])
-  var best = found, most = untouched_entries(top, suggested), below = found.folder
+  fit = untouched_entries(top, suggested)
+  var highest = found, below = found.folder
   while spots[below].parent is some(above) {
-    (name, count) = (spots[below].name, untouched_entries(top, spots[above]))
+    name = spots[below].name
     leads_down = top.visit.entries.has(name) and not suggested.visit.entries.has(name)
-    if count > most or count == most and leads_down { (best.folder, most) = (above, count) }
+    if leads_down and untouched_entries(top, spots[above]) >= fit { highest.folder = above }
     below = above
   }
 
-  best
+  highest
 }
 
 fn top_above(spots: [Spot], number: Size) -> Size {
@@ -360,7 +361,7 @@ fn Joiner.mount_all(edit self, spots: [Spot], pairs: [(Size, Size)]) {
   var suggested = Set<Mounting>()
   for (a, b) in pairs { suggested.add(@mounting_for(spots, a, b) else continue) }
   ranked = suggested.keys().map(found => {
-    best = best_fit(spots, found)
+    best = raised(spots, found)
     (top, folder) = (spots[best.top], spots[best.folder])
     (best, (-untouched_entries(top, folder), (top.survey - folder.survey).abs()))
   })
@@ -391,11 +392,19 @@ fn Joiner.mount_by_contents(edit self, spots: [Spot]) {
   }
 
   pairs = shared.filter_map((pair, count) => {
-    (one, other) = (spots[pair.0].visit, spots[pair.1].visit)
-    if is_most_of(one, other, count) and is_most_of(other, one, count) { pair } else { none }
+    (a, b) = (spots[pair.0], spots[pair.1])
+    is_alike = is_most_of(a.visit, b.visit, count) and is_most_of(b.visit, a.visit, count)
+    if is_alike and routes_agree(a, b) { pair } else { none }
   })
 
-  @mount_all(spots, pairs)
+  // Once two surveys are known to overlap, any folder that shares an entry with a top may be it.
+  overlapping = Set.of(pairs.map(((a, b)) => surveys_of(spots[a], spots[b])))
+  rivals = shared.keys().filter(((a, b)) => {
+    has_top = spots[a].parent is none or spots[b].parent is none
+    has_top and overlapping.has(surveys_of(spots[a], spots[b]))
+  })
+
+  @mount_all(spots, pairs + rivals)
 }
 
 // Two surveys may meet only through a third, from a mount that's further down. If their inode

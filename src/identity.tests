@@ -321,3 +321,18 @@ test "however often its name and inode number are used again, a full survey leav
     expect drive.present_paths() == drive.nodes.map(node => copy node.path).sorted()
   }
 }
+
+test "one untouched file places a mount, against all that's in a folder that was moved into it" {
+  files: List<(Str, Int)> = [("readme", 2), ("funds/a", 2), ("funds/b", 2), ("teams/rota", 2)]
+  var drive = drive_with(each(:unnumbered, :made_up, :coarse), files)
+  drive.survey(:ann)
+  drive.rename("drive/funds", "drive/teams/funds")
+  drive.apply(:look(Trip {
+    who: :bo,
+    start: drive.folder_choice("drive/teams"),
+    mounts_start: true,
+  }))
+
+  expect drive.news().all(line => line.contains("/funds"))
+  expect drive.present_paths().has("drive/teams/funds/a")
+}
