@@ -46,3 +46,14 @@ has '^1 folder listed, 0 refused, 0 skipped\.$'
 run list ann cy
 has '^file .* cy +4 +drive/clinic/patients/year/smith$'
 lacks 'gone|jones'
+
+# The plan keeps Ann out of what she skips, until she goes there herself.
+run survey drive --by ann --out again
+run survey drive --by ann --skip patients --out again
+run report again --max-age 0s
+has '^    drive/clinic/patients/year  \[user .*; skipped by ann\]$'
+lacks '/drive/clinic/patients'
+run survey drive/clinic/patients --by ann --out again
+run report again --max-age 0s
+has '/drive/clinic/patients/year  \[has listed it before\]$'
+lacks 'skipped by'
