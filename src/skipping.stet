@@ -1,10 +1,13 @@
 // Says who still skips each folder. A survey that's sent there would record the names that they
 // chose to leave out.
+part proofs/skipping
+
 import ./atlas { Atlas, Folder }
 import ./evidence { Look, is_skip }
 import ./picture { Picture, Row, Source, source_of }
 import ./survey
 
+// These restate rule 14 of NOTES.md, without the code's helpers.
 spec fn looks_at(picture: Picture, row: Int) -> [Look] {
   folder = picture.rows.get(row)?.folder else return []
   picture.atlas.folders.get(folder)?.looks else []
@@ -53,20 +56,6 @@ pub spec fn are_all_known(picture: Picture, skippers: Skippers) -> Bool {
   every at: Size {
     every who: Text {
       if skips(picture, who, at) { skippers.names.get(at) is some(names) and names.has(who) }
-    }
-  }
-}
-
-spec fn is_filed(by_path: Map<Text, List<Source>>, folder: Str, look: Look, name: Str) -> Bool {
-  any path, sources in by_path {
-    survey.is_joined(path, folder, name) and any source in sources { source.survey == look.survey }
-  }
-}
-
-spec fn are_filed(by_path: Map<Text, List<Source>>, folder: Str, looks: [Look]) -> Bool {
-  every look in looks {
-    if look.visit.skipped is some(names) {
-      every name in names { is_filed(by_path, folder, look, name) }
     }
   }
 }
@@ -125,18 +114,6 @@ fn was_tried_since(atlas: Atlas, folder: Folder, skip: Source) -> Bool {
       and origin.started > skipper.started
       and look.visit.outcome is not :passed
   })
-}
-
-spec fn are_noted(picture: Picture, by_folder: Map<Size, Set<Text>>, count: Int) -> Bool {
-  every at in 0..min(count, picture.rows.size) {
-    every who: Text {
-      if is_left_out(picture, who, at) {
-        picture.rows[at].folder is some(folder)
-          and by_folder.get(folder) is some(names)
-          and names.has(who)
-      }
-    }
-  }
 }
 
 // Who skips each folder itself, by its number. That follows it to wherever it has moved.
