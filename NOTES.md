@@ -25,7 +25,7 @@
 11. No name from inside a skipped folder reaches the survey file.
 12. Skipping an entry never shows that it's absent. So it doesn't erase or dispute what someone else
     saw, and is never reported as a change to the drive.
-13. Where nobody has used `--skip`, every answer is as it was before there was that option.
+13. Where nobody has used `--skip`, every answer is as it would be without that option.
 14. Nobody is asked to look at or inside a folder that they skip, or to start there.
 
 ## Other rules

@@ -1,8 +1,8 @@
 // Works out which visits, in different surveys, were to the same folder.
 //
 // Paths can't say, since people mount the drive in different places and folders get moved. So
-// visits are joined by evidence, the strongest first, and the overlaps are then followed up and
-// down.
+// visits are joined by evidence, the strongest first: birth times and inode numbers, then contents,
+// which only say where a mount's top is, and then names, from the top down.
 import graph { UnionFind }
 import system { FileTime }
 import ./survey { Details, Survey, Visit }
