@@ -1,52 +1,42 @@
 # Notes
-
-## Open questions
-- Someone who skips a folder may still be told to survey from one above it, and the plan doesn't
-  remind them to give `--skip` again. Should the "Survey from" line say so?
+There are no open questions about the spec. README.md explains the terms that are used here.
 
 ## Rules that must always hold
-1. Being refused entry never erases what someone else saw.
+1. What someone didn't get to look at is never taken to be absent. Being refused entry never erases
+   what someone else saw, and skipping an entry neither erases nor disputes it. A difference in who
+   was let in, where they started or what they skipped is never reported as a change to the drive.
 2. An entry is marked as gone only by a complete listing that began after it was last seen, or by a
    later sight of something else in its place. What was inside it goes with it. Neither counts if
    the folder's own change time shows that look to be no newer than a sighting.
 3. The order in which surveys are combined never changes the result, and neither does giving one
    twice.
-4. What several people saw counts once in the totals, wherever each of them started.
+4. What several people saw counts once in the totals, wherever each of them started. So does a
+   folder that's kept because it may have been renamed, and it stops being kept when the folders
+   that it may be have been listed.
 5. Every part of the inventory says who saw it, and when.
-6. Nobody is sent to a folder that just refused them, and everyone who is asked to look closes a gap
-   that those before them don't.
+6. Nobody is sent to a folder that just refused them. Nobody is asked to look at or inside a folder
+   that they skip, or to start there. Everyone who is asked to look closes a gap that those before
+   them don't.
 7. Surveying changes nothing on the drive, and saving never loses a survey that was already saved.
-8. A folder that's kept because it may have been renamed counts once, and stops being kept when the
-   folders that it may be have been listed.
-9. A difference in who was let in, or where they started, is never reported as a change to the
-   drive.
-10. Every entry that has come, gone, moved or changed between the two inventories that `changes`
-    compares is accounted for by exactly one line.
-11. No name from inside a skipped folder reaches the survey file.
-12. Skipping an entry never shows that it's absent. So it doesn't erase or dispute what someone else
-    saw, and is never reported as a change to the drive.
-13. Where nobody has used `--skip`, every answer is as it would be without that option.
-14. Nobody is asked to look at or inside a folder that they skip, or to start there.
+8. Every entry that has come, gone, moved or changed between the two inventories that `changes`
+   compares is accounted for by exactly one line.
+9. No name from inside a skipped folder reaches the survey file.
 
 ## Other rules
-Surveying
+### Surveying
 - Links are recorded and never followed, apart from those in the starting path. Mounts below the
   start are entered.
 - Where the mount gives birth times, a refused folder has one too, unless its path is longer than
   the system allows, or a folder above it moves during the survey.
 - A folder that changes while it's read is read up to three times. After that, its entries count as
   seen, and the listing isn't complete. Nor is one that met an error other than a refusal.
-- A listing of names whose details were refused is complete. Earlier details stand, unless they're
-  of a folder that has turned up elsewhere and the name may have been used again.
 - A starting folder that can be read but not entered counts as refused, and gives no names.
-- A survey records which names it skipped in each folder, and nothing else about those entries. They
-  count as skipped even if the folder's other details were refused, or its listing is unfinished.
-  A folder that can be read but not entered counts as listed if all of its entries are skipped.
+- Names count as skipped even if the folder's other details were refused, or its listing is
+  unfinished. A folder that can be read but not entered counts as listed if all of its entries are
+  skipped.
 
-Combining
+### Telling which look is later
 - Two looks whose times touch or overlap have no order, and a sighting outweighs an absence.
-- A listing that skipped an entry is complete for every other name. One that was told to skip a
-  name, and found nothing under it, shows that it isn't there.
 - The drive's times are compared to the microsecond, since mounts differ below that.
 - A look is no newer than a sighting if the folder's change time in it is the same or earlier, and
   the folder held still for the sighting, which an unsettled or failed look can't show. Times that
@@ -55,43 +45,41 @@ Combining
   if the inode numbers differ, one of the looks has no birth time, and a folder above has changed
   since the sighting.
 - Otherwise "later" is by the volunteers' own clocks, and no survey is set aside for its clock. So a
-  fast clock's sighting is still the one that's shown, and may stand beside a newer folder of the
-  same name.
-- The picture begins at the lowest folder that's above every start. Surveys that nothing connects
-  are shown as separate pieces, and all pieces count in the totals.
-- A folder is where it was last seen, and takes its contents along. One that's surveyed after it
-  went missing, or at the same time, becomes a piece of its own, unless that look failed and read no
-  name.
-- Such a piece also goes when a later complete listing has something else in its old place, or
-  misses a folder above that. It stays while the folder that it was in is kept, and the listing that
-  ends it counts as the first to miss it, in telling whether it may have been renamed.
-- A survey started in a piece if it started at or below its top, as or after that went missing.
-- A folder that overlapping looks found in two places is in whichever it hasn't gone from.
-- One that's moved during a survey and met twice counts twice, until another survey connects the
-  two.
+  fast clock's sighting may stand beside a newer folder of the same name.
+
+### Matching folders
+- Different birth times tell two folders apart on any mount. Different inode numbers alone don't.
 - A folder with no birth time can be followed through a move only if its entries haven't changed.
-  Otherwise it's a new folder, and its old contents go with its old name, unless it's kept.
-- Such a folder is taken to be the last one that had its name, unless that one is known to have
-  moved, or someone's look shows that a newer one had been born there by then. The move that brought
-  it there counts only if the inode numbers differ, on mounts that seem to give the same ones.
-- A mount that makes up inode numbers can't show a move. Its place is suggested by folders with most
-  of the same entries, even if those are copies or links. Entries that either survey skipped are
-  left out of that count.
+  Otherwise its old contents go with its old name, unless it's kept.
+- Such a folder isn't the last one that had its name if someone's look shows that a newer one had
+  been born there by then. The move that brought that last one there parts the two only if the inode
+  numbers differ, on mounts that seem to give the same ones.
 - A look that comes between those at two folders of one name, and could be of either, goes by the
   newer one's birth time, then by which it shares a change time or more untouched entries with, and
   otherwise to the earlier.
+- A mount that makes up inode numbers can't show a move. Its place is suggested by folders with most
+  of the same entries, even if those are copies or links. Entries that either survey skipped are
+  left out of that count.
 - If a folder further up fits a mount's top as well as the one that contents suggest, it's chosen
   when the top has the name that leads down from it, and the suggested one hasn't. Other ties go to
   the survey that's nearest in order.
-- Different birth times tell two folders apart on any mount. Different inode numbers alone don't.
-- Sizes are apparent sizes, of regular files only. Hard links count once, and so does a file that
-  was seen before and after a move, unless it changed between the two sightings or they gave
-  different inode numbers. If its modification time is in whole seconds, both sightings also have to
-  give a finer change time, or both show a hard link. The inode number alone never makes two files
-  one.
 
-Keeping a folder that may have been renamed (README.md has the rule)
-- A listing of just names is a refusal, and isn't a listing in full.
+### Laying out the inventory
+- The inventory begins at the lowest folder that's above every start.
+- A folder is where it was last seen, and takes its contents along. If overlapping looks found it in
+  two places, it's in whichever it hasn't gone from. One that's moved during a survey and met twice
+  counts twice, until another survey connects the two.
+- When a name is seen and its details are refused, the earlier details stand, unless they're of a
+  folder that has turned up elsewhere and the name may have been used again.
+- A listing that was told to skip a name, and found nothing under it, shows that it isn't there.
+- A piece that was visited after it went missing also goes when a later complete listing has
+  something else in its old place. It stays while the folder that it was in is kept, and the listing
+  that ends it counts as the first to miss it, in telling whether it may have been renamed.
+- A survey started in such a piece if it started at or below its top, as or after that went missing.
+- Sizes are apparent sizes, of regular files only.
+
+### Keeping a folder that may have been renamed
+- A listing of just names counts as a refusal here.
 - A folder is seen when it's visited, or its name is seen or skipped. Seeing two at overlapping
   times makes neither one new.
 - Birth times tell the two apart only if both have one. If the missing one had changed when it was
@@ -99,7 +87,7 @@ Keeping a folder that may have been renamed (README.md has the rule)
 - It takes along all that was in it, apart from a folder that has been surveyed since. A refused
   folder in it hasn't gone, so it can keep another missing folder in turn.
 
-Reporting
+### Reporting
 - A contradiction is: overlapping looks that disagree; a difference with no change recorded by the
   drive; a later look at an older state; one thing in two places; or a survey dated over a minute
   ahead. It changes nothing in the inventory. Only the latest about each folder or name is shown.
@@ -119,9 +107,8 @@ Reporting
   Another machine is only suggested if they had the same user and groups there.
 - Whoever adds the most blind spots is picked next, with ties by name, so it may not be the fewest.
 
-Saying what has changed (README.md has the words)
-- WHEN may be any age that `--max-age` takes, or any RFC 3339 time. A survey begun just then is
-  later.
+### Saying what has changed
+- `--since` may be any age that `--max-age` takes, or any RFC 3339 time.
 - An entry is in the same place if it has the same name in the same folder, wherever that folder is.
 - A starting folder's place is known from the way down to it, so it can be `moved`. The folders
   above it weren't in the inventory, so they can only be new.
@@ -131,9 +118,8 @@ Saying what has changed (README.md has the words)
 - A file's name has also gone if something else has it: another kind, or a file with another inode
   number and another size, modification time or change time. Names that have gone are paired first.
 - If nobody has missed an entry at its old place, and it has the same change time at the new one, it
-  may be just another way to it (rule 9). Then it has moved only if two surveys saw it, and either
+  may be just another way to it (rule 1). Then it has moved only if two surveys saw it, and either
   an earlier listing lacked the new place, or its two folders may be one that has no birth time.
 - An earlier listing doesn't make an entry `added` if any sighting is no newer than it, apart from
   one that the listing itself shows to be out of date.
 - A `gone` line gives the sizes that were known then. Sizes in Changes are exact numbers of bytes.
-- A listing of just names is complete, but doesn't check a folder again.

@@ -19,7 +19,7 @@ pub data Person {
   could_list: Map<Permissions, Bool> = Map(),
 }
 
-// These restate rule 6 of NOTES.md in terms of the looks.
+// These restate what rule 6 of NOTES.md says about refusals, in terms of the looks.
 spec fn is_by(atlas: Atlas, survey: Int, who: Surveyor) -> Bool {
   by = atlas.origins.get(survey)?.by else return false
   by.name == who.name and by.user == who.user and by.groups == who.groups

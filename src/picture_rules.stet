@@ -1,4 +1,4 @@
-// What every row of a picture is proved to meet. This restates rules 1, 2, 5 and 8 of NOTES.md in
+// What every row of a picture is proved to meet. This restates rules 1, 2, 4 and 5 of NOTES.md in
 // terms of the looks, without the code's helpers.
 part of picture
 

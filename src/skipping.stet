@@ -7,7 +7,7 @@ import ./evidence { Look, is_skip }
 import ./picture { Picture, Row, Source, source_of }
 import ./survey
 
-// These restate rule 14 of NOTES.md, without the code's helpers.
+// These restate what rule 6 of NOTES.md says about skips, without the code's helpers.
 spec fn looks_at(picture: Picture, row: Int) -> [Look] {
   folder = picture.rows.get(row)?.folder else return []
   picture.atlas.folders.get(folder)?.looks else []

@@ -62,7 +62,7 @@ test "a survey that skips some names puts right every path that has none of them
     picture.rows.filter(row => row.is_present() and row.kept is none).map(row => copy row.path)
   expect outside(present, last) == outside(drive.nodes.map(node => copy node.path), last)
 
-  // A missing folder is still kept if the one that it may be was skipped (rule 8 of NOTES.md).
+  // A missing folder is still kept if the one that it may be was skipped (rule 4 of NOTES.md).
   expect picture.rows.all(row => {
     other = picture.rows[picture.row_of[row.kept?.folder else return true]]
     is_skipped(other.path, last) or other.kept is not none
