@@ -12,36 +12,36 @@ import ./survey { Details, Survey, Visit }
 // Numbers the folders from 0. `result[s][v]` is the folder that visit v of survey s was to. The
 // surveys come oldest first.
 pub fn align(surveys: [Survey]) -> List<List<Size>> {
-  spots = spots_of(surveys)
-  groups = List.filled_by(spots.size, number => {
-    spot = spots[number]
+  visits = visits_of(surveys)
+  groups = List.filled_by(visits.size, number => {
+    visit = visits[number]
     Group {
-      members: [Member { spot: number, survey: spot.survey, inode: spot.inode() }],
-      birth: spot.visit.birth(),
+      members: [Member { visit: number, survey: visit.survey, inode: visit.inode() }],
+      birth: visit.record.birth(),
     }
   })
 
-  var joiner = Joiner { sets: UnionFind.new(), groups, numbered_apart: numbered_apart(spots) }
+  var joiner = Joiner { sets: UnionFind.new(), groups, numbered_apart: numbered_apart(visits) }
 
   // An inode number may be used again, but not with the same birth time.
-  joiner.join_by(spots, spot => some((spot.inode(), try spot.visit.birth())))
-  joiner.join_by_inodes(spots, surveys)
-  joiner.follow_up(spots)
-  joiner.follow_down(spots, needs_same_inode: true)
+  joiner.join_by(visits, visit => some((visit.inode(), try visit.record.birth())))
+  joiner.join_by_inodes(visits, surveys)
+  joiner.follow_up(visits)
+  joiner.follow_down(visits, needs_same_inode: true)
 
   // Contents are slow to compare, and add nothing to birth times once all the tops have met.
-  if surveys.any(taken => lacks_birth_times(taken)) or Set.of(joiner.tops(spots)).size > 1 {
-    joiner.mount_by_contents(spots)
-    joiner.mount_by_meetings(spots)
+  if surveys.any(taken => lacks_birth_times(taken)) or Set.of(joiner.tops(visits)).size > 1 {
+    joiner.mount_by_contents(visits)
+    joiner.mount_by_meetings(visits)
   }
 
   // A name alone comes last, since it's taken for the latest folder that's known to have had it.
-  joiner.follow_down(spots)
+  joiner.follow_down(visits)
 
   var folders = Map<Size, Size>()
   var numbers = List.filled(surveys.size, List<Size>())
-  for at, spot in spots {
-    numbers[spot.survey].push(folders.get_or_insert(joiner.sets.find(at), folders.size))
+  for at, visit in visits {
+    numbers[visit.survey].push(folders.get_or_insert(joiner.sets.find(at), folders.size))
   }
 
   numbers

@@ -8,11 +8,11 @@ fn differ_in_size(a: Visit, b: Visit) -> Bool {
 
 // Returns the pairs of surveys that give different inode numbers to most of the folders that both
 // found in the same place and state. Between those, a number that matches elsewhere is chance.
-fn numbered_apart(spots: [Spot]) -> Set<(Size, Size)> {
+fn numbered_apart(visits: [TreeVisit]) -> Set<(Size, Size)> {
   var alike = Map<(Str, FileTime), List<Size>>()
-  for number, spot in spots {
-    if spot.parent is none or not spot.has_exact_times() { continue }
-    alike.get_or_insert((spot.route[..], survey.to_micros(spot.visit.details.changed)), [])
+  for number, visit in visits {
+    if visit.parent is none or not visit.has_exact_times() { continue }
+    alike.get_or_insert((visit.route[..], survey.to_micros(visit.record.details.changed)), [])
       .push(number)
   }
 
@@ -20,9 +20,9 @@ fn numbered_apart(spots: [Spot]) -> Set<(Size, Size)> {
   for _, numbers in alike {
     for at, b in numbers {
       for a in numbers[..at] {
-        if differ_in_size(spots[a].visit, spots[b].visit) { continue }
-        vote = if spots[a].inode() == spots[b].inode() { -1 } else { 1 }
-        margins.get_or_insert(surveys_of(spots[a], spots[b]), 0) += vote
+        if differ_in_size(visits[a].record, visits[b].record) { continue }
+        vote = if visits[a].inode() == visits[b].inode() { -1 } else { 1 }
+        margins.get_or_insert(surveys_of(visits[a], visits[b]), 0) += vote
       }
     }
   }
@@ -30,44 +30,44 @@ fn numbered_apart(spots: [Spot]) -> Set<(Size, Size)> {
   Set.of(margins.keys().filter(pair => margins[pair] > 0))
 }
 
-// Joins each of these spots to the latest one before it that it may be.
-fn Joiner.join_in_turn(edit self, spots: [Spot], alike: [Size]) {
-  for at, spot in alike {
+// Joins each of these visits to the latest one before it that it may be.
+fn Joiner.join_in_turn(edit self, visits: [TreeVisit], alike: [Size]) {
+  for at, visit in alike {
     for earlier in reverse alike[..at] {
-      (a, b) = (spots[earlier], spots[spot])
+      (a, b) = (visits[earlier], visits[visit])
       if a.route != b.route and @numbered_apart.has(surveys_of(a, b)) { continue }
-      if @join(earlier, spot) {
-        @matches.push((earlier, spot))
+      if @join(earlier, visit) {
+        @matches.push((earlier, visit))
         break
       }
     }
   }
 }
 
-fn Joiner.join_by<K: Key + Copy>(edit self, spots: [Spot], key: fn(Spot) -> K?) {
+fn Joiner.join_by<K: Key + Copy>(edit self, visits: [TreeVisit], key: fn(TreeVisit) -> K?) {
   var alike = Map<K, List<Size>>()
-  for number, spot in spots {
-    if key(spot) is some(found) { alike.get_or_insert(found, []).push(number) }
+  for number, visit in visits {
+    if key(visit) is some(found) { alike.get_or_insert(found, []).push(number) }
   }
 
   // A survey that began first may have got here last.
   for _, numbers in alike {
-    in_order = unambiguous(spots, numbers).sorted_by(number => spots[number].visit.span.ended)
-    @join_in_turn(spots, in_order)
+    in_order = unambiguous(visits, numbers).sorted_by(number => visits[number].record.span.ended)
+    @join_in_turn(visits, in_order)
   }
 }
 
 // Joins the folders above each match. Those were by inode number, so the two mounts number alike,
 // and a parent with another number is another folder.
-fn Joiner.follow_up(edit self, spots: [Spot]) {
+fn Joiner.follow_up(edit self, visits: [TreeVisit]) {
   for (a, b) in copy @matches {
     var first = a, second = b
-    while spots[first].parent is some(one) and spots[second].parent is some(other) {
-      if @sets.find(one) == @sets.find(other) or spots[one].inode() != spots[other].inode() {
+    while visits[first].parent is some(one) and visits[second].parent is some(other) {
+      if @sets.find(one) == @sets.find(other) or visits[one].inode() != visits[other].inode() {
         break
       }
 
-      if not routes_agree(spots[one], spots[other]) or not @join(one, other) { break }
+      if not routes_agree(visits[one], visits[other]) or not @join(one, other) { break }
       (first, second) = (one, other)
     }
   }
@@ -76,53 +76,53 @@ fn Joiner.follow_up(edit self, spots: [Spot]) {
 // An inode number at a route below a top, which is given by its root.
 data Position { top: Size, route: Text, inode: Int }
 
-fn position_of(spot: Spot, tops: [Size]) -> Position {
-  Position { top: tops[spot.survey], route: spot.route, inode: spot.inode() }
+fn position_of(visit: TreeVisit, tops: [Size]) -> Position {
+  Position { top: tops[visit.survey], route: visit.route, inode: visit.inode() }
 }
 
 // Some file systems give no birth times, and older surveys have none for a refused folder. These
 // rules make do with inode numbers. The mounts that give only whole seconds tend to make those up,
 // so there they count only on one machine.
-fn Joiner.join_by_inodes(edit self, spots: [Spot], surveys: [Survey]) {
+fn Joiner.join_by_inodes(edit self, visits: [TreeVisit], surveys: [Survey]) {
   // It's unchanged, though it may have been renamed or moved. This comes before the path, which a
   // removed folder with the same inode number may have had.
-  @join_by(spots, spot => {
-    modified = spot.visit.details.modified
-    if survey.is_exact(modified) { (spot.inode(), survey.to_micros(modified)) } else { none }
+  @join_by(visits, visit => {
+    modified = visit.record.details.modified
+    if survey.is_exact(modified) { (visit.inode(), survey.to_micros(modified)) } else { none }
   })
 
   // It's the top of a mount at the same path.
-  @join_by(spots, spot => {
-    taken = surveys[spot.survey]
-    host = if spot.has_exact_times() { "" } else { taken.by.host[..] }
-    if spot.parent is none { (host, taken.mount[..], spot.inode()) } else { none }
+  @join_by(visits, visit => {
+    taken = surveys[visit.survey]
+    host = if visit.has_exact_times() { "" } else { taken.by.host[..] }
+    if visit.parent is none { (host, taken.mount[..], visit.inode()) } else { none }
   })
 
   // It's in the same place below the same top, wherever each person has mounted that.
-  @follow_up(spots)
-  tops = @tops(spots)
+  @follow_up(visits)
+  tops = @tops(visits)
   var births = Map<(Size, Int), List<FileTime>>()
-  for spot in spots {
-    edit known = births.get_or_insert((tops[spot.survey], spot.inode()), [])
-    known.push_unique(spot.visit.birth() else continue)
+  for visit in visits {
+    edit known = births.get_or_insert((tops[visit.survey], visit.inode()), [])
+    known.push_unique(visit.record.birth() else continue)
   }
 
   // If several folders have had that number, there or elsewhere, it's the last to be born before it
   // changed.
-  @join_by(spots, spot => {
-    known = births[(tops[spot.survey], spot.inode())].filter(birth => {
-      survey.compare_times(birth, spot.visit.details.changed) <= 0
+  @join_by(visits, visit => {
+    known = births[(tops[visit.survey], visit.inode())].filter(birth => {
+      survey.compare_times(birth, visit.record.details.changed) <= 0
     })
 
-    some((position_of(spot, tops), try (spot.visit.birth() else known.max())))
+    some((position_of(visit, tops), try (visit.record.birth() else known.max())))
   })
 
-  @join_by(spots, spot => some(position_of(spot, tops)))
+  @join_by(visits, visit => some(position_of(visit, tops)))
 
   // It's in the same place under another mount. The tops of many file systems share a number.
   is_birthless = surveys.map(taken => lacks_birth_times(taken))
-  @join_by(spots, spot => {
-    is_usable = is_birthless[spot.survey] and spot.parent is not none and spot.has_exact_times()
-    if is_usable { (copy spot.route, spot.inode()) } else { none }
+  @join_by(visits, visit => {
+    is_usable = is_birthless[visit.survey] and visit.parent is not none and visit.has_exact_times()
+    if is_usable { (copy visit.route, visit.inode()) } else { none }
   })
 }

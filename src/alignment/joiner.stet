@@ -1,10 +1,10 @@
 // Keeps track of which visits have been joined into one folder.
 part of alignment
 
-// One spot, and the inode number that its survey found.
-data Member { spot: Size, survey: Size, inode: Int }
+// One visit, and the inode number that its survey found.
+data Member { visit: Size, survey: Size, inode: Int }
 
-// What's known about the spots that have been joined into one folder. They may have different
+// What's known about the visits that have been joined into one folder. They may have different
 // inode numbers, since some mounts make those up, but not different birth times.
 type Group { members: List<Member>, birth: FileTime? }
 
@@ -44,11 +44,11 @@ fn Joiner.join(edit self, a: Size, b: Size, may_repeat: Bool = false) -> Bool {
   true
 }
 
-// The root of each survey's first spot.
-fn Joiner.tops(edit self, spots: [Spot]) -> List<Size> {
+// The root of each survey's first visit.
+fn Joiner.tops(edit self, visits: [TreeVisit]) -> List<Size> {
   var tops = List<Size>()
-  for number, spot in spots {
-    if spot.parent is none { tops.push(@sets.find(number)) }
+  for number, visit in visits {
+    if visit.parent is none { tops.push(@sets.find(number)) }
   }
 
   tops

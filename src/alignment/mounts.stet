@@ -4,10 +4,10 @@ part of alignment
 // An entry, as it looks from every kind of mount.
 data Landmark { name: Str, size: Int, modified_second: Int }
 
-fn landmarks(spots: [Spot]) -> Map<Landmark, List<Size>> {
+fn landmarks(visits: [TreeVisit]) -> Map<Landmark, List<Size>> {
   var holders = Map<Landmark, List<Size>>()
-  for number, spot in spots {
-    for name, entry in spot.visit.entries {
+  for number, visit in visits {
+    for name, entry in visit.record.entries {
       Details { size, modified, .. } = entry.details else continue
       landmark = Landmark { name, size, modified_second: modified.seconds }
       holders.get_or_insert(landmark, []).push(number)
@@ -19,23 +19,23 @@ fn landmarks(spots: [Spot]) -> Map<Landmark, List<Size>> {
 
 // A copy can keep a file's name, size and modification time, but not its change time. That only
 // tells if both mounts give it exactly.
-fn is_copy(a: Spot, b: Spot, name: Str) -> Bool {
-  first = a.visit.entries[name].details else panic("a landmark has details")
-  second = b.visit.entries[name].details else panic("a landmark has details")
+fn is_copy(a: TreeVisit, b: TreeVisit, name: Str) -> Bool {
+  first = a.record.entries[name].details else panic("a landmark has details")
+  second = b.record.entries[name].details else panic("a landmark has details")
   survey.is_exact(first.changed)
     and survey.is_exact(second.changed)
     and survey.compare_times(first.changed, second.changed) != 0
 }
 
-// The top of one survey's mount, and a spot in another survey that it may be.
+// The top of one survey's mount, and a visit in another survey that it may be.
 data Mounting { top: Size, folder: Size }
 
-// The mounting that would make two spots one folder that hasn't moved. There's none if the surveys
+// The mounting that would make two visits one folder that hasn't moved. There's none if the surveys
 // already meet on the way up.
-fn Joiner.mounting_for(edit self, spots: [Spot], a: Size, b: Size) -> Mounting? {
-  if not routes_agree(spots[a], spots[b]) { return none }
-  var (top, folder) = if spots[a].route.size < spots[b].route.size { (a, b) } else { (b, a) }
-  while spots[top].parent is some(one) and spots[folder].parent is some(other) {
+fn Joiner.mounting_for(edit self, visits: [TreeVisit], a: Size, b: Size) -> Mounting? {
+  if not routes_agree(visits[a], visits[b]) { return none }
+  var (top, folder) = if visits[a].route.size < visits[b].route.size { (a, b) } else { (b, a) }
+  while visits[top].parent is some(one) and visits[folder].parent is some(other) {
     if @sets.find(one) == @sets.find(other) { return none }
     (top, folder) = (one, other)
   }
@@ -45,14 +45,14 @@ fn Joiner.mounting_for(edit self, spots: [Spot], a: Size, b: Size) -> Mounting? 
 
 // A folder that's moved up or down takes its contents along, so they may point below the real
 // mounting. The top then has the name that leads down to where they point.
-fn raised(spots: [Spot], found: Mounting) -> Mounting {
-  (top, suggested) = (spots[found.top], spots[found.folder])
+fn raised(visits: [TreeVisit], found: Mounting) -> Mounting {
+  (top, suggested) = (visits[found.top], visits[found.folder])
   fit = untouched_entries(top, suggested)
   var highest = found, below = found.folder
-  while spots[below].parent is some(above) {
-    name = spots[below].name
-    leads_down = top.visit.entries.has(name) and not suggested.visit.entries.has(name)
-    if leads_down and untouched_entries(top, spots[above]) >= fit { highest.folder = above }
+  while visits[below].parent is some(above) {
+    name = visits[below].name
+    leads_down = top.record.entries.has(name) and not suggested.record.entries.has(name)
+    if leads_down and untouched_entries(top, visits[above]) >= fit { highest.folder = above }
     below = above
   }
 
@@ -60,27 +60,27 @@ fn raised(spots: [Spot], found: Mounting) -> Mounting {
 }
 
 // Two mounts can't each be inside the other.
-fn Joiner.mount(edit self, spots: [Spot], found: Mounting) {
-  (inner, outer) = (@sets.find(found.top), @sets.find(top_above(spots, found.folder)))
+fn Joiner.mount(edit self, visits: [TreeVisit], found: Mounting) {
+  (inner, outer) = (@sets.find(found.top), @sets.find(top_above(visits, found.folder)))
   for member in copy @groups[outer].members {
-    if @sets.find(top_above(spots, member.spot)) == inner { return }
+    if @sets.find(top_above(visits, member.visit)) == inner { return }
   }
 
   _ = @join(found.top, found.folder)
 }
 
-// Places the mounts that these pairs of spots suggest, those that fit best first. How much was in a
-// matching folder doesn't count, since one move accounts for it all.
-fn Joiner.mount_all(edit self, spots: [Spot], pairs: [(Size, Size)]) {
+// Places the mounts that these pairs of visits suggest, those that fit best first. How much was in
+// a matching folder doesn't count, since one move accounts for it all.
+fn Joiner.mount_all(edit self, visits: [TreeVisit], pairs: [(Size, Size)]) {
   var suggested = Set<Mounting>()
-  for (a, b) in pairs { suggested.add(@mounting_for(spots, a, b) else continue) }
+  for (a, b) in pairs { suggested.add(@mounting_for(visits, a, b) else continue) }
   ranked = suggested.keys().map(found => {
-    best = raised(spots, found)
-    (top, folder) = (spots[best.top], spots[best.folder])
+    best = raised(visits, found)
+    (top, folder) = (visits[best.top], visits[best.folder])
     (best, (-untouched_entries(top, folder), (top.survey - folder.survey).abs()))
   })
 
-  for (found, _) in ranked.sorted_by(pair => pair.1) { @mount(spots, found) }
+  for (found, _) in ranked.sorted_by(pair => pair.1) { @mount(visits, found) }
 }
 
 // Whether `shared` entries may be most of this visit's, apart from those that the other one
@@ -92,13 +92,13 @@ fn is_most_of(visit: Visit, other: Visit, shared: Int) -> Bool {
 
 // Places the mounts that make up their own inode numbers, by folders that have most of their
 // entries in common. That's too weak to join those folders, since one may be a copy of the other.
-fn Joiner.mount_by_contents(edit self, spots: [Spot]) {
+fn Joiner.mount_by_contents(edit self, visits: [TreeVisit]) {
   var shared = Map<(Size, Size), Int>()
-  for landmark, holders in landmarks(spots) {
-    alike = unambiguous(spots, holders)
+  for landmark, holders in landmarks(visits) {
+    alike = unambiguous(visits, holders)
     for at, b in alike {
       for a in alike[..at] {
-        if @sets.find(a) != @sets.find(b) and not is_copy(spots[a], spots[b], landmark.name) {
+        if @sets.find(a) != @sets.find(b) and not is_copy(visits[a], visits[b], landmark.name) {
           shared.increment((a, b))
         }
       }
@@ -106,32 +106,32 @@ fn Joiner.mount_by_contents(edit self, spots: [Spot]) {
   }
 
   pairs = shared.filter_map((pair, count) => {
-    (a, b) = (spots[pair.0], spots[pair.1])
-    is_alike = is_most_of(a.visit, b.visit, count) and is_most_of(b.visit, a.visit, count)
+    (a, b) = (visits[pair.0], visits[pair.1])
+    is_alike = is_most_of(a.record, b.record, count) and is_most_of(b.record, a.record, count)
     if is_alike and routes_agree(a, b) { pair } else { none }
   })
 
   // Once two surveys are known to overlap, any folder that shares an entry with a top may be it.
-  overlapping = Set.of(pairs.map(((a, b)) => surveys_of(spots[a], spots[b])))
+  overlapping = Set.of(pairs.map(((a, b)) => surveys_of(visits[a], visits[b])))
   rivals = shared.keys().filter(((a, b)) => {
-    has_top = spots[a].parent is none or spots[b].parent is none
-    has_top and overlapping.has(surveys_of(spots[a], spots[b]))
+    has_top = visits[a].parent is none or visits[b].parent is none
+    has_top and overlapping.has(surveys_of(visits[a], visits[b]))
   })
 
-  @mount_all(spots, pairs + rivals)
+  @mount_all(visits, pairs + rivals)
 }
 
 // Two surveys may meet only through a third, from a mount that's further down. If their inode
 // numbers can't be compared, this places their mounts by where they meet.
-fn Joiner.mount_by_meetings(edit self, spots: [Spot]) {
+fn Joiner.mount_by_meetings(edit self, visits: [TreeVisit]) {
   var deepest = Map<Size, Size>()
-  for number, spot in spots {
+  for number, visit in visits {
     edit other = deepest.get_or_insert(@sets.find(number), number)
-    are_exact = spot.has_exact_times() and spots[other].has_exact_times()
-    if not are_exact or spot.inode() != spots[other].inode() {
-      @mount_all(spots, [(other, number)])
+    are_exact = visit.has_exact_times() and visits[other].has_exact_times()
+    if not are_exact or visit.inode() != visits[other].inode() {
+      @mount_all(visits, [(other, number)])
     }
 
-    if spot.route.size >= spots[other].route.size { other = number }
+    if visit.route.size >= visits[other].route.size { other = number }
   }
 }

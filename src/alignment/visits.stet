@@ -1,68 +1,68 @@
 // Numbers the visits of all the surveys, and compares two of them.
 part of alignment
 
-// One visit, and where it stands in its survey. Spots are numbered through all the surveys in
-// order.
-type Spot {
+// A visit's `record`, and where it stands in its survey's tree. Visits are numbered through all the
+// surveys in order.
+type TreeVisit {
   survey: Size,
-  visit: read Visit,
+  record: read Visit,
   parent: Size? = none,
   name: Str = "",
   children: List<Size> = [],
   route: Text = "",  // from the survey's mount, such as /north/camp
 }
 
-fn Spot.inode(self) -> Int { @visit.details.inode }
+fn TreeVisit.inode(self) -> Int { @record.details.inode }
 
-fn Spot.has_exact_times(self) -> Bool { survey.is_exact(@visit.details.changed) }
+fn TreeVisit.has_exact_times(self) -> Bool { survey.is_exact(@record.details.changed) }
 
-fn spots_of(surveys: [Survey]) -> List<Spot> {
-  var spots = List<Spot>()
+fn visits_of(surveys: [Survey]) -> List<TreeVisit> {
+  var visits = List<TreeVisit>()
   for number, taken in surveys {
-    first = spots.size
-    for visit in taken.visits { spots.push(Spot { survey: number, visit }) }
-    for at, visit in taken.visits {
-      for name, entry in visit.entries {
+    first = visits.size
+    for record in taken.visits { visits.push(TreeVisit { survey: number, record }) }
+    for at, record in taken.visits {
+      for name, entry in record.entries {
         child = first + (entry.visit else continue)
-        route = "{spots[first + at].route}/{name}"
-        spots[child] = Spot {
+        route = "{visits[first + at].route}/{name}"
+        visits[child] = TreeVisit {
           survey: number,
-          visit: spots[child].visit,
+          record: visits[child].record,
           parent: first + at,
           name,
           route,
         }
 
-        spots[first + at].children.push(child)
+        visits[first + at].children.push(child)
       }
     }
   }
 
-  spots
+  visits
 }
 
-fn parent_of(spots: [Spot], spot: Spot) -> read Spot {
-  spots[spot.parent else panic("a namesake is in a folder")]
+fn parent_of(visits: [TreeVisit], visit: TreeVisit) -> read TreeVisit {
+  visits[visit.parent else panic("a namesake is in a folder")]
 }
 
-fn top_above(spots: [Spot], number: Size) -> Size {
+fn top_above(visits: [TreeVisit], number: Size) -> Size {
   var top = number
-  while spots[top].parent is some(parent) { top = parent }
+  while visits[top].parent is some(parent) { top = parent }
   top
 }
 
-fn surveys_of(a: Spot, b: Spot) -> (Size, Size) {
+fn surveys_of(a: TreeVisit, b: TreeVisit) -> (Size, Size) {
   (min(a.survey, b.survey), max(a.survey, b.survey))
 }
 
 // Whether one route may be the other, seen from a mount that's further down.
-fn routes_agree(a: Spot, b: Spot) -> Bool {
+fn routes_agree(a: TreeVisit, b: TreeVisit) -> Bool {
   a.route.ends_with(b.route) or b.route.ends_with(a.route)
 }
 
 // Evidence that fits two folders in one survey, as it does a snapshot's, says nothing about either.
-fn unambiguous(spots: [Spot], numbers: [Size]) -> List<Size> {
-  numbers.chunks_by(number => spots[number].survey).filter_map(run => {
+fn unambiguous(visits: [TreeVisit], numbers: [Size]) -> List<Size> {
+  numbers.chunks_by(number => visits[number].survey).filter_map(run => {
     if run.size == 1 { run[0] } else { none }
   })
 }
@@ -70,9 +70,10 @@ fn unambiguous(spots: [Spot], numbers: [Size]) -> List<Size> {
 fn is_untouched(a: Details, b: Details) -> Bool { survey.compare_times(a.changed, b.changed) == 0 }
 
 // How many entries have the same name and change time in both. Moving or copying one sets that.
-fn untouched_entries(a: Spot, b: Spot) -> Int {
-  a.visit.entries.count((name, entry) => {
-    (some(one), some(other)) = (entry.details, b.visit.entries.get(name)?.details) else return false
+fn untouched_entries(a: TreeVisit, b: TreeVisit) -> Int {
+  a.record.entries.count((name, entry) => {
+    (some(one), some(other)) =
+      (entry.details, b.record.entries.get(name)?.details) else return false
     is_untouched(one, other)
   })
 }
