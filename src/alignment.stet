@@ -13,20 +13,8 @@ import ./survey { Details, Survey, Visit }
 // surveys come oldest first.
 pub fn align(surveys: [Survey]) -> List<List<Size>> {
   visits = visits_of(surveys)
-  groups = List.filled_by(visits.size, number => {
-    visit = visits[number]
-    Group {
-      members: [Member { visit: number, survey: visit.survey, inode: visit.inode() }],
-      birth: visit.record.birth(),
-    }
-  })
-
-  var joiner = Joiner { sets: UnionFind.new(), groups, numbered_apart: numbered_apart(visits) }
-
-  // An inode number may be used again, but not with the same birth time.
-  joiner.join_by(visits, visit => some((visit.inode(), try visit.record.birth())))
+  var joiner = Joiner.new(visits)
   joiner.join_by_inodes(visits, surveys)
-  joiner.follow_up(visits)
   joiner.follow_down(visits, needs_same_inode: true)
 
   // Contents are slow to compare, and add nothing to birth times once all the tops have met.

@@ -73,56 +73,83 @@ fn Joiner.follow_up(edit self, visits: [TreeVisit]) {
   }
 }
 
-// An inode number at a route below a top, which is given by its root.
-data Position { top: Size, route: Text, inode: Int }
-
-fn position_of(visit: TreeVisit, tops: [Size]) -> Position {
-  Position { top: tops[visit.survey], route: visit.route, inode: visit.inode() }
+// An inode number may be used again, but not with the same birth time.
+fn Joiner.join_by_birth(edit self, visits: [TreeVisit]) {
+  @join_by(visits, visit => some((visit.inode(), try visit.record.birth())))
 }
 
-// Some file systems give no birth times, and older surveys have none for a refused folder. These
-// rules make do with inode numbers. The mounts that give only whole seconds tend to make those up,
-// so there they count only on one machine.
-fn Joiner.join_by_inodes(edit self, visits: [TreeVisit], surveys: [Survey]) {
-  // It's unchanged, though it may have been renamed or moved. This comes before the path, which a
-  // removed folder with the same inode number may have had.
+// The folder has the same modification time, though it may have been renamed or moved.
+fn Joiner.join_unmodified(edit self, visits: [TreeVisit]) {
   @join_by(visits, visit => {
     modified = visit.record.details.modified
     if survey.is_exact(modified) { (visit.inode(), survey.to_micros(modified)) } else { none }
   })
+}
 
-  // It's the top of a mount at the same path.
+// It's the top of a mount at the same path. The mounts that give only whole seconds tend to make up
+// their inode numbers, so there this counts only on one machine.
+fn Joiner.join_tops_by_path(edit self, visits: [TreeVisit], surveys: [Survey]) {
   @join_by(visits, visit => {
     taken = surveys[visit.survey]
     host = if visit.has_exact_times() { "" } else { taken.by.host[..] }
     if visit.parent is none { (host, taken.mount[..], visit.inode()) } else { none }
   })
+}
 
-  // It's in the same place below the same top, wherever each person has mounted that.
-  @follow_up(visits)
-  tops = @tops(visits)
+// An inode number at a route below a top, which is given by its root.
+data InodeAtRoute { top: Size, route: Text, inode: Int }
+
+fn inode_at_route(visit: TreeVisit, tops: [Size]) -> InodeAtRoute {
+  InodeAtRoute { top: tops[visit.survey], route: visit.route, inode: visit.inode() }
+}
+
+// It has the same route below the same top, wherever each person has mounted that.
+fn Joiner.join_by_route(edit self, visits: [TreeVisit], tops: [Size]) {
+  @join_by(visits, visit => some(inode_at_route(visit, tops)))
+}
+
+// That may fit several folders that have had the inode number, there or elsewhere. A visit with no
+// birth time was then to the last one to be born before it changed.
+fn Joiner.join_by_route_and_last_birth(edit self, visits: [TreeVisit], tops: [Size]) {
   var births = Map<(Size, Int), List<FileTime>>()
   for visit in visits {
     edit known = births.get_or_insert((tops[visit.survey], visit.inode()), [])
     known.push_unique(visit.record.birth() else continue)
   }
 
-  // If several folders have had that number, there or elsewhere, it's the last to be born before it
-  // changed.
   @join_by(visits, visit => {
     known = births[(tops[visit.survey], visit.inode())].filter(birth => {
       survey.compare_times(birth, visit.record.details.changed) <= 0
     })
 
-    some((position_of(visit, tops), try (visit.record.birth() else known.max())))
+    some((inode_at_route(visit, tops), try (visit.record.birth() else known.max())))
   })
+}
 
-  @join_by(visits, visit => some(position_of(visit, tops)))
-
-  // It's in the same place under another mount. The tops of many file systems share a number.
+// It has the same route below a top that hasn't been joined. This leaves out the tops themselves,
+// since those of many file systems share a number.
+fn Joiner.join_by_route_across_tops(edit self, visits: [TreeVisit], surveys: [Survey]) {
   is_birthless = surveys.map(taken => lacks_birth_times(taken))
   @join_by(visits, visit => {
     is_usable = is_birthless[visit.survey] and visit.parent is not none and visit.has_exact_times()
     if is_usable { (copy visit.route, visit.inode()) } else { none }
   })
+}
+
+// Each rule joins visits that have the same inode number, and the strongest comes first. Those
+// after `join_by_birth` are needed because some file systems give no birth times, and older surveys
+// have none for a refused folder.
+fn Joiner.join_by_inodes(edit self, visits: [TreeVisit], surveys: [Survey]) {
+  @join_by_birth(visits)
+
+  // This comes before the paths, which a removed folder with the same inode number may have had.
+  @join_unmodified(visits)
+  @join_tops_by_path(visits, surveys)
+  @follow_up(visits)
+
+  tops = @tops(visits)
+  @join_by_route_and_last_birth(visits, tops)
+  @join_by_route(visits, tops)
+  @join_by_route_across_tops(visits, surveys)
+  @follow_up(visits)
 }

@@ -27,6 +27,19 @@ type Joiner {
   matches: List<(Size, Size)> = [],
 }
 
+// Each visit begins as a folder of its own.
+fn Joiner.new(visits: [TreeVisit]) -> Joiner {
+  groups = List.filled_by(visits.size, number => {
+    visit = visits[number]
+    Group {
+      members: [Member { visit: number, survey: visit.survey, inode: visit.inode() }],
+      birth: visit.record.birth(),
+    }
+  })
+
+  Joiner { sets: UnionFind.new(), groups, numbered_apart: numbered_apart(visits) }
+}
+
 // Returns whether the two are now one folder.
 fn Joiner.join(edit self, a: Size, b: Size, may_repeat: Bool = false) -> Bool {
   (first, second) = (@sets.find(a), @sets.find(b))
