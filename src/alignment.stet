@@ -15,7 +15,7 @@ pub fn align(surveys: [Survey]) -> List<List<Size>> {
   visits = visits_of(surveys)
   var joiner = Joiner.new(visits)
   joiner.join_by_inodes(visits, surveys)
-  joiner.follow_down(visits, needs_same_inode: true)
+  joiner.join_by_names_and_inodes(visits)
 
   // Contents are slow to compare, and add nothing to birth times once all the tops have met.
   if surveys.any(taken => lacks_birth_times(taken)) or Set.of(joiner.tops(visits)).size > 1 {
@@ -24,7 +24,7 @@ pub fn align(surveys: [Survey]) -> List<List<Size>> {
   }
 
   // A name alone comes last, since it's taken for the latest folder that's known to have had it.
-  joiner.follow_down(visits)
+  joiner.join_by_names_alone(visits)
 
   var folders = Map<Size, Size>()
   var numbers = List.filled(surveys.size, List<Size>())

@@ -46,7 +46,7 @@ fn Joiner.are_parted(edit self, visits: [TreeVisit], earlier: Size, later: Size)
 
 // The same name in the same folder is the same folder, unless something shows otherwise. A
 // different inode number alone doesn't, since some mounts make them up.
-fn Joiner.join_by_name(edit self, visits: [TreeVisit], earlier: Size, later: Size) -> Bool {
+fn Joiner.join_namesakes(edit self, visits: [TreeVisit], earlier: Size, later: Size) -> Bool {
   (first, second) = (@sets.find(earlier), @sets.find(later))
   if first == second { return true }
   if visits[earlier].inode() == visits[later].inode() {
@@ -78,33 +78,34 @@ fn Joiner.join_neighbors(edit self, visits: [TreeVisit], namesakes: [Size]) {
     (has_birth_between, not has_stayed_put(visits, a, b), -untouched_entries(a, b), pair)
   })
 
-  for (_, _, _, (earlier, later)) in doubts.sorted() { _ = @join_by_name(visits, earlier, later) }
+  for (_, _, _, (earlier, later)) in doubts.sorted() { _ = @join_namesakes(visits, earlier, later) }
 }
 
-// `namesakes` are all the visits that have one name in one folder, in order.
-fn Joiner.join_namesakes(
-  edit self,
-  visits: [TreeVisit],
-  namesakes: [Size],
-  needs_same_inode: Bool,
-) {
-  if not needs_same_inode { @join_neighbors(visits, namesakes) }
+// Joins each namesake to the latest one before it that it may be.
+fn Joiner.join_to_latest(edit self, visits: [TreeVisit], namesakes: [Size]) {
   for at, later in namesakes {
     for earlier in reverse namesakes[..at] {
-      is_joined = if needs_same_inode and visits[earlier].inode() != visits[later].inode() {
-        @sets.find(earlier) == @sets.find(later)
-      } else {
-        @join_by_name(visits, earlier, later)
-      }
-
-      if is_joined { break }
+      if @join_namesakes(visits, earlier, later) { break }
     }
   }
 }
 
-// Goes down from the outermost tops, so that a folder has all its visits before its names are
-// settled. One that gains more, through another place that it has had, is opened again.
-fn Joiner.follow_down(edit self, visits: [TreeVisit], needs_same_inode: Bool = false) {
+// Joins each namesake to the latest one before it that it may be, among those with its inode
+// number.
+fn Joiner.join_to_latest_with_inode(edit self, visits: [TreeVisit], namesakes: [Size]) {
+  for at, later in namesakes {
+    for earlier in reverse namesakes[..at] {
+      if @sets.find(earlier) == @sets.find(later) { break }
+      if visits[earlier].inode() != visits[later].inode() { continue }
+      if @join(earlier, later, may_repeat: true) { break }
+    }
+  }
+}
+
+// Calls `settle` with each list of namesakes: all the visits that have one place, in order. It goes
+// down from the outermost tops, so that a folder has all its visits before its names are settled.
+// One that gains more, through another place that it has had, is opened again.
+fn Joiner.follow_down(edit self, visits: [TreeVisit], settle: fn(edit Joiner, [Size])) {
   var waiting = @tops(visits), opened = Map<Size, Size>()
   waiting.sort_by(root => @groups[root].members.all(member => visits[member.visit].parent is none))
   while waiting.pop() is some(number) {
@@ -114,8 +115,24 @@ fn Joiner.follow_down(edit self, visits: [TreeVisit], needs_same_inode: Bool = f
     opened[root] = members.size
     children = members.flat_map(member => visits[member.visit].children).sorted()
     for _, namesakes in children.group_by(child => visits[child].name) {
-      @join_namesakes(visits, namesakes, needs_same_inode)
+      settle(edit self, namesakes)
       waiting.extend(namesakes)
     }
   }
+}
+
+// Joins just the namesakes that also have the same inode number.
+fn Joiner.join_by_names_and_inodes(edit self, visits: [TreeVisit]) {
+  @follow_down(
+    visits,
+    (edit joiner, namesakes) => joiner.join_to_latest_with_inode(visits, namesakes),
+  )
+}
+
+// Joins all the namesakes that nothing tells apart.
+fn Joiner.join_by_names_alone(edit self, visits: [TreeVisit]) {
+  @follow_down(visits, (edit joiner, namesakes) => {
+    joiner.join_neighbors(visits, namesakes)
+    joiner.join_to_latest(visits, namesakes)
+  })
 }
