@@ -69,18 +69,34 @@ fn Joiner.mount(edit self, visits: [TreeVisit], found: Mounting) {
   _ = @join(found.top, found.folder)
 }
 
-// Places the mounts that these pairs of visits suggest, those that fit best first. How much was in
-// a matching folder doesn't count, since one move accounts for it all.
+// How well a mounting fits. How much was in a matching folder below the top doesn't count, since
+// one move accounts for it all.
+data Fit { mounting: Mounting, untouched_entries: Int, surveys_apart: Int }
+
+fn Fit.of(visits: [TreeVisit], mounting: Mounting) -> Fit {
+  (top, folder) = (visits[mounting.top], visits[mounting.folder])
+  Fit {
+    mounting,
+    untouched_entries: untouched_entries(top, folder),
+    surveys_apart: (top.survey - folder.survey).abs(),
+  }
+}
+
+fn Fit.is_better_than(self, other: Fit) -> Bool {
+  if @untouched_entries != other.untouched_entries {
+    return @untouched_entries > other.untouched_entries
+  }
+
+  @surveys_apart < other.surveys_apart
+}
+
+// Places the mounts that these pairs of visits suggest, those that fit best first.
 fn Joiner.mount_all(edit self, visits: [TreeVisit], pairs: [(Size, Size)]) {
   var suggested = Set<Mounting>()
   for (a, b) in pairs { suggested.add(@mounting_for(visits, a, b) else continue) }
-  ranked = suggested.keys().map(found => {
-    best = raised(visits, found)
-    (top, folder) = (visits[best.top], visits[best.folder])
-    (best, (-untouched_entries(top, folder), (top.survey - folder.survey).abs()))
-  })
-
-  for (found, _) in ranked.sorted_by(pair => pair.1) { @mount(visits, found) }
+  var fits = suggested.keys().map(found => Fit.of(visits, raised(visits, found)))
+  fits.sort_with((a, b) => a.is_better_than(b))
+  for fit in fits { @mount(visits, fit.mounting) }
 }
 
 // Whether `shared` entries may be most of this visit's, apart from those that the other one

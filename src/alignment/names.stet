@@ -58,8 +58,45 @@ fn Joiner.join_namesakes(edit self, visits: [TreeVisit], earlier: Size, later: S
     and @join(first, second)
 }
 
+// Two namesakes that come one after the other, and the signs of whether they're one folder.
+data Neighbors {
+  earlier: Size,
+  later: Size,
+  has_birth_between: Bool,  // a folder with their name was born between their change times
+  has_stayed_put: Bool,
+  untouched_entries: Int,
+}
+
+fn Neighbors.of(
+  visits: [TreeVisit],
+  earlier: Size,
+  later: Size,
+  births: Set<FileTime>,
+) -> Neighbors {
+  (a, b) = (visits[earlier], visits[later])
+  has_birth_between = births.any(birth => {
+    survey.compare_times(a.record.details.changed, birth) < 0
+      and survey.compare_times(birth, b.record.details.changed) <= 0
+  })
+
+  Neighbors {
+    earlier,
+    later,
+    has_birth_between,
+    has_stayed_put: has_stayed_put(visits, a, b),
+    untouched_entries: untouched_entries(a, b),
+  }
+}
+
+// Whether these two are likelier than the others to be one folder.
+fn Neighbors.are_surer_than(self, others: Neighbors) -> Bool {
+  if @has_birth_between != others.has_birth_between { return not @has_birth_between }
+  if @has_stayed_put != others.has_stayed_put { return @has_stayed_put }
+  @untouched_entries > others.untouched_entries
+}
+
 // Joins each namesake to the next. If they can't all be one folder, the pair that's tried last is
-// left apart, so that's the one where the name is likeliest to have changed hands.
+// left apart, so the surest go first, and ties stay in order.
 fn Joiner.join_neighbors(edit self, visits: [TreeVisit], namesakes: [Size]) {
   var births = Set<FileTime>(), pairs = List<(Size, Size)>()
   for at, number in namesakes {
@@ -68,17 +105,9 @@ fn Joiner.join_neighbors(edit self, visits: [TreeVisit], namesakes: [Size]) {
     if at > 0 and @sets.find(namesakes[at - 1]) != root { pairs.push((namesakes[at - 1], number)) }
   }
 
-  doubts = pairs.map(pair => {
-    (a, b) = (visits[pair.0], visits[pair.1])
-    has_birth_between = births.any(birth => {
-      survey.compare_times(a.record.details.changed, birth) < 0
-        and survey.compare_times(birth, b.record.details.changed) <= 0
-    })
-
-    (has_birth_between, not has_stayed_put(visits, a, b), -untouched_entries(a, b), pair)
-  })
-
-  for (_, _, _, (earlier, later)) in doubts.sorted() { _ = @join_namesakes(visits, earlier, later) }
+  var ranked = pairs.map(((earlier, later)) => Neighbors.of(visits, earlier, later, births))
+  ranked.sort_with((a, b) => a.are_surer_than(b))
+  for Neighbors { earlier, later, .. } in ranked { _ = @join_namesakes(visits, earlier, later) }
 }
 
 // Joins each namesake to the latest one before it that it may be.
