@@ -218,7 +218,7 @@ fn Person.path_from(self, picture: Picture, look: Look, outer: Size, inner: Size
 }
 
 fn folder_of(picture: Picture, row: Size) -> read Folder {
-  picture.atlas.folders[picture.rows[row].folder else panic("only a folder's row is asked about")]
+  picture.atlas.folders[picture.rows[row].folder_number()]
 }
 
 // The path of `inner`, for someone who knows the folder `outer` as `known`.

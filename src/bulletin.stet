@@ -63,7 +63,7 @@ fn size_of(file: Row) -> Int { file.details?.size else panic("a changed file has
 
 fn destination(picture: Picture, change: Change) -> Text {
   row = picture.rows[change.after else return "later seen elsewhere"]
-  if changes.guess_for(row) is some(guess) { return words.guess(picture, guess.folder) }
+  if row.kept_as_top() is some(guess) { return words.guess(picture, guess.folder) }
   "to {path_of(row, row.kind is :folder)}"
 }
 

@@ -2,7 +2,6 @@
 import ./comparison { Comparison }
 import ./moves
 import ./picture { Picture, Row, Source, source_of }
-import ./renames { Guess }
 import ./survey { are_different_kinds }
 import ./traces { Spot, Trace, spot_of }
 
@@ -29,12 +28,7 @@ fn change_to_folder(comparison: Comparison, trace: Trace, folder: Size) -> Chang
   row = now.rows[at]
   if row.gone is some(missed) { return change_of(trace, :gone, none, missed) }
   if at == trace.place or moves.may_both_hold(comparison, trace.place, at) { return none }
-  change_of(trace, :moved, at, guess_for(row)?.missed else row.seen)
-}
-
-// Why this row's own folder is kept, if it is.
-pub fn guess_for(row: Row) -> Guess? {
-  if row.parent is none { row.kept } else { none }
+  change_of(trace, :moved, at, row.kept_as_top()?.missed else row.seen)
 }
 
 // The look that first missed an entry or found something else there, on the way to what `row`

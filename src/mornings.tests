@@ -115,7 +115,7 @@ fn same_place(now: Picture, entry: Identity) -> Size? {
   now.rows.find_where(row => {
     row.parent == holder
       and row.name() == entry.name
-      and (entry.folder is none or (row.folder else row.moved_to) == entry.folder)
+      and (entry.folder is none or row.which_folder() == entry.folder)
   })
 }
 

@@ -28,6 +28,22 @@ pub data Row {
 
 pub fn Row.is_present(self) -> Bool { @gone is none and @moved_to is none }
 
+// The folder that this row is, whether it's laid out here or somewhere else.
+pub fn Row.which_folder(self) -> Size? { @folder else @moved_to }
+
+// `folder`, for a row that's sure to have one: a parent, a piece's top or a blind spot.
+pub fn Row.folder_number(self) -> Size { @folder else panic("a folder is laid out at this row") }
+
+// The folder that went missing from here and hasn't turned up, and the look that shows that.
+pub fn Row.lost_folder(self) -> (Size, Source)? {
+  (try (if @may_be is none { @folder } else { @moved_to }), try @gone)
+}
+
+// Why this row is kept, if it's the top of a kept piece.
+pub fn Row.kept_as_top(self) -> Guess? {
+  if @parent is none { @kept } else { none }
+}
+
 pub fn Row.name(self) -> Str { @path.cut_last('/').1 else @path }
 
 // The rows are in the order of a walk. `row_of` has each folder's row.
@@ -291,7 +307,7 @@ fn Layout.missed_again(self, row: Row, folder: Size) -> Source? {
     invariant depth.levels >= 0 and was_found_below(@atlas, inner, folder, depth.levels)
 
     above = @rows[parent else panic("a piece's top is never gone")]
-    outer = above.folder else panic("a parent is a folder")
+    outer = above.folder_number()
     holder = @atlas.folders[outer]
     if @atlas.listing_without(holder, name, inner, last.visit.span.ended) is some(at) {
       return source_of(holder.looks[at])
@@ -406,7 +422,7 @@ pub fn Picture.path_of(self, folder: Size) -> Str? { @rows[try @row_of.get(folde
 // The looks at the folder that a row is in.
 pub fn Picture.looks_around(self, row: Row) -> [Look] {
   parent = row.parent else return []
-  @atlas.folders[@rows[parent].folder else panic("a parent is a folder")].looks
+  @atlas.folders[@rows[parent].folder_number()].looks
 }
 
 pub fn Picture.name_of(self, source: Source) -> Str { @atlas.origins[source.survey].by.name }

@@ -183,8 +183,7 @@ pub fn guess(atlas: Atlas, findings: [List<Finding>], rows: [Row]) -> Map<Size, 
   seen = times_seen(atlas, findings)
   candidates = Candidates.of(atlas, rows, seen)
   for row in rows {
-    missed = row.gone else continue
-    folder = (if row.may_be is none { row.folder } else { row.moved_to }) else continue
+    (folder, missed) = row.lost_folder() else continue
     last_seen = (seen[folder] else panic("it was seen in its parent")).ended
     if candidates.guess_for(atlas, folder, missed, last_seen) is some(found) {
       guesses[folder] = found

@@ -39,7 +39,7 @@ fn piece_lines(picture: Picture) -> List<Text> {
       continue
     }
 
-    look = picture.atlas.folders[row.folder else panic("a piece begins with a folder")].latest()
+    look = picture.atlas.folders[row.folder_number()].latest()
     host = picture.atlas.origins[look.survey].by.host
     lines.push("{top} is {host}:{picture.atlas.path_of(look)}")
   }

@@ -125,7 +125,7 @@ fn skippers_by_folder(picture: Picture) -> Map<Size, Set<Text>> {
   for at, row in picture.rows {
     invariant are_noted(picture, found, at)
 
-    number = (row.folder else row.moved_to) else continue
+    number = row.which_folder() else continue
     folder = picture.atlas.folders[number]
     sources = by_path.get(row.path) else continue
     for count, skip in sources {

@@ -23,7 +23,7 @@ fn Places.of(picture: Picture) -> Places {
   for at, row in reverse picture.rows {
     parent = row.parent else continue
     rows[(parent, row.name(), none)] = at
-    folder = (row.folder else row.moved_to) else continue
+    folder = row.which_folder() else continue
     rows[(parent, row.name(), folder)] = at
     if row.may_be is not none { missing[folder] = at }
   }
@@ -43,7 +43,7 @@ fn Places.trace(self, at: Size, look: Look, name: Str) -> Trace? {
   if are_different_kinds(look.visit.entries[name].kind, row.kind) {
     Trace { row: at, place, folder: none }
   } else {
-    Trace { row: at, place, folder: row.folder else row.moved_to }
+    Trace { row: at, place, folder: row.which_folder() }
   }
 }
 
@@ -96,7 +96,7 @@ fn trace_top(
   holders: Set<Size>,
 ) -> List<Trace?> {
   (row, now) = (comparison.then.rows[at], comparison.now.atlas)
-  top = comparison.then.atlas.folders[row.folder else panic("a piece begins with a folder")]
+  top = comparison.then.atlas.folders[row.folder_number()]
   was_kept = row.kept is not none
   shown = if way is some((look, name)) {
     places.trace(at, look, name)
@@ -123,7 +123,7 @@ fn trace_all(comparison: Comparison) -> List<Trace> {
   for at, row in reverse then.rows {
     if not row.is_present() { continue }
     if row.parent is none {
-      way = ways.get(row.folder else panic("a piece begins with a folder"))
+      way = ways.get(row.folder_number())
       traces.append(trace_top(comparison, places, at, way, holders))
       continue
     }
