@@ -16,8 +16,7 @@ pub spec fn are_in_order(spots: [BlindSpot]) -> Bool {
 
 spec fn is_unlisted(picture: Picture, row: Row) -> Bool {
   number = row.folder else return false
-  row.gone is none
-    and row.moved_to is none
+  row.fate is :present
     and row.kept is none
     and number < picture.atlas.folders.size
     and every look in picture.atlas.folders[number].looks { look.visit.outcome is not :listed }

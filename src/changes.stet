@@ -1,7 +1,7 @@
 // Gives a word to each entry that differs between the two inventories.
 import ./comparison { Comparison }
 import ./moves
-import ./picture { Picture, Row, Source, source_of }
+import ./picture { Picture, Row, Source, missed_by, source_of }
 import ./survey { are_different_kinds }
 import ./traces { Spot, Trace, spot_of }
 
@@ -26,7 +26,7 @@ fn change_to_folder(comparison: Comparison, trace: Trace, folder: Size) -> Chang
   at = now.row_of.get(folder)
     else return change_of(trace, :moved, none, source_of(now.atlas.folders[folder].latest()))
   row = now.rows[at]
-  if row.gone is some(missed) { return change_of(trace, :gone, none, missed) }
+  if row.missed() is some(missed) { return change_of(trace, :gone, none, missed) }
   if at == trace.place or moves.may_both_hold(comparison, trace.place, at) { return none }
   change_of(trace, :moved, at, row.kept_as_top()?.missed else row.seen)
 }
@@ -63,18 +63,18 @@ spec fn differ(before: Row, after: Row) -> Bool {
 
 // This is for an entry that's known only by its place, and that nothing has replaced.
 fn change_in_place(trace: Trace, before: Row, row: Row) -> Change? {
-  claim (result?.word == :gone) == (row.gone is not none)
+  claim (result?.word == :gone) == (missed_by(row) is not none)
   claim (result?.word == :changed)
-    == (row.gone is none and before.kind is :file and differ(before, row))
+    == (missed_by(row) is none and before.kind is :file and differ(before, row))
   claim result is none or result?.word == :gone or result?.word == :changed
 
-  if row.gone is some(missed) { return change_of(trace, :gone, none, missed) }
+  if row.missed() is some(missed) { return change_of(trace, :gone, none, missed) }
   if before.kind is not :file or not moves.is_edited(before.details, row.details) { return none }
   change_of(trace, :changed, trace.place, row.seen)
 }
 
 spec fn is_new(rows: [Row], known: Set<Size>, at: Int) -> Bool {
-  rows.get(at) is some(row) and row.gone is none and row.moved_to is none and not known.has(at)
+  rows.get(at) is some(row) and row.fate is :present and not known.has(at)
 }
 
 // The changes for what's there now, apart from the `known` rows.

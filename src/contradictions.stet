@@ -18,7 +18,7 @@ pub fn find(picture: Picture) -> List<Contradiction> {
   var found = List<Contradiction>()
   for at, original in totals.originals(picture.rows) {
     row = picture.rows[at]
-    if row.gone is not none { continue }
+    if row.missed() is not none { continue }
     if row.folder is some(number) { found.append(in_folder(picture.atlas, number, row.path)) }
 
     other = picture.rows[other_place(picture, at, original) else continue]
@@ -36,7 +36,7 @@ pub fn find(picture: Picture) -> List<Contradiction> {
 // The other row of a folder, or of a file that has no hard link, if both are still believed.
 fn other_place(picture: Picture, at: Size, original: Size?) -> Size? {
   row = picture.rows[at]
-  if row.moved_to is some(folder) { return picture.row_of.get(folder) }
+  if row.folder_elsewhere() is some(folder) { return picture.row_of.get(folder) }
   other = picture.rows[try original]
   has_one_name = row.details?.links == 1 and other.details?.links == 1
   if has_one_name and row.seen.survey != other.seen.survey { original } else { none }

@@ -70,7 +70,7 @@ test "otherwise, a survey has started in each piece that it leaves missing" (his
   drive.apply(:look(Trip { who: :cy }))
   picture = drive.picture()
   for place in picture.rows.filter(row => world.is_under(row.path, "drive")) {
-    top = picture.rows[picture.row_of[place.moved_to else continue]]
+    top = picture.rows[picture.row_of[place.folder_elsewhere() else continue]]
     expect top.parent is not none or picture.rows.any(row => {
       world.is_under(row.path, top.path)
         and was_started_in(drive, drive.truth_of(row) else return false)

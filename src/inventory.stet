@@ -27,12 +27,10 @@ pub fn render(picture: Picture, now: Moment) -> Text {
 }
 
 fn state_of(row: Row) -> Str {
-  if row.moved_to is not none {
-    "moved"
-  } else if row.gone is not none {
-    "gone"
-  } else {
-    row.kind.word
+  match row.fate {
+    :present => row.kind.word
+    :gone(_) => "gone"
+    :moved(_, _) | :may_be_renamed(_, _) => "moved"
   }
 }
 
@@ -43,14 +41,16 @@ fn size_of(row: Row) -> Text {
 }
 
 fn notes_on(picture: Picture, row: Row, now: Moment) -> List<Text> {
-  if row.may_be is some(folder) { return [words.guess(picture, folder)] }
-  if row.moved_to is some(folder) {
-    return picture.path_of(folder).map(path => ["later seen at {path}"])
-      else ["later seen elsewhere"]
+  match row.fate {
+    :present => notes_on_listings(picture, row, now)
+    :gone(missed) => ["missing for {words.credit(picture, missed, now)}"]
+    :moved(folder, _) =>
+      picture.path_of(folder).map(path => ["later seen at {path}"]) else ["later seen elsewhere"]
+    :may_be_renamed(_, guess) => [words.guess(picture, guess.folder)]
   }
+}
 
-  if row.gone is some(gone) { return ["missing for {words.credit(picture, gone, now)}"] }
-
+fn notes_on_listings(picture: Picture, row: Row, now: Moment) -> List<Text> {
   var notes = List<Text>()
   if row.kind is not :folder { return notes }
   number = row.folder else return ["never listed"]

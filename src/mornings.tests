@@ -124,8 +124,8 @@ fn same_place(now: Picture, entry: Identity) -> Size? {
 fn unchanged_row(now: Picture, entry: Identity) -> Size? {
   place = try same_place(now, entry)
   row = now.rows[place]
-  shown = now.row_of[row.moved_to else return place]
-  expect row.gone is none
+  shown = now.row_of[row.folder_elsewhere() else return place]
+  expect row.missed() is none
   expect row.details?.changed.seconds == now.rows[shown].details?.changed.seconds
   shown
 }

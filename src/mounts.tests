@@ -30,7 +30,7 @@ test "on a drive that stays as it is, nothing that anyone saw is lost" (
 ) {
   drive = history.without_changes().play(mounts)
   picture = drive.picture()
-  expect picture.rows.all(row => row.gone is none)
+  expect picture.rows.all(row => row.missed() is none)
   for node in drive.nodes {
     expect rows_of(drive, picture, node) > 0 or not was_recorded(drive, node)
   }
@@ -223,7 +223,7 @@ test "nothing is gone from a drive that only grows, whoever's clock is wrong" (
     }
   }
 
-  expect drive.picture().rows.all(row => row.gone is none)
+  expect drive.picture().rows.all(row => row.missed() is none)
 }
 
 // Takes the files with this name out of the last survey, as some servers do.

@@ -61,7 +61,7 @@ fn are_in_twin_folders(picture: Picture, a: Size, b: Size) -> Bool {
 pub fn may_both_hold(comparison: Comparison, stale: Size, fresh: Size) -> Bool {
   rows = comparison.now.rows
   (some(one), some(other)) = (rows[stale].details, rows[fresh].details) else return false
-  if rows[stale].gone is not none or rows[stale].kept is not none { return false }
+  if rows[stale].missed() is not none or rows[stale].kept is not none { return false }
   if survey.compare_times(one.changed, other.changed) != 0 { return false }
   rows[stale].seen.survey == rows[fresh].seen.survey
     or not is_known_to_be_new(comparison, fresh)

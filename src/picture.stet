@@ -11,6 +11,14 @@ import ./survey { Details, Kind, Span, Survey }
 
 pub data Source { survey: Size, span: Span }
 
+// What has become of an entry. `missed` shows that it, or a folder above it, is no longer there.
+// Only a folder can have one of the last two fates, and it's then laid out at another row.
+pub type Fate =
+  | present
+  | gone(missed: Source)
+  | moved(folder: Size, missed: Source?)        // it has turned up elsewhere, or as a piece
+  | may_be_renamed(folder: Size, guess: Guess)  // it's missing, and is kept as a piece
+
 // A row with no parent is the top of a piece: a part of the tree that nothing connects to the rest.
 pub data Row {
   path: Text,
@@ -18,25 +26,47 @@ pub data Row {
   kind: Kind,
   details: Details?,
   seen: Source,
-  gone: Source? = none,  // what shows that it, or a folder above it, is no longer there
-  folder: Size? = none,  // the folder that it is, whose entries follow
-  moved_to: Size? = none,  // the folder that it is, if that's laid out somewhere else
-  may_be: Size? = none,  // what `moved_to` may now be, if it's missing and is kept as a piece
+  fate: Fate = :present,
+  folder: Size? = none,  // the folder that's laid out here, whose entries follow
   kept: Guess? = none,  // why the piece that it's in is kept, if that's missing
   finding: ProofOnly<Finding?> = proof_only(none),  // what it shows, of its parent's findings
 }
 
-pub fn Row.is_present(self) -> Bool { @gone is none and @moved_to is none }
+pub fn Row.is_present(self) -> Bool { @fate is :present }
 
-// The folder that this row is, whether it's laid out here or somewhere else.
-pub fn Row.which_folder(self) -> Size? { @folder else @moved_to }
+// The look that shows that it's no longer here, whether or not it has turned up elsewhere.
+pub fn Row.missed(self) -> Source? {
+  claim result == missed_by(self)
+
+  match @fate {
+    :present => none
+    :gone(missed) => missed
+    :moved(_, missed) => missed
+    :may_be_renamed(_, guess) => guess.missed
+  }
+}
+
+// The folder that was seen here, if it's laid out at another row.
+pub fn Row.folder_elsewhere(self) -> Size? {
+  match @fate {
+    :present | :gone(_) => none
+    :moved(folder, _) | :may_be_renamed(folder, _) => folder
+  }
+}
+
+// The folder that this row is, wherever that's laid out.
+pub fn Row.which_folder(self) -> Size? { @folder else @folder_elsewhere() }
 
 // `folder`, for a row that's sure to have one: a parent, a piece's top or a blind spot.
 pub fn Row.folder_number(self) -> Size { @folder else panic("a folder is laid out at this row") }
 
 // The folder that went missing from here and hasn't turned up, and the look that shows that.
 pub fn Row.lost_folder(self) -> (Size, Source)? {
-  (try (if @may_be is none { @folder } else { @moved_to }), try @gone)
+  match @fate {
+    :present | :moved(_, _) => none
+    :gone(missed) => (try @folder, missed)
+    :may_be_renamed(folder, guess) => (folder, guess.missed)
+  }
 }
 
 // Why this row is kept, if it's the top of a kept piece.
@@ -264,7 +294,9 @@ fn Layout.add_piece(edit self, top: Top) {
       invariant every done in @findings[number][at..] { shows(waiting, parent, done) }
       invariant every next in waiting { is_justified(@atlas, @rows, @rows.size, next) }
 
-      inner = @row_for(Slot { parent: number, at }, parent)
+      slot = Slot { parent: number, at }
+      inner = @row_for(slot, parent)
+      if @top_for(slot, inner.fate) is some(next) { @tops.push(next) }
       waiting.push(inner)
     }
   }
@@ -293,15 +325,18 @@ fn Layout.was_started_in(self, top: Size, gone: Source) -> Bool {
 // A walk goes on in a folder that has been thrown away, so what it came upon stays only until a
 // later listing finds that folder missing again. Returns that listing. Someone who started there
 // did have a way to it, so then there's none.
-fn Layout.missed_again(self, row: Row, folder: Size) -> Source? {
-  claim if result is some(again) {
-    row.gone is some(first) and is_missed_again(@atlas, folder, first, again)
-  }
+fn Layout.missed_again(
+  self,
+  folder: Size,
+  its_name: Str,
+  its_parent: Size,
+  first: Source,
+) -> Source? {
+  claim if result is some(again) { is_missed_again(@atlas, folder, first, again) }
 
-  first = try row.gone
   last = try @atlas.folders[folder].looks.last_where(look => look.visit.found_folder())
   if not is_since(last, first) or @was_started_in(folder, first) { return none }
-  var inner = folder, name = Text(row.name()), parent = row.parent
+  var inner = folder, name = Text(its_name), parent: Size? = its_parent
   spec var depth = Depth { levels: 0 }
   loop {
     invariant depth.levels >= 0 and was_found_below(@atlas, inner, folder, depth.levels)
@@ -313,51 +348,68 @@ fn Layout.missed_again(self, row: Row, folder: Size) -> Source? {
       return source_of(holder.looks[at])
     }
 
-    if above.gone is none { return none }
+    if above.is_present() { return none }
     (inner, name, parent) = (outer, Text(above.name()), above.parent)
     spec depth = Depth { levels: depth.levels + 1 }
   }
 }
 
-fn Layout.row_for(edit self, slot: Slot, parent: Size) -> Row {
+// The fate of an entry that's laid out where it was seen.
+fn fate_in_place(missed: Source?) -> Fate { :gone(missed else return :present) }
+
+// The fate of a folder in its home, where it was last seen under this name in the row `parent`.
+fn Layout.fate_at_home(self, folder: Size, name: Str, parent: Size, first_missed: Source?) -> Fate {
+  last_missed = first_missed.map(first => @missed_again(folder, name, parent, first) else first)
+
+  // What's in a kept piece has been missing for as long as that has.
+  missing_since = (last_missed else @rows[parent].kept?.missed) else return :present
+  if outlived(@atlas.folders[folder], missing_since) { return :moved(folder, last_missed) }
+  if @guesses.get(folder) is some(guess) and last_missed == guess.missed {
+    return :may_be_renamed(folder, guess)
+  }
+
+  fate_in_place(last_missed)
+}
+
+fn Layout.fate_of(self, slot: Slot, parent: Size) -> Fate {
+  finding = @findings[slot.parent][slot.at]
+  looks = @atlas.folders[slot.parent].looks
+  missed = finding.gone_by.map(at => source_of(looks[at])) else @rows[parent].missed()
+  folder = finding.folder else return fate_in_place(missed)
+  if @homes[folder] != slot { return :moved(folder, missed) }
+  @fate_at_home(folder, finding.name, parent, missed)
+}
+
+fn Layout.row_for(self, slot: Slot, parent: Size) -> Row {
   proved require parent < @rows.size and @rows[parent].folder == slot.parent
-  claim identical(self, Layout { ..old self, tops: @tops })
   claim result.parent == parent and result.finding == @findings[slot.parent][slot.at]
   claim is_entry(@atlas, @rows[parent], result)
 
   above = @rows[parent]
   finding = @findings[slot.parent][slot.at]
-  looks = @atlas.folders[slot.parent].looks
-  entry = looks[finding.source].visit.entries[finding.name]
-  var row = Row {
+  look = @atlas.folders[slot.parent].looks[finding.source]
+  entry = look.visit.entries[finding.name]
+  fate = @fate_of(slot, parent)
+  Row {
     path: survey.join_path(above.path, finding.name),
     parent,
     kind: entry.kind,
     details: entry.details,
-    seen: source_of(looks[finding.source]),
-    gone: finding.gone_by.map(at => source_of(looks[at])) else above.gone,
+    seen: source_of(look),
+    fate,
+    folder: if fate is :present | :gone(_) { finding.folder } else { none },
     kept: above.kept,
     finding: proof_only(finding),
   }
+}
 
-  folder = finding.folder else return row
-  if @homes[folder] != slot {
-    row.moved_to = folder
-    return row
+// A folder that isn't laid out in its home begins a piece.
+fn Layout.top_for(self, slot: Slot, fate: Fate) -> Top? {
+  match fate {
+    :present | :gone(_) => none
+    :moved(folder, _) => if @homes[folder] == slot { Top { folder } } else { none }
+    :may_be_renamed(folder, guess) => Top { folder, kept: guess }
   }
-
-  if @missed_again(row, folder) is some(again) { row.gone = again }
-  if (row.gone else row.kept?.missed) is some(gone) and outlived(@atlas.folders[folder], gone) {
-    row.moved_to = folder
-    @tops.push(Top { folder })
-  } else if @guesses.get(folder) is some(guess) and row.gone == guess.missed {
-    (row.moved_to, row.may_be) = (some(folder), some(guess.folder))
-    @tops.push(Top { folder, kept: guess })
-  } else {
-    row.folder = folder
-  }
-
-  row
 }
 
 fn rows_for(

@@ -8,8 +8,8 @@ fn rows(tops: [samples.Folder]) -> List<Text> {
   picture = Picture.of(surveys)
   picture.rows.map(row => {
     var line = "{row.path} {picture.name_of(row.seen)}"
-    if row.gone is some(gone) { line.add(", gone says {picture.name_of(gone)}") }
-    if row.moved_to is some(moved) { line.add(", now {picture.path_of(moved) else "?"}") }
+    if row.missed() is some(gone) { line.add(", gone says {picture.name_of(gone)}") }
+    if row.folder_elsewhere() is some(moved) { line.add(", now {picture.path_of(moved) else "?"}") }
     line
   })
 }

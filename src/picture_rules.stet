@@ -6,6 +6,13 @@ spec fn is_source(source: Source, look: Look) -> Bool {
   source.survey == look.survey and source.span == look.visit.span
 }
 
+// The look by which a row is no longer in its place, whatever else has become of it.
+pub spec fn missed_by(row: Row) -> Source? {
+  if row.fate is :gone(missed) { return missed }
+  if row.fate is :moved(_, missed) { return missed }
+  if row.fate is :may_be_renamed(_, guess) { guess.missed } else { none }
+}
+
 spec fn is_kept_fairly(atlas: Atlas, folder: Size, kept: Guess?) -> Bool {
   if kept is some(guess) { is_plausible(atlas, folder, guess) }
 }
@@ -13,9 +20,7 @@ spec fn is_kept_fairly(atlas: Atlas, folder: Size, kept: Guess?) -> Bool {
 // A piece's top is credited to a look at it, and is never gone or moved.
 spec fn is_top(atlas: Atlas, row: Row) -> Bool {
   folder = row.folder else return false
-  row.gone is none
-    and row.moved_to is none
-    and row.may_be is none
+  row.fate is :present
     and is_kept_fairly(atlas, folder, row.kept)
     and folder < atlas.folders.size
     and any look in atlas.folders[folder].looks { is_source(row.seen, look) }
@@ -69,25 +74,22 @@ spec fn has_enclosed(atlas: Atlas, outer: Size, inner: Size) -> Bool {
 // went missing, or would otherwise be inside itself, or may have been renamed. One that was visited
 // then never goes with its name.
 spec fn is_placed(atlas: Atlas, parent: Size, finding: Finding, row: Row) -> Bool {
-  folder =
-    finding.folder else return row.folder is none and row.moved_to is none and row.may_be is none
-  is_still_there = (row.gone else row.kept?.missed) is some(gone)
+  folder = finding.folder else return row.folder is none and row.fate is :present | :gone(_)
+  is_still_there = (missed_by(row) else row.kept?.missed) is some(gone)
     and folder < atlas.folders.size
     and was_visited_since(atlas.folders[folder], gone)
-  if row.may_be is some(other) {
-    missed = row.gone else return false
-    return row.moved_to == folder
+  match row.fate {
+    :present | :gone(_) => row.folder == folder and not is_still_there
+    :moved(moved, _) => moved == folder
+      and row.folder is none
+      and (is_still_there
+        or was_found_elsewhere(atlas, folder, parent, finding.name, row.seen.span.began)
+        or has_enclosed(atlas, folder, parent))
+    :may_be_renamed(missing, guess) => missing == folder
       and row.folder is none
       and not is_still_there
-      and is_plausible(atlas, folder, Guess { missed, folder: other })
+      and is_plausible(atlas, folder, guess)
   }
-
-  if row.moved_to is none { return row.folder == folder and not is_still_there }
-  row.moved_to == folder
-    and row.folder is none
-    and (is_still_there
-      or was_found_elsewhere(atlas, folder, parent, finding.name, row.seen.span.began)
-      or has_enclosed(atlas, folder, parent))
 }
 
 // A survey started in the folder or passed through it, and not before this look.
@@ -119,7 +121,7 @@ spec fn is_missed_again(atlas: Atlas, folder: Size, first: Source, again: Source
 
 // It's missing by a look at its own folder that shows that, or else exactly when that folder is.
 spec fn is_first_missed(looks: [Look], finding: Finding, above: Row, gone: Source?) -> Bool {
-  at = finding.gone_by else return gone == above.gone
+  at = finding.gone_by else return gone == missed_by(above)
   gone is some(source) and at < looks.size and is_source(source, looks[at])
 }
 
@@ -137,8 +139,8 @@ spec fn is_entry(atlas: Atlas, above: Row, row: Row) -> Bool {
     and row.details == entry.details
     and row.kept == above.kept
     and is_placed(atlas, number, finding, row)
-    and (is_first_missed(looks, finding, above, row.gone)
-      or finding.folder is some(folder) and row.gone is some(again) and any first: Source {
+    and (is_first_missed(looks, finding, above, missed_by(row))
+      or finding.folder is some(folder) and missed_by(row) is some(again) and any first: Source {
         is_first_missed(looks, finding, above, first)
           and is_missed_again(atlas, folder, first, again)
       })

@@ -179,7 +179,7 @@ pub fn guess(atlas: Atlas, findings: [List<Finding>], rows: [Row]) -> Map<Size, 
   claim every folder, found in result { is_plausible(atlas, folder, found) }
 
   var guesses = Map<Size, Guess>()
-  if rows.all(row => row.gone is none or row.kind is not :folder) { return guesses }
+  if rows.all(row => row.missed() is none or row.kind is not :folder) { return guesses }
   seen = times_seen(atlas, findings)
   candidates = Candidates.of(atlas, rows, seen)
   for row in rows {

@@ -21,9 +21,14 @@ fn surveys_of(states: [List<Named>]) -> List<Survey> {
   samples.in_turn(List.filled_by(states.size, at => plain(1, states[at]).changed_at(100 + at)))
 }
 
+// The folder that this row's may now be, if it's kept.
+fn may_be(row: Row) -> Size? {
+  if row.fate is :may_be_renamed(_, found) { found.folder } else { none }
+}
+
 fn guesses_in(take surveys: List<Survey>) -> List<Text> {
   picture = Picture.of(surveys)
-  picture.rows.filter_map(row => "{row.path} is {try picture.path_of(try row.may_be)}")
+  picture.rows.filter_map(row => "{row.path} is {try picture.path_of(try may_be(row))}")
 }
 
 fn guesses(states: [List<Named>]) -> List<Text> { guesses_in(surveys_of(states)) }
@@ -177,7 +182,7 @@ fn may_now_be(picture: Picture, number: Size, missed: Source) -> Size? {
       tries.any(look => look.survey == missed.survey and look.visit.outcome.is_refusal)
         and sightings(picture.atlas, other).all(b => seen.all(a => a.ended < b.began))
         and not are_told_apart
-        and row.gone is none
+        and row.missed() is none
         and tries.all(look => look.visit.outcome is not :listed)
     })
     .min_by(row => row.path[..])?.folder
@@ -189,11 +194,12 @@ test "just the folders that the rule names are kept, after any history" (
 ) {
   picture = history.play(mounts).picture()
   for row in picture.rows {
-    missed = row.gone else continue
-    number = (if row.may_be is none { row.folder } else { row.moved_to }) else continue
-    expect row.may_be == may_now_be(picture, number, missed)
+    if row.fate is :moved(_, _) { continue }
+    (some(number), some(missed)) = (row.which_folder(), row.missed()) else continue
+    expect may_be(row) == may_now_be(picture, number, missed)
     pieces = picture.rows.filter(top => top.parent is none and top.folder == number)
-    expect pieces.map(top => top.kept?.folder) == if row.may_be is none { [] } else { [row.may_be] }
+    expect pieces.map(top => top.kept?.folder)
+      == if may_be(row) is none { [] } else { [may_be(row)] }
   }
 }
 

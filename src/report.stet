@@ -58,10 +58,7 @@ fn total_lines(picture: Picture, now: Moment) -> List<Text> {
     ("Files of unknown size", sums.unsized),
     ("Further names of those files, not counted", sums.repeats),
     ("Links and other entries", sums.others),
-    (
-      "Entries that are gone",
-      picture.rows.count(row => row.gone is not none and row.moved_to is none),
-    ),
+    ("Entries that are gone", picture.rows.count(row => row.fate is :gone(_))),
   ] {
     if count > 0 { lines.push("{label}: {count.with_commas()}") }
   }

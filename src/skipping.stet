@@ -100,8 +100,8 @@ fn skips_by_path(picture: Picture) -> Map<Text, List<Source>> {
 
 // Whether the folder had already moved from this row's path, so that something else was skipped.
 fn had_left(row: Row, folder: Folder, skip: Source) -> Bool {
-  row.moved_to is not none
-    and (row.gone is some(gone) and gone.span.is_before(skip.span)
+  row.folder_elsewhere() is not none
+    and (row.missed() is some(missed) and missed.span.is_before(skip.span)
       or folder.looks.any(look => look.survey == skip.survey))
 }
 

@@ -17,7 +17,7 @@ test "on a drive that stays as it is, skipping loses nothing and changes nothing
   drive = history.without_changes().play(mounts, skips)
   since = drive.surveys[Int(choice) % drive.surveys.size].started
   compared = Comparison.of(drive.surveys.sorted_by(taken => taken.started), since)
-  expect compared.now.rows.all(row => row.gone is none)
+  expect compared.now.rows.all(row => row.missed() is none)
   expect changes.find(compared).all(change => change.word is :found)
 }
 

@@ -9,8 +9,7 @@ pub data FileId { inode: Int, size: Int, modified: FileTime }
 
 // Returns none if the row isn't a file that's there, or if it can only be told by its path.
 pub fn file_id(row: Row) -> FileId? {
-  claim if row.gone is none
-      and row.moved_to is none
+  claim if row.fate is :present
       and row.kind is :file
       and row.details is some(seen)
       and (seen.links > 1 or has_fine_time(seen)) {
@@ -88,9 +87,7 @@ spec fn has_fine_time(seen: Details) -> Bool {
   seen.modified.subsecond_nanos != 0 or seen.changed.subsecond_nanos != 0
 }
 
-spec fn is_file_there(row: Row) -> Bool {
-  row.kind is :file and row.gone is none and row.moved_to is none
-}
+spec fn is_file_there(row: Row) -> Bool { row.kind is :file and row.fate is :present }
 
 // These restate rule 4 of NOTES.md for files, without the code's helpers.
 spec fn are_alike(a: Row, b: Row) -> Bool {
@@ -141,9 +138,7 @@ spec fn bytes_before(rows: [Row], end: Int) -> Int {
     .sum(at => if is_counted_file(rows, at) { rows[at].details?.size else 0 } else { 0 })
 }
 
-spec fn is_counted_folder(row: Row) -> Bool {
-  row.kind is :folder and row.gone is none and row.moved_to is none
-}
+spec fn is_counted_folder(row: Row) -> Bool { row.kind is :folder and row.fate is :present }
 
 pub fn add_up(rows: [Row]) -> Totals {
   // Each file that's there counts at its first row, and at no other.

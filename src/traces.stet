@@ -25,7 +25,7 @@ fn Places.of(picture: Picture) -> Places {
     rows[(parent, row.name(), none)] = at
     folder = row.which_folder() else continue
     rows[(parent, row.name(), folder)] = at
-    if row.may_be is not none { missing[folder] = at }
+    if row.fate is :may_be_renamed(_, _) { missing[folder] = at }
   }
 
   Places { picture, rows, missing }

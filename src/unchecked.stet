@@ -4,12 +4,7 @@ import ./picture { Row }
 
 // This restates the rule, without the code's helpers.
 spec fn is_unvouched(comparison: Comparison, row: Row) -> Bool {
-  if row.kind is not :folder
-      or row.gone is not none
-      or row.moved_to is not none
-      or row.kept is not none {
-    return false
-  }
+  if row.kind is not :folder or row.fate is not :present or row.kept is not none { return false }
 
   number = row.folder else return true
   number < comparison.now.atlas.folders.size
