@@ -40,13 +40,12 @@ fn change_line(comparison: Comparison, change: Change, members: [Change], now: M
   is_folder = change.folder is not none or entry.kind is :folder
   note = match change.word {
     :moved => destination(picture, change)
-    :changed =>
-      "{size_of(entry).with_commas()} to {words.exact_size(size_of(picture.rows[change.place]))}"
+    :changed => "{size_of(entry).with_commas()} to {words.exact_size(size_of(picture.rows[change.place_row]))}"
     :gone | :added | :found if is_folder => contents(comparison, members)
     :gone | :added | :found => description(entry)
   }
 
-  path = path_of(picture.rows[change.place], is_folder)
+  path = path_of(picture.rows[change.place_row], is_folder)
   "{change.word}  {path}  [{note}; {words.credit(picture, change.source, now)}]"
 }
 
@@ -55,7 +54,7 @@ fn entry_of(comparison: Comparison, change: Change) -> read Row {
   if change.before is some(at) {
     comparison.then.rows[at]
   } else {
-    comparison.now.rows[change.place]
+    comparison.now.rows[change.place_row]
   }
 }
 

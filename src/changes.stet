@@ -3,21 +3,28 @@ import ./comparison { Comparison }
 import ./moves
 import ./picture { Picture, Row, Source, missed_by, source_of }
 import ./survey { are_different_kinds }
-import ./traces { Spot, Trace, spot_of }
+import ./traces { Place, Trace, place_of }
 
 pub type Word = moved | gone | added | found | changed
 
 pub data Change {
   word: Word,
-  place: Size,    // the present row whose path it's reported at
-  folder: Size?,  // the folder that it is
-  before: Size?,  // its row then
-  after: Size?,   // its row now
+  place_row: Size,  // the present row whose path it's reported at
+  folder: Size?,    // the folder that it is
+  before: Size?,    // its row then
+  after: Size?,     // its row now
   source: Source,
 }
 
 fn change_of(trace: Trace, word: Word, after: Size?, source: Source) -> Change {
-  Change { word, place: trace.place, folder: trace.folder, before: trace.row, after, source }
+  Change {
+    word,
+    place_row: trace.place_row,
+    folder: trace.folder,
+    before: trace.row,
+    after,
+    source,
+  }
 }
 
 // Returns none if the folder is where it was.
@@ -27,7 +34,7 @@ fn change_to_folder(comparison: Comparison, trace: Trace, folder: Size) -> Chang
     else return change_of(trace, :moved, none, source_of(now.atlas.folders[folder].latest()))
   row = now.rows[at]
   if row.missed() is some(missed) { return change_of(trace, :gone, none, missed) }
-  if at == trace.place or moves.may_both_hold(comparison, trace.place, at) { return none }
+  if at == trace.place_row or moves.may_both_hold(comparison, trace.place_row, at) { return none }
   change_of(trace, :moved, at, row.kept_as_top()?.missed else row.seen)
 }
 
@@ -70,7 +77,7 @@ fn change_in_place(trace: Trace, before: Row, row: Row) -> Change? {
 
   if row.missed() is some(missed) { return change_of(trace, :gone, none, missed) }
   if before.kind is not :file or not moves.is_edited(before.details, row.details) { return none }
-  change_of(trace, :changed, trace.place, row.seen)
+  change_of(trace, :changed, trace.place_row, row.seen)
 }
 
 spec fn is_new(rows: [Row], known: Set<Size>, at: Int) -> Bool {
@@ -79,28 +86,28 @@ spec fn is_new(rows: [Row], known: Set<Size>, at: Int) -> Bool {
 
 // The changes for what's there now, apart from the `known` rows.
 fn arrivals(comparison: Comparison, known: Set<Size>, departures: [Change]) -> List<Change> {
-  claim result.map(change => change.place)
+  claim result.map(change => change.place_row)
     == range_list(0, comparison.now.rows.size).filter(at => is_new(comparison.now.rows, known, at))
 
   rows = comparison.now.rows
   vacated = Set.of(departures.filter_map(change => {
-    if change.word is :moved | :gone { spot_of(rows[change.place]) } else { none }
+    if change.word is :moved | :gone { place_of(rows[change.place_row]) } else { none }
   }))
 
   var added = Set<Size>(), found = List<Change>()
   for at, row in rows {
-    invariant found.map(change => change.place)
+    invariant found.map(change => change.place_row)
       == range_list(0, at).filter(done => is_new(rows, known, done))
 
     if not row.is_present() or known.has(at) { continue }
     is_added = row.parent is some(parent) and added.has(parent)
-      or vacated.has(spot_of(row))
+      or vacated.has(place_of(row))
       or comparison.was_absent(row)
     if is_added { added.add(at) }
     word: Word = if is_added { :added } else { :found }
     found.push(Change {
       word,
-      place: at,
+      place_row: at,
       folder: row.folder,
       before: none,
       after: at,
@@ -113,14 +120,14 @@ fn arrivals(comparison: Comparison, known: Set<Size>, departures: [Change]) -> L
 
 // The inventory has a name's present entry first, and the changes have its old one first.
 fn in_order(rows: [Row], take found: List<Change>) -> List<Change> {
-  var firsts = Map.of(found, change => (spot_of(rows[change.place]), change.place))
+  var firsts = Map.of(found, change => (place_of(rows[change.place_row]), change.place_row))
   for at, row in reverse rows {
-    if edit firsts.get(spot_of(row)) is some(first) { first = at }
+    if edit firsts.get(place_of(row)) is some(first) { first = at }
   }
 
   found.sort_by(change => {
-    if change.word is not :moved | :gone { return (change.place, 1) }
-    (firsts[spot_of(rows[change.place])], 0)
+    if change.word is not :moved | :gone { return (change.place_row, 1) }
+    (firsts[place_of(rows[change.place_row])], 0)
   })
 
   found
@@ -136,7 +143,7 @@ pub fn find(comparison: Comparison) -> List<Change> {
   // `known` has the present rows of the entries that were there then.
   var departures = List<Change>(), known = Set.of(moved.keys())
   for trace in traced {
-    (before, row) = (then.rows[trace.row], now.rows[trace.place])
+    (before, row) = (then.rows[trace.row], now.rows[trace.place_row])
     var change: Change? = none
     if trace.folder is some(folder) {
       change = change_to_folder(comparison, trace, folder)
@@ -146,13 +153,13 @@ pub fn find(comparison: Comparison) -> List<Change> {
 
       // The old name stays in the inventory until its folder is listed again.
       if not moves.has_left(before, row) and not moves.is_edited(before.details, row.details) {
-        known.add(trace.place)
+        known.add(trace.place_row)
       }
-    } else if are_different_kinds(before.kind, row.kind) or moved.has(trace.place) {
+    } else if are_different_kinds(before.kind, row.kind) or moved.has(trace.place_row) {
       change = change_of(trace, :gone, none, replaced_by(now, before, row))
     } else {
       change = change_in_place(trace, before, row)
-      known.add(trace.place)
+      known.add(trace.place_row)
     }
 
     departures.push(change else continue)

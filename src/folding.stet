@@ -48,7 +48,7 @@ pub fn leaders_of(rows: [Row], found: [Change]) -> List<Size> {
   for at, change in found {
     invariant are_alike(found, leaders)
 
-    above = rows[rows[change.place].parent else continue].folder_number()
+    above = rows[rows[change.place_row].parent else continue].folder_number()
     leaders[at] = topmost(all, leaders, folders.get((change.word, above)) else continue)
   }
 

@@ -49,7 +49,7 @@ fn World.survey(edit self, who: Who, refused: [Str] = []) {
 // What the last survey has changed.
 fn World.news(self) -> List<Text> {
   compared = Comparison.of(copy @surveys, @surveys[@surveys.size - 1].started)
-  changes.find(compared).map(change => "{change.word} {compared.now.rows[change.place].path}")
+  changes.find(compared).map(change => "{change.word} {compared.now.rows[change.place_row].path}")
 }
 
 fn World.sums(self) -> (Int, Int, i128) {

@@ -102,9 +102,9 @@ fn is_about(compared: Comparison, change: Change, at: Size) -> Bool {
   (entry, other) = (identity(compared, at), rows[before])
   if entry.folder is not none and change.folder != entry.folder { return false }
   if entry.holder is none { return true }
-  above = compared.now.rows[change.place].parent else return false
+  above = compared.now.rows[change.place_row].parent else return false
   compared.now.rows[above].folder == entry.holder
-    and compared.now.rows[change.place].name() == entry.name
+    and compared.now.rows[change.place_row].name() == entry.name
     and not are_different_kinds(entry.kind, other.kind)
 }
 
@@ -155,7 +155,7 @@ test "an entry has one word if it has come, gone, moved or changed, and its line
   drive = history.play(mounts)
   compared = compare_from(drive, choice)
   (then, now, found) = (compared.then, compared.now, changes.find(compared))
-  is_new = Set.of(found.filter(change => change.before is none).map(change => change.place))
+  is_new = Set.of(found.filter(change => change.before is none).map(change => change.place_row))
   var stayed = Set<Size>()
   for at, row in then.rows {
     if not row.is_present() { continue }
@@ -184,7 +184,7 @@ test "an entry has one word if it has come, gone, moved or changed, and its line
 
   for at, row in now.rows {
     words = found.count(change => change.after == at)
-    is_left_behind = found.any(change => change.word is :moved and change.place == at)
+    is_left_behind = found.any(change => change.word is :moved and change.place_row == at)
     is_known = stayed.has(at) or is_left_behind or was_there(compared, row)
     expect if row.is_present() { words > 0 or is_known } else { words == 0 }
     expect words <= 1 or row.kind is :folder and not is_new.has(at)

@@ -18,7 +18,7 @@ pub fn is_another_file(before: Details?, after: Details?) -> Bool {
     and (is_edited(one, other) or survey.compare_times(one.changed, other.changed) != 0)
 }
 
-// Whether the name that an entry had is no longer its own. `row` is its place now.
+// Whether the name that an entry had is no longer its own. `row` stands for its place now.
 pub fn has_left(before: Row, row: Row) -> Bool {
   not row.is_present()
     or are_different_kinds(before.kind, row.kind)
@@ -75,7 +75,7 @@ type OldNames { left: Deque<Trace> = Deque(), lingering: Deque<Trace> = Deque() 
 fn OldNames.next_for(edit self, comparison: Comparison, at: Size) -> Trace? {
   if @left.pop_front() is some(trace) { return trace }
   stale = try @lingering.first()
-  if not has_one_name(comparison.now.rows[at]) or may_both_hold(comparison, stale.place, at) {
+  if not has_one_name(comparison.now.rows[at]) or may_both_hold(comparison, stale.place_row, at) {
     return none
   }
 
@@ -88,7 +88,7 @@ pub fn find(comparison: Comparison, traced: [Trace]) -> Map<Size, Trace> {
 
   var unmoved = List.filled(now.size, false)
   for trace in traced {
-    if not has_left(then[trace.row], now[trace.place]) { unmoved[trace.place] = true }
+    if not has_left(then[trace.row], now[trace.place_row]) { unmoved[trace.place_row] = true }
   }
 
   // A file is known by its first row among both inventories, so the totals' rule decides.
@@ -103,7 +103,7 @@ pub fn find(comparison: Comparison, traced: [Trace]) -> Map<Size, Trace> {
 
   for trace in traced {
     edit names = files.get(firsts[trace.row] else trace.row) else continue
-    if has_left(then[trace.row], now[trace.place]) {
+    if has_left(then[trace.row], now[trace.place_row]) {
       names.left.push_back(trace)
     } else if has_one_name(then[trace.row]) {
       names.lingering.push_back(trace)

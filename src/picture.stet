@@ -87,11 +87,11 @@ pub type Picture {
 
 pub fn source_of(look: Look) -> Source { Source { survey: look.survey, span: look.visit.span } }
 
-// A finding: the folder that it's in, and its position among that folder's findings.
-data Slot { parent: Size, at: Size }
+// Names a finding by the folder that it's in, and its position among that folder's findings.
+data FindingId { parent: Size, at: Size }
 
 // A finding that's a folder, and when it was seen there.
-data Sighting { folder: Size, slot: Slot, span: Span }
+data Sighting { folder: Size, id: FindingId, span: Span }
 
 // Returns them in the order in which they ended.
 fn sightings_in(atlas: Atlas, findings: [List<Finding>]) -> List<Sighting> {
@@ -111,7 +111,7 @@ fn sightings_in(atlas: Atlas, findings: [List<Finding>]) -> List<Sighting> {
 
       folder = finding.folder else continue
       span = atlas.folders[parent].looks[finding.source].visit.span
-      sightings.push(Sighting { folder, slot: Slot { parent, at }, span })
+      sightings.push(Sighting { folder, id: FindingId { parent, at }, span })
     }
   }
 
@@ -119,29 +119,29 @@ fn sightings_in(atlas: Atlas, findings: [List<Finding>]) -> List<Sighting> {
   sightings
 }
 
-// Gives each folder the slot where it was last seen. Sightings from different times can put two
-// folders inside each other, and then the older one has to be out of date.
-fn homes_of(atlas: Atlas, findings: [List<Finding>]) -> List<Slot?> {
+// Gives each folder its home: the finding in which it was last seen. Sightings from different times
+// can put two folders inside each other, and then the older one has to be out of date.
+fn homes_of(atlas: Atlas, findings: [List<Finding>]) -> List<FindingId?> {
   proved require are_findings_of(atlas, findings)
   claim are_latest(atlas, findings, result)
 
   sightings = sightings_in(atlas, findings)
-  var homes = List<Slot?>.filled(findings.size, none)
-  for at, Sighting { folder, slot, .. } in reverse sightings {
+  var homes = List<FindingId?>.filled(findings.size, none)
+  for at, Sighting { folder, id, .. } in reverse sightings {
     invariant every other in 0..homes.size {
       if homes[other] is some(home) {
         any done in at..sightings.size {
-          sightings[done].folder == other and sightings[done].slot == home
+          sightings[done].folder == other and sightings[done].id == home
         }
       }
     }
 
     invariant every done in sightings[at..] {
-      is_settled(atlas, findings, homes, done.folder, done.slot.parent, done.span.began)
+      is_settled(atlas, findings, homes, done.folder, done.id.parent, done.span.began)
     }
 
-    if homes[folder] is none and not is_within(proof_only(atlas), homes, slot.parent, folder) {
-      homes[folder] = slot
+    if homes[folder] is none and not is_within(proof_only(atlas), homes, id.parent, folder) {
+      homes[folder] = id
     }
   }
 
@@ -149,10 +149,10 @@ fn homes_of(atlas: Atlas, findings: [List<Finding>]) -> List<Slot?> {
   rivals = unsurpassed(sightings)
   while rivals.first_where(rival => is_better_home(findings, homes, rival)) is some(rival) {
     invariant every done in sightings {
-      is_settled(atlas, findings, homes, done.folder, done.slot.parent, done.span.began)
+      is_settled(atlas, findings, homes, done.folder, done.id.parent, done.span.began)
     }
 
-    homes[rival.folder] = rival.slot
+    homes[rival.folder] = rival.id
   }
 
   homes
@@ -178,22 +178,20 @@ fn unsurpassed(sightings: [Sighting]) -> List<Sighting> {
   sightings.filter(sighting => sighting.span.ended >= last_began[sighting.folder])
 }
 
-fn is_better_home(findings: [List<Finding>], homes: [Slot?], rival: Sighting) -> Bool {
+fn is_better_home(findings: [List<Finding>], homes: [FindingId?], rival: Sighting) -> Bool {
   home = homes[rival.folder] else return false
-  home != rival.slot and is_gone(findings, homes, home) and not is_gone(findings, homes, rival.slot)
+  home != rival.id and is_gone(findings, homes, home) and not is_gone(findings, homes, rival.id)
 }
 
 // Whether this finding is gone, or a folder above it is.
-fn is_gone(findings: [List<Finding>], homes: [Slot?], inner: Slot) -> Bool {
-  var slot = inner
-  while findings[slot.parent][slot.at].gone_by is none {
-    slot = homes[slot.parent] else return false
-  }
+fn is_gone(findings: [List<Finding>], homes: [FindingId?], inner: FindingId) -> Bool {
+  var id = inner
+  while findings[id.parent][id.at].gone_by is none { id = homes[id.parent] else return false }
 
   true
 }
 
-fn is_within(atlas: ProofOnly<Atlas>, homes: [Slot?], inner: Size, outer: Size) -> Bool {
+fn is_within(atlas: ProofOnly<Atlas>, homes: [FindingId?], inner: Size, outer: Size) -> Bool {
   proved require every folder in 0..homes.size {
     if homes[folder] is some(home) { was_found_in(atlas, home.parent, folder) }
   }
@@ -231,7 +229,7 @@ data Top { folder: Size, kept: Guess? = none }
 type Layout {
   atlas: read Atlas,
   findings: [List<Finding>],
-  homes: [Slot?],
+  homes: [FindingId?],
   guesses: read Map<Size, Guess>,
   tops: List<Top>,
   labels: Map<Text, Int> = Map(),  // with the last number that has been added to each
@@ -248,7 +246,7 @@ fn Layout.trimmed(self, top: Size) -> Size {
   while @atlas.folders[folder].looks.all(look => look.visit.outcome is :passed) {
     [only] = @findings[folder] else break
     inner = only.folder else break
-    if @homes[inner] != (Slot { parent: folder, at: 0 }) { break }
+    if @homes[inner] != (FindingId { parent: folder, at: 0 }) { break }
     folder = inner
   }
 
@@ -294,9 +292,9 @@ fn Layout.add_piece(edit self, top: Top) {
       invariant every done in @findings[number][at..] { shows(waiting, parent, done) }
       invariant every next in waiting { is_justified(@atlas, @rows, @rows.size, next) }
 
-      slot = Slot { parent: number, at }
-      inner = @row_for(slot, parent)
-      if @top_for(slot, inner.fate) is some(next) { @tops.push(next) }
+      id = FindingId { parent: number, at }
+      inner = @row_for(id, parent)
+      if @top_for(id, inner.fate) is some(next) { @tops.push(next) }
       waiting.push(inner)
     }
   }
@@ -314,7 +312,7 @@ fn Layout.was_started_in(self, top: Size, gone: Source) -> Bool {
     if looks.any(look => @atlas.is_start(look) and is_since(look, gone)) { return true }
     for at, finding in @findings[folder] {
       inner = finding.folder else continue
-      is_inside = finding.gone_by is none and @homes[inner] == Slot { parent: folder, at }
+      is_inside = finding.gone_by is none and @homes[inner] == FindingId { parent: folder, at }
       if is_inside { waiting.push(inner) }
     }
   }
@@ -371,25 +369,25 @@ fn Layout.fate_at_home(self, folder: Size, name: Str, parent: Size, first_missed
   fate_in_place(last_missed)
 }
 
-fn Layout.fate_of(self, slot: Slot, parent: Size) -> Fate {
-  finding = @findings[slot.parent][slot.at]
-  looks = @atlas.folders[slot.parent].looks
+fn Layout.fate_of(self, id: FindingId, parent: Size) -> Fate {
+  finding = @findings[id.parent][id.at]
+  looks = @atlas.folders[id.parent].looks
   missed = finding.gone_by.map(at => source_of(looks[at])) else @rows[parent].missed()
   folder = finding.folder else return fate_in_place(missed)
-  if @homes[folder] != slot { return :moved(folder, missed) }
+  if @homes[folder] != id { return :moved(folder, missed) }
   @fate_at_home(folder, finding.name, parent, missed)
 }
 
-fn Layout.row_for(self, slot: Slot, parent: Size) -> Row {
-  proved require parent < @rows.size and @rows[parent].folder == slot.parent
-  claim result.parent == parent and result.finding == @findings[slot.parent][slot.at]
+fn Layout.row_for(self, id: FindingId, parent: Size) -> Row {
+  proved require parent < @rows.size and @rows[parent].folder == id.parent
+  claim result.parent == parent and result.finding == @findings[id.parent][id.at]
   claim is_entry(@atlas, @rows[parent], result)
 
   above = @rows[parent]
-  finding = @findings[slot.parent][slot.at]
-  look = @atlas.folders[slot.parent].looks[finding.source]
+  finding = @findings[id.parent][id.at]
+  look = @atlas.folders[id.parent].looks[finding.source]
   entry = look.visit.entries[finding.name]
-  fate = @fate_of(slot, parent)
+  fate = @fate_of(id, parent)
   Row {
     path: survey.join_path(above.path, finding.name),
     parent,
@@ -404,10 +402,10 @@ fn Layout.row_for(self, slot: Slot, parent: Size) -> Row {
 }
 
 // A folder that isn't laid out in its home begins a piece.
-fn Layout.top_for(self, slot: Slot, fate: Fate) -> Top? {
+fn Layout.top_for(self, id: FindingId, fate: Fate) -> Top? {
   match fate {
     :present | :gone(_) => none
-    :moved(folder, _) => if @homes[folder] == slot { Top { folder } } else { none }
+    :moved(folder, _) => if @homes[folder] == id { Top { folder } } else { none }
     :may_be_renamed(folder, guess) => Top { folder, kept: guess }
   }
 }
@@ -415,7 +413,7 @@ fn Layout.top_for(self, slot: Slot, fate: Fate) -> Top? {
 fn rows_for(
   atlas: Atlas,
   findings: [List<Finding>],
-  homes: [Slot?],
+  homes: [FindingId?],
   guesses: Map<Size, Guess>,
 ) -> List<Row> {
   proved require are_findings_of(atlas, findings) and are_latest(atlas, findings, homes)

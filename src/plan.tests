@@ -68,8 +68,8 @@ fn Drive.of(seed: u64, has_swapped_accounts: Bool = false) -> Drive {
 
 fn Drive.allows(self, who: Who, at: Size, bit: Int) -> Bool {
   Permissions { owner, group, mode } = @nodes[at].permissions
-  place = if owner == who.user { 0o100 } else if group == who.group { 0o10 } else { 1 }
-  who is :admin or (mode / place / bit) % 2 == 1
+  digit = if owner == who.user { 0o100 } else if group == who.group { 0o10 } else { 1 }
+  who is :admin or (mode / digit / bit) % 2 == 1
 }
 
 fn Drive.can_get_to(self, from: Outing, at: Size) -> Bool {

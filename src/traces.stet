@@ -5,20 +5,24 @@ import ./evidence { Look }
 import ./picture { Picture, Row, source_of }
 import ./survey { are_different_kinds }
 
-// `row` is an entry's row then. `place` is the row that stands for that name in that folder now,
+// `row` is an entry's row then. `place_row` is the row that stands for its place now,
 // and `folder` is the folder that it is, by the present numbers.
-pub data Trace { row: Size, place: Size, folder: Size? }
+pub data Trace { row: Size, place_row: Size, folder: Size? }
 
-// The rows that have one name in one folder.
-pub data Spot { parent: Size?, path: Str }
+// A name in a folder, which is given by its row. Several rows may have had one place in turn.
+pub data Place { parent: Size?, path: Str }
 
-pub fn spot_of(row: Row) -> Spot { Spot { parent: row.parent, path: row.path } }
+pub fn place_of(row: Row) -> Place { Place { parent: row.parent, path: row.path } }
 
 // A picture's rows, by their parent's row, their name and the folder that they stand for. With no
 // folder, it's the first row that has the name. `missing` has the old place of each kept folder.
-type Places { picture: read Picture, rows: Map<(Size, Str, Size?), Size>, missing: Map<Size, Size> }
+type RowIndex {
+  picture: read Picture,
+  rows: Map<(Size, Str, Size?), Size>,
+  missing: Map<Size, Size>,
+}
 
-fn Places.of(picture: Picture) -> Places {
+fn RowIndex.of(picture: Picture) -> RowIndex {
   var rows = Map<(Size, Str, Size?), Size>(), missing = Map<Size, Size>()
   for at, row in reverse picture.rows {
     parent = row.parent else continue
@@ -28,30 +32,30 @@ fn Places.of(picture: Picture) -> Places {
     if row.fate is :may_be_renamed(_, _) { missing[folder] = at }
   }
 
-  Places { picture, rows, missing }
+  RowIndex { picture, rows, missing }
 }
 
 // Traces what this look saw under the name.
-fn Places.trace(self, at: Size, look: Look, name: Str) -> Trace? {
+fn RowIndex.trace(self, at: Size, look: Look, name: Str) -> Trace? {
   folder = @picture.atlas.folder_at(look, name)
   parent =
     @picture.row_of.get(@picture.atlas.folder_of(look)) else return @trace_piece(at, try folder)
-  place = @rows.get((parent, name, folder)) else panic("everything that was seen has a row")
-  row = @picture.rows[place]
+  place_row = @rows.get((parent, name, folder)) else panic("everything that was seen has a row")
+  row = @picture.rows[place_row]
 
   // A bare name is taken to have been whatever has it now.
   if are_different_kinds(look.visit.entries[name].kind, row.kind) {
-    Trace { row: at, place, folder: none }
+    Trace { row: at, place_row, folder: none }
   } else {
-    Trace { row: at, place, folder: row.which_folder() }
+    Trace { row: at, place_row, folder: row.which_folder() }
   }
 }
 
 // A piece had no place, so wherever it has turned up is where it was, unless it has gone missing
 // from there. There's no trace if it's now just on the way down to a piece.
-fn Places.trace_piece(self, at: Size, folder: Size, was_kept: Bool = false) -> Trace? {
+fn RowIndex.trace_piece(self, at: Size, folder: Size, was_kept: Bool = false) -> Trace? {
   lost_from = if was_kept { none } else { @missing.get(folder) }
-  Trace { row: at, place: try (lost_from else @picture.row_of.get(folder)), folder }
+  Trace { row: at, place_row: try (lost_from else @picture.row_of.get(folder)), folder }
 }
 
 // For each folder whose parent is left out of the picture, the last look that passed down to it.
@@ -90,7 +94,7 @@ fn sightings(comparison: Comparison, looks: [Look], row: Row, holders: Set<Size>
 // The top of a piece may have turned out to be several folders in the same way.
 fn trace_top(
   comparison: Comparison,
-  places: Places,
+  index: RowIndex,
   at: Size,
   way: (read Look, Str)?,
   holders: Set<Size>,
@@ -99,16 +103,16 @@ fn trace_top(
   top = comparison.then.atlas.folders[row.folder_number()]
   was_kept = row.kept is not none
   shown = if way is some((look, name)) {
-    places.trace(at, look, name)
+    index.trace(at, look, name)
   } else {
-    places.trace_piece(at, now.folder_of(top.latest()), was_kept)
+    index.trace_piece(at, now.folder_of(top.latest()), was_kept)
   }
 
   var traces: List<Trace?> = [shown]
   for look in top.looks {
     other = now.folder_of(look)
     if other != shown?.folder and holders.has(other) {
-      traces.push(places.trace_piece(at, other, was_kept))
+      traces.push(index.trace_piece(at, other, was_kept))
     }
   }
 
@@ -118,13 +122,13 @@ fn trace_top(
 // This goes backward, so that it has met a folder's contents before the folder.
 fn trace_all(comparison: Comparison) -> List<Trace> {
   (then, now) = (comparison.then, comparison.now)
-  (places, ways) = (Places.of(now), ways_down(then))
+  (index, ways) = (RowIndex.of(now), ways_down(then))
   var traces = List<Trace?>(), holders = Set<Size>()
   for at, row in reverse then.rows {
     if not row.is_present() { continue }
     if row.parent is none {
       way = ways.get(row.folder_number())
-      traces.append(trace_top(comparison, places, at, way, holders))
+      traces.append(trace_top(comparison, index, at, way, holders))
       continue
     }
 
@@ -132,7 +136,7 @@ fn trace_all(comparison: Comparison) -> List<Trace> {
     for position in sightings(comparison, looks, row, holders) {
       look = looks[position]
       holders.add(now.atlas.folder_of(look))
-      traces.push(places.trace(at, look, row.name()))
+      traces.push(index.trace(at, look, row.name()))
     }
   }
 
@@ -145,24 +149,24 @@ pub fn find(comparison: Comparison) -> List<Trace> {
   (then, now) = (comparison.then.rows, comparison.now.rows)
   var traces = trace_all(comparison)
   measured = Map.of_pairs(traces.filter_map(trace => {
-    if then[trace.row].details is none { none } else { (spot_of(now[trace.place]), trace.row) }
+    if then[trace.row].details is none { none } else { (place_of(now[trace.place_row]), trace.row) }
   }))
 
   traces.retain(trace => {
     row = then[trace.row]
     if row.details is not none { return true }
-    twin = then[measured.get(spot_of(now[trace.place])) else return true]
+    twin = then[measured.get(place_of(now[trace.place_row])) else return true]
     twin.parent == row.parent or are_different_kinds(twin.kind, row.kind)
   })
 
   traces.sort_by(trace => {
     row = then[trace.row]
-    is_replaced = are_different_kinds(row.kind, now[trace.place].kind)
-    (trace.place, is_replaced, row.details is none, -row.seen.span.ended.micros())
+    is_replaced = are_different_kinds(row.kind, now[trace.place_row].kind)
+    (trace.place_row, is_replaced, row.details is none, -row.seen.span.ended.micros())
   })
 
   traces.dedup_by(trace => {
-    (trace.place, are_different_kinds(then[trace.row].kind, now[trace.place].kind))
+    (trace.place_row, are_different_kinds(then[trace.row].kind, now[trace.place_row].kind))
   })
 
   traces

@@ -5,7 +5,7 @@ import ./survey { Entry, Kind, Survey }
 fn places(surveys: [Survey]) -> List<Text> {
   compared = Comparison.of(copy surveys, surveys[surveys.size - 1].started)
   find(compared).map(trace => {
-    "{compared.then.rows[trace.row].path} at {compared.now.rows[trace.place].path}"
+    "{compared.then.rows[trace.row].path} at {compared.now.rows[trace.place_row].path}"
   })
 }
 

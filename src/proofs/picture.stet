@@ -1,11 +1,11 @@
 // What holds between the steps of laying out a picture.
 part of picture
 
-// When the folder was seen in this slot, if that's what the slot holds.
-spec fn span_in(atlas: Atlas, findings: [List<Finding>], slot: Slot, folder: Size) -> Span? {
-  if slot.parent >= findings.size or slot.parent >= atlas.folders.size { return none }
-  finding = try findings[slot.parent].get(slot.at)
-  looks = atlas.folders[slot.parent].looks
+// When the folder was seen, if this finding is of that folder.
+spec fn span_in(atlas: Atlas, findings: [List<Finding>], id: FindingId, folder: Size) -> Span? {
+  if id.parent >= findings.size or id.parent >= atlas.folders.size { return none }
+  finding = try findings[id.parent].get(id.at)
+  looks = atlas.folders[id.parent].looks
   if finding.folder == folder and finding.source < looks.size {
     looks[finding.source].visit.span
   } else {
@@ -14,11 +14,11 @@ spec fn span_in(atlas: Atlas, findings: [List<Finding>], slot: Slot, folder: Siz
 }
 
 spec fn are_real(atlas: Atlas, findings: [List<Finding>], sightings: [Sighting]) -> Bool {
-  every one in sightings { span_in(atlas, findings, one.slot, one.folder) == one.span }
+  every one in sightings { span_in(atlas, findings, one.id, one.folder) == one.span }
 }
 
 spec fn is_among(sightings: [Sighting], parent: Int, at: Int) -> Bool {
-  any one in sightings { one.slot.parent == parent and one.slot.at == at }
+  any one in sightings { one.id.parent == parent and one.id.at == at }
 }
 
 spec fn cover(sightings: [Sighting], findings: [List<Finding>], parents: Int) -> Bool {
@@ -34,7 +34,7 @@ spec fn cover(sightings: [Sighting], findings: [List<Finding>], parents: Int) ->
 spec fn is_settled(
   atlas: Atlas,
   findings: [List<Finding>],
-  homes: [Slot?],
+  homes: [FindingId?],
   folder: Size,
   parent: Size,
   since: Moment,
@@ -46,11 +46,11 @@ spec fn is_settled(
       and span.ended >= since
 }
 
-spec fn are_latest(atlas: Atlas, findings: [List<Finding>], homes: [Slot?]) -> Bool {
-  every slot: Slot {
+spec fn are_latest(atlas: Atlas, findings: [List<Finding>], homes: [FindingId?]) -> Bool {
+  every id: FindingId {
     every folder: Size {
-      if span_in(atlas, findings, slot, folder) is some(span) {
-        is_settled(atlas, findings, homes, folder, slot.parent, span.began)
+      if span_in(atlas, findings, id, folder) is some(span) {
+        is_settled(atlas, findings, homes, folder, id.parent, span.began)
       }
     }
   }
