@@ -142,8 +142,7 @@ pub fn permissions_of(folder: Folder) -> Permissions { folder.latest().visit.det
 fn Person.still_counts(self, look: Look, folder: Folder) -> Bool {
   (then, now) = (look.visit.details, folder.latest().visit.details)
   @surveys.has(look.survey)
-    and (then.permissions == now.permissions
-      or survey.compare_times(then.changed, now.changed) == 0)
+    and (then.permissions == now.permissions or survey.change_times_agree(then, now))
 }
 
 fn Person.may_list(self, folder: Folder) -> Grounds? {

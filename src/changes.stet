@@ -76,7 +76,7 @@ fn change_in_place(trace: Trace, before: Row, row: Row) -> Change? {
   claim result is none or result?.word == :gone or result?.word == :changed
 
   if row.missed() is some(missed) { return change_of(trace, :gone, none, missed) }
-  if before.kind is not :file or not moves.is_edited(before.details, row.details) { return none }
+  if before.kind is not :file or not survey.is_edited(before.details, row.details) { return none }
   change_of(trace, :changed, trace.place_row, row.seen)
 }
 
@@ -152,7 +152,7 @@ pub fn find(comparison: Comparison) -> List<Change> {
       change = change_of(trace, :moved, at, now.rows[at].seen)
 
       // The old name stays in the inventory until its folder is listed again.
-      if not moves.has_left(before, row) and not moves.is_edited(before.details, row.details) {
+      if not moves.has_left(before, row) and not survey.is_edited(before.details, row.details) {
         known.add(trace.place_row)
       }
     } else if are_different_kinds(before.kind, row.kind) or moved.has(trace.place_row) {

@@ -117,19 +117,19 @@ fn conflict_between(earlier: Testimony, later: Testimony) -> Conflict? {
   // A folder's own state is compared in its own looks.
   if one.kind is :folder { return none }
   (before, after) = (try one.details, try other.details)
-  differs = before.size != after.size or survey.compare_times(before.modified, after.modified) != 0
+  is_edited = survey.is_edited(before, after)
   if not first.is_before(second) {
-    return if differs { :simultaneous } else { none }
+    return if is_edited { :simultaneous } else { none }
   }
 
   if went_back(before, after) { return :backwards }
-  if differs and is_unchanged(before, after) { :unexplained } else { none }
+  if is_edited and survey.is_surely_unchanged(before, after) { :unexplained } else { none }
 }
 
 // The two looks disagree about what has a name, which takes a change to the folder between them.
 fn unless_changed(first: Look, second: Look) -> Conflict? {
   if not first.is_before(second) { return :simultaneous }
-  if first.held_still() and is_unchanged(first.visit.details, second.visit.details) {
+  if first.held_still() and survey.is_surely_unchanged(first.visit.details, second.visit.details) {
     :unexplained
   } else {
     none
@@ -153,19 +153,12 @@ fn overruled(atlas: Atlas, earlier: Testimony, later: Testimony, name: Str) -> C
   // `about_folder` reports this one.
   (before, after) = (first.visit.details, second.visit.details)
   if went_back(before, after) { return none }
-  if survey.compare_times(before.changed, after.changed) == 0 { :unexplained } else { :backwards }
+  if survey.change_times_agree(before, after) { :unexplained } else { :backwards }
 }
 
 // Change times come from the drive's clock, and users can't set them back.
 fn went_back(before: Details, after: Details) -> Bool {
   before.inode == after.inode and survey.compare_times(before.changed, after.changed) > 0
-}
-
-fn is_unchanged(before: Details, after: Details) -> Bool {
-  before.inode == after.inode
-    and survey.is_exact(before.changed)
-    and survey.is_exact(after.changed)
-    and survey.compare_times(before.changed, after.changed) == 0
 }
 
 fn Testimony.words(self) -> Text {

@@ -5,17 +5,12 @@ import ./survey { Details, are_different_kinds }
 import ./totals
 import ./traces { Trace }
 
-pub fn is_edited(before: Details?, after: Details?) -> Bool {
-  (some(one), some(other)) = (before, after) else return false
-  one.size != other.size or survey.compare_times(one.modified, other.modified) != 0
-}
-
 // Whether a name has passed from one file to another. A different inode number alone doesn't show
 // that, since some mounts make them up.
 pub fn is_another_file(before: Details?, after: Details?) -> Bool {
   (some(one), some(other)) = (before, after) else return false
   one.inode != other.inode
-    and (is_edited(one, other) or survey.compare_times(one.changed, other.changed) != 0)
+    and (survey.is_edited(one, other) or not survey.change_times_agree(one, other))
 }
 
 // Whether the name that an entry had is no longer its own. `row` stands for its place now.
@@ -62,7 +57,7 @@ pub fn may_both_hold(comparison: Comparison, stale: Size, fresh: Size) -> Bool {
   rows = comparison.now.rows
   (some(one), some(other)) = (rows[stale].details, rows[fresh].details) else return false
   if rows[stale].missed() is not none or rows[stale].kept is not none { return false }
-  if survey.compare_times(one.changed, other.changed) != 0 { return false }
+  if not survey.change_times_agree(one, other) { return false }
   rows[stale].seen.survey == rows[fresh].seen.survey
     or not is_known_to_be_new(comparison, fresh)
       and not are_in_twin_folders(comparison.now, stale, fresh)

@@ -47,6 +47,27 @@ pub fn compare_times(a: FileTime, b: FileTime) -> Int {
   (a.subsecond_nanos / 1000 - b.subsecond_nanos / 1000).sign()
 }
 
+// Whether the size or the modification time differs. That takes both sets of details.
+pub fn is_edited(before: Details?, after: Details?) -> Bool {
+  (some(one), some(other)) = (before, after) else return false
+  one.size != other.size or compare_times(one.modified, other.modified) != 0
+}
+
+// Whether the change times show no change. There may still have been one, if they agree only to the
+// whole second, and the details may be of two things that changed together.
+pub fn change_times_agree(a: Details, b: Details) -> Bool {
+  compare_times(a.changed, b.changed) == 0
+}
+
+// This asks more than `change_times_agree`: that the details are of one inode, and that both times
+// are fine enough to rule out a change.
+pub fn is_surely_unchanged(before: Details, after: Details) -> Bool {
+  before.inode == after.inode
+    and is_exact(before.changed)
+    and is_exact(after.changed)
+    and change_times_agree(before, after)
+}
+
 // `visit` is the position, in the survey, of the visit to this entry if it's a folder.
 pub data Entry { kind: Kind, details: Details? = none, visit: Size? = none }
 

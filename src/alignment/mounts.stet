@@ -24,7 +24,7 @@ fn is_copy(a: TreeVisit, b: TreeVisit, name: Str) -> Bool {
   second = b.record.entries[name].details else panic("a landmark has details")
   survey.is_exact(first.changed)
     and survey.is_exact(second.changed)
-    and survey.compare_times(first.changed, second.changed) != 0
+    and not survey.change_times_agree(first, second)
 }
 
 // The top of one survey's mount, and a visit in another survey that it may be.

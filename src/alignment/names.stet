@@ -10,8 +10,11 @@ fn Joiner.place_of(edit self, visit: TreeVisit) -> Place? {
 
 // A name can't pass to another folder without changing both that one and the folder that it's in.
 fn has_stayed_put(visits: [TreeVisit], a: TreeVisit, b: TreeVisit) -> Bool {
-  is_untouched(a.record.details, b.record.details)
-    or is_untouched(parent_of(visits, a).record.details, parent_of(visits, b).record.details)
+  survey.change_times_agree(a.record.details, b.record.details)
+    or survey.change_times_agree(
+      parent_of(visits, a).record.details,
+      parent_of(visits, b).record.details,
+    )
 }
 
 // Whether two namesakes' mounts seem to give the same inode numbers.

@@ -67,14 +67,12 @@ fn unambiguous(visits: [TreeVisit], numbers: [Size]) -> List<Size> {
   })
 }
 
-fn is_untouched(a: Details, b: Details) -> Bool { survey.compare_times(a.changed, b.changed) == 0 }
-
 // How many entries have the same name and change time in both. Moving or copying one sets that.
 fn untouched_entries(a: TreeVisit, b: TreeVisit) -> Int {
   a.record.entries.count((name, entry) => {
     (some(one), some(other)) =
       (entry.details, b.record.entries.get(name)?.details) else return false
-    is_untouched(one, other)
+    survey.change_times_agree(one, other)
   })
 }
 
