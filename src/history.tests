@@ -4,11 +4,7 @@ import ./contradictions
 import ./inventory
 import ./picture { Picture }
 import ./totals
-import ./world { History, Trip, Witness, World, moment }
-
-fn present_paths(picture: Picture) -> List<Text> {
-  picture.rows.filter(row => row.is_present()).map(row => copy row.path).sorted()
-}
+import ./world { History, Trip, Witness, World, moment, paths_of, present_paths }
 
 // If the drive changes during a survey, the picture may not be able to tell where something is.
 test "whatever has been seen where it is now is in the picture" (history: History) {
@@ -34,8 +30,7 @@ test "a full survey puts the drive's own piece right" (history: History) {
   var drive = history.play()
   drive.apply(:look(Trip { who: :cy }))
   picture = drive.picture()
-  expect present_paths(picture).filter(path => world.is_under(path, "drive"))
-    == drive.nodes.map(node => copy node.path).sorted()
+  expect present_paths(picture).filter(path => world.is_under(path, "drive")) == drive.paths()
   expect contradictions.find(picture).all(found => found.conflict is :simultaneous | :two_places(_))
 }
 
@@ -43,15 +38,10 @@ test "if every survey started at the top, it leaves no other piece" (
   steps: world.Steps,
   has_birth_times: Bool,
 ) {
-  var history = History { steps, has_birth_times, has_overlaps: true }
-  history.steps = :these(history.list().map(step => {
-    :look(trip) = step else return step
-    :look(Trip { ..trip, start: 0 })
-  }))
-
-  var drive = history.play()
+  history = History { steps, has_birth_times, has_overlaps: true }
+  var drive = history.with_each_trip(trip => Trip { ..trip, start: 0 }).play()
   drive.apply(:look(Trip { who: :cy }))
-  expect present_paths(drive.picture()) == drive.nodes.map(node => copy node.path).sorted()
+  expect present_paths(drive.picture()) == drive.paths()
 }
 
 // Whether a survey started in this folder, or passed through it on the way to its start.
@@ -82,7 +72,7 @@ test "if the surveys took turns, it leaves just what's there" (history: History)
   var drive = History { ..history, has_overlaps: false }.play()
   drive.apply(:look(Trip { who: :cy }))
   picture = drive.picture()
-  expect present_paths(picture) == drive.nodes.map(node => copy node.path).sorted()
+  expect present_paths(picture) == drive.paths()
   expect contradictions.find(picture).is_empty()
 
   sums = totals.add_up(picture.rows)
@@ -108,7 +98,7 @@ test "even if a tree was replaced by an older one that nobody had seen" (has_bir
   staged = drive.nodes.find_where(node => node.path == "drive/b/b") else panic("it was added")
   drive.apply(:move(u8(staged), 0, :a))
   drive.apply(:look(Trip { who: :bo }))
-  expect present_paths(drive.picture()) == drive.nodes.map(node => copy node.path).sorted()
+  expect present_paths(drive.picture()) == drive.paths()
   expect contradictions.find(drive.picture()).is_empty()
 }
 
@@ -116,8 +106,7 @@ test "surveys of a drive that stays as it is add up to all that they saw" (histo
   drive = history.without_changes().play()
   picture = drive.picture()
   seen = drive.nodes.filter(node => drive.was_seen(node))
-  expect picture.rows.map(row => copy row.path).sorted()
-    == seen.map(node => copy node.path).sorted()
+  expect picture.rows.map(row => copy row.path).sorted() == paths_of(seen)
   measured = seen.filter(node => drive.witnesses.any(witness => witness.has_measured(node)))
   expect totals.add_up(picture.rows).bytes
     == world.files_among(measured).sum(node => node.size else 0)
@@ -142,8 +131,7 @@ test "a folder that's as it was listed holds just what's there, whatever was ref
     })
 
     if is_located and is_listed {
-      expect names_below(picture, folder.path)
-        == drive.inside(folder).map(node => copy node.path).sorted()
+      expect names_below(picture, folder.path) == paths_of(drive.inside(folder))
     }
   }
 }
@@ -151,14 +139,7 @@ test "a folder that's as it was listed holds just what's there, whatever was ref
 test "with birth times, a folder that anyone got to keeps what was seen in it, however it changed" (
   steps: world.Steps,
 ) {
-  var history = History { steps, has_birth_times: true, has_overlaps: false }
-  history.steps = :these(history.list().map(step => {
-    :look(trip) = step else return step
-    troubles = trip.troubles.filter(((_, trouble)) => trouble is not :failed(none))
-    :look(Trip { ..trip, troubles, is_old_version: false })
-  }))
-
-  drive = history.play()
+  drive = History.with_every_birth_time(steps).play()
   present = present_paths(drive.picture())
   for folder in drive.nodes {
     visits = drive.witnesses.filter(witness => witness.folder.id == folder.id)

@@ -3,7 +3,7 @@
 import ./changes
 import ./comparison { Comparison }
 import ./totals
-import ./world { History, Mount, Mounts, Node, Style, Trip, Who, World }
+import ./world { History, Mount, Mounts, Node, Style, Trip, Who, World, present_paths }
 
 // With submounts, no made-up inode number matches a real one by chance.
 fn mounts_for(ann: Style, bo: Style, has_own_path: Bool) -> Mounts {
@@ -93,10 +93,6 @@ fn known_to_ann(steps: [world.Step], mounts: Mounts) -> World {
   drive
 }
 
-fn World.present_paths(self) -> List<Text> {
-  @picture().rows.filter(row => row.is_present()).map(row => copy row.path).sorted()
-}
-
 // Bo's survey, and the files that grow just before it.
 data Return { style: Style, has_own_path: Bool, refused: List<u8>, edits: List<u8> }
 
@@ -115,7 +111,7 @@ fn expect_bo_only_finds_edits(take drive: World, visit: Return) {
   for node in chosen(others, visit.edits) { drive.apply(:grow(drive.node_choice(node.path))) }
   shut = chosen(others.filter(node => node.size is none), visit.refused)
   drive.survey(:bo, shut.map(node => node.path[..]))
-  expect drive.present_paths() == drive.nodes.map(node => copy node.path).sorted()
+  expect present_paths(drive.picture()) == drive.paths()
   expect drive.news().all(line => line.starts_with("changed "))
 }
 
@@ -161,8 +157,8 @@ test "Bo's mount is put in its place, whatever has been moved into, out of or wi
   }
 
   drive.apply(:look(Trip { who: :bo, start: drive.folder_choice(top), mounts_start: true }))
-  expect drive.present_paths().filter(path => world.is_under(path, top))
-    == drive.nodes.map(node => copy node.path).filter(path => world.is_under(path, top)).sorted()
+  expect present_paths(drive.picture()).filter(path => world.is_under(path, top))
+    == drive.paths().filter(path => world.is_under(path, top))
 }
 
 // Each folder has a name of its own, and only those with nothing else in them have files.
@@ -196,7 +192,7 @@ test "even if moves to or from the top are all that there is to go by" (
   }
 
   drive.survey(:bo)
-  expect drive.present_paths() == drive.nodes.map(node => copy node.path).sorted()
+  expect present_paths(drive.picture()) == drive.paths()
 }
 
 test "or if someone who has mounted just the moved folder connects the two" {
@@ -211,7 +207,7 @@ test "or if someone who has mounted just the moved folder connects the two" {
     mounts_start: true,
   }))
 
-  expect drive.present_paths() == drive.nodes.map(node => copy node.path).sorted()
+  expect present_paths(drive.picture()) == drive.paths()
 }
 
 test "after a folder is restored from a copy, a refusal in it changes nothing" {
@@ -222,7 +218,7 @@ test "after a folder is restored from a copy, a refusal in it changes nothing" {
   drive.write("clinic/private/2026/new", 4)
   drive.survey(:ann)
   drive.survey(:bo, refused: ["drive/clinic/private"])
-  expect drive.present_paths().filter(path => path.contains("2026/"))
+  expect present_paths(drive.picture()).filter(path => path.contains("2026/"))
     == ["drive/clinic/private/2026/new"]
   expect drive.news() == []
 }
@@ -283,7 +279,8 @@ test "whoever sees a copy first, a refusal neither erases a file nor brings one 
 
     if not turn.is_refused { last_seen = at + 1 }
     is_same_folder = not turn.is_refused or is_same_folder and not turn.is_restored
-    files = drive.present_paths().filter(path => path.starts_with("drive/clinic/private/2026/"))
+    files =
+      present_paths(drive.picture()).filter(path => path.starts_with("drive/clinic/private/2026/"))
     expect files == ["drive/clinic/private/2026/{last_seen}"] or files == [] and not is_same_folder
   }
 }
@@ -318,7 +315,7 @@ test "however often its name and inode number are used again, a full survey leav
     drive.rename("drive/{name}", "drive/{fate.name}")
     name = fate.name.name
     drive.survey(if fate.is_bos { :bo } else { :ann })
-    expect drive.present_paths() == drive.nodes.map(node => copy node.path).sorted()
+    expect present_paths(drive.picture()) == drive.paths()
   }
 }
 
@@ -334,5 +331,5 @@ test "one untouched file places a mount, against all that's in a folder that was
   }))
 
   expect drive.news().all(line => line.contains("/funds"))
-  expect drive.present_paths().has("drive/teams/funds/a")
+  expect present_paths(drive.picture()).has("drive/teams/funds/a")
 }

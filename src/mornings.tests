@@ -6,27 +6,14 @@ import ./picture { Picture, Row, source_of }
 import ./survey { Kind, are_different_kinds }
 import ./world { History, Mounts, Trip, World }
 
-fn compare(drive: World, since: Moment) -> Comparison {
-  Comparison.of(drive.surveys.sorted_by(taken => taken.started), since)
-}
-
-// Any of the surveys may be the first later one.
-fn compare_from(drive: World, choice: u8) -> Comparison {
-  compare(drive, drive.surveys[Int(choice) % drive.surveys.size].started)
-}
-
 // The drive is built by the history's changes, and its surveys are all taken afterward. Their
 // only troubles are refusals, since a failed look can't show that its folder held still (NOTES.md).
 fn settled(history: History, mounts: Mounts) -> World {
   var drive = History { ..history, steps: :these([]) }.play(mounts)
   drive.surveys.clear()
-  steps = history.list()
-  for step in steps {
-    if step is not :look(_) | :resume(_) { drive.apply(step) }
-  }
-
+  for step in history.changes() { drive.apply(step) }
   drive.tick += 9
-  for step in steps {
+  for step in history.list() {
     :look(trip) = step else continue
     troubles = trip.troubles.filter(((_, trouble)) => trouble is :refused | :names_only(_))
     drive.apply(:look(Trip { ..trip, troubles, pause_after: none }))
@@ -42,7 +29,7 @@ test "on a drive that stays as it is, things are only ever found" (
   choice: u8,
 ) {
   drive = history.without_changes().play(mounts)
-  expect changes.find(compare_from(drive, choice)).all(change => change.word is :found)
+  expect changes.find(drive.compare_from(choice)).all(change => change.word is :found)
 }
 
 // Made-up inode numbers can match by chance, and then the inventory itself is wrong (README.md).
@@ -63,17 +50,9 @@ test "even if a server hides files from one survey" (
   choices: [u8; 2],
   hidden: world.Name,
 ) {
-  var fine = mounts
-  for edit mount in fine.of {
-    if not mount.style.has_exact_times { mount.style = :renumbered }
-  }
-
-  var drive = settled(history, fine)
-  for edit visit in drive.surveys[Int(choices[0]) % drive.surveys.size].visits {
-    visit.entries.retain((name, entry) => name != hidden.name or entry.kind is not :file)
-  }
-
-  compared = compare_from(drive, choices[1])
+  var drive = settled(history, mounts.with_exact_times())
+  drive.hide(hidden, Int(choices[0]) % drive.surveys.size)
+  compared = drive.compare_from(choices[1])
   if mixes_up_folders(drive, compared.now) { return }
   expect changes.find(compared).all(change => change.word is :found)
 }
@@ -153,7 +132,7 @@ test "an entry has one word if it has come, gone, moved or changed, and its line
   choice: u8,
 ) {
   drive = history.play(mounts)
-  compared = compare_from(drive, choice)
+  compared = drive.compare_from(choice)
   (then, now, found) = (compared.then, compared.now, changes.find(compared))
   is_new = Set.of(found.filter(change => change.before is none).map(change => change.place_row))
   var stayed = Set<Size>()

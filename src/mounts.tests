@@ -7,7 +7,7 @@ import ./report
 import ./samples
 import ./survey { Span, Survey }
 import ./totals
-import ./world { History, Mount, Mounts, Node, Who, World }
+import ./world { History, Mount, Mounts, Node, Who, World, paths_of, present_paths }
 
 fn is_one_piece(picture: Picture) -> Bool { picture.rows.count(row => row.parent is none) == 1 }
 
@@ -55,10 +55,7 @@ test "people who all list the top have one picture, however they've mounted it" 
   mounts: Mounts,
 ) {
   var drive = World { mounts }
-  for step in history.list() {
-    if step is not :look(_) | :resume(_) { drive.apply(step) }
-  }
-
+  for step in history.changes() { drive.apply(step) }
   for (path, size) in [("drive/notes", none), ("drive/notes/map", some(1))] {
     drive.tick += 1
     drive.add(path, size)
@@ -143,9 +140,7 @@ test "even in a folder that's replaced again and again, when Bo's mount can't te
 // one with the same entries, which matters if it has links to the other's files, or is mounted by
 // itself.
 test "with made-up ones, it's kept as the drive grows" (history: History, mounts: Mounts) {
-  steps = history.list().filter(step => step is not :move(_, _, _) | :link(_, _, _) | :remove(_))
-  growing = History { ..history, steps: :these(steps), has_overlaps: false }
-  expect_seen_are_kept(growing.play(Mounts { ..mounts, has_submounts: false }))
+  expect_seen_are_kept(history.only_growing().play(Mounts { ..mounts, has_submounts: false }))
 }
 
 test "a full survey that joins them all leaves just what's there" (
@@ -156,8 +151,7 @@ test "a full survey that joins them all leaves just what's there" (
   drive.apply(:look(world.Trip { who: :cy }))
   picture = drive.picture()
   if not is_one_piece(picture) { return }
-  expect picture.rows.filter(row => row.is_present()).map(row => copy row.path).sorted()
-    == drive.nodes.map(node => copy node.path).sorted()
+  expect present_paths(picture) == drive.paths()
   files = world.files_among(drive.nodes)
   sums = totals.add_up(picture.rows)
   expect sums.files == files.size and sums.bytes == files.sum(node => node.size else 0)
@@ -202,8 +196,7 @@ test "a refusal at a folder's new name loses nothing, and listing it leaves just
   }
 
   drive.apply(:look(world.Trip { who: :cy }))
-  expect drive.picture().rows.filter(row => row.is_present()).map(row => copy row.path).sorted()
-    == drive.nodes.map(node => copy node.path).sorted()
+  expect present_paths(drive.picture()) == drive.paths()
 }
 
 test "nothing is gone from a drive that only grows, whoever's clock is wrong" (
@@ -211,9 +204,7 @@ test "nothing is gone from a drive that only grows, whoever's clock is wrong" (
   mounts: Mounts,
   days_ahead: [i16; 3],
 ) {
-  steps = history.list().filter(step => step is not :move(_, _, _) | :link(_, _, _) | :remove(_))
-  growing = History { ..history, steps: :these(steps), has_overlaps: false }
-  var drive = growing.play(Mounts { ..mounts, has_submounts: false })
+  var drive = history.only_growing().play(Mounts { ..mounts, has_submounts: false })
   drive.apply(:look(world.Trip { who: :cy }))
   for edit taken in drive.surveys {
     error = 24h * days_ahead[Int(Who.from_name(taken.by.name) else panic("it's one of them"))]
@@ -226,31 +217,16 @@ test "nothing is gone from a drive that only grows, whoever's clock is wrong" (
   expect drive.picture().rows.all(row => row.missed() is none)
 }
 
-// Takes the files with this name out of the last survey, as some servers do.
-fn World.hide(edit self, hidden: world.Name) {
-  for edit visit in @surveys[@surveys.size - 1].visits {
-    visit.entries.retain((name, entry) => name != hidden.name or entry.kind is not :file)
-  }
-}
-
 // Whole seconds can't show that nothing has changed.
 test "what's hidden from someone on an unchanged drive stays, and is disputed" (
   history: History,
   mounts: Mounts,
   hidden: world.Name,
 ) {
-  var fine = Mounts { ..mounts, has_submounts: false }
-  for edit mount in fine.of {
-    if not mount.style.has_exact_times { mount.style = :renumbered }
-  }
-
-  var drive = World { mounts: fine }
-  for step in history.list() {
-    if step is not :look(_) | :resume(_) { drive.apply(step) }
-  }
-
+  var drive = World { mounts: Mounts { ..mounts.with_exact_times(), has_submounts: false } }
+  for step in history.changes() { drive.apply(step) }
   for who in [Who.ann, :bo] { drive.apply(:look(world.Trip { who })) }
-  drive.hide(hidden)
+  drive.hide(hidden, drive.surveys.size - 1)
   picture = drive.picture()
   if not is_one_piece(picture) { return }
   expect picture.rows.size == drive.nodes.size and picture.rows.all(row => row.is_present())
@@ -258,8 +234,7 @@ test "what's hidden from someone on an unchanged drive stays, and is disputed" (
 
   // A mount that shows no links can make a linked file seem to have moved.
   disputed = contradictions.find(picture).filter(found => found.conflict is not :two_places(_))
-  expect disputed.map(found => copy found.path).sorted()
-    == unseen.map(node => copy node.path).sorted()
+  expect disputed.map(found => copy found.path).sorted() == paths_of(unseen)
 }
 
 fn all_output(surveys: [Survey], now: Moment) -> Text {
@@ -276,7 +251,7 @@ test "nothing that's printed depends on whether someone's mount gives nanosecond
 ) {
   var drive = history.play(mounts)
   drive.apply(:look(world.Trip { who }))
-  drive.hide(hidden)
+  drive.hide(hidden, drive.surveys.size - 1)
   mixed = drive.surveys.map(taken => {
     if taken.by.name == who.name { samples.coarsened(taken) } else { copy taken }
   })

@@ -1,12 +1,11 @@
 // Plays the random histories for people who skip some names.
 import ./blind_spots
 import ./changes
-import ./comparison { Comparison }
 import ./contradictions
 import ./plan
 import ./report
 import ./totals
-import ./world { History, Mounts, Node, Skips, Trip, Who, Witness, World }
+import ./world { History, Mounts, Node, Skips, Trip, Who, Witness, World, paths_of }
 
 test "on a drive that stays as it is, skipping loses nothing and changes nothing" (
   history: History,
@@ -15,8 +14,7 @@ test "on a drive that stays as it is, skipping loses nothing and changes nothing
   choice: u8,
 ) {
   drive = history.without_changes().play(mounts, skips)
-  since = drive.surveys[Int(choice) % drive.surveys.size].started
-  compared = Comparison.of(drive.surveys.sorted_by(taken => taken.started), since)
+  compared = drive.compare_from(choice)
   expect compared.now.rows.all(row => row.missed() is none)
   expect changes.find(compared).all(change => change.word is :found)
 }
@@ -28,8 +26,7 @@ test "and the surveys add up to just what they saw, with no dispute" (
   drive = history.without_changes().play(skips: skips)
   picture = drive.picture()
   seen = drive.nodes.filter(node => drive.was_seen(node))
-  expect picture.rows.map(row => copy row.path).sorted()
-    == seen.map(node => copy node.path).sorted()
+  expect picture.rows.map(row => copy row.path).sorted() == paths_of(seen)
   measured = seen.filter(node => drive.witnesses.any(witness => witness.has_measured(node)))
   expect totals.add_up(picture.rows).bytes
     == world.files_among(measured).sum(node => node.size else 0)
@@ -60,7 +57,7 @@ test "a survey that skips some names puts right every path that has none of them
   picture = drive.picture()
   present =
     picture.rows.filter(row => row.is_present() and row.kept is none).map(row => copy row.path)
-  expect outside(present, last) == outside(drive.nodes.map(node => copy node.path), last)
+  expect outside(present, last) == outside(drive.paths(), last)
 
   // A missing folder is still kept if the one that it may be was skipped (rule 4 of NOTES.md).
   expect picture.rows.all(row => {
@@ -103,14 +100,7 @@ test "nobody is asked to look at or inside a folder that they skip, wherever it 
   steps: world.Steps,
   skips: Skips,
 ) {
-  var history = History { steps, has_birth_times: true, has_overlaps: false }
-  history.steps = :these(history.list().map(step => {
-    :look(trip) = step else return step
-    troubles = trip.troubles.filter(((_, trouble)) => trouble is not :failed(none))
-    :look(Trip { ..trip, troubles, is_old_version: false })
-  }))
-
-  drive = history.play(skips: skips)
+  drive = History.with_every_birth_time(steps).play(skips: skips)
   picture = drive.picture()
   spots = blind_spots.find(picture, world.moment(drive.tick))
   for errand in plan.make(picture, spots, 3).errands {

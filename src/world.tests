@@ -2,6 +2,7 @@
 // they really saw, so that tests can judge the picture without aligning anything.
 import random
 import system { FileTime }
+import ./comparison { Comparison }
 import ./picture { Picture, Row }
 import ./samples
 import ./survey { Details, Entry, Kind, Outcome, Span, Survey, Surveyor, Visit }
@@ -24,6 +25,16 @@ pub data Mount { style: Style, has_own_path: Bool = false }
 
 // There's one for each person. Unless `has_submounts`, everyone mounts the whole drive.
 pub data Mounts { of: [Mount; 3], has_submounts: Bool = false }
+
+// The same mounts, but those that give whole seconds give exact times.
+pub fn Mounts.with_exact_times(self) -> Mounts {
+  var exact = self
+  for edit mount in exact.of {
+    if not mount.style.has_exact_times { mount.style = :renumbered }
+  }
+
+  exact
+}
 
 // What goes wrong when someone tries to list a folder.
 pub type Trouble =
@@ -436,6 +447,34 @@ pub fn History.list(self) -> List<Step> {
   })
 }
 
+// The steps that change the drive.
+pub fn History.changes(self) -> List<Step> {
+  @list().filter(step => step is not :look(_) | :resume(_))
+}
+
+pub fn History.with_each_trip(self, changed: fn(Trip) -> Trip) -> History {
+  steps = @list().map(step => {
+    :look(trip) = step else return step
+    :look(changed(trip))
+  })
+
+  History { ..self, steps: :these(steps) }
+}
+
+// The surveys take turns, and every visit gives a birth time, even if it's refused or fails.
+pub fn History.with_every_birth_time(steps: Steps) -> History {
+  History { steps, has_birth_times: true, has_overlaps: false }.with_each_trip(trip => {
+    troubles = trip.troubles.filter(((_, trouble)) => trouble is not :failed(none))
+    Trip { ..trip, troubles, is_old_version: false }
+  })
+}
+
+// The same surveys in turn, of a drive on which nothing is moved, linked or removed.
+pub fn History.only_growing(self) -> History {
+  steps = @list().filter(step => step is not :move(_, _, _) | :link(_, _, _) | :remove(_))
+  History { ..self, steps: :these(steps), has_overlaps: false }
+}
+
 // The same surveys, of a drive that stays as it is.
 pub fn History.without_changes(self) -> History {
   History { ..self, steps: :these(@list().filter(step => step is :look(_) | :resume(_))) }
@@ -463,6 +502,28 @@ pub fn History.play(self, mounts: Mounts? = none, skips: Skips = Skips {}) -> Wo
 }
 
 pub fn World.picture(self) -> Picture { Picture.of(@surveys.sorted_by(taken => taken.started)) }
+
+// Any of the surveys may be the first later one.
+pub fn World.compare_from(self, choice: u8) -> Comparison {
+  since = @surveys[Int(choice) % @surveys.size].started
+  Comparison.of(@surveys.sorted_by(taken => taken.started), since)
+}
+
+// These three sort their paths, so that a picture can be compared with the drive.
+pub fn paths_of(nodes: [Node]) -> List<Text> { nodes.map(node => copy node.path).sorted() }
+
+pub fn World.paths(self) -> List<Text> { paths_of(@nodes) }
+
+pub fn present_paths(picture: Picture) -> List<Text> {
+  picture.rows.filter(row => row.is_present()).map(row => copy row.path).sorted()
+}
+
+// Takes the files with this name out of one survey, as some servers do.
+pub fn World.hide(edit self, hidden: Name, survey: Size) {
+  for edit visit in @surveys[survey].visits {
+    visit.entries.retain((name, entry) => name != hidden.name or entry.kind is not :file)
+  }
+}
 
 // Whether the entry, and each folder above it, has been seen since it came to be where it is.
 pub fn World.was_seen(self, entry: Node) -> Bool {
