@@ -3,7 +3,7 @@
 import ./bulletin
 import ./comparison { Comparison }
 import ./picture { Picture }
-import ./world { History, Node, Steps, Trip, World, moment }
+import ./world { History, Node, Steps, World, moment }
 
 fn is_folder(node: Node) -> Bool { node.size is none }
 
@@ -150,13 +150,13 @@ test "between two full surveys, the changes are just what happened" (
   later: Steps,
 ) {
   var drive = History { ..history, has_birth_times: true, has_overlaps: false }.play()
-  drive.apply(:look(Trip { who: :ann }))
+  drive.survey(:ann)
   before = copy drive
   for step in (History { ..history, steps: later }).list() {
     if step is not :look(_) { drive.apply(step) }
   }
 
-  drive.apply(:look(Trip { who: :bo }))
+  drive.survey(:bo)
   compared = Comparison.of(copy drive.surveys, moment(before.tick + 1))
   if not is_aligned(compared.then, before) or not is_aligned(compared.now, drive) { return }
   section = bulletin.render(compared, moment(drive.tick + 1)).cut_text("\n\n").0

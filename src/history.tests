@@ -28,7 +28,7 @@ test "if the surveys took turns, it's there at its path, once" (history: History
 // A folder that a survey started in as it went missing stays as a piece of its own.
 test "a full survey puts the drive's own piece right" (history: History) {
   var drive = history.play()
-  drive.apply(:look(Trip { who: :cy }))
+  drive.survey(:cy)
   picture = drive.picture()
   expect present_paths(picture).filter(path => world.is_under(path, "drive")) == drive.paths()
   expect contradictions.find(picture).all(found => found.conflict is :simultaneous | :two_places(_))
@@ -40,7 +40,7 @@ test "if every survey started at the top, it leaves no other piece" (
 ) {
   history = History { steps, has_birth_times, has_overlaps: true }
   var drive = history.with_each_trip(trip => Trip { ..trip, start: 0 }).play()
-  drive.apply(:look(Trip { who: :cy }))
+  drive.survey(:cy)
   expect present_paths(drive.picture()) == drive.paths()
 }
 
@@ -57,7 +57,7 @@ fn was_started_in(drive: World, folder: world.Node) -> Bool {
 
 test "otherwise, a survey has started in each piece that it leaves missing" (history: History) {
   var drive = history.play()
-  drive.apply(:look(Trip { who: :cy }))
+  drive.survey(:cy)
   picture = drive.picture()
   for place in picture.rows.filter(row => world.is_under(row.path, "drive")) {
     top = picture.rows[picture.row_of[place.folder_elsewhere() else continue]]
@@ -70,7 +70,7 @@ test "otherwise, a survey has started in each piece that it leaves missing" (his
 
 test "if the surveys took turns, it leaves just what's there" (history: History) {
   var drive = History { ..history, has_overlaps: false }.play()
-  drive.apply(:look(Trip { who: :cy }))
+  drive.survey(:cy)
   picture = drive.picture()
   expect present_paths(picture) == drive.paths()
   expect contradictions.find(picture).is_empty()
@@ -86,18 +86,12 @@ test "if the surveys took turns, it leaves just what's there" (history: History)
 // they replace.
 test "even if a tree was replaced by an older one that nobody had seen" (has_birth_times: Bool) {
   var drive = History { steps: :these([]), has_birth_times, has_overlaps: false }.play()
-  steps: List<world.Step> = [
-    :add_folder(2, :b),  // drive/b/b
-    :add_folder(1, :c),  // drive/a/c
-    :add_folder(4, :c),  // drive/b/b/c
-    :add_file(5, :a),    // drive/a/c/a
-    :look(Trip { who: :ann, troubles: [(2, :refused)] }),
-  ]
-  for step in steps { drive.apply(step) }
-  drive.apply(:remove(1))
-  staged = drive.nodes.find_where(node => node.path == "drive/b/b") else panic("it was added")
-  drive.apply(:move(u8(staged), 0, :a))
-  drive.apply(:look(Trip { who: :bo }))
+  for path in ["b/b", "a/c", "b/b/c"] { drive.make("drive/{path}") }
+  drive.make("drive/a/c/a", 1)
+  drive.survey(:ann, refused: ["drive/b"])
+  drive.delete("drive/a")
+  drive.rename("drive/b/b", "drive/a")
+  drive.survey(:bo)
   expect present_paths(drive.picture()) == drive.paths()
   expect contradictions.find(drive.picture()).is_empty()
 }
@@ -211,15 +205,12 @@ test "what's there is credited to the last one who saw its details" (history: Hi
 // Ann has listed `old` when it's moved to the trash and Bo surveys the drive. She then goes on.
 fn thrown_away_during_a_walk() -> World {
   var drive = World { mounts: world.Mounts { of: [world.Mount { style: :with_births }; 3] } }
-  for path in ["live", "trash", "live/old", "live/old/a", "live/old/b", "live/old/b/ledger"] {
-    drive.tick += 1
-    drive.add("drive/{path}", if path.ends_with("ledger") { 10 } else { none })
-  }
-
-  drive.apply(:look(Trip { who: :ann, start: 1, pause_after: 2 }))
-  drive.tick += 1
-  drive.move("drive/live/old", "drive/trash/old")
-  drive.apply(:look(Trip { who: :bo, start: 1 }))
+  for path in ["live", "trash", "live/old", "live/old/a"] { drive.make("drive/{path}") }
+  drive.write("drive/live/old/b/ledger", 10)
+  start = drive.folder_choice("drive/live")
+  drive.apply(:look(Trip { who: :ann, start, pause_after: 2 }))
+  drive.rename("drive/live/old", "drive/trash/old")
+  drive.apply(:look(Trip { who: :bo, start }))
   drive.apply(:resume(7))
   drive
 }
@@ -228,8 +219,8 @@ test "what a walk came upon after it was thrown away goes when its place is list
   var drive = thrown_away_during_a_walk()
   expect present_paths(drive.picture()) == ["a", "b", "b/ledger", "live"]
 
-  drive.apply(:remove(3))
-  drive.apply(:look(Trip { who: :cy }))
+  drive.delete("drive/trash/old")
+  drive.survey(:cy)
   expect present_paths(drive.picture()) == ["drive", "drive/live", "drive/trash"]
   ledger = printed(drive).first_where(line => line.path == "drive/live/old/b/ledger")
   expect ledger?.gone_by?.who == :cy

@@ -3,7 +3,7 @@
 import ./changes
 import ./comparison { Comparison }
 import ./totals
-import ./world { History, Mount, Mounts, Node, Style, Trip, Who, World, present_paths }
+import ./world { History, Mount, Mounts, Node, Style, Who, World, present_paths }
 
 // With submounts, no made-up inode number matches a real one by chance.
 fn mounts_for(ann: Style, bo: Style, has_own_path: Bool) -> Mounts {
@@ -11,39 +11,10 @@ fn mounts_for(ann: Style, bo: Style, has_own_path: Bool) -> Mounts {
   Mounts { of: [usual, other, usual], has_submounts: true }
 }
 
-// Makes the folders that lead to it too.
-fn World.write(edit self, path: Str, size: Int) {
-  var reached = "drive"
-  for name in path.split('/') {
-    reached.add("/{name}")
-    @tick += 1
-    @add(reached, if reached == "drive/{path}" { size } else { none })
-  }
-}
-
 fn drive_with(bo: Style, files: [(Str, Int)]) -> World {
   var drive = World { mounts: mounts_for(:with_births, bo, each(false, true)) }
-  for (path, size) in files { drive.write(path, size) }
+  for (path, size) in files { drive.write("drive/{path}", size) }
   drive
-}
-
-fn World.node_choice(self, path: Str) -> u8 {
-  u8(@nodes.find_where(node => node.path == path) else panic("there's no {path}"))
-}
-
-fn World.folder_choice(self, path: Str) -> u8 {
-  folders = @nodes.filter(node => node.size is none)
-  u8(folders.find_where(node => node.path == path) else panic("there's no {path}"))
-}
-
-fn World.rename(edit self, from: Str, to: Str) {
-  @tick += 1
-  @move(from, to)
-}
-
-fn World.survey(edit self, who: Who, refused: [Str] = []) {
-  troubles = refused.map(path => (@folder_choice(path), world.Trouble.refused))
-  @apply(:look(Trip { who, troubles }))
 }
 
 // What the last survey has changed.
@@ -67,7 +38,7 @@ fn after_a_rename() -> World {
 
 test "a folder that was once renamed counts once, when Bo's mount makes up inode numbers" {
   var drive = after_a_rename()
-  for _ in 0..10 { drive.apply(:grow(drive.node_choice("drive/money/ledger"))) }
+  for _ in 0..10 { drive.add_a_byte("drive/money/ledger") }
   drive.survey(:bo)
   expect drive.sums() == (3, 2, 22) and drive.news() == ["changed drive/money/ledger"]
 }
@@ -82,13 +53,13 @@ test "or when he's just refused there" {
 // are like no other's, or Bo's mount might give nothing to go by.
 fn known_to_ann(steps: [world.Step], mounts: Mounts) -> World {
   var drive = World { mounts }
-  for path in ["a/a/a", "a/a/b", "a/b", "b/a", "b/c/a"] { drive.write(path, 1) }
+  for path in ["a/a/a", "a/a/b", "a/b", "b/a", "b/c/a"] { drive.write("drive/{path}", 1) }
   drive.survey(:ann)
   for step in steps {
     if step is :look(_) { drive.survey(:ann) } else { drive.apply(step) }
   }
 
-  drive.write("notes/map", 1)
+  drive.write("drive/notes/map", 1)
   drive.survey(:ann)
   drive
 }
@@ -108,7 +79,7 @@ fn chosen(nodes: [Node], choices: [u8]) -> List<Node> {
 // He finds the notes as Ann did, and may be refused anywhere else below the top.
 fn expect_bo_only_finds_edits(take drive: World, visit: Return) {
   others = drive.nodes.filter(node => node.id != 0 and not world.is_under(node.path, "drive/notes"))
-  for node in chosen(others, visit.edits) { drive.apply(:grow(drive.node_choice(node.path))) }
+  for node in chosen(others, visit.edits) { drive.add_a_byte(node.path) }
   shut = chosen(others.filter(node => node.size is none), visit.refused)
   drive.survey(:bo, shut.map(node => node.path[..]))
   expect present_paths(drive.picture()) == drive.paths()
@@ -142,11 +113,11 @@ test "Bo's mount is put in its place, whatever has been moved into, out of or wi
 ) {
   var drive = World { mounts: mounts_for(:with_births, style, has_own_path: true) }
   for folder in ["a", "a/a", "b/a", "b/c", "b/c/b", "c"] {
-    for name in ["x", "y", "z"] { drive.write("{folder}/{name}", 1) }
+    for name in ["x", "y", "z"] { drive.write("drive/{folder}/{name}", 1) }
   }
 
   top = if has_mounted_all { "drive" } else { "drive/b" }
-  drive.write("{top}/notes/map".trim_prefix("drive/"), 1)
+  drive.write("{top}/notes/map", 1)
   notes = drive.nodes.filter(node => world.is_under(node.path, "{top}/notes"))
   drive.survey(:ann)
   for step in history.list() {
@@ -156,7 +127,7 @@ test "Bo's mount is put in its place, whatever has been moved into, out of or wi
     if notes.all(node => changed.nodes.has(node)) { drive = changed }
   }
 
-  drive.apply(:look(Trip { who: :bo, start: drive.folder_choice(top), mounts_start: true }))
+  drive.survey_submount(:bo, top)
   expect present_paths(drive.picture()).filter(path => world.is_under(path, top))
     == drive.paths().filter(path => world.is_under(path, top))
 }
@@ -170,12 +141,11 @@ test "even if moves to or from the top are all that there is to go by" (
 ) {
   var drive = World { mounts: mounts_for(:with_births, style, has_own_path: false) }
   for number, choice in parents {
-    drive.tick += 1
-    drive.add("{drive.nodes[Int(choice) % drive.nodes.size].path}/{number}", none)
+    drive.make("{drive.nodes[Int(choice) % drive.nodes.size].path}/{number}")
   }
 
   for node in drive.nodes.filter(node => drive.inside(node).is_empty()) {
-    for name in ["x", "y"] { drive.write("{node.path}/{name}".trim_prefix("drive/"), 1) }
+    for name in ["x", "y"] { drive.write("{node.path}/{name}", 1) }
   }
 
   if not is_undone { drive.survey(:ann) }
@@ -201,12 +171,7 @@ test "or if someone who has mounted just the moved folder connects the two" {
   drive.survey(:ann)
   drive.rename("drive/teams/camp", "drive/camp")
   drive.survey(:bo)
-  drive.apply(:look(Trip {
-    who: :cy,
-    start: drive.folder_choice("drive/camp"),
-    mounts_start: true,
-  }))
-
+  drive.survey_submount(:cy, "drive/camp")
   expect present_paths(drive.picture()) == drive.paths()
 }
 
@@ -214,8 +179,8 @@ test "after a folder is restored from a copy, a refusal in it changes nothing" {
   var drive = drive_with(each(:made_up, :coarse), [("clinic/a", 2), ("clinic/private/2026/old", 4)])
   drive.survey(:ann)
   drive.restore("drive/clinic")
-  drive.apply(:remove(drive.node_choice("drive/clinic/private/2026/old")))
-  drive.write("clinic/private/2026/new", 4)
+  drive.delete("drive/clinic/private/2026/old")
+  drive.write("drive/clinic/private/2026/new", 4)
   drive.survey(:ann)
   drive.survey(:bo, refused: ["drive/clinic/private"])
   expect present_paths(drive.picture()).filter(path => path.contains("2026/"))
@@ -233,7 +198,7 @@ test "whatever has been replaced by a copy, Bo's folders are the ones that Ann l
   for turn, choice in restored {
     for folder in chosen(drive.nodes.filter(node => node.id != 0 and node.size is none), [choice]) {
       drive.restore(folder.path)
-      drive.write("{folder.path}/new {turn}".trim_prefix("drive/"), 1)
+      drive.write("{folder.path}/new {turn}", 1)
     }
 
     drive.survey(:ann)
@@ -265,13 +230,13 @@ test "whoever sees a copy first, a refusal neither erases a file nor brings one 
   // This gives each copy new inode numbers. One that gets an earlier copy's looks just like that
   // one put back, to a mount without birth times (README.md).
   drive.mounts.of[Int(Who.cy)].style = :made_up
-  for path in ["notes/map", "clinic/a", "clinic/private/2026/0"] { drive.write(path, 1) }
+  for path in ["notes/map", "clinic/a", "clinic/private/2026/0"] { drive.write("drive/{path}", 1) }
   drive.survey(:ann)
   var last_seen = 0, is_same_folder = true
   for at, turn in turns {
     if turn.is_restored { drive.restore("drive/clinic") }
-    drive.apply(:remove(drive.node_choice("drive/clinic/private/2026/{at}")))
-    drive.write("clinic/private/2026/{at + 1}", 1)
+    drive.delete("drive/clinic/private/2026/{at}")
+    drive.write("drive/clinic/private/2026/{at + 1}", 1)
     drive.survey(
       if turn.is_bos { :bo } else { :ann },
       if turn.is_refused { ["drive/clinic/private"] } else { [] },
@@ -288,13 +253,13 @@ test "whoever sees a copy first, a refusal neither erases a file nor brings one 
 test "a new folder with an old one's name and inode number counts once when it's renamed" {
   var drive = drive_with(:birthless, [("notes/map", 1), ("draft/outline", 1)])
   drive.survey(:ann)
-  drive.apply(:remove(drive.node_choice("drive/draft")))
-  drive.write("draft/ledger", 10)
+  drive.delete("drive/draft")
+  drive.write("drive/draft/ledger", 10)
   drive.survey(:bo)
   drive.rename("drive/draft", "drive/final")
   drive.survey(:bo)
-  drive.apply(:remove(drive.node_choice("drive/final/ledger")))
-  drive.write("final/summary", 5)
+  drive.delete("drive/final/ledger")
+  drive.write("drive/final/summary", 5)
   drive.survey(:ann)
   expect drive.sums() == (3, 2, 6)
   expect drive.news() == ["gone drive/final/ledger", "added drive/final/summary"]
@@ -308,10 +273,10 @@ test "however often its name and inode number are used again, a full survey leav
   has_own_path: Bool,
 ) {
   var drive = World { mounts: mounts_for(:with_births, :birthless, has_own_path) }, name = "a"
-  for path in ["notes/map", "a/first"] { drive.write(path, 1) }
+  for path in ["notes/map", "a/first"] { drive.write("drive/{path}", 1) }
   for at, fate in fates {
-    if fate.is_replaced { drive.apply(:remove(drive.node_choice("drive/{name}"))) }
-    if fate.is_replaced or fate.has_grown { drive.write("{name}/{at}", 1) }
+    if fate.is_replaced { drive.delete("drive/{name}") }
+    if fate.is_replaced or fate.has_grown { drive.write("drive/{name}/{at}", 1) }
     drive.rename("drive/{name}", "drive/{fate.name}")
     name = fate.name.name
     drive.survey(if fate.is_bos { :bo } else { :ann })
@@ -324,12 +289,7 @@ test "one untouched file places a mount, against all that's in a folder that was
   var drive = drive_with(each(:unnumbered, :made_up, :coarse), files)
   drive.survey(:ann)
   drive.rename("drive/funds", "drive/teams/funds")
-  drive.apply(:look(Trip {
-    who: :bo,
-    start: drive.folder_choice("drive/teams"),
-    mounts_start: true,
-  }))
-
+  drive.survey_submount(:bo, "drive/teams")
   expect drive.news().all(line => line.contains("/funds"))
   expect present_paths(drive.picture()).has("drive/teams/funds/a")
 }

@@ -12,14 +12,14 @@ fn settled(history: History, mounts: Mounts) -> World {
   var drive = History { ..history, steps: :these([]) }.play(mounts)
   drive.surveys.clear()
   for step in history.changes() { drive.apply(step) }
-  drive.tick += 9
+  drive.wait()
   for step in history.list() {
     :look(trip) = step else continue
     troubles = trip.troubles.filter(((_, trouble)) => trouble is :refused | :names_only(_))
     drive.apply(:look(Trip { ..trip, troubles, pause_after: none }))
   }
 
-  drive.apply(:look(Trip { who: :cy }))
+  drive.survey(:cy)
   drive
 }
 

@@ -56,12 +56,8 @@ test "people who all list the top have one picture, however they've mounted it" 
 ) {
   var drive = World { mounts }
   for step in history.changes() { drive.apply(step) }
-  for (path, size) in [("drive/notes", none), ("drive/notes/map", some(1))] {
-    drive.tick += 1
-    drive.add(path, size)
-  }
-
-  for who in Who.all { drive.apply(:look(world.Trip { who })) }
+  drive.write("drive/notes/map", 1)
+  for who in Who.all { drive.survey(who) }
 
   picture = drive.picture()
   expect picture.rows.map(row => row.path[..].cut('/').1 else "").sorted()
@@ -122,16 +118,15 @@ test "even in a folder that's replaced again and again, when Bo's mount can't te
 ) {
   (born, unborn) = (Mount { style: :with_births }, Mount { style: :birthless })
   var drive = World { mounts: Mounts { of: [born, unborn, born] } }
-  drive.apply(:add_folder(0, :a))
+  drive.make("drive/a")
   for turn in turns {
     if turn.is_replaced {
-      drive.apply(:remove(1))
-      drive.apply(:add_folder(0, :a))
+      drive.delete("drive/a")
+      drive.make("drive/a")
     }
 
-    drive.apply(:add_file(1, turn.added))
-    troubles: List<(u8, world.Trouble)> = if turn.is_refused { [(1, :refused)] } else { [] }
-    drive.apply(:look(world.Trip { who: turn.who, troubles }))
+    drive.make("drive/a/{turn.added}", 1)
+    drive.survey(turn.who, refused: if turn.is_refused { ["drive/a"] } else { [] })
     expect_seen_are_kept(drive)
   }
 }
@@ -148,7 +143,7 @@ test "a full survey that joins them all leaves just what's there" (
   mounts: Mounts,
 ) {
   var drive = History { ..history, has_overlaps: false }.play(with_true_inodes(mounts))
-  drive.apply(:look(world.Trip { who: :cy }))
+  drive.survey(:cy)
   picture = drive.picture()
   if not is_one_piece(picture) { return }
   expect present_paths(picture) == drive.paths()
@@ -168,17 +163,15 @@ test "a refusal at a folder's new name loses nothing, and listing it leaves just
   (ann, bo) = (Mount { style: styles[0] }, Mount { style: styles[1] })
   var drive =
     History { ..history, has_overlaps: false }.play(with_true_inodes(Mounts { of: [ann, bo, ann] }))
-  drive.apply(:look(world.Trip { who: :ann }))
+  drive.survey(:ann)
   seen = world.files_among(drive.nodes)
   folders = drive.nodes.filter(node => node.size is none)
   (at, to) = (Int(choices[0]) % folders.size, Int(choices[1]) % folders.size)
   (moved, parent) = (folders[at], folders[to])
   if world.is_under(parent.path, moved.path) { return }
 
-  drive.tick += 1
-  drive.move(moved.path, "{parent.path}/renamed")
-  drive.tick += 1
-  if has_grown { drive.add("{parent.path}/renamed/new", 0) }
+  drive.rename(moved.path, "{parent.path}/renamed")
+  if has_grown { drive.make("{parent.path}/renamed/new", 0) }
   trouble: world.Trouble = if has_names { :names_only(true) } else { :refused }
   drive.apply(:look(world.Trip { who: :bo, troubles: [(u8(at), trouble)] }))
   picture = drive.picture()
@@ -195,7 +188,7 @@ test "a refusal at a folder's new name loses nothing, and listing it leaves just
     expect totals.add_up(picture.rows).bytes == seen.sum(node => node.size else 0)
   }
 
-  drive.apply(:look(world.Trip { who: :cy }))
+  drive.survey(:cy)
   expect present_paths(drive.picture()) == drive.paths()
 }
 
@@ -205,7 +198,7 @@ test "nothing is gone from a drive that only grows, whoever's clock is wrong" (
   days_ahead: [i16; 3],
 ) {
   var drive = history.only_growing().play(Mounts { ..mounts, has_submounts: false })
-  drive.apply(:look(world.Trip { who: :cy }))
+  drive.survey(:cy)
   for edit taken in drive.surveys {
     error = 24h * days_ahead[Int(Who.from_name(taken.by.name) else panic("it's one of them"))]
     taken.started += error
@@ -225,7 +218,7 @@ test "what's hidden from someone on an unchanged drive stays, and is disputed" (
 ) {
   var drive = World { mounts: Mounts { ..mounts.with_exact_times(), has_submounts: false } }
   for step in history.changes() { drive.apply(step) }
-  for who in [Who.ann, :bo] { drive.apply(:look(world.Trip { who })) }
+  for who in [Who.ann, :bo] { drive.survey(who) }
   drive.hide(hidden, drive.surveys.size - 1)
   picture = drive.picture()
   if not is_one_piece(picture) { return }
@@ -250,7 +243,7 @@ test "nothing that's printed depends on whether someone's mount gives nanosecond
   hidden: world.Name,
 ) {
   var drive = history.play(mounts)
-  drive.apply(:look(world.Trip { who }))
+  drive.survey(who)
   drive.hide(hidden, drive.surveys.size - 1)
   mixed = drive.surveys.map(taken => {
     if taken.by.name == who.name { samples.coarsened(taken) } else { copy taken }

@@ -5,7 +5,7 @@ import ./contradictions
 import ./plan
 import ./report
 import ./totals
-import ./world { History, Mounts, Node, Skips, Trip, Who, Witness, World, paths_of }
+import ./world { History, Mounts, Node, Skips, Who, Witness, World, paths_of }
 
 test "on a drive that stays as it is, skipping loses nothing and changes nothing" (
   history: History,
@@ -53,7 +53,7 @@ test "a survey that skips some names puts right every path that has none of them
 ) {
   var drive = History { steps, has_birth_times: true, has_overlaps: false }.play(skips: skips)
   drive.skips = Skips { in_turn: [last, last, last, last] }
-  drive.apply(:look(Trip { who: :cy }))
+  drive.survey(:cy)
   picture = drive.picture()
   present =
     picture.rows.filter(row => row.is_present() and row.kept is none).map(row => copy row.path)

@@ -131,6 +131,15 @@ fn World.any_folder(self, choice: u8) -> Node {
   folders[Int(choice) % folders.size]
 }
 
+fn World.node_choice(self, path: Str) -> u8 {
+  u8(@nodes.find_where(node => node.path == path) else panic("there's no {path}"))
+}
+
+pub fn World.folder_choice(self, path: Str) -> u8 {
+  folders = @nodes.filter(node => node.size is none)
+  u8(folders.find_where(node => node.path == path) else panic("there's no {path}"))
+}
+
 pub fn World.at(self, path: Str) -> Node? { copy @nodes.first_where(node => node.path == path) }
 
 pub fn World.inside(self, folder: Node) -> List<Node> {
@@ -145,7 +154,7 @@ fn World.touch_parent(edit self, path: Str) {
 
 // Like ext4, this hands out the lowest free inode number. But if only some mounts make theirs up,
 // which of two namesakes they saw is a guess (NOTES.md), so each number is new.
-pub fn World.add(edit self, path: Str, size: Int?) {
+fn World.add(edit self, path: Str, size: Int?) {
   if @at(path) is not none { return }
   is_mixed = @mounts.of.any(mount => mount.style != @mounts.of[0].style)
     and @mounts.of.any(mount => not mount.style.has_true_inodes)
@@ -183,7 +192,7 @@ fn World.remove(edit self, path: Str) {
   @touch_parent(path)
 }
 
-pub fn World.move(edit self, from: Str, to: Str) {
+fn World.move(edit self, from: Str, to: Str) {
   if @at(to) is not none or is_under(to, from) { return }
   @touch_links(@nodes.filter(node => node.path == from))
   for edit node in @nodes {
@@ -197,14 +206,53 @@ pub fn World.move(edit self, from: Str, to: Str) {
   @touch_parent(to)
 }
 
+// From here to `apply` are the steps that a test can take by path. Each takes its own ticks.
+
+// Makes a file of this size, or with none, a folder.
+pub fn World.make(edit self, path: Str, size: Int? = none) {
+  @tick += 1
+  @add(path, size)
+}
+
+// Makes a file, and the folders that lead to it.
+pub fn World.write(edit self, path: Str, size: Int) {
+  var reached = "drive"
+  for name in path.trim_prefix("drive/").split('/') {
+    reached.add("/{name}")
+    @make(reached, if reached == path { size } else { none })
+  }
+}
+
+pub fn World.add_a_byte(edit self, path: Str) { @apply(:grow(@node_choice(path))) }
+
+pub fn World.delete(edit self, path: Str) { @apply(:remove(@node_choice(path))) }
+
+pub fn World.rename(edit self, from: Str, to: Str) {
+  @tick += 1
+  @move(from, to)
+}
+
+pub fn World.survey(edit self, who: Who, refused: [Str] = []) {
+  @apply(:look(Trip {
+    who,
+    troubles: refused.map(path => (@folder_choice(path), Trouble.refused)),
+  }))
+}
+
+// They have mounted just this folder.
+pub fn World.survey_submount(edit self, who: Who, path: Str) {
+  require @mounts.has_submounts
+
+  @apply(:look(Trip { who, start: @folder_choice(path), mounts_start: true }))
+}
+
+// Lets so much time pass that even an early visit begins after every change so far.
+pub fn World.wait(edit self) { @tick += 9 }
+
 // Replaces a folder with a copy of itself, which keeps its sizes and modification times.
 pub fn World.restore(edit self, path: Str) {
   originals = @nodes.filter(node => is_under(node.path, path)).sorted_by(node => copy node.path)
-  for node in originals {
-    @tick += 1
-    @add("drive/copy{node.path[path.size..]}", node.size)
-  }
-
+  for node in originals { @make("drive/copy{node.path[path.size..]}", node.size) }
   for edit node in @nodes {
     rest = node.path.strip_prefix("drive/copy") else continue
     original = originals.first_where(other => other.path == "{path}{rest}")
