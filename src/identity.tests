@@ -5,14 +5,14 @@ import ./comparison { Comparison }
 import ./totals
 import ./world { History, Mount, Mounts, Node, Style, Who, World, present_paths }
 
-// With submounts, no made-up inode number matches a real one by chance.
-fn mounts_for(ann: Style, bo: Style, has_own_path: Bool) -> Mounts {
+// Cy's mount is like Ann's.
+fn empty_drive(ann: Style, bo: Style, has_own_path: Bool) -> World {
   (usual, other) = (Mount { style: ann }, Mount { style: bo, has_own_path })
-  Mounts { of: [usual, other, usual], has_submounts: true }
+  World { mounts: Mounts { of: [usual, other, usual] }, avoids_chance_matches: true }
 }
 
 fn drive_with(bo: Style, files: [(Str, Int)]) -> World {
-  var drive = World { mounts: mounts_for(:with_births, bo, each(false, true)) }
+  var drive = empty_drive(:with_births, bo, each(false, true))
   for (path, size) in files { drive.write("drive/{path}", size) }
   drive
 }
@@ -49,10 +49,14 @@ test "or when he's just refused there" {
   expect drive.sums() == (3, 2, 12) and drive.news() == []
 }
 
+// Bo's survey, and the files that grow just before it.
+data Return { style: Style, has_own_path: Bool, refused: List<u8>, edits: List<u8> }
+
 // Ann surveys the whole drive after some of its changes, and after the last. One folder's entries
 // are like no other's, or Bo's mount might give nothing to go by.
-fn known_to_ann(steps: [world.Step], mounts: Mounts) -> World {
-  var drive = World { mounts }
+fn known_to_ann(steps: [world.Step], ann_has_births: Bool, visit: Return) -> World {
+  ann: Style = if ann_has_births { :with_births } else { :birthless }
+  var drive = empty_drive(ann, visit.style, visit.has_own_path)
   for path in ["a/a/a", "a/a/b", "a/b", "b/a", "b/c/a"] { drive.write("drive/{path}", 1) }
   drive.survey(:ann)
   for step in steps {
@@ -62,13 +66,6 @@ fn known_to_ann(steps: [world.Step], mounts: Mounts) -> World {
   drive.write("drive/notes/map", 1)
   drive.survey(:ann)
   drive
-}
-
-// Bo's survey, and the files that grow just before it.
-data Return { style: Style, has_own_path: Bool, refused: List<u8>, edits: List<u8> }
-
-fn Return.mounts(self, ann_has_births: Bool) -> Mounts {
-  mounts_for(if ann_has_births { :with_births } else { :birthless }, @style, @has_own_path)
 }
 
 fn chosen(nodes: [Node], choices: [u8]) -> List<Node> {
@@ -91,7 +88,7 @@ test "wherever a folder has been, it counts once when Bo finds it where Ann last
   ann_has_births: Bool,
   visit: Return,
 ) {
-  expect_bo_only_finds_edits(known_to_ann(history.list(), visit.mounts(ann_has_births)), visit)
+  expect_bo_only_finds_edits(known_to_ann(history.list(), ann_has_births, visit), visit)
 }
 
 test "a folder that's moved to the top doesn't put the drive inside itself" {
@@ -111,7 +108,8 @@ test "Bo's mount is put in its place, whatever has been moved into, out of or wi
   style: Style,
   has_mounted_all: Bool,
 ) {
-  var drive = World { mounts: mounts_for(:with_births, style, has_own_path: true) }
+  var drive = empty_drive(:with_births, style, has_own_path: true)
+  drive.mounts.has_submounts = true
   for folder in ["a", "a/a", "b/a", "b/c", "b/c/b", "c"] {
     for name in ["x", "y", "z"] { drive.write("drive/{folder}/{name}", 1) }
   }
@@ -139,7 +137,7 @@ test "even if moves to or from the top are all that there is to go by" (
   style: Style,
   is_undone: Bool,
 ) {
-  var drive = World { mounts: mounts_for(:with_births, style, has_own_path: false) }
+  var drive = empty_drive(:with_births, style, has_own_path: false)
   for number, choice in parents {
     drive.make("{drive.nodes[Int(choice) % drive.nodes.size].path}/{number}")
   }
@@ -167,6 +165,7 @@ test "even if moves to or from the top are all that there is to go by" (
 
 test "or if someone who has mounted just the moved folder connects the two" {
   var drive = drive_with(:unnumbered, [("teams/camp/a", 2), ("teams/camp/b", 2), ("readme", 2)])
+  drive.mounts.has_submounts = true
   drive.mounts.of[Int(Who.cy)].style = :made_up
   drive.survey(:ann)
   drive.rename("drive/teams/camp", "drive/camp")
@@ -194,7 +193,7 @@ test "whatever has been replaced by a copy, Bo's folders are the ones that Ann l
   ann_has_births: Bool,
   visit: Return,
 ) {
-  var drive = known_to_ann(history.list(), visit.mounts(ann_has_births))
+  var drive = known_to_ann(history.list(), ann_has_births, visit)
   for turn, choice in restored {
     for folder in chosen(drive.nodes.filter(node => node.id != 0 and node.size is none), [choice]) {
       drive.restore(folder.path)
@@ -215,7 +214,10 @@ test "or by another folder with the very same change time" {
   }
 
   visit = Return { style: :coarse, has_own_path: false, refused: [1], edits: [] }
-  expect_bo_only_finds_edits(known_to_ann(history.list(), visit.mounts(false)), visit)
+  expect_bo_only_finds_edits(
+    known_to_ann(history.list(), ann_has_births: false, visit: visit),
+    visit,
+  )
 }
 
 // The clinic may be restored, the one file in its private folder is swapped, and someone surveys.
@@ -225,11 +227,11 @@ test "whoever sees a copy first, a refusal neither erases a file nor brings one 
   turns: [Turn; 6],
   style: Style,
 ) {
-  var drive = World { mounts: mounts_for(:with_births, style, has_own_path: false) }
+  var drive = empty_drive(:with_births, style, has_own_path: false)
 
-  // This gives each copy new inode numbers. One that gets an earlier copy's looks just like that
-  // one put back, to a mount without birth times (README.md).
-  drive.mounts.of[Int(Who.cy)].style = :made_up
+  // A copy that gets an earlier copy's inode numbers looks just like that one put back, to a mount
+  // without birth times (README.md).
+  drive.has_fresh_inodes = true
   for path in ["notes/map", "clinic/a", "clinic/private/2026/0"] { drive.write("drive/{path}", 1) }
   drive.survey(:ann)
   var last_seen = 0, is_same_folder = true
@@ -272,7 +274,7 @@ test "however often its name and inode number are used again, a full survey leav
   fates: [Fate; 5],
   has_own_path: Bool,
 ) {
-  var drive = World { mounts: mounts_for(:with_births, :birthless, has_own_path) }, name = "a"
+  var drive = empty_drive(:with_births, :birthless, has_own_path), name = "a"
   for path in ["notes/map", "a/first"] { drive.write("drive/{path}", 1) }
   for at, fate in fates {
     if fate.is_replaced { drive.delete("drive/{name}") }
@@ -287,6 +289,7 @@ test "however often its name and inode number are used again, a full survey leav
 test "one untouched file places a mount, against all that's in a folder that was moved into it" {
   files: List<(Str, Int)> = [("readme", 2), ("funds/a", 2), ("funds/b", 2), ("teams/rota", 2)]
   var drive = drive_with(each(:unnumbered, :made_up, :coarse), files)
+  drive.mounts.has_submounts = true
   drive.survey(:ann)
   drive.rename("drive/funds", "drive/teams/funds")
   drive.survey_submount(:bo, "drive/teams")

@@ -104,8 +104,13 @@ pub fn Witness.has_measured(self, node: Node) -> Bool {
 // The names that each survey is told to skip. They take these in turn, as they begin.
 pub data Skips { in_turn: [List<Name>; 4] = [[], [], [], []] }
 
+// With `has_fresh_inodes`, no inode number is used twice. With `avoids_chance_matches`, a mount
+// that makes up its numbers and gives exact times has none that another gives. Some mixes of mounts
+// have those effects too.
 pub data World {
   mounts: Mounts,
+  has_fresh_inodes: Bool = false,
+  avoids_chance_matches: Bool = false,
   skips: Skips = Skips {},
   nodes: List<Node> = [
     Node { id: 0, path: "drive", inode: 1, size: none, modified: 0, changed: 0, placed: 0 },
@@ -152,13 +157,21 @@ fn World.touch_parent(edit self, path: Str) {
   }
 }
 
-// Like ext4, this hands out the lowest free inode number. But if only some mounts make theirs up,
-// which of two namesakes they saw is a guess (NOTES.md), so each number is new.
+// If only some mounts make their inode numbers up, which of two namesakes they saw is a guess
+// (NOTES.md).
+fn World.uses_fresh_inodes(self) -> Bool {
+  @has_fresh_inodes
+    or @mounts.of.any(mount => mount.style != @mounts.of[0].style)
+      and @mounts.of.any(mount => not mount.style.has_true_inodes)
+}
+
+// Between mounts of different folders, a chance match looks just like a real one (README.md).
+fn World.keeps_numbers_apart(self) -> Bool { @avoids_chance_matches or @mounts.has_submounts }
+
+// Like ext4, this hands out the lowest free inode number, unless each has to be fresh.
 fn World.add(edit self, path: Str, size: Int?) {
   if @at(path) is not none { return }
-  is_mixed = @mounts.of.any(mount => mount.style != @mounts.of[0].style)
-    and @mounts.of.any(mount => not mount.style.has_true_inodes)
-  var inode = if is_mixed { 1 + @tick } else { 1 }
+  var inode = if @uses_fresh_inodes() { 1 + @tick } else { 1 }
   while @nodes.any(node => node.inode == inode) { inode += 1 }
   @nodes.push(Node { id: @tick, path, inode, size, modified: @tick, changed: @tick, placed: @tick })
   @touch_parent(path)
@@ -290,9 +303,7 @@ fn World.details_of(self, node: Node, who: Who) -> Details {
 
   if not style.has_true_inodes {
     details.inode = 1 + node.id + Int(who)
-
-    // Between mounts of different folders, a chance match looks just like a real one (NOTES.md).
-    if style.has_exact_times and @mounts.has_submounts { details.inode += 1000 * (1 + Int(who)) }
+    if style.has_exact_times and @keeps_numbers_apart() { details.inode += 1000 * (1 + Int(who)) }
   } else if node.size is not none {
     details.links = @nodes.count(other => other.inode == node.inode)
   }
