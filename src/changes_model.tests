@@ -1,5 +1,6 @@
-// Compares the Changes section with a plain model of the ticket's words, which works from the drive
-// itself. Ann surveys all of it after any history, then it changes, and Bo surveys all of it.
+// Compares the Changes section with a plain model of "What has changed" in README.md, which works
+// from the drive itself. Ann surveys all of it after any history, then it changes, and Bo surveys
+// all of it.
 import ./bulletin
 import ./comparison { Comparison }
 import ./picture { Picture }
@@ -133,9 +134,8 @@ fn Days.lines(self) -> List<Text> {
   })
 }
 
-// The model takes the alignment to be right. Rarely it isn't, and then `list` is wrong too: a
-// folder is shown twice if a look without a birth time was taken for its predecessor, and a move is
-// missed if a folder with the very same change time has taken its path.
+// The model takes the alignment to be right. A few times in a million it isn't, by one of the two
+// mistakes that the next test shows. Both are among README.md's limits.
 fn is_aligned(picture: Picture, drive: World) -> Bool {
   births = picture.atlas.folders.filter_map(folder => {
     folder.looks.filter_map(look => look.visit.created).first()
@@ -145,12 +145,30 @@ fn is_aligned(picture: Picture, drive: World) -> Bool {
     and picture.rows.count(row => row.is_present()) == drive.nodes.size
 }
 
+fn surveyed_by_ann(steps: Steps) -> World {
+  var drive = History { steps, has_birth_times: true, has_overlaps: false }.play()
+  drive.survey(:ann)
+  drive
+}
+
+// If this fails because a mistake has been mended, take its excuse out of `is_aligned`.
+test "each mistake that is_aligned excuses still happens" {
+  // A refusal that gave no birth time is taken for the folder that had its name and inode number
+  // before, so the new one is shown twice.
+  taken_for_predecessor: Steps = :seeded(8558742917350275971, 4, 4)
+
+  // A moved folder is taken for two, when one with the very same change time has taken its path.
+  mixed_up_with_twin: Steps = :seeded(2609038196814296900, 4, 7)
+
+  drive = surveyed_by_ann(each(taken_for_predecessor, mixed_up_with_twin))
+  expect not is_aligned(drive.picture(), drive)
+}
+
 test "between two full surveys, the changes are just what happened" (
   history: History,
   later: Steps,
 ) {
-  var drive = History { ..history, has_birth_times: true, has_overlaps: false }.play()
-  drive.survey(:ann)
+  var drive = surveyed_by_ann(history.steps)
   before = copy drive
   for step in (History { ..history, steps: later }).list() {
     if step is not :look(_) { drive.apply(step) }

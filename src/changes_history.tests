@@ -1,4 +1,5 @@
-// Plays the random histories, and asks what has changed since some point in them.
+// Checks `changes` on the random histories, with partial surveys and any mounts, by asking what has
+// changed since some point in them. changes_model.tests has the exact answers for full surveys.
 import ./changes { Change }
 import ./comparison { Comparison }
 import ./folding
