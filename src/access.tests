@@ -36,12 +36,12 @@ test "the mode bits are read as the kernel reads them" {
   expect ann_for(guarded(2, shut)) is none
 }
 
-test "what happened outweighs the bits" {
+test "a person's own try at a folder outweighs its mode bits" {
   expect ann_for(guarded(2, open), [("x", guarded(2, open, each(:refused, :names_only)))]) is none
   expect ann_for(guarded(2, closed), [("x", guarded(2, closed, :listed))]) == :listed_before
 }
 
-test "but not once the permissions have changed" {
+test "a person's own try stops counting once the folder's permissions have changed" {
   opened = samples.Folder { ..guarded(2, open), changed: 5 }
   shut = samples.Folder { ..guarded(2, closed), changed: 5 }
   expect ann_for(opened, [("x", guarded(2, closed))]) == :permitted
@@ -53,7 +53,7 @@ test "permissions that only look different from another mount haven't changed" {
   expect ann_for(guarded(2, closed), [("x", guarded(2, open, :listed))]) == :listed_before
 }
 
-test "or once the person has joined a group" {
+test "a refusal stops counting once the person has joined a group" {
   var surveys = samples.in_turn([folder(1, [("x", guarded(2, (1, 7, 0o750)))])])
   expect ann_at("drive/x", surveys) is none
   surveys.push(samples.survey("ann", 50, folder(1, [("y", folder(3))], outcome: :passed)))
@@ -67,13 +67,13 @@ test "someone who always got past the same permissions probably will again" {
   expect ann_for(guarded(2, closed), [listed, ("z", guarded(4, closed))]) is none
 }
 
-test "the folders on the way have to let them through" {
+test "a person is sent to a folder only if those on the way let them through" {
   (mode, grounds) = each<(Int, Grounds?)>((0o700, none), (0o704, none), (0o701, :permitted))
   x = guarded(2, (1, 1, mode), :listed, [("inner", samples.refused(3))])
   expect ann_for(x, path: "drive/x/inner") == grounds
 }
 
-test "the path is the one on their own machine, and has to be under their mount" {
+test "a person is given the path on their own machine, which has to be under their mount" {
   north = folder(2, [("x", samples.refused(4))])
   surveys: List<Survey> = [
     samples.survey("ann", 0, folder(2), mount: "/media/n"),
@@ -95,7 +95,7 @@ test "a shut folder above is no obstacle to someone who has mounted what's insid
   expect ann_at("drive/shut/inner/x", surveys)?.path == "/media/inner/x"
 }
 
-test "a path on a machine that they used earlier says so" {
+test "a path on a machine that the person used earlier begins with its host" {
   north = folder(2, [("x", folder(4))])
   var surveys: List<Survey> = [
     samples.survey("ann", 0, folder(1, [("north", north)])),
@@ -105,7 +105,7 @@ test "a path on a machine that they used earlier says so" {
   expect ann_at("drive/north/x", surveys)?.path == "ann-pc:/drive/north/x"
 }
 
-test "but what they may do on one machine doesn't send them to another, which refused them" {
+test "what a person may do on one machine doesn't send them to another, which refused them" {
   var surveys: List<Survey> = [
     samples.survey("ann", 0, folder(1, [("x", guarded(2, (5, 5, 0o700))), ("y", folder(3))])),
     samples.survey("ann", 10, folder(3), mount: "/srv/y"),

@@ -41,7 +41,7 @@ test "a refused folder is the latest one that had its name" {
   expect aligned(tops) == [[0, 1], [0, 2], [0, 2]]
 }
 
-test "even if only someone with another mount has seen that one" {
+test "a refused folder is the latest with its name, even if only another mount has seen that one" {
   shut = Folder { inode: 2, outcome: :refused, changed: 5 }
   tops = [born(2), born(2, created: 2), shut].map(x => born(1, folders: [("x", x)]))
   var surveys = samples.in_turn(tops)
@@ -56,7 +56,7 @@ test "a folder that was renamed and then refused is still the same" {
     == [[0, 1], [0, 1]]
 }
 
-test "even if a removed folder had its new name and its inode number" {
+test "a renamed and refused folder isn't a removed one that had its new name and inode number" {
   shut = Folder { inode: 2, outcome: :refused, changed: 5 }
   tops = [("y", born(2)), ("x", Folder { ..born(2, created: 7), changed: 5 }), ("y", shut)]
   expect aligned(tops.map(((name, inner)) => born(1, folders: [(Text(name), inner)])))
@@ -142,7 +142,7 @@ test "a refused folder is the namesake with its inode number, before any other" 
     == [[0, 1], [0, 2], [0, 2]]
 }
 
-test "and the one that was last visited before it, whenever its survey began" {
+test "a refused folder is the namesake that was last visited before it, whenever its survey began" {
   shut = Folder { inode: 2, outcome: :refused, changed: 5 }
   tops = [born(2), shut, Folder { ..born(2, created: 2), changed: 3 }]
   var surveys = samples.in_turn(tops.map(x => born(1, folders: [("x", x)])))
@@ -167,7 +167,7 @@ test "folders with most of their entries in common are the same" {
   expect aligned([whole, holding(7, ["a", "d", "e"])]) == [[0, 1], [2]]
 }
 
-test "so are the folders above them, though a mount further down has joined some of those" {
+test "the folders above a match by contents are the same, though a lower mount has joined some" {
   north = [2, 5, 8].map(inode => plain(inode, inode, [("camp", holding(inode + 1, ["a"]))]))
   tops = [north[0], plain(4, 4, [("north", north[1])]), plain(7, 7, [("north", north[2])])]
   expect aligned(tops) == [[0, 1], [2, 0, 1], [2, 0, 1]]
@@ -223,7 +223,7 @@ test "entries that one survey skipped don't count against two folders being the 
   expect aligned([whole.skipping(["b"]), same.skipping(["c"])]) == [[0], [0]]
 }
 
-test "nor do they count for it" {
+test "entries that one survey skipped don't count for two folders being the same" {
   other = holding(7, ["a", "c", "d"]).skipping(["c"])
   expect aligned([holding(2, ["a", "b", "c"]), other]) == [[0], [1]]
 }

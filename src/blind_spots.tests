@@ -20,16 +20,16 @@ test "a folder that nobody listed is a blind spot" {
   expect spots([north, folder(2, outcome: :names_only)]) == ["drive/north names_only"]
 }
 
-test "one listing closes it, before or after the refusal" {
+test "one listing closes a blind spot, before or after the refusal" {
   expect spots([refused(2), folder(2)]).is_empty() and spots([folder(2), refused(2)]).is_empty()
 }
 
-test "it opens again if the folder is seen to have changed" {
+test "a listed folder is a blind spot again if it's seen to have changed" {
   expect spots([folder(2), samples.Folder { ..refused(2), changed: 5 }])
     == ["drive/north changed since ann"]
 }
 
-test "or if the listing is too old" {
+test "a listed folder is a blind spot again if the listing is too old" {
   expect spots([folder(2), refused(2)], at(1)) == ["drive/north too old from ann"]
   expect spots([folder(2), refused(2)], at(0)).is_empty()
 }

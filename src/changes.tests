@@ -102,7 +102,7 @@ test "what's new is added if an earlier listing was complete, and otherwise foun
     == ["{word}  drive/a  [10 bytes; bo]"]
 }
 
-test "a later listing that lacked it doesn't make it added" {
+test "a later listing that lacked a new entry doesn't make it added" {
   expect lines([folder(1, outcome: :refused), folder(1), with_files([("a", file(9))])])
     == ["found  drive/a  [10 bytes; cy]"]
 }
@@ -114,7 +114,7 @@ test "what was only hidden is found, even if its folder has changed since it was
     == ["found  drive/a  [10 bytes; cy]"]
 }
 
-test "so is what a later survey saw in an older state of its folder" {
+test "what a later survey saw in an older state of its folder is found" {
   expect lines_for(samples.in_turn([folder(1).changed_at(5), with_files([("a", file(9))])]))
     == ["found  drive/a  [10 bytes; bo]"]
 }
@@ -159,7 +159,7 @@ test "a folder's line stands for what's in it, and counts each file once" {
   expect lines([full], earlier: 0) == ["found  drive/  [3 files, 15 bytes; ann]"]
 }
 
-test "but not for a folder that was moved into it, or for what's new in that" {
+test "a folder's line doesn't stand for one that was moved into it, or for what's new in that" {
   grown = Folder { ..clinic, files: [("list", file(9)), ("new", file(8, 1))], changed: 5 }
   expect lines([
     folder(1, [("clinic", clinic)]),
@@ -226,7 +226,7 @@ test "whole seconds can't show that a file has moved, unless both sightings show
     }
 }
 
-test "if its old name hasn't gone, it has moved only if neither sighting shows a link" {
+test "a file whose old name hasn't gone has moved only if neither sighting shows a link" {
   (first, second) = (each(file(9), linked(9)), each(file(9), linked(9)))
   after = Folder { ..with_files([("b", renamed(second))]), outcome: :unsettled }
   expect lines([with_files([("a", first)]), after])
@@ -244,7 +244,7 @@ test "a second name that a survey finds beside the first is a link, even if the 
   ])) == ["found  drive/hr/b  [10 bytes; bo]"]
 }
 
-test "and so is one that's only found, with the same change time as before" {
+test "a second name that's only found, with the same change time as before, isn't a move" {
   before = folder(1, [("hr", folder(2, outcome: :refused))], [("a", file(9))])
   (entry, line) = each(
     (file(9), "found  drive/hr/b  [10 bytes; bo]"),
@@ -254,7 +254,7 @@ test "and so is one that's only found, with the same change time as before" {
   expect lines([before, after]) == [line]
 }
 
-test "but a file has moved along with a folder that has no birth time, and has changed" {
+test "a file is moved when its folder has moved and changed, and has no birth time" {
   (funds, shut) = (Folder { inode: 3, files: [("a", file(9))] }, folder(2, outcome: :refused))
   after = folder(2, [("money", funds.changed_at(5))])
   expect lines([
@@ -316,7 +316,7 @@ test "two files that change names have both moved, though they look alike" {
   ]) == ["moved  drive/a  [to drive/b; bo]", "moved  drive/b  [to drive/a; bo]"]
 }
 
-test "but not if only a mount's inode numbers differ" {
+test "files haven't changed names if only a mount's inode numbers differ" {
   expect lines([
     with_files([("a", file(8)), ("b", file(9))]),
     with_files([("a", file(9)), ("b", file(10))]),
@@ -362,7 +362,7 @@ test "an entry of two pieces that turn out to be one has one line, by its last d
     == ["changed  drive/b  [15 to 20 bytes; cy]", "gone  drive/c  [10 bytes; cy]"]
 }
 
-test "even if one of them had only its name" {
+test "an entry of two pieces that turn out to be one has one line, even if one had only its name" {
   surveys = overlapping(
     folder(1, [("a", clinic)]),
     names_only([("a", Entry { kind: :folder })]),

@@ -45,7 +45,7 @@ fn mixes_up_folders(drive: World, picture: Picture) -> Bool {
 }
 
 // Whole seconds can't show that nothing has changed.
-test "even if a server hides files from one survey" (
+test "on a drive that stays as it is, things are only found, even if a survey had files hidden" (
   history: History,
   mounts: Mounts,
   choices: [u8; 2],

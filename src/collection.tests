@@ -25,7 +25,7 @@ test "a changed byte never changes a survey" (position: u16, byte: u8) {
   expect read_back == one("ann", 0)
 }
 
-test "other files are rejected" {
+test "a file that isn't a well-formed survey file is rejected" {
   expect decode(each("", "hello")) fails :not_surveys
   expect decode(gzip.compress("hello")) fails :not_surveys
   expect decode(gzip.compress("{heading}\n[]\n")) fails :bad_survey(_)

@@ -59,14 +59,14 @@ test "a later look that saw an older state shows a wrong clock" {
   expect between(holding(0, version(20, 5)), holding(0, file(2))) == ["drive/x backwards"]
 }
 
-test "even if someone was refused between the two" {
+test "an older state shows a wrong clock, even if someone was refused between the two looks" {
   names: List<(Text, Entry)> = [("x", Entry { kind: :file })]
   expect among([holding(5, file(2)), refused(1), holding(0)]) == ["drive backwards"]
   expect among([holding(0, version(20, 5)), folder(1, [], names, :names_only), holding(0, file(2))])
     == ["drive/x backwards"]
 }
 
-test "unless the folder wasn't opened, since its details are then from earlier in the survey" {
+test "an older state of a folder that wasn't opened doesn't show a wrong clock" {
   expect between(holding(5), folder(1, outcome: each(:refused, :failed))).is_empty()
 }
 
@@ -78,7 +78,7 @@ test "a file or a folder can't be in two places" {
   expect between(before, after) == [`drive/b/x two_places("drive/a/x")`]
 }
 
-test "but a hard link can" {
+test "a file with a hard link can be in two places" {
   linked = Entry { kind: :file, details: Details { ..samples.details(4), links: 2 } }
   before = folder(1, [("a", refused(2)), ("b", folder(3, files: [("x", linked)]))])
   after = folder(1, [("a", folder(2, files: [("x", linked)])), ("b", refused(3))])
@@ -98,7 +98,7 @@ test "an entry that the change time keeps is disputed, even if the inode numbers
     == ["drive/a/x {conflict}"]
 }
 
-test "so is a folder that it keeps, whose name someone saw on another" {
+test "a folder that the change time keeps is disputed, when someone saw its name on another" {
   (before, after) = (folder(1, [("x", folder(2))]), folder(1, [("x", folder(3))]))
   expect between(before, after) == ["drive/x unexplained"]
   expect between(before.changed_at(5), after) == ["drive backwards"]

@@ -17,7 +17,7 @@ test "only a complete listing shows that an entry is gone" (outcome: Outcome) {
   expect judge([saw(0), look(5, outcome)], "x") == Verdict { source: 0, gone_by }
 }
 
-test "a listing that's earlier, or at the same time, doesn't" {
+test "a listing from before a sighting, or from the same time, doesn't show that an entry is gone" {
   expect judge([saw(5), look(each(0, 4, 5, 6), :listed)], "x")
     == Verdict { source: 0, gone_by: none }
 }
@@ -35,7 +35,7 @@ test "refused details leave the earlier ones" {
   expect judge([saw(0), name_only], "x")?.source == 0
 }
 
-test "but not the details of something that was removed or replaced" {
+test "refused details don't leave the earlier ones of something that was removed or replaced" {
   expect judge([saw(0), look(9, :names_only, Entry { kind: :folder })], "x")?.source == 1
   name_only = look(9, :names_only, Entry { kind: :file })
   expect judge([saw(0), look(5, :listed), name_only], "x")?.source == 2
@@ -51,25 +51,25 @@ fn is_gone(sighting: Look, listing: Look) -> Bool {
   judge([sighting, listing], "x")?.gone_by is not none
 }
 
-test "a listing has to be newer by the folder's change time too" {
+test "to show that an entry is gone, a listing has to be newer by the folder's change time too" {
   (sighting, listing) = (changed(saw(0), 3), look(5, each(:listed, :names_only)))
   expect is_gone(sighting, each(changed(listing, 4, 0), changed(listing, 3, 6000)))
   expect not is_gone(sighting, changed(listing, 3, each(4000, 5000, 5100)))
   expect not is_gone(sighting, changed(listing, 2, each(0, 9000)))
 }
 
-test "times that agree only to the whole second show nothing" {
+test "change times that agree only to the whole second don't hold a listing back" {
   (first, second) = each((0, 0), (0, 5000), (5000, 0))
   expect is_gone(changed(saw(0), 3, first), changed(look(5, :listed), 3, second))
 }
 
-test "nor does a sighting for which the folder may not have held still" {
+test "a sighting for which the folder may not have held still doesn't hold a listing back" {
   outcome = each<Outcome>(:listed, :names_only, :passed, :unsettled, :failed)
   expect is_gone(changed(look(0, outcome, file(2)), 3), changed(look(5, :listed), 3))
     == (outcome is :unsettled | :failed)
 }
 
-test "an earlier time may be another folder's, but only if everything points that way" {
+test "an earlier change time may be another folder's, but only if everything points that way" {
   var sighting = changed(saw(0), 3), listing = changed(look(5, :listed), 2)
   listing.visit.details.inode = 7
   expect is_gone(sighting, listing)

@@ -17,7 +17,9 @@ test "whatever has been seen where it is now is in the picture" (history: Histor
   }
 }
 
-test "if the surveys took turns, it's there at its path, once" (history: History) {
+test "if the surveys took turns, what has been seen where it is now is at its path, once" (
+  history: History,
+) {
   drive = History { ..history, has_overlaps: false }.play()
   present = present_paths(drive.picture())
   for node in drive.nodes {
@@ -34,7 +36,7 @@ test "a full survey puts the drive's own piece right" (history: History) {
   expect contradictions.find(picture).all(found => found.conflict is :simultaneous | :two_places(_))
 }
 
-test "if every survey started at the top, it leaves no other piece" (
+test "if every survey started at the top, a full survey leaves no piece but the drive's" (
   steps: world.Steps,
   has_birth_times: Bool,
 ) {
@@ -55,7 +57,7 @@ fn was_started_in(drive: World, folder: world.Node) -> Bool {
   })
 }
 
-test "otherwise, a survey has started in each piece that it leaves missing" (history: History) {
+test "a full survey leaves a missing piece only if a survey has started in it" (history: History) {
   var drive = history.play()
   drive.survey(:cy)
   picture = drive.picture()
@@ -68,7 +70,7 @@ test "otherwise, a survey has started in each piece that it leaves missing" (his
   }
 }
 
-test "if the surveys took turns, it leaves just what's there" (history: History) {
+test "if the surveys took turns, a full survey leaves just what's there" (history: History) {
   var drive = History { ..history, has_overlaps: false }.play()
   drive.survey(:cy)
   picture = drive.picture()
@@ -84,7 +86,9 @@ test "if the surveys took turns, it leaves just what's there" (history: History)
 
 // Moving a folder leaves the change times of those inside it, which may be older than the ones that
 // they replace.
-test "even if a tree was replaced by an older one that nobody had seen" (has_birth_times: Bool) {
+test "a full survey leaves just what's there, after a tree is replaced by an older, unseen one" (
+  has_birth_times: Bool,
+) {
   var drive = History { steps: :these([]), has_birth_times, has_overlaps: false }.play()
   for path in ["b/b", "a/c", "b/b/c"] { drive.make("drive/{path}") }
   drive.make("drive/a/c/a", 1)

@@ -43,7 +43,7 @@ test "a folder that was once renamed counts once, when Bo's mount makes up inode
   expect drive.sums() == (3, 2, 22) and drive.news() == ["changed drive/money/ledger"]
 }
 
-test "or when he's just refused there" {
+test "a folder that was once renamed counts once, when Bo is refused there with made-up numbers" {
   var drive = after_a_rename()
   drive.survey(:bo, refused: ["drive/money"])
   expect drive.sums() == (3, 2, 12) and drive.news() == []
@@ -131,7 +131,7 @@ test "Bo's mount is put in its place, whatever has been moved into, out of or wi
 }
 
 // Each folder has a name of its own, and only those with nothing else in them have files.
-test "even if moves to or from the top are all that there is to go by" (
+test "Bo's mount is put in its place, even if moves to or from the top are all there is to go by" (
   parents: [u8; 5],
   moved: List<u8>,
   style: Style,
@@ -163,7 +163,7 @@ test "even if moves to or from the top are all that there is to go by" (
   expect present_paths(drive.picture()) == drive.paths()
 }
 
-test "or if someone who has mounted just the moved folder connects the two" {
+test "Bo's mount is put in its place, when Cy's mount of a moved folder connects it to Ann's" {
   var drive = drive_with(:unnumbered, [("teams/camp/a", 2), ("teams/camp/b", 2), ("readme", 2)])
   drive.mounts.has_submounts = true
   drive.mounts.of[Int(Who.cy)].style = :made_up
@@ -206,7 +206,7 @@ test "whatever has been replaced by a copy, Bo's folders are the ones that Ann l
   expect_bo_only_finds_edits(drive, visit)
 }
 
-test "or by another folder with the very same change time" {
+test "Bo's folder is the one that Ann last saw, though it replaced one with the same change time" {
   history = History {
     steps: :seeded(34359739367, 5, 4),
     has_birth_times: false,
@@ -270,7 +270,7 @@ test "a new folder with an old one's name and inode number counts once when it's
 // What becomes of the only folder beside the notes, before someone lists everything.
 data Fate { is_replaced: Bool, name: world.Name, has_grown: Bool, is_bos: Bool }
 
-test "however often its name and inode number are used again, a full survey leaves it there once" (
+test "a full survey shows a folder once, however often its name and inode number are used again" (
   fates: [Fate; 5],
   has_own_path: Bool,
 ) {

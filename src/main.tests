@@ -60,7 +60,7 @@ test "another kind of file is neither read nor overwritten" with scenarios {
   })
 }
 
-test "mistakes on the command line" with scenarios {
+test "a missing folder exits with 1, and a mistake on the command line with 2" with scenarios {
   with_drive(() => {
     expect run_command("survey nowhere --by ann -o a")
       == CommandResult { exit_code: 1, stderr: "onepicture: \"nowhere\": no such file or folder\n" }

@@ -36,7 +36,7 @@ test "on a drive that stays as it is, nothing that anyone saw is lost" (
   }
 }
 
-test "and if their surveys are joined, it has one row and no dispute" (
+test "if the surveys of an unchanged drive are joined, each entry has one row and no dispute" (
   history: History,
   mounts: Mounts,
 ) {
@@ -113,7 +113,7 @@ test "with true inode numbers, what has been seen where it is now is kept, throu
 // The only folder below the top may be replaced, and then gains a file and is surveyed.
 data Turn { is_replaced: Bool, added: world.Name, who: Who, is_refused: Bool }
 
-test "even in a folder that's replaced again and again, when Bo's mount can't tell" (
+test "what's seen is kept in a folder that's replaced again and again, when Bo's mount can't tell" (
   turns: [Turn; 5],
 ) {
   (born, unborn) = (Mount { style: :with_births }, Mount { style: :birthless })
@@ -134,11 +134,14 @@ test "even in a folder that's replaced again and again, when Bo's mount can't te
 // Made-up inode numbers can't show that a folder was moved or replaced. Nor can they tell it from
 // one with the same entries, which matters if it has links to the other's files, or is mounted by
 // itself.
-test "with made-up ones, it's kept as the drive grows" (history: History, mounts: Mounts) {
+test "with made-up inode numbers, what has been seen is kept as the drive grows" (
+  history: History,
+  mounts: Mounts,
+) {
   expect_seen_are_kept(history.only_growing().play(Mounts { ..mounts, has_submounts: false }))
 }
 
-test "a full survey that joins them all leaves just what's there" (
+test "a full survey that joins all the mounts leaves just what's there" (
   history: History,
   mounts: Mounts,
 ) {

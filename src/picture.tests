@@ -22,7 +22,7 @@ test "a refusal leaves what someone else saw, even under a new name" {
   expect found.has("drive/{name} bo") and found.has("drive/{name}/map ann")
 }
 
-test "and on a mount that gives birth times, but numbers all except its top afresh" {
+test "a refusal leaves what was seen, on a mount with birth times that renumbers all but its top" {
   north = samples.Folder { ..folder(2, [("camp", refused(13))]), inode: 12 }
   found = rows([
     folder(1, [("north", folder(2, [("camp", with_map(3))]))]),
@@ -31,7 +31,7 @@ test "and on a mount that gives birth times, but numbers all except its top afre
   expect found == ["drive bo", "drive/north bo", "drive/north/camp bo", "drive/north/camp/map ann"]
 }
 
-test "and if they saw it without birth times, in a folder with an older one's name and number" {
+test "a refusal leaves what was seen without birth times, under an older folder's name and number" {
   unborn = samples.Folder { ..with_map(2), created: none, changed: 8 }
   shut = samples.Folder { ..refused(2), created: 7, changed: 9 }
   found = rows([folder(2), unborn, shut].map(north => folder(1, [("north", north)])))
@@ -59,19 +59,19 @@ test "a replaced folder is gone by the look that shows it, and not by an earlier
   expect found.last() == "drive/north/map ann, gone says cy"
 }
 
-test "or by the listing that first lacked its name" {
+test "a replaced folder is gone by the listing that first lacked its name" {
   emptied = folder(1, outcome: each(:listed, :names_only))
   found = rows([folder(1, [("north", with_map(2))]), emptied, folder(1, [("north", folder(3))])])
   expect found.last() == "drive/north/map ann, gone says bo"
 }
 
-test "but not by a look at an older state, whatever that found under the name" {
+test "a folder isn't gone by a look at an older state, whatever that found under the name" {
   older = each(folder(1, [("north", folder(3))]), folder(1, files: [("north", file(3))]))
   expect rows([folder(1, [("north", with_map(2))]).changed_at(99), older]).last()
     == "drive/north/map ann"
 }
 
-test "nor by a listing that only hid its name" {
+test "a replaced folder isn't gone by a listing that only hid its name" {
   name_only = folder(1, files: [("north", Entry { kind: :folder })], outcome: :names_only)
   found = rows([
     folder(1, [("north", with_map(2))]),
@@ -154,19 +154,19 @@ test "a folder that's surveyed after it went missing is a piece of its own" {
   expect rows([whole, with_map(2), folder(1)])[2] == "drive/north/map bo, gone says cy"
 }
 
-test "a failure to open it doesn't bring it back" {
+test "a failure to open a missing folder doesn't bring it back" {
   failure = samples.Folder { inode: 2, outcome: :failed }
   expect rows([folder(1, [("north", with_map(2))]), folder(1), failure])
     == ["drive bo", "drive/north ann, gone says bo", "drive/north/map ann, gone says bo"]
 }
 
-test "but what was seen in it is kept, even if that look then failed" {
+test "what's seen in a folder after it went missing stays, even if that look then failed" {
   cut_short = folder(2, files: [("map", file(9))], outcome: :failed)
   expect rows([folder(1, [("north", with_map(2))]), folder(1), cut_short])[2..]
     == ["drive (2) cy", "drive (2)/map cy"]
 }
 
-test "so is what was seen in it at the same time as it was missed" {
+test "what's seen in a folder at the same time as it's missed stays" {
   ann = samples.survey("ann", 0, folder(1, [("north", with_map(2))]))
   bo = samples.survey("bo", 10, folder(1).changed_at(5))
   cy = samples.survey("cy", each(9, 10, 11), with_map(2))
@@ -237,12 +237,12 @@ test "a piece that a walk came upon goes by a complete listing, and no other loo
   expect is_left_after([by_cy(30, folder(1, outcome: outcome))]) == not outcome.is_complete
 }
 
-test "which has to begin after its last sighting" {
+test "a piece that a walk came upon goes only by a listing that began after its last sighting" {
   expect is_left_after([]) and is_left_after([by_cy(each(15, 21), folder(1))])
   expect not is_left_after([by_cy(22, folder(1))])
 }
 
-test "and may find something else in its place, but can't skip that or be of an older state" {
+test "a piece goes when something else has its place, but not by a skip or an older state" {
   expect not is_left_after([
     by_cy(30, each(holding_old(folder(7)), folder(1, files: [("old", Entry { kind: :link })]))),
   ])
@@ -250,7 +250,7 @@ test "and may find something else in its place, but can't skip that or be of an 
   expect is_left_after([samples.survey("cy", 30, folder(1))])
 }
 
-test "it stays if a survey has started anywhere in it since it went missing" {
+test "a piece stays if a survey has started anywhere in it since it went missing" {
   start = each(
     folder(3, outcome: :refused),
     with_map(4),

@@ -38,15 +38,15 @@ test "a folder is kept for a refusal of either kind, and for no other trouble" (
     == if outcome is :refused | :names_only { 1 } else { 0 }
 }
 
-test "not if nothing was seen in it" {
+test "a folder isn't kept if nothing was seen in it" {
   expect guesses([[("funds", each(plain(2), shut(2)))], [("money", shut(3))]]).is_empty()
 }
 
-test "not for a refusal in a later survey than the one that missed it" {
+test "a folder isn't kept for a refusal in a later survey than the one that missed it" {
   expect guesses([[("funds", funds)], [], [("money", shut(3))]]).is_empty()
 }
 
-test "not if the refused folder was seen beside it, though it was visited afterward" {
+test "a folder isn't kept if the refused one was seen beside it, though visited afterward" {
   var surveys = surveys_of([[("funds", funds), ("money", shut(3))], [("money", shut(3))]])
   for at, edit visit in surveys[0].visits {
     visit.span = Span { began: samples.at(2 * at), ended: samples.at(2 * at + 1) }
@@ -55,7 +55,7 @@ test "not if the refused folder was seen beside it, though it was visited afterw
   expect guesses_in(surveys).is_empty()
 }
 
-test "or if just their names were seen together" {
+test "a folder isn't kept if just its name and the refused one's were seen together" {
   var surveys = surveys_of([[("funds", funds)], [], [("money", shut(3))]])
   edit top = surveys[1].visits[0]
   top.outcome = :names_only
@@ -75,7 +75,7 @@ test "birth times tell two folders apart only if both have one, and they differ"
   expect found.is_empty() == (before == 1 and after == 2)
 }
 
-test "nor if it was last read without one, and may by then have been the newer folder" {
+test "a folder that was last read with no birth time may be any that had been born by then" {
   (changed, created, is_kept) = each((8, 7, true), (8, 9, false), (6, 5, false))
   found = guesses([
     [("funds", samples.Folder { ..funds, created: 1, changed: 6 })],
@@ -85,7 +85,7 @@ test "nor if it was last read without one, and may by then have been the newer f
   expect found.size == if is_kept { 1 } else { 0 }
 }
 
-test "it's the first by path that's new, still there and not yet listed" {
+test "a kept folder may now be the first by path that's new, still there and not yet listed" {
   before: List<Named> = [("a", shut(3)), ("funds", funds)]
   after: List<Named> = [("d", shut(6)), ("c", shut(5)), ("b", shut(4)), ("a", shut(3))]
   expect guesses([before, after]) == ["drive/funds is drive/b"]
@@ -93,7 +93,7 @@ test "it's the first by path that's new, still there and not yet listed" {
   expect guesses([before, after, [("b", plain(4)), ("d", plain(6))]]).is_empty()
 }
 
-test "what it may now be can be inside another folder that's kept" {
+test "what a kept folder may now be can be inside another that's kept" {
   expect guesses([
     [("funds", funds), ("team", plain(3))],
     [("team", plain(3, [("money", shut(4))]).changed_at(50))],
@@ -101,7 +101,7 @@ test "what it may now be can be inside another folder that's kept" {
   ]) == ["drive/funds is team/money", "drive/team is drive/crew"]
 }
 
-test "it's kept once and whole, with no blind spots, even if it was only passed through" {
+test "a folder is kept once and whole, with no blind spots, even if it was only passed through" {
   outer = plain(3, [("funds", plain(2, [("old", shut(4))]))], each(:listed, :passed))
   picture = Picture.of(surveys_of([[("team", outer)], [("b", shut(5)), ("c", shut(6))]]))
   expect picture.rows.filter(row => row.is_present()).map(row => copy row.path)
@@ -120,7 +120,7 @@ test "kept folders of one name are numbered" {
     == ["drive", "funds", "funds (2)", "funds (3)"]
 }
 
-test "a folder in it that has been visited since is still a piece of its own" {
+test "a folder in a kept one is a piece of its own, if it has been visited since" {
   var surveys = surveys_of([[("team", plain(3, [("old", shut(4))]))], [("crew", shut(5))]])
   picture = Picture.of(surveys + [samples.survey("cy", 20, shut(4), mount: "/old")])
   expect blind_spots.find(picture, none).map(spot => copy picture.rows[spot.row].path)

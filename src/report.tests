@@ -31,7 +31,7 @@ fn relief() -> Picture {
   ])
 }
 
-test "a whole report" {
+test "a whole report has its five sections, word for word" {
   expect render(relief(), at(600), 1, none) == """
     Surveys
       ann, 2027-01-15T08:00:00Z (10m ago), from ann-pc:/drive: 2 folders listed, 4 refused
@@ -153,7 +153,7 @@ test "an unzipped file that has moved counts once" {
     .contains("drive/inbox/map: also seen at drive/clinic/map, so it has probably moved\n")
 }
 
-test "but a copy that kept its modification time is another file" {
+test "a copy that kept its modification time counts as another file" {
   expect map_in_clinic(5).contains("3 folders, 2 files, 200 bytes\n")
   expect map_in_clinic(5).contains("Contradictions\n  none\n")
 }
@@ -241,7 +241,7 @@ test "a folder that may have been renamed keeps what was seen in it" {
     """)
 }
 
-test "until the folder that it may be has been listed" {
+test "a kept folder is gone once the folder that it may be has been listed" {
   whole = folder(2, files: [ledger, ("new", file(6, 5))])
   picture = after_funds([with_money(folder(2, outcome: :refused)), with_money(whole)])
   expect listed(picture)[1..3] == [
@@ -251,7 +251,7 @@ test "until the folder that it may be has been listed" {
   expect reported(picture).contains("drive/ is ann-pc:/drive\n  2 folders, 3 files, 115 bytes\n")
 }
 
-test "it's gone if nobody was refused, or if birth times tell the two apart" {
+test "a missing folder is gone if nobody was refused, or if birth times tell it from the new one" {
   (picture, counts) = each(
     (after_funds([drive_with([], 5)]), "1 folder"),
     (after_funds([with_money(folder(3, outcome: :refused))], has_births: true), "2 folders"),
@@ -303,7 +303,7 @@ test "nobody is sent to a folder that they skipped, even after they've surveyed 
     """
 }
 
-test "it goes to someone else who can reach it" {
+test "a folder that someone skips goes to someone else who can reach it" {
   shared = Permissions { ..anns_own, mode: 0o750 }
   cy = outsider("cy", 20, 1001, just_inbox())
   expect plan_for([bos_refusal(shared), anns_skip(10), cy]) == """
@@ -314,7 +314,7 @@ test "it goes to someone else who can reach it" {
     """
 }
 
-test "nor are they given what's in it, though they listed that before" {
+test "nobody is given what's in a folder that they skip, though they listed that before" {
   top = folder(1, [("clinic", clinic_with(patients()))])
   skipping = folder(1, [("clinic", folder(2).skipping(["patients"]))])
   expect plan_for([samples.survey("ann", 0, top), samples.survey("ann", 10, skipping)], 0s) == """
@@ -329,7 +329,7 @@ test "nor are they given what's in it, though they listed that before" {
     """
 }
 
-test "a later survey of theirs that tries the folder ends that" {
+test "someone is given a folder that they skipped once a later survey of theirs has tried it" {
   full = samples.survey("ann", 20, beside_inbox(clinic_with(patients())))
   expect plan_for([bos_refusal(), anns_skip(10), full], 0s) == """
       ann, on ann-pc, can probably cover 5 blind spots:

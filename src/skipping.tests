@@ -44,14 +44,16 @@ test "everyone who skips a folder or one above it is named once, in order" {
   ]) == ["drive/patients: bo cy", "drive/patients/year: ann bo cy"]
 }
 
-test "any later try of their own ends a skip, but passing through doesn't" (outcome: Outcome) {
+test "any later try by the same person ends a skip, but passing through doesn't" (
+  outcome: Outcome,
+) {
   later = sight("ann", "patients", folder(2, outcome: outcome))
   expect skipped([skip("ann"), later]).is_empty() == (outcome is not :passed)
   expect skipped([later, skip("ann")]) == ["drive/patients: ann"]
   expect skipped([skip("ann"), later, skip("ann")]) == ["drive/patients: ann"]
 }
 
-test "it may be on another machine or account, but has to have begun later" {
+test "the try that ends a skip may be on another machine or account, but has to have begun later" {
   var surveys = surveys_of([skip("ann"), sight("ann", "patients", folder(2))])
   surveys[1].by = survey.Surveyor { name: "ann", host: "laptop", user: 5, groups: [5] }
   expect skipped_in(surveys).is_empty()
@@ -64,14 +66,14 @@ test "a skip follows the folder to a new name" {
     == ["drive/old: ann"]
 }
 
-test "but not one that had already left" {
+test "a skip doesn't follow a folder that had already left" {
   before = sight("bo", "patients", folder(2))
   moved = sight("bo", "attic", folder(5, [("old", folder(2))]))
   expect skipped([before, moved, Turn { ..skip("ann"), folders: [("attic", refused(5))] }]) == []
   expect skipped([before, Turn { ..skip("ann"), folders: moved.folders }]) == []
 }
 
-test "it still counts when the folder above is restored from a copy" {
+test "a skip still counts when the folder above is restored from a copy" {
   expect skipped([
     sight("ann", "clinic", folder(2).skipping(["patients"])),
     sight("bo", "clinic", folder(4, [("patients", refused(5))])),

@@ -19,7 +19,7 @@ test "on a drive that stays as it is, skipping loses nothing and changes nothing
   expect changes.find(compared).all(change => change.word is :found)
 }
 
-test "and the surveys add up to just what they saw, with no dispute" (
+test "surveys that skip on an unchanged drive add up to just what they saw, with no dispute" (
   history: History,
   skips: Skips,
 ) {

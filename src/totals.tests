@@ -10,14 +10,14 @@ test "an overlap counts once, at its latest size" {
     == Totals { folders: 2, files: 2, bytes: 25 }
 }
 
-test "even if one mount gives times less finely than the other" {
+test "an overlap counts once, even if one mount gives times less finely than the other" {
   whole = folder(1, [("north", folder(2, files: [("map", file(3))]))])
   var surveys = samples.in_turn([whole, whole])
   surveys[1] = samples.coarsened(surveys[1])
   expect add_up(Picture.of(surveys).rows) == Totals { folders: 2, files: 1, bytes: 10 }
 }
 
-test "or gives birth times and makes up its inode numbers" {
+test "an overlap counts once, even if one mount gives birth times and makes up its inode numbers" {
   tops = [0, 100].map(offset => {
     north = Folder { ..folder(2, files: [("map", file(offset + 3))]), inode: offset + 2 }
     Folder { ..folder(1, [("north", north)]), inode: offset + 1 }
@@ -61,7 +61,7 @@ test "with times in whole seconds, only hard links are taken for one file" {
   expect files_from([(each(1, 2), 0), (1, each(0, 5000))]) == 2
 }
 
-test "unless both sightings give a finer change time" {
+test "a file that was modified on a whole second counts once, if its change times are finer" {
   expect files_from([(each(1, 2), 5000), (1, 9000)]) == 1
   expect files_from([(1, 9000), (2, 0), (2, 5000)]) == 1
 }
