@@ -1,27 +1,12 @@
 #!/bin/sh
 # Runs the built program, $PROGRAM, on real trees that Ann surveys before some time and Bo after it.
 # The saved surveys are edited to stand for other mounts and servers.
-set -eu
-
-# Root is never refused, so it gives up the capabilities that override permissions.
-limited=""
-if [ "$(id -u)" = 0 ]; then
-  limited="setpriv --bounding-set=-dac_override,-dac_read_search"
-  if ! $limited true; then
-    echo "root can't be made subject to permissions here" > "$SKIP_FILE"
-    exit 0
-  fi
-fi
-if [ "$(stat -c %W .)" = 0 ]; then
-  echo "this file system gives no birth times" > "$SKIP_FILE"
-  exit 0
-fi
-top=$(pwd)
-trap 'chmod -R u+rwx "$top"' EXIT
+. "$(dirname "$0")/common.sh"
+need_refusals
+need_birth_times
 
 begin() { mkdir "$top/$1" && cd "$top/$1"; }
 put() { mkdir -p "drive/$(dirname "$1")" && head -c "$2" /dev/zero > "drive/$1"; }
-edit() { zcat "$1" | sed -E "$2" | gzip > edited && mv edited "$1"; }
 survey() { $limited "$PROGRAM" survey "$2" --by "$1" --out "$1" > /dev/null; }
 
 # The pauses give the next change a time of its own.

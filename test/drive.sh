@@ -1,22 +1,9 @@
 #!/bin/sh
 # Runs the built program, $PROGRAM, on a real tree with real refusals.
-set -eu
-
-# Root is never refused, so it gives up the capabilities that override permissions.
-limited=""
-if [ "$(id -u)" = 0 ]; then
-  limited="setpriv --bounding-set=-dac_override,-dac_read_search"
-  if ! $limited true; then
-    echo "root can't be made subject to permissions here" > "$SKIP_FILE"
-    exit 0
-  fi
-fi
-trap 'chmod -R u+rwx drive' EXIT
+. "$(dirname "$0")/common.sh"
+need_refusals
 
 survey() { $limited "$PROGRAM" survey "$2" --by "$1" --out "$1.survey" > out; }
-run() { "$PROGRAM" "$@" > out; }
-has() { grep -qE -- "$1" out || { echo "expected /$1/ in:"; cat out; exit 1; }; }
-lacks() { if grep -qE -- "$1" out; then echo "didn't expect /$1/ in:"; cat out; exit 1; fi; }
 state() { find drive -printf '%p %i %s %m %T@ %C@\n' | sort; }
 
 mkdir -p drive/clinic/stock drive/camps/north drive/funds drive/staff/drivers
@@ -84,9 +71,9 @@ has '^file .* ann +5 +drive/ward/patients$'
 run report ./*.survey
 has 'drive/ward: changed since it was listed by ann'
 
-"$PROGRAM" combine ann.survey bo.survey cy.survey di.survey --out first > out
-"$PROGRAM" combine di.survey bo.survey --out second > out
-"$PROGRAM" combine cy.survey di.survey ann.survey --out second > out
+run combine ann.survey bo.survey cy.survey di.survey --out first
+run combine di.survey bo.survey --out second
+run combine cy.survey di.survey ann.survey --out second
 cmp first second
 
 head -c 200 first > cut

@@ -1,22 +1,8 @@
 #!/bin/sh
 # Runs the built program, $PROGRAM, on a real tree whose files are still there when a survey misses
 # them. The saved surveys are edited to stand for other mounts and servers.
-set -eu
-
-# Root is never refused, so it gives up the capabilities that override permissions.
-limited=""
-if [ "$(id -u)" = 0 ]; then
-  limited="setpriv --bounding-set=-dac_override,-dac_read_search"
-  if ! $limited true; then
-    echo "root can't be made subject to permissions here" > "$SKIP_FILE"
-    exit 0
-  fi
-fi
-trap 'chmod -R u+rwx drive' EXIT
-
-run() { "$PROGRAM" "$@" > out; }
-has() { grep -qE -- "$1" out || { echo "expected /$1/ in:"; cat out; exit 1; }; }
-edit() { zcat "$1" | sed -E "$2" | gzip > edited && mv edited "$1"; }
+. "$(dirname "$0")/common.sh"
+need_refusals
 
 # The pause gives the next change a time of its own.
 survey() {

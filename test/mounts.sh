@@ -1,20 +1,8 @@
 #!/bin/sh
 # Runs the built program, $PROGRAM, on a real tree in which one folder is restored from a copy and
 # another is renamed. Bo's survey is edited to stand for mounts that give no birth times.
-set -eu
-
-# Root is never refused, so it gives up the capabilities that override permissions.
-limited=""
-if [ "$(id -u)" = 0 ]; then
-  limited="setpriv --bounding-set=-dac_override,-dac_read_search"
-  if ! $limited true; then
-    echo "root can't be made subject to permissions here" > "$SKIP_FILE"
-    exit 0
-  fi
-fi
-trap 'chmod -R u+rwx drive' EXIT
-
-has() { grep -qE -- "$1" out || { echo "expected /$1/ for $mount in:"; cat out; exit 1; }; }
+. "$(dirname "$0")/common.sh"
+need_refusals
 
 # The pause gives the next change a second of its own.
 survey() { $limited "$PROGRAM" survey drive --by "$1" --out "$1" > out && sleep 1.1; }
@@ -39,8 +27,10 @@ survey bo
 whole_seconds='s/("(modified|changed)":"[0-9]+)[0-9]{9}"/\1000000000"/g'
 made_up_inodes='s/"inode":/"inode":77/g'
 for mount in "$whole_seconds" "$made_up_inodes" "$whole_seconds; $made_up_inodes"; do
-  zcat bo | sed -E "s/,\"created\":[0-9]+//g; $mount" | gzip > edited
-  "$PROGRAM" changes ann edited --since "$since" > out
+  echo "Bo's survey is edited by $mount"
+  cp bo mounted
+  edit mounted "s/,\"created\":[0-9]+//g; $mount"
+  run changes ann mounted --since "$since"
   has '^  changed  drive/money/ledger  \[10 to 20 bytes; bo'
   has '^  Now: 5 folders, 3 files, 26 bytes$'
   [ "$(grep -c '; bo, ' out)" = 1 ]

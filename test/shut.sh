@@ -1,22 +1,9 @@
 #!/bin/sh
 # Runs the built program, $PROGRAM, on real folders that are listed, then changed in every
 # combination of ways, and then shut. What was seen in each has to be wherever it really is.
-set -eu
-
-# Root is never refused, so it gives up the capabilities that override permissions.
-limited=""
-if [ "$(id -u)" = 0 ]; then
-  limited="setpriv --bounding-set=-dac_override,-dac_read_search"
-  if ! $limited true; then
-    echo "root can't be made subject to permissions here" > "$SKIP_FILE"
-    exit 0
-  fi
-fi
-if [ "$(stat -c %W .)" = 0 ]; then
-  echo "this file system gives no birth times" > "$SKIP_FILE"
-  exit 0
-fi
-trap 'chmod -R u+rwx .' EXIT
+. "$(dirname "$0")/common.sh"
+need_refusals
+need_birth_times
 
 survey() { $limited "$PROGRAM" survey "$2" --by "$1" --out "$case/all" > /dev/null; }
 

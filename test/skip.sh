@@ -1,10 +1,6 @@
 #!/bin/sh
 # Runs the built program, $PROGRAM, with --skip on a real tree.
-set -eu
-
-run() { "$PROGRAM" "$@" > out; }
-has() { grep -qE -- "$1" out || { echo "expected /$1/ in:"; cat out; exit 1; }; }
-lacks() { if grep -qE -- "$1" out; then echo "didn't expect /$1/ in:"; cat out; exit 1; fi; }
+. "$(dirname "$0")/common.sh"
 
 odd=$(printf 'caf\351')
 mkdir -p drive/clinic/patients/year drive/shelter drive/camp "drive/$odd" drive/-drafts
