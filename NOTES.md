@@ -65,7 +65,6 @@ There are no open questions about the spec. README.md explains the terms that ar
   the survey that's nearest in order.
 
 ### Laying out the inventory
-- The inventory begins at the lowest folder that's above every start.
 - A folder is where it was last seen, and takes its contents along. If overlapping looks found it in
   two places, it's in whichever it hasn't gone from. One that's moved during a survey and met twice
   counts twice, until another survey connects the two.
@@ -92,8 +91,6 @@ There are no open questions about the spec. README.md explains the terms that ar
   drive; a later look at an older state; one thing in two places; or a survey dated over a minute
   ahead. It changes nothing in the inventory. Only the latest about each folder or name is shown.
 - An entry that a change time keeps from being gone is a contradiction, whatever the inode numbers.
-- A blind spot is a folder that was never listed, is known only by names, has been seen to change
-  since it was listed, or is older than `--max-age`.
 - A person is their `--by` name, with the user and groups of their latest survey. Their own last try
   at a folder decides if they can list it, then its mode bits, then whether the same permissions
   have always let them in elsewhere. They also have to be able to get there from the top of a mount
