@@ -36,16 +36,16 @@ fn change_lines(comparison: Comparison, now: Moment) -> List<Text> {
 // `members` are the changes that the line stands for.
 fn change_line(comparison: Comparison, change: Change, members: [Change], now: Moment) -> Text {
   picture = comparison.now
-  entry = entry_of(comparison, change)
+  (entry, row) = (entry_of(comparison, change), picture.rows[change.place_row])
   is_folder = change.folder is not none or entry.kind is :folder
   note = match change.word {
     :moved => destination(picture, change)
-    :changed => "{size_of(entry).with_commas()} to {words.exact_size(size_of(picture.rows[change.place_row]))}"
+    :changed => "{size_of(entry).with_commas()} to {words.exact_size(size_of(row))}"
     :gone | :added | :found if is_folder => contents(comparison, members)
     :gone | :added | :found => description(entry)
   }
 
-  path = path_of(picture.rows[change.place_row], is_folder)
+  path = path_of(row, is_folder)
   "{change.word}  {path}  [{note}; {words.credit(picture, change.source, now)}]"
 }
 

@@ -268,20 +268,20 @@ test "a new folder with an old one's name and inode number counts once when it's
 }
 
 // What becomes of the only folder beside the notes, before someone lists everything.
-data Fate { is_replaced: Bool, name: world.Name, has_grown: Bool, is_bos: Bool }
+data Round { is_replaced: Bool, name: world.Name, has_grown: Bool, is_bos: Bool }
 
 test "a full survey shows a folder once, however often its name and inode number are used again" (
-  fates: [Fate; 5],
+  rounds: [Round; 5],
   has_own_path: Bool,
 ) {
   var drive = empty_drive(:with_births, :birthless, has_own_path), name = "a"
   for path in ["notes/map", "a/first"] { drive.write("drive/{path}", 1) }
-  for at, fate in fates {
-    if fate.is_replaced { drive.delete("drive/{name}") }
-    if fate.is_replaced or fate.has_grown { drive.write("drive/{name}/{at}", 1) }
-    drive.rename("drive/{name}", "drive/{fate.name}")
-    name = fate.name.name
-    drive.survey(if fate.is_bos { :bo } else { :ann })
+  for at, round in rounds {
+    if round.is_replaced { drive.delete("drive/{name}") }
+    if round.is_replaced or round.has_grown { drive.write("drive/{name}/{at}", 1) }
+    drive.rename("drive/{name}", "drive/{round.name}")
+    name = round.name.name
+    drive.survey(if round.is_bos { :bo } else { :ann })
     expect present_paths(drive.picture()) == drive.paths()
   }
 }
