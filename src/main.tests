@@ -297,3 +297,40 @@ test "surveys that skip, and one that starts in what was skipped, add up" with s
       """
   })
 }
+
+test "two people's surveys are combined and compared, and each wrong use is turned down"
+    with scenarios {
+  scenarios.run(main, autostart: false, () => {
+    write_file("drive/readme", "0123456789")
+    write_file("drive/clinic/list", "0123456789".repeat(149))
+    write_file("drive/clinic/stock/gauze", "abcdef")
+    write_file("drive/teams/rota", "abcd")
+    expect output("survey drive/clinic --by ann --out ann.survey")
+      == "2 folders listed, 0 refused.\nann.survey now holds 1 survey.\n"
+    expect output("survey drive/teams --by bo -o bo.survey")
+      == "1 folder listed, 0 refused.\nbo.survey now holds 1 survey.\n"
+    for files in ["bo.survey ann.survey bo.survey", "ann.survey"] {
+      expect output("combine {files} --out all.survey") == "all.survey now holds 2 surveys.\n"
+    }
+
+    expect output("changes all.survey bo.survey --since 2100-01-01T00:00:00Z") == """
+      Changes
+        none
+
+      Not checked again
+        drive/  [4 folders]
+
+      Totals
+        Then: 4 folders, 3 files, 1.5 kB (1,500 bytes)
+        Now: 4 folders, 3 files, 1.5 kB (1,500 bytes)
+
+      """
+    (command, exit_code, named) = each(
+      ("combine all.survey --out drive/readme", 1, "readme"),
+      ("report all.survey --people 0", 2, "people"),
+      ("survey drive/teams/rota --by cy --out cy.survey", 1, "rota"),
+    )
+    ran = run_command(command)
+    expect ran.exit_code == exit_code and ran.stdout == "" and ran.stderr.contains(named)
+  })
+}
