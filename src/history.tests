@@ -17,6 +17,16 @@ test "whatever has been seen where it is now is in the picture" (history: Histor
   }
 }
 
+// This history breaks the test above, by one of README.md's limits. While two walks are paused,
+// drive/a moves to drive/c, and they go on into a new drive/a. That's taken for the old one, so its
+// empty listing removes a file. Once that's mended, expect the file to be there.
+test "known limit: a folder that takes a moved one's name during a walk can be taken for it" {
+  steps: world.Steps = :seeded(9982835636509411344, 5, 3)
+  drive = History { steps, has_birth_times: false, has_overlaps: true }.play()
+  expect drive.was_seen(drive.at("drive/c/b") else panic("it's still on the drive"))
+  expect not present_paths(drive.picture()).has("drive/c/b")
+}
+
 test "if the surveys took turns, what has been seen where it is now is at its path, once" (
   history: History,
 ) {
